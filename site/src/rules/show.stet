@@ -1,0 +1,191 @@
+// The whole show as one value, and every step that a class can take in it.
+import random
+import ./crowd { Crowd, End, Round, Score }
+import ./cure { Cure }
+import ./selection { Candidate, Selection, TieRule }
+import ./trial { Groups }
+
+pub table Act | numeral: Str | title: Str {
+  hook        | "I"          | "The hook"
+  cure        | "II"         | "The cure"
+  backward    | "III"        | "Backward"
+  trick       | "IV"         | "The trick"
+  trial       | "V"          | "A fair test"
+}
+
+pub type TrialPhase = waiting | tossed | opened | repeated
+
+// An act, and how far it has got. Time runs backward only in the third.
+pub type Scene =
+  | hook
+  | cure(is_awarded: Bool)
+  | backward(is_reversed: Bool)
+  | trick
+  | trial(TrialPhase)
+
+pub type Step =
+  | set_seats(Size)
+  | settle_ties(TieRule)
+  | choose(Cure)
+  | go_to(Act)
+  | award_cure
+  | reverse_time
+  | toss_coins
+  | open_envelope
+  | repeat_trial
+
+// `seed` decides the raffle tickets and the coins, and `tosses` counts the times that coins were
+// used.
+pub type Show {
+  pub readonly crowd: Crowd,
+  pub readonly scene: Scene = :hook,
+  pub readonly seats: Size = 0,
+  pub readonly tie_rule: TieRule = :raffle,
+  pub readonly cure: Cure = :sock,
+  seed: Int,
+  tosses: Int = 0,
+} where seats <= crowd.people.size
+
+pub fn Show.new(take crowd: Crowd, seed: Int) -> Show { Show { crowd, seed } }
+
+// A step that doesn't belong in this scene does nothing.
+pub fn Show.apply(edit self, step: Step) {
+  // Nothing that happens in the show alters a score, least of all a cure.
+  claim identical(@crowd, old @crowd)
+
+  match step {
+    :set_seats(seats) => @restage(min(seats, @crowd.people.size), @tie_rule)
+    :settle_ties(rule) => @restage(@seats, rule)
+    :choose(cure) => @cure = cure
+    :go_to(act) => @begin(act)
+    :award_cure => if @scene is :cure(_) { @scene = :cure(true) }
+    :reverse_time => if @scene is :backward(is_reversed) { @scene = :backward(not is_reversed) }
+    :toss_coins => if @scene is :trial(_) {
+      @tosses += 1
+      @scene = :trial(:tossed)
+    }
+    :open_envelope => if @scene == :trial(:tossed) { @scene = :trial(:opened) }
+    :repeat_trial => if @scene == :trial(:opened) { @scene = :trial(:repeated) }
+  }
+}
+
+// Changing who is on the stage calls off a trial, so that nobody can tune one whose result they've
+// seen.
+fn Show.restage(edit self, seats: Size, rule: TieRule) {
+  if seats == @seats and rule == @tie_rule { return }
+  @seats = seats
+  @tie_rule = rule
+  if @scene is :trial(_) { @scene = :trial(:waiting) }
+}
+
+fn Show.begin(edit self, act: Act) {
+  if act == @act() { return }
+
+  // The later acts have nothing to show without patients.
+  if @seats == 0 and act != :hook { @seats = @suggested_seats() }
+  @scene = opening(act)
+}
+
+table opening(act: Act) -> Scene {
+  :hook     => :hook
+  :cure     => :cure(false)
+  :backward => :backward(false)
+  :trick    => :trick
+  :trial    => :trial(:waiting)
+}
+
+pub fn Show.suggested_seats(self) -> Size { max(@crowd.people.size / 5, 2) }
+
+pub fn Show.act(self) -> Act {
+  match @scene {
+    :hook => :hook
+    :cure(_) => :cure
+    :backward(_) => :backward
+    :trick => :trick
+    :trial(_) => :trial
+  }
+}
+
+pub fn Show.first(self) -> Round {
+  if @scene == :backward(true) { :later } else { :earlier }
+}
+
+pub fn Show.second(self) -> Round { @first().other() }
+
+// Whether the second round is hidden from the class.
+pub fn Show.is_sealed(self) -> Bool { @scene is :hook | :cure(false) | :trial(:waiting | :tossed) }
+
+pub fn Show.selection(self) -> Selection { @selection_by(@first()) }
+
+// Who would be on the stage if `first` were treated as the first round.
+pub fn Show.selection_by(self, first: Round) -> Selection {
+  candidates = hand_out_tickets(@crowd.scores(first), @crowd.worst, @seed)
+  selection.pick_worst(candidates, @seats, @tie_rule)
+}
+
+// A person's ticket is the same in either direction of time.
+fn hand_out_tickets(scores: [Score], worst: End, seed: Int) -> List<Candidate> {
+  claim result.size == scores.size
+  claim every id, candidate in result {
+    candidate.id == id
+      and candidate.badness == (if worst == :high { scores[id].units } else { -scores[id].units })
+  }
+
+  tickets = shuffled_tickets(scores.size, seed)
+  List.filled_by(scores.size, id => Candidate {
+    id,
+    badness: worst.badness(scores[id]).units,
+    ticket: tickets[id],
+  })
+}
+
+fn shuffled_tickets(count: Size, seed: Int) -> List<Int> {
+  var tickets = List<Int>.filled_by(count, i => i + 1), rng = random.new(seed)
+  rng.shuffle(edit tickets)
+  tickets
+}
+
+// The trial's groups, once the coins have been tossed.
+pub fn Show.groups(self) -> Groups? {
+  if @scene is :trial(:tossed | :opened | :repeated) { @groups_after(0) } else { none }
+}
+
+// The groups that there would be after this many more tosses.
+pub fn Show.groups_after(self, more_tosses: Size) -> Groups {
+  cases = selection.ids(@selection().stage)
+  trial.split(cases, trial.toss_coins(cases.size.ceil_div(2), @seed, @tosses + more_tosses))
+}
+
+// Two shows may differ in every score of the second round, and in their cures, and they still put
+// the same people on the stage and in each group.
+pub proof fn outcomes_play_no_part(a: Show, b: Show) {
+  require a.scene == b.scene, a.seats == b.seats, a.tie_rule == b.tie_rule
+  require a.seed == b.seed, a.tosses == b.tosses, a.crowd.worst == b.crowd.worst
+  require a.crowd.scores(a.first()) == b.crowd.scores(b.first())
+
+  claim a.selection() == b.selection()
+  claim a.groups() == b.groups()
+}
+
+// Nobody is left in the crowd while someone with a better first score is on the stage.
+pub proof fn nobody_is_passed_over(show: Show) {
+  spec scores =
+    show.crowd.people.map(it => if show.scene == :backward(true) { it.later } else { it.earlier })
+  claim every up in show.selection().stage {
+    every down in show.selection().rest {
+      if show.crowd.worst == :high {
+        scores[up.id] >= scores[down.id]
+      } else {
+        scores[up.id] <= scores[down.id]
+      }
+    }
+  }
+}
+
+// Between them the groups have just the people on the stage, and nobody is in both.
+pub proof fn groups_are_fair(show: Show, more_tosses: Size) {
+  spec groups = show.groups_after(more_tosses)
+  claim is_permutation(groups.treated + groups.untreated, selection.ids(show.selection().stage))
+  claim every id in groups.treated { not groups.untreated.has(id) }
+  claim -1 <= groups.treated.size - groups.untreated.size <= 1
+}
