@@ -1,0 +1,59 @@
+// The averages that the show quotes.
+import ./crowd { Amount, Crowd, Round }
+import ./selection
+import ./show { Show }
+import ./trial { Groups }
+
+// How a group did. `gain` is how far its average moved away from the worst end of the scale.
+pub data Outcome { size: Size, before: Amount, after: Amount, gain: Amount, improved: Size }
+
+pub data Comparison { treated: Outcome, untreated: Outcome }
+
+// How much more the treated group gained.
+pub fn Comparison.advantage(self) -> Amount { @treated.gain - @untreated.gain }
+
+// The number of decimal places that tells this crowd's averages apart.
+pub fn places(crowd: Crowd) -> Size {
+  (low, high) = crowd.extremes()
+  var count = 1, span: Amount = high - low
+  while 0 < span < 5 and count < Amount.places {
+    span *= 10
+    count += 1
+  }
+
+  count
+}
+
+// An average is rounded before anything is worked out from it, so that the sums on the screen come
+// out right for a student who checks them.
+fn average(amounts: [Amount], places: Size) -> Amount? {
+  amounts.sum().div_to_places(amounts.size, places, :half_up)
+}
+
+// Returns none for a group with nobody in it.
+pub fn outcome(crowd: Crowd, ids: [Size], first: Round) -> Outcome? {
+  if ids.is_empty() { return none }
+  (firsts, seconds) = (crowd.scores(first), crowd.scores(first.other()))
+  decimals = places(crowd)
+  before = try average(ids.map(id => firsts[id]), decimals)
+  after = try average(ids.map(id => seconds[id]), decimals)
+  improved = ids.count(id => crowd.worst.badness(firsts[id] - seconds[id]) > 0)
+  Outcome { size: ids.size, before, after, gain: crowd.worst.badness(before - after), improved }
+}
+
+// How the worst cases of one round did in the other.
+pub fn of_stage(show: Show, first: Round) -> Outcome? {
+  outcome(show.crowd, selection.ids(show.selection_by(first).stage), first)
+}
+
+pub fn of_everyone(show: Show) -> Outcome? {
+  outcome(show.crowd, List.filled_by(show.crowd.people.size, id => id), show.first())
+}
+
+// Returns none if either group is empty.
+pub fn compare(show: Show, groups: Groups) -> Comparison? {
+  Comparison {
+    treated: try outcome(show.crowd, groups.treated, show.first()),
+    untreated: try outcome(show.crowd, groups.untreated, show.first()),
+  }
+}

@@ -1,0 +1,30 @@
+import ./samples
+
+test "a fall is a gain where high scores are worst" {
+  expect outcome(samples.six(), [0, 2, 4], :earlier)
+    == Outcome { size: 3, before: 17.3, after: 15, gain: 2.3, improved: 1 }
+}
+
+test "a rise is a gain where low scores are worst" {
+  expect outcome(samples.six(:low), [1, 5, 3], :earlier)
+    == Outcome { size: 3, before: 7, after: 11.7, gain: 4.7, improved: 2 }
+}
+
+test "backward, the later round is the before" {
+  var show = Show(samples.six(), 1)
+  show.apply(:set_seats(2))
+  expect of_stage(show, :later)
+    == Outcome { size: 2, before: 19.5, after: 13.5, gain: 6, improved: 2 }
+}
+
+test "the cure's advantage is its group's gain less the other's" {
+  show = Show(samples.six(), 1)
+  expect compare(show, Groups { treated: [0, 3], untreated: [2] })?.advantage() == -0.5
+  expect compare(show, Groups { treated: [0] }) is none
+}
+
+test "scores that lie close together get more decimal places" {
+  expect places(samples.six()) == 1
+  expect places(samples.crowd_of([(0.21, 0.25), (0.4, 0.3)])) == 3
+  expect places(samples.crowd_of([(3, 3), (3, 3)])) == 1
+}
