@@ -1,0 +1,7 @@
+// The show that's on, and the only ways to change it.
+import ./rules/invent { Recipe }
+import ./rules/show { Show }
+
+pub var current = Show(invent.invent(Recipe { seed: new_seed() }), new_seed())
+
+fn new_seed() -> Int { Random.below(1 << 50) }
