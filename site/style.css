@@ -70,3 +70,53 @@ body {
 .theater text { dominant-baseline: central }
 .theater .ground { fill: var(--sawdust) }
 .round-title { fill: var(--ink); font-size: 19px; font-weight: 700; text-anchor: start }
+.scale-hint { fill: var(--faded-ink); font-size: 14px; text-anchor: end }
+.act-hook { touch-action: pan-y pinch-zoom }
+.act-hook :is(.ground, .gap, .person:not(.on-stage)) { cursor: grab }
+
+.house {
+  display: grid;
+  grid-template-columns: minmax(0, 1fr) var(--playbill-width);
+  gap: 1rem;
+}
+
+.playbill {
+  display: grid;
+  grid-template-columns: minmax(0, 1fr);
+  gap: 0.6rem;
+  align-content: start;
+  padding: 0.9rem 1.1rem;
+  border-radius: 10px;
+  background: var(--paper);
+  box-shadow: inset 0 0 0 5px var(--paper), inset 0 0 0 6px #c9a869, 0 12px 30px #0008;
+  line-height: 1.35;
+  overflow-wrap: anywhere;
+}
+
+.playbill :is(h2, p) { margin: 0 }
+.playbill h2 { color: var(--red); font-size: 1.25em; font-weight: 700 }
+.aside { color: var(--faded-ink); font-size: 0.92em; font-style: italic }
+
+/* The story has a steady height, so that the slider below it stays under the hand that drags it. */
+.story {
+  display: flex;
+  flex-direction: column;
+  gap: 0.55rem;
+  min-height: 23em;
+  padding-bottom: 0.8rem;
+  border-bottom: 3px double #c9a869;
+}
+
+.buttons { display: flex; flex-wrap: wrap; gap: 0.5rem; margin-top: auto }
+.buttons button { flex: auto; min-height: 2.6em; font-size: 1em }
+.buttons .primary { font-weight: 700 }
+
+.slider { display: grid; grid-template-columns: auto 1fr 2.6em; gap: 0.6rem; align-items: center; font-size: 1em }
+.slider > * { grid-column: auto }
+.slider input { width: 100%; min-width: 0 }
+.slider b { text-align: end; white-space: nowrap }
+
+@media (max-width: 56rem) {
+  .house { grid-template-columns: minmax(0, 1fr) }
+  .story { min-height: 0 }
+}

@@ -1,5 +1,7 @@
 // A medicine show in five acts, about regression to the mean.
+import widgets/tooltips
 import ./picture/theater { Theater }
+import ./playbill/playbill { Playbill }
 import ./state
 
 view Page() {
@@ -7,6 +9,10 @@ view Page() {
     <header class="masthead">
       <h1>"The Miracle Hiccup Cure"</h1>
     </header>
-    <main><Theater show={state.current}/></main>
+    <main class="house">
+      <Theater show={state.current} on.hook={state.play(:set_seats(value))}/>
+      <Playbill show={state.current}/>
+    </main>
+    <tooltips.Tooltips/>
   </div>
 }

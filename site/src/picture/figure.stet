@@ -1,7 +1,7 @@
 // One cartoon person. Figures are drawn with their feet at the origin.
 import ./layout { Spot }
 
-// A role gives a person the color of their coat.
+// A role gives a person the color of their coat, and a halo that shows in a tight crowd.
 pub type Role = onlooker | patient | tied | untreated | best
 
 pub type Mood = calm | ailing | glad | glum
@@ -45,6 +45,7 @@ pub view Placed(spot: Spot, children: view(), ...g) {
 // A person's looks follow from their id, so they're the same in both rounds.
 pub view Figure(id: Size, role: Role, mood: Mood) {
   <g class="figure role-{role.name} {mood.name}" style.animation-delay="{id * 737 % 3100}ms">
+    if role != :onlooker { <circle class="halo" cy="-36" r="16.5"/> }
     <path class="legs" d="M-4-7V-1H-7M4-7V-1H7"/>
     if mood == :glad { <path class="arms" d="M-8-19L-17-30M8-19L17-30"/> }
     <path class="coat" d={coat}/>
@@ -53,4 +54,14 @@ pub view Figure(id: Size, role: Role, mood: Mood) {
     <path class="eyes" d="M-4.5-37.5v1M4.5-37.5v1"/>
     <path class="mouth" d={mouth(mood)}/>
   </g>
+}
+
+// A hiccup that pops up now and then.
+pub view Hic(id: Size) {
+  <text class="hic" x="16" y="-56" style.animation-delay="{id * 1913 % 12400}ms">"hic!"</text>
+}
+
+// The gap that someone leaves in the crowd when they go up on the stage.
+pub view Outline(role: Role) {
+  <g class="outline role-{role.name}"><path d={coat}/><circle cy="-36" r="12"/></g>
 }

@@ -5,7 +5,7 @@ import ./axis { Axis }
 // A figure's size at a scale of 1. Rows may overlap, as long as this much of each face shows.
 const figure_width = 27.0
 const figure_height = 52.0
-const face_height = 19.0
+const face_height = 26.0
 
 // On the stage, a figure also needs room for a placard, a name and a cure on its head.
 const seat_width = 50.0
@@ -16,6 +16,8 @@ const name_height = 13.0
 pub data Spot { x: F64, y: F64, scale: F64 }
 
 pub data Area { left: F64, top: F64, width: F64, height: F64 }
+
+pub fn Area.center(self) -> F64 { @left + @width / 2.0 }
 
 // A crowd piles up from the bottom of its band of the picture, or hangs down from the top.
 pub data Band { top: F64, height: F64, is_hanging: Bool = false }
@@ -70,7 +72,7 @@ pub fn seat(count: Size, area: Area) -> List<Spot> {
   rows = List.filled_by(count, i => i + 1).max_by(it => seat_scale(count, it, area)) else 1
   (abreast, scale) = (count.ceil_div(rows), seat_scale(count, rows, area))
   List.filled_by(count, place => Spot {
-    x: area.left + area.width / 2.0 + from_middle(place, count, abreast) * seat_width * scale,
+    x: area.center() + from_middle(place, count, abreast) * seat_width * scale,
     y: area.top + area.height - (name_height + F64(place / abreast) * seat_height) * scale,
     scale,
   })

@@ -15,3 +15,7 @@
 .sign rect { fill: var(--paper); stroke: var(--gold); stroke-width: 3 }
 .strings { stroke: var(--gold); stroke-width: 1.5 }
 .sign text { fill: var(--role, var(--red)); font-weight: 700 }
+
+.envelope :is(rect, path) { fill: #fffaf0; stroke: var(--faded-ink); stroke-width: 1.5 }
+.envelope circle { fill: var(--red); stroke: #77141b; stroke-width: 4; stroke-dasharray: 3 2 }
+.envelope text { fill: var(--ink) }

@@ -76,3 +76,15 @@ pub view Sign(text: Str, x: F64, room: F64, ...g) {
     <text font-size={@size}>{text}</text>
   </g>
 }
+
+// The second round, while the class isn't allowed to see it.
+pub view Envelope(title: Str, x: F64, y: F64) {
+  live label = "{title}: no peeking"
+
+  <g class="envelope" transform="translate({x} {y}) rotate(-1.5)">
+    <rect x="-135" y="-34" width="270" height="68" rx="4"/>
+    <path d="M-133-33L0-9L133-33"/>
+    <circle cy="-11" r="12"/>
+    <text y="17" font-size={min(16.0, 420.0 / F64(@label.char_count()))}>{@label}</text>
+  </g>
+}

@@ -1,33 +1,71 @@
 // The big picture: a stage at the top, and the crowd standing on a number line below it.
 import viewport
 import ../rules/show { Show }
+import ../words
 import ./axis { Axis }
-import ./figure { Figure, Placed }
-import ./layout { Band }
 import ./number_line { NumberLine }
+import ./people { People }
+import ./plan
 import ./scenery
 
-const height = 680.0
+// `on.hook` has the number of worst cases that someone has pulled up with the pointer.
+pub view Theater(show: Show, on.hook: Size) {
+  // Where the pointer went down, for as long as it's held.
+  var grabbed_x: F64? = none
 
-pub view Theater(show: Show) {
-  // A phone gets a narrower theater, so that the people in it aren't too small.
   live is_narrow = viewport.width < 640
-  live width = if @is_narrow { 520.0 } else { 960.0 }
+  live width = if @is_narrow { plan.narrow_width } else { plan.full_width }
   live axis = Axis.for_crowd(show.crowd, @width)
-  live spots = layout.stack(show.crowd.scores(:earlier), @axis, Band { top: 275.0, height: 290.0 })
+  live stage = plan.stage_area(@width)
 
-  <svg class="theater" viewBox="0 0 {@width} {height}" role="img" aria-label="The theater">
-    <rect class="ground" width={@width} height={height}/>
+  // An event gives pixels on the screen, and the picture may be drawn at any size.
+  fn position(event: PointerEvent) -> (F64, F64) {
+    (event.x * @width / event.width, event.y * @width / event.width)
+  }
+
+  fn grab(event: PointerEvent) {
+    (x, y) = position(event)
+    if event.button != 0 or not (scenery.floor_top < y < plan.line_y + 25.0) { return }
+    @grabbed_x = x
+
+    // A finger may only be starting to scroll.
+    if not event.touch { pull(event) }
+  }
+
+  // Along the floor, the pointer sweeps up everyone that it passes. On the stage, it has brought
+  // just those that it first grabbed.
+  fn pull(event: PointerEvent) {
+    start = @grabbed_x else return
+    (x, y) = position(event)
+    on.hook(plan.seats_through(show, @axis, if y < scenery.floor_top { start } else { x }))
+  }
+
+  <svg
+    class="theater act-{show.act().name}"
+    viewBox="0 0 {@width} {plan.height}"
+    role="img"
+    aria-label="The theater. Its sign says: {words.headline(show)}"
+    on.pointerdown={grab(event)}
+    on.pointermove={if not event.touch or event.dx.abs() > event.dy.abs() { pull(event) }}
+    on.pointerup={
+      pull(event)
+      @grabbed_x = none
+    }
+    on.pointercancel={@grabbed_x = none}
+  >
+    <rect class="ground" width={@width} height={plan.height}/>
     <scenery.Stage width={@width}/>
-    <scenery.Sign text="Step right up!" x={@width / 2.0} room={@width - 140.0}/>
+    <scenery.Sign text={words.headline(show)} x={@stage.center()} room={@stage.width - 50.0}/>
     <scenery.Curtains width={@width}/>
     if not @is_narrow { <scenery.Doctor/> }
-    <NumberLine axis={@axis} y={565.0}/>
-    <text class="round-title" x="16" y="256">{show.crowd.title(:earlier)}</text>
-    <g class="round-earlier">
-      for id, spot in @spots key id {
-        <Placed class="person" spot={spot}><Figure id={id} role={:onlooker} mood={:calm}/></Placed>
-      }
-    </g>
+    <Floor show={show} axis={@axis}/>
   </svg>
+}
+
+view Floor(show: Show, axis: Axis) {
+  <text class="round-title" x="16" y="252">{show.crowd.title(show.first())}</text>
+  <text class="scale-hint" x={axis.width - 16.0} y="252">{words.scale_hint(show.crowd)}</text>
+  <NumberLine axis={axis} y={plan.line_y}/>
+  <scenery.Envelope title={show.crowd.title(show.second())} x={axis.width / 2.0} y={634.0}/>
+  <People show={show} round={show.first()} axis={axis}/>
 }

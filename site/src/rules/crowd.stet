@@ -45,6 +45,8 @@ pub fn Crowd.title(self, round: Round) -> Str {
   if round == :earlier { @earlier_title } else { @later_title }
 }
 
+pub fn Crowd.is_invented(self) -> Bool { @people[0].usual is not none }
+
 // Returns the lowest and the highest score in either round.
 pub fn Crowd.extremes(self) -> (Score, Score) {
   var low = @people[0].earlier, high = low

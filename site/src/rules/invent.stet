@@ -6,15 +6,23 @@ import ./crowd { Amount, Crowd, Person, Score }
 const typical_count = 15.0
 const spread = 4.5
 
-const first_names = "Ada Basil Clem Dot Ezra Flo Gus Hattie Idris June Kofi Lulu Mei Ned Opal Priya Quincy Rosa Silas Tilly Umar Vera Wilf Yuki Zeke"
-const last_names = "Burble Crumpet Dimple Fizzwick Gulp Hobnob Jiggle Kettle Muddle Noodle Oddsock Pickle Quibble Rumble Snicket Toggle Upshot Wobble Yodel Ziggle Bramble"
+const first_names = """
+  Ada Basil Clem Dot Ezra Flo Gus Hattie Idris June Kofi Lulu Mei Ned Opal Priya Quincy Rosa Silas
+  Tilly Umar Vera Wilf Yuki Zeke Amos Bea Cyrus Dev Etta Femi Greta Hugo Ines Jonah Kit Lars Mabel
+  Nia Otis Pearl Ravi Sadie Theo Una Vic Wren Xavi Yara Zora
+  """
+
+const last_names = """
+  Burble Crumpet Dimple Fizzwick Gulp Hobnob Jiggle Kettle Muddle Noodle Oddsock Pickle Quibble
+  Rumble Snicket Toggle Upshot Wobble Yodel Ziggle Bramble
+  """
 
 pub type Headcount = Int where crowd.min_people <= it <= crowd.max_people
 pub type Percent = Int where 0 <= it <= 100
 
 // `luck` is the share of the variance in a day's counts that's down to chance. A seed gives the
 // same people the same draws whatever that is, so changing it moves them only a little at a time.
-pub data Recipe { seed: Int, size: Headcount = 60, luck: Percent = 60 }
+pub data Recipe { seed: Int, size: Headcount = 50, luck: Percent = 60 }
 
 pub fn invent(recipe: Recipe) -> Crowd {
   luck_share = F64(recipe.luck) / 100.0
@@ -38,6 +46,6 @@ fn hiccups(level: F64) -> Score {
 
 // The two lists' sizes have no common factor, so no name comes twice in the largest crowd.
 fn name_for(id: Size) -> Text {
-  (firsts, lasts) = (first_names.split(' ').list(), last_names.split(' ').list())
+  (firsts, lasts) = (first_names.words().list(), last_names.words().list())
   "{firsts[id % firsts.size]} {lasts[id % lasts.size]}"
 }

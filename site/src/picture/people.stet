@@ -1,0 +1,61 @@
+// The crowd as it stood in one round, with those who were hooked from it up on the stage.
+import ../rules/crowd { Person, Round }
+import ../rules/show { Show }
+import ./axis { Axis }
+import ./figure { Figure, Placed }
+import ./plan
+
+// With more than this, the hiccups would hide the people.
+const max_hiccupers = 50
+
+pub view People(show: Show, round: Round, axis: Axis) {
+  live actors = plan.actors(show, round, axis)
+
+  <g class="round-{round.name}">
+    for actor in @actors {
+      if actor.seat is not none {
+        <Placed class="gap" spot={actor.home}><figure.Outline role={actor.role}/></Placed>
+      }
+    }
+    for actor in @actors {
+      person = show.crowd.people.get(actor.id) else continue
+      <Placed
+        class="person"
+        class.on-stage={actor.seat is not none}
+        spot={actor.seat else actor.home}
+        data-tip={describe(show, person)}
+      >
+        <Figure id={actor.id} role={actor.role} mood={actor.mood}/>
+        if actor.seat is not none { <Placard show={show} person={person}/> }
+      </Placed>
+    }
+    if show.crowd.is_invented() and show.is_sealed() {
+      for actor in @actors[..min(@actors.size, max_hiccupers)] {
+        <Placed spot={actor.seat else actor.home}><figure.Hic id={actor.id}/></Placed>
+      }
+    }
+  </g>
+}
+
+view Placard(show: Show, person: Person) {
+  live text = crowd.plain(person.score(show.first()))
+  live name = short_name(person.name)
+
+  <g class="placard">
+    <rect x="-22" y="-21" width="44" height="15" rx="2"/>
+    <text class="score" y="-13.5" font-size={size_to_fit(@text, 11.0)}>{@text}</text>
+    <text class="name" y="7" font-size={size_to_fit(@name, 9.5)}>{@name}</text>
+  </g>
+}
+
+fn short_name(name: Str) -> Text {
+  if name.char_count() <= 7 { name } else { name.cut(' ').0 }
+}
+
+fn size_to_fit(text: Str, largest: F64) -> F64 {
+  min(largest, 62.0 / F64(max(text.char_count(), 1)))
+}
+
+fn describe(show: Show, person: Person) -> Text {
+  "{person.name}: {show.crowd.title(show.first())} {crowd.plain(person.score(show.first()))}"
+}
