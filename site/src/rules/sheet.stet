@@ -1,0 +1,125 @@
+// Reading a teacher's scores, as they come from a spreadsheet or a CSV file.
+import csv
+import ./crowd { Amount, Crowd, End, Person, Score }
+
+type Row { line: Size, cells: List<Text> }
+
+// Every row that isn't blank.
+pub type Sheet { rows: List<Row> }
+
+// Which column holds what, counting from 0.
+pub data Columns {
+  has_headings: Bool = false,
+  name: Size? = none,
+  earlier: Size = 0,
+  later: Size = 1,
+}
+
+// `left_out` has the line numbers of the rows that lack a readable score in either round.
+pub data Reading { crowd: Crowd, left_out: List<Size> }
+
+pub type Problem =
+  | bad_quotes(line: Size)
+  | one_column
+  | same_column
+  | too_few
+  | too_many(count: Size)
+
+pub fn Problem.message(self) -> Text {
+  match self {
+    :bad_quotes(line) => "Line {line} can't be read. Look for a quotation mark that isn't closed."
+    :one_column => "Each line needs two scores, with a comma or a tab between them."
+    :same_column => "Choose a different column for each round."
+    :too_few =>
+      "The show needs at least {crowd.min_people} people who have a number in both rounds."
+    :too_many(count) => "That's {count} people, and the tent holds {crowd.max_people}."
+  }
+}
+
+pub fn parse(text: Str) -> Sheet {
+  // Cells that are copied from a spreadsheet have tabs between them, and may have commas inside.
+  separator: csv.Separator = if text.trim().has('\t') { '\t' } else { csv.guess_separator(text) }
+  repaired = csv.repair(text, separator, csv.Leniency { quotes: :allow_bare })
+  var reader = csv.reader(repaired, separator), rows = List<Row>()
+  while (reader.next() catch error { fail Problem.bad_quotes(error.line) }) {
+    cells: List<Text> = reader.row.map(it => it.trim())
+    if cells.any(it => not it.is_empty()) { rows.push(Row { line: reader.line, cells }) }
+  }
+
+  Sheet { rows }
+}
+
+pub fn Sheet.width(self) -> Size { @rows.map(it => it.cells.size).max() else 0 }
+
+// Returns none if the sheet has no headings, or this column's is blank.
+pub fn Sheet.heading(self, column: Size, has_headings: Bool) -> Text? {
+  text = (try @rows.first()).cell(column)
+  if has_headings and not text.is_empty() { text } else { none }
+}
+
+// The rounds are taken to be the last two columns of numbers, since a first one is often an id.
+pub fn Sheet.guess_columns(self) -> Columns {
+  top = @rows.first() else return Columns {}
+  all = List<Size>.filled_by(@width(), column => column)
+  numeric = all.filter(column => @is_numeric(column))
+  [.., earlier, later] = numeric else return Columns {}
+  name =
+    all.first_where(column => not numeric.has(column) and @rows.any(it => it.has_words(column)))
+  has_headings = top.score(earlier) is none and top.score(later) is none and top.has_words(earlier)
+  Columns { has_headings, name, earlier, later }
+}
+
+// A few cells may say "absent", and one may be a heading.
+fn Sheet.is_numeric(self, column: Size) -> Bool {
+  numbers = @rows.count(it => it.score(column) is not none)
+  numbers > 0 and numbers >= @rows.count(it => it.has_words(column)) - 1
+}
+
+pub fn Sheet.read(self, columns: Columns, unit: Str, worst: End) -> Reading {
+  if @width() < 2 { fail Problem.one_column }
+  if columns.earlier == columns.later { fail Problem.same_column }
+
+  body = @rows[if columns.has_headings { 1 } else { 0 }..]
+  people = body.filter_map(it => it.person(columns))
+  if people.size < crowd.min_people { fail Problem.too_few }
+  if people.size > crowd.max_people { fail Problem.too_many(people.size) }
+
+  earlier_title = @heading(columns.earlier, columns.has_headings) else "Round 1"
+  later_title = @heading(columns.later, columns.has_headings) else "Round 2"
+  Reading {
+    crowd: Crowd { people, earlier_title, later_title, unit, worst },
+    left_out: body.filter(it => it.person(columns) is none).map(it => it.line),
+  }
+}
+
+fn Row.person(self, columns: Columns) -> Person? {
+  name = if columns.name is some(column) { @cell(column) } else { "" }
+  Person {
+    name: if name.is_empty() { "Row {@line}" } else { name },
+    earlier: try @score(columns.earlier),
+    later: try @score(columns.later),
+  }
+}
+
+// A row may leave off its last cells.
+fn Row.cell(self, column: Size) -> Str { @cells.get(column) else "" }
+
+fn Row.score(self, column: Size) -> Score? { read_score(@cell(column)) }
+
+fn Row.has_words(self, column: Size) -> Bool {
+  not @cell(column).is_empty() and @score(column) is none
+}
+
+// Accepts a percent sign and a decimal comma, and rounds to a Score's six places.
+fn read_score(cell: Str) -> Score? {
+  written = (cell.strip_suffix("%") else cell).trim()
+  if could_be_thousands(written) { return none }
+  number = written.replace(",", ".")
+  Score.of(Amount.read(number) else try Amount.from_float(try number.to_float(), :half_up))
+}
+
+// "1,250" is a different number in different countries, so it's better left out than guessed.
+fn could_be_thousands(number: Str) -> Bool {
+  (whole, some(fraction)) = number.cut(',') else return false
+  fraction.size == 3 and whole.to_int() != 0
+}

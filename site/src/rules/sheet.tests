@@ -1,0 +1,56 @@
+fn guess_and_read(text: Str) -> Reading {
+  sheet = parse(text)
+  sheet.read(sheet.guess_columns(), "points", :low)
+}
+
+fn summary(text: Str) -> Text {
+  found = guess_and_read(text).crowd
+  people = found.people.map(it => "{it.name} {crowd.plain(it.earlier)} {crowd.plain(it.later)}")
+  "{found.earlier_title}/{found.later_title}: {people.join("; ")}"
+}
+
+test "names and headings are found, whatever separates them" {
+  text = each(
+    "Name,May,June\nAl,3.5,4\nBo,-1,0",
+    "Name\tMay\tJune\r\nAl\t3,5\t4\r\n\t\t\r\nBo\t-1\t0\r\n",
+    "Name;May;June\nAl; 3,5 ;4%\n\nBo;-1;0",
+    "Id,Name,May,June\n101,\"Al\",3.5,4\n102,Bo,-1,0",
+    "May,June,Name\n3.5,4,Al\n-1,0,Bo",
+  )
+  expect summary(text) == "May/June: Al 3.5 4; Bo -1 0"
+}
+
+test "bare pairs of numbers are enough" {
+  expect summary("1,2\n3,400") == "Round 1/Round 2: Row 1 1 2; Row 2 3 400"
+}
+
+test "a pasted name may have a comma in it" {
+  expect summary("Lee, Al\t1\t2\nRay, Bo\t3\t4") == "Round 1/Round 2: Lee, Al 1 2; Ray, Bo 3 4"
+}
+
+test "a missing score leaves its row out, and is never taken for a zero" {
+  reading = guess_and_read("Al,absent,2\nBo,3,4\n\nCy,5,\nDi,7,8\nEd,9")
+  expect reading.crowd.people.map(it => it.name) == ["Bo", "Di"]
+  expect reading.left_out == [1, 4, 6]
+}
+
+test "a score is read only if it can mean just one number" {
+  expect read_score("66.66666666667") == 66.666667
+  expect read_score("0,125") == 0.125
+  expect read_score(each("1,250", "1,2,3", "NaN", "inf", "1e10", "7/10", "%", "")) is none
+}
+
+test "a sheet that can't make a show says why" {
+  expect guess_and_read(each("", "1\n2\n3")) fails Problem.one_column
+  expect guess_and_read(each("May,June\n1,2", "a,b\nc,d")) fails Problem.too_few
+  expect guess_and_read("1,2\n".repeat(500)).crowd.people.size == 500
+  expect guess_and_read("1,2\n".repeat(501)) fails Problem.too_many(501)
+  expect guess_and_read("1,2\n\"3,4") fails Problem.bad_quotes(2)
+  expect parse("1,2\n3,4").read(Columns { earlier: 1 }, "", :low) fails Problem.same_column
+}
+
+test "scores read back as they were written" (first: (Score, Score), more: List<(Score, Score)>) {
+  pairs = [first, first] + more[..min(more.size, 20)]
+  text = pairs.map(((a, b)) => "Al,{crowd.plain(a)},{b}").join("\n")
+  expect guess_and_read(text).crowd.people.map(it => (it.earlier, it.later)) == pairs
+}
