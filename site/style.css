@@ -120,3 +120,10 @@ body {
   .house { grid-template-columns: minmax(0, 1fr) }
   .story { min-height: 0 }
 }
+
+.desk { display: flex; flex-wrap: wrap; gap: 0.4rem }
+.desk > button { border-color: #f0bd4f66; background: none; color: var(--paper); box-shadow: none }
+.desk > button:hover { background: #ffffff1a }
+.desk > button:focus-visible { outline: 2px solid var(--gold) }
+dialog { background: #fffaf0 }
+dialog h2 { color: var(--red) }

@@ -1,0 +1,29 @@
+// A class whose every figure can be worked out by hand, for the page tests to load.
+import test_tabs { BrowserTab, css, open_tab }
+
+// May averages 12.5, and June 12.75. Cy, Di and Ed tie in May.
+pub const scores = """
+  Name,May,June
+  Al,21,12
+  Bo,18,19
+  Cy,15,9
+  Di,15,15
+  Ed,15,10
+  Flo,7,21
+  Gus,5,5
+  Hal,4,11
+  """
+
+pub fn open(text: Str = scores, worst: Str = "Score high") -> BrowserTab {
+  tab = open_tab("/")
+  tab.click("Load scores")
+  tab.type("Scores", text)
+  tab.type("The worst cases", worst)
+  tab.click("Start the show")
+  tab
+}
+
+pub fn on_stage(tab: BrowserTab) -> List<Text> { tab.texts(css(".on-stage .name")) }
+
+// In the wide theater, the scores from 4 to 21 make 18 columns between margins of 26.
+pub fn x_of(score: F64) -> F64 { 26.0 + (score - 3.5) * 908.0 / 18.0 }

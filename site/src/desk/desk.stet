@@ -1,0 +1,20 @@
+// The teacher's buttons, for choosing whose scores the show uses.
+import icons { Icon }
+import widgets/menus
+import ../state
+import ./loader { Loader }
+
+pub view Desk() {
+  var is_loading = false
+
+  <div class="desk">
+    <menus.Menu>
+      view label() { <Icon name={icons.dices}/>"New crowd" }
+      <menus.MenuItem on.click={state.invent_crowd(25)}>"A village of 25"</menus.MenuItem>
+      <menus.MenuItem on.click={state.invent_crowd(50)}>"A town of 50"</menus.MenuItem>
+      <menus.MenuItem on.click={state.invent_crowd(200)}>"A city of 200"</menus.MenuItem>
+    </menus.Menu>
+    <button on.click={@is_loading = true}><Icon name={icons.upload}/>"Load scores"</button>
+  </div>
+  if @is_loading { <Loader on.close={@is_loading = false}/> }
+}

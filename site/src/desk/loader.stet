@@ -1,0 +1,178 @@
+// The dialog in which a teacher loads two rounds of scores.
+import uploads
+import widgets/dialog
+import ../rules/crowd { End }
+import ../rules/sheet { Columns, Reading, Sheet }
+import ../state
+
+const example: Str = embed "example.csv"
+
+// The largest crowd takes far less than this, and a huge file would freeze the text field.
+const max_file_bytes = 1_000_000
+const max_lines_named = 12
+
+// The form outlasts its dialog, so that closing that by accident loses nothing.
+var text = ""
+var columns = Columns {}
+var unit = "points"
+var worst = End.low
+
+// What the teacher made of each guess at the columns. The guess can come and go while they retype a
+// score, and that mustn't undo their choice.
+var corrections = Map<Columns, Columns>()
+
+type Verdict = blank | refused(Text) | ready(Reading)
+
+live parsed: Sheet? = some(sheet.parse(@text)) catch _ { none }
+live guess = @parsed?.guess_columns() else Columns {}
+live verdict = judge()
+
+fn judge() -> Verdict {
+  if @text.is_blank() { return :blank }
+  named_unit = if @unit.is_blank() { "points" } else { @unit.trim() }
+  reading = sheet.parse(@text).read(@columns, named_unit, @worst) catch problem {
+    return :refused(problem.message())
+  }
+
+  :ready(reading)
+}
+
+fn set_text(take typed: Text) {
+  @corrections[@guess] = @columns
+  @text = typed
+  @columns = @corrections.get(@guess) else @guess
+}
+
+pub view Loader(on.close) {
+  var file_problem: Text? = none
+
+  fn enter(typed: Str) {
+    @file_problem = none
+    set_text(typed)
+  }
+
+  action open_file(files: List<File>) {
+    restart if running
+
+    file = files.first() else return
+    if Files.size(file) > max_file_bytes {
+      @file_problem = "That file is too large to be a list of scores."
+    } else if await Files.read_text(file) is some(contents) {
+      enter(contents)
+    } else {
+      @file_problem = "That file can't be read. Save it as “CSV UTF-8”, or paste its cells here."
+    }
+  }
+
+  fn submit() {
+    :ready(reading) = @verdict else return
+    state.load(reading.crowd)
+    on.close()
+  }
+
+  <dialog.Dialog class="loader" aria-label="Load scores" on.close={on.close()}>
+    <form on.submit={submit()}>
+      <h2>"Load two rounds of scores"</h2>
+      <uploads.DropZone class="source" on.files={open_file(value)}>
+        <label>
+          "Scores"
+          <textarea
+            aria-label="Scores"
+            autofocus
+            spellcheck="false"
+            placeholder="Name, Quiz 1, Quiz 2\nAmara, 12, 17\nBen, 25, 21"
+            value={@text}
+            on.input={enter(value)}
+          ></textarea>
+          <small>
+            "Paste from a spreadsheet, or drop a CSV file. Nothing is saved or sent anywhere."
+          </small>
+        </label>
+        <div class="row">
+          <uploads.FileButton
+            class="small"
+            accept=".csv,.tsv,.txt"
+            multiple={false}
+            on.files={open_file(value)}
+          >
+            "Choose a file"
+          </uploads.FileButton>
+          if @text.is_blank() {
+            <button type="button" class="small" on.click={enter(example)}>
+              "Try a made-up quiz"
+            </button>
+          }
+        </div>
+      </uploads.DropZone>
+      if @file_problem is some(problem) { <p class="alert danger" role="alert">{problem}</p> }
+      if @parsed is some(found) and found.width() >= 2 { <Choices found={found}/> }
+      <Report/>
+      <footer>
+        <button type="button" on.click={on.close()}>"Cancel"</button>
+        <button class="primary" disabled={@verdict is not :ready(_)}>"Start the show"</button>
+      </footer>
+    </form>
+  </dialog.Dialog>
+}
+
+view Choices(found: Sheet) {
+  <div class="choices">
+    <label>
+      "Names"
+      <select value={edit @columns.name}>
+        <option value="">"None"</option><ColumnOptions found={found}/>
+      </select>
+    </label>
+    <label>
+      "First round" <select value={edit @columns.earlier}><ColumnOptions found={found}/></select>
+    </label>
+    <label>
+      "Second round" <select value={edit @columns.later}><ColumnOptions found={found}/></select>
+    </label>
+    <label>
+      "The worst cases"
+      <select value={edit @worst}>
+        <option value="low">"Score low"</option>
+        <option value="high">"Score high"</option>
+      </select>
+    </label>
+    <label>"Measured in" <input maxlength="20" value={edit @unit}/></label>
+    <label>
+      <input type="checkbox" checked={edit @columns.has_headings}/>"Top row is headings"
+    </label>
+  </div>
+}
+
+view ColumnOptions(found: Sheet) {
+  for column in 0..found.width() {
+    <option value="{column}">
+      {found.heading(column, @columns.has_headings) else "Column {column + 1}"}
+    </option>
+  }
+}
+
+view Report() {
+  <div class="report" role="status">
+    match @verdict {
+      :blank => <p class="muted">
+        "Give each person a line. Both rounds should be on the same scale."
+      </p>
+      :refused(message) => <p class="danger">{message}</p>
+      :ready(reading) => {
+        found = reading.crowd
+        <p class="success">
+          "Ready: {found.people.size} people, from {found.earlier_title} to {found.later_title}."
+        </p>
+        if not reading.left_out.is_empty() {
+          <p class="warning">{left_out_note(reading.left_out)}</p>
+        }
+      }
+    }
+  </div>
+}
+
+fn left_out_note(lines: [Size]) -> Text {
+  named = lines[..min(lines.size, max_lines_named)].map(it => "{it}").join(", ")
+  more = if lines.size > max_lines_named { " and {lines.size - max_lines_named} more" } else { "" }
+  "Left out, for want of two plain numbers: {if lines.size == 1 { "line" } else { "lines" }} {named}{more}."
+}

@@ -1,0 +1,58 @@
+import test_tabs { css, open_tab, role }
+import ../classroom
+
+with test_tabs
+
+test "pasted scores replace the invented crowd" {
+  tab = classroom.open(worst: "Score low")
+  expect tab.count(css(".person")) == 8 and tab.is_visible("June: no peeking")
+  tab.click("Hook the worst 2")
+  expect classroom.on_stage(tab) == ["Gus", "Hal"]
+}
+
+test "a dropped file is read, and its unusable lines are named" {
+  tab = open_tab("/")
+  tab.click("Load scores")
+  tab.add_file("class.csv", "text/csv", "Name,A,B\nAl,1,2\nBo,away,3\nCy,4,5\nDi,6".bytes)
+  tab.drop_files(css(".drop-zone"), ["class.csv"])
+  expect tab.texts(css(".report p"))
+    == ["Ready: 2 people, from A to B.", "Left out, for want of two plain numbers: lines 3, 5."]
+}
+
+test "a file that isn't text is refused, until something else is tried" {
+  tab = open_tab("/")
+  tab.click("Load scores")
+  tab.add_file("class.xlsx", "application/zip", [0x50, 0x4b, 0xff, 0xfe])
+  tab.drop_files(css(".drop-zone"), ["class.xlsx"])
+  expect tab.has_text(role(:alert), "can't be read") and tab.is_disabled("Start the show")
+  tab.click("Try a made-up quiz")
+  expect tab.count(css(".alert")) == 0
+  expect tab.is_visible("Ready: 28 people, from Quiz 1 to Quiz 2.")
+}
+
+test "chosen columns outlast a mended score, and a dialog that's closed" {
+  tab = open_tab("/")
+  tab.click("Load scores")
+  tab.type("Scores", "Name,A,B,C\nAl,1,2,3\nBo,6,5,4")
+  tab.type("First round", "C")
+  expect tab.is_visible("Choose a different column for each round.")
+  expect tab.is_disabled("Start the show")
+  tab.type("First round", "A")
+  tab.type("Names", "None")
+  tab.type("Scores", "Name,A,B,C\nAl,9,2,3\nBo,6,5,4")
+  tab.click("Cancel")
+  expect tab.count(css(".person")) == 50
+
+  tab.click("Load scores")
+  tab.click("Start the show")
+  tab.type("Seats on stage", "1")
+  expect tab.texts(css(".placard text")) == ["6", "Row 3"]
+}
+
+test "a new crowd starts the show again" {
+  tab = classroom.open()
+  tab.type("Seats on stage", "3")
+  tab.click("New crowd")
+  tab.click("A village of 25")
+  expect tab.count(css(".person")) == 25 and classroom.on_stage(tab).is_empty()
+}

@@ -1,0 +1,32 @@
+import test_tabs { css }
+import ../classroom
+
+with test_tabs
+
+test "a tie is announced, and the lowest tickets go up" {
+  tab = classroom.open()
+  tab.type("Seats on stage", "2")
+  expect tab.is_visible("Nobody is tied for the last seat.")
+  tab.type("Seats on stage", "4")
+  expect tab.is_visible("A tie! 3 people on 15, and 2 seats left.")
+
+  // Each reads like "#3 Cy goes up".
+  tied = tab.texts(css(".tie li"))
+  tickets = tied.filter_map(it => it.cut(' ').0[1..].to_int())
+  expect tickets[0] < tickets[1] < tickets[2]
+  for place, line in tied {
+    expect line.ends_with("goes up") == (place < 2)
+    expect classroom.on_stage(tab).any(name => line.contains(name)) == (place < 2)
+  }
+}
+
+test "the class can keep a tie together" {
+  tab = classroom.open()
+  tab.type("Seats on stage", "3")
+  tab.click("All go up")
+  expect classroom.on_stage(tab) == ["Al", "Bo", "Cy", "Di", "Ed"]
+  expect tab.is_visible("That makes 5 on stage.")
+  tab.click("None go up")
+  expect classroom.on_stage(tab) == ["Al", "Bo"]
+  expect tab.is_visible("A tie! 3 people on 15, and 1 seat left.")
+}
