@@ -127,3 +127,35 @@ body {
 .desk > button:focus-visible { outline: 2px solid var(--gold) }
 dialog { background: #fffaf0 }
 dialog h2 { color: var(--red) }
+
+.acts { display: flex; gap: 0.4rem; margin: 0 0 0.8rem; padding: 0; border: 0; box-shadow: none; overflow: visible }
+
+.acts [role="tab"] {
+  flex: 1;
+  gap: 0.45em;
+  justify-content: center;
+  min-width: 0;
+  min-height: 2.2rem;
+  margin: 0;
+  padding: 0.2rem;
+  border: 0;
+  border-radius: var(--radius);
+  background: #ffffff14;
+  box-shadow: none;
+  color: var(--paper);
+  font-family: var(--font-heading);
+}
+
+.acts [role="tab"]:hover { background: #ffffff2b }
+.acts [role="tab"]:focus-visible { outline: 2px solid white; outline-offset: 1px }
+.acts [role="tab"][aria-selected="true"] { background: var(--gold); color: var(--ink) }
+.page [role="tabpanel"] { margin: 0; padding: 0 }
+
+.patter { color: #5b2d73; font-size: 1.08em; font-style: italic }
+.ask { padding-left: 0.7rem; border-left: 4px solid var(--blue) }
+.ask::before { content: "Ask the class: "; color: var(--blue); font-weight: 700 }
+
+@media (max-width: 40rem) {
+  .acts { gap: 0.2rem }
+  .acts [role="tab"] { flex-direction: column; gap: 0; font-size: 0.72rem }
+}

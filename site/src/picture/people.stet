@@ -4,6 +4,7 @@ import ../rules/show { Show }
 import ./axis { Axis }
 import ./figure { Figure, Placed }
 import ./plan
+import ./props { Prop }
 
 // With more than this, the hiccups would hide the people.
 const max_hiccupers = 50
@@ -26,7 +27,12 @@ pub view People(show: Show, round: Round, axis: Axis) {
         data-tip={describe(show, person)}
       >
         <Figure id={actor.id} role={actor.role} mood={actor.mood}/>
-        if actor.seat is not none { <Placard show={show} person={person}/> }
+        if actor.seat is not none {
+          <Placard show={show} person={person}/>
+          if actor.role == :patient and show.is_cure_given() {
+            <g class="award"><Prop cure={show.cure}/></g>
+          }
+        }
       </Placed>
     }
     if show.crowd.is_invented() and show.is_sealed() {

@@ -25,7 +25,8 @@ pub view Theater(show: Show, on.hook: Size) {
 
   fn grab(event: PointerEvent) {
     (x, y) = position(event)
-    if event.button != 0 or not (scenery.floor_top < y < plan.line_y + 25.0) { return }
+    if show.act() != :hook or event.button != 0 { return }
+    if not (scenery.floor_top < y < plan.line_y + 25.0) { return }
     @grabbed_x = x
 
     // A finger may only be starting to scroll.

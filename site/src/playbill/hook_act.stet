@@ -1,6 +1,6 @@
 // Act I, in which the class pulls the worst cases onto the stage.
 import ../rules/show { Show }
-import ../state
+import ./parts { Next }
 
 pub view HookAct(show: Show) {
   <h2>"Find me the worst cases!"</h2>
@@ -12,9 +12,15 @@ pub view HookAct(show: Show) {
     <strong>"Click someone, or drag across the crowd,"</strong>
     " to hook their column onto the stage, with everyone who has it worse."
   </p>
+  <p class="ask">"Why would a swindler want the hardest cases?"</p>
   <div class="buttons">
-    <button class="primary" on.click={state.play(:set_seats(show.suggested_seats()))}>
-      "Hook the worst {show.suggested_seats()}"
-    </button>
+    if show.seats == 0 {
+      <Next
+        label="Hook the worst {show.suggested_seats()}"
+        step={:set_seats(show.suggested_seats())}
+      />
+    } else {
+      <Next label="On to the cure" step={:go_to(:cure)}/>
+    }
   </div>
 }

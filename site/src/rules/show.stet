@@ -115,6 +115,8 @@ pub fn Show.second(self) -> Round { @first().other() }
 // Whether the second round is hidden from the class.
 pub fn Show.is_sealed(self) -> Bool { @scene is :hook | :cure(false) | :trial(:waiting | :tossed) }
 
+pub fn Show.is_cure_given(self) -> Bool { @scene is not (:hook | :cure(false) | :trial(:waiting)) }
+
 pub fn Show.selection(self) -> Selection { @selection_by(@first()) }
 
 // Who would be on the stage if `first` were treated as the first round.
