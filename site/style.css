@@ -71,8 +71,12 @@ body {
 .theater .ground { fill: var(--sawdust) }
 .round-title { fill: var(--ink); font-size: 19px; font-weight: 700; text-anchor: start }
 .scale-hint { fill: var(--faded-ink); font-size: 14px; text-anchor: end }
+.scale-hint.low { text-anchor: start }
+.round-title, .scale-hint { stroke: var(--sawdust); stroke-width: 5; stroke-linejoin: round; paint-order: stroke }
 .act-hook { touch-action: pan-y pinch-zoom }
 .act-hook :is(.ground, .gap, .person:not(.on-stage)) { cursor: grab }
+
+@keyframes appear { from { opacity: 0 } }
 
 .house {
   display: grid;

@@ -27,3 +27,14 @@ pub fn on_stage(tab: BrowserTab) -> List<Text> { tab.texts(css(".on-stage .name"
 
 // In the wide theater, the scores from 4 to 21 make 18 columns between margins of 26.
 pub fn x_of(score: F64) -> F64 { 26.0 + (score - 3.5) * 908.0 / 18.0 }
+
+// Each result in the playbill gives three texts: its label, its averages and its change.
+pub fn results(tab: BrowserTab) -> List<Text> { tab.texts(css(".result > *")) }
+
+// Reads back the scores at the two ends of the nth person's thread, counting from 1.
+pub fn thread(tab: BrowserTab, nth: Int) -> List<F64> {
+  ["x1", "x2"].filter_map(end => {
+    x = try tab.attribute(css(".thread:nth-child({nth})"), end)?.to_float()
+    ((x - 26.0) * 18.0 / 908.0 + 3.5).round_to(3)
+  })
+}

@@ -1,14 +1,25 @@
 // The sentences that depend on the scores.
-import ./rules/crowd { Crowd }
+import ./rules/crowd { Amount, Crowd }
+import ./rules/results
 import ./rules/show { Show }
 
 // What the sign over the stage says.
 pub fn headline(show: Show) -> Text {
+  if not show.is_sealed() and results.of_stage(show, show.first()) is some(outcome) {
+    return boast(show, outcome.gain)
+  }
+
   match show.selection().stage.size {
     0 => "Step right up! Who has it worst?"
     1 => "The worst case in town"
     count => "The {count} worst cases in town"
   }
+}
+
+fn boast(show: Show, gain: Amount) -> Text {
+  if gain <= 0 { return "No miracle today. No refunds!" }
+  direction = if show.crowd.worst == :high { "fewer" } else { "more" }
+  "A miracle! {crowd.plain(gain)} {direction} {show.crowd.unit}!"
 }
 
 pub fn scale_hint(people: Crowd) -> Text {
@@ -22,4 +33,9 @@ pub fn tie(show: Show) -> Text? {
   score = crowd.plain(show.crowd.people[example.id].score(show.first()))
   seats_left = show.seats - picked.stage.count(it => it.badness > example.badness)
   "A tie! {picked.tied.size} people on {score}, and {seats_left.with_noun("seat", "seats")} left."
+}
+
+pub fn change(gain: Amount) -> Text {
+  if gain == 0 { return "no change" }
+  "{crowd.plain(gain.abs())} {if gain > 0 { "better" } else { "worse" }}"
 }

@@ -5,7 +5,7 @@ import ./axis { Axis }
 // A figure's size at a scale of 1. Rows may overlap, as long as this much of each face shows.
 const figure_width = 27.0
 const figure_height = 52.0
-const face_height = 26.0
+const face_height = 23.0
 
 // On the stage, a figure also needs room for a placard, a name and a cure on its head.
 const seat_width = 50.0
@@ -24,11 +24,11 @@ pub data Band { top: F64, height: F64, is_hanging: Bool = false }
 
 // Returns a spot for each score. In a column, a later person is lower in the picture, so drawing
 // them in order puts each in front of the last.
-pub fn stack(scores: [Score], axis: Axis, band: Band) -> List<Spot> {
-  var columns = List.filled(axis.columns, List<Size>())
-  for id, score in scores { columns[axis.column_of(score)].push(id) }
-
-  packing = pack(columns.map(it => it.size).max() else 0, axis.column_width(), band.height)
+// They're packed just as `other_round` would be, so that the two shapes can be compared.
+pub fn stack(scores: [Score], other_round: [Score], axis: Axis, band: Band) -> List<Spot> {
+  columns = in_columns(scores, axis)
+  tallest = (columns + in_columns(other_round, axis)).map(it => it.size).max() else 0
+  packing = pack(tallest, axis.column_width(), band.height)
   var spots = List.filled(scores.size, Spot { x: 0.0, y: 0.0, scale: 0.0 })
   for column, ids in columns {
     for i, id in ids {
@@ -40,13 +40,19 @@ pub fn stack(scores: [Score], axis: Axis, band: Band) -> List<Spot> {
   spots
 }
 
+fn in_columns(scores: [Score], axis: Axis) -> List<List<Size>> {
+  var columns = List.filled(axis.columns, List<Size>())
+  for id, score in scores { columns[axis.column_of(score)].push(id) }
+  columns
+}
+
 type Packing { scale: F64, abreast: Int, row_gap: F64 }
 
 // Shrinks the figures until the tallest column fits.
 fn pack(tallest: Size, width: F64, height: F64) -> Packing {
   var scale = min(1.3, width / figure_width)
   loop {
-    abreast = (width / (figure_width * scale) - 0.2).to_int_clamped(1, max(tallest, 1))
+    abreast = (width / (figure_width * scale) - 0.35).to_int_clamped(1, max(tallest, 1))
     gaps = max(tallest.ceil_div(abreast) - 1, 1)
     row_gap = min((height - figure_height * scale) / F64(gaps), 0.8 * figure_height * scale)
     if row_gap >= face_height * scale { return Packing { scale, abreast, row_gap } }

@@ -5,7 +5,7 @@ test "a crowd of any size stays in its band and its columns, each in a spot of t
   people = invent.invent(Recipe { seed: 3, size })
   line = Axis.for_crowd(people, each(520.0, 960.0))
   scores = people.scores(:earlier)
-  spots = stack(scores, line, Band { top: 100.0, height: 140.0, is_hanging: each(false, true) })
+  spots = stack(scores, [], line, Band { top: 100.0, height: 140.0, is_hanging: each(false, true) })
   for id, spot in spots {
     expect line.column_at(spot.x) == line.column_of(scores[id])
     expect spot.y - figure_height * spot.scale > 99.99 and spot.y < 240.01

@@ -1,9 +1,11 @@
 .placard { fill: var(--ink) }
 .placard rect { fill: #fffaf0; stroke: var(--ink); stroke-width: 0.8 }
 .score { font-weight: 700 }
+.faded:not(:hover) { opacity: 0.6 }
 .award { transform: translateY(-49px) }
 
 @media (prefers-reduced-motion: no-preference) {
+  .round-later { animation: appear 0.6s 0.8s backwards }
   .award { animation: land 0.5s cubic-bezier(0.5, 0, 0.6, 1.4) }
 }
 

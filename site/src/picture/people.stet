@@ -9,7 +9,8 @@ import ./props { Prop }
 // With more than this, the hiccups would hide the people.
 const max_hiccupers = 50
 
-pub view People(show: Show, round: Round, axis: Axis) {
+// `on.point` has the person that the pointer has come to, or none when it leaves.
+pub view People(show: Show, round: Round, axis: Axis, on.point: Size?) {
   live actors = plan.actors(show, round, axis)
 
   <g class="round-{round.name}">
@@ -23,8 +24,11 @@ pub view People(show: Show, round: Round, axis: Axis) {
       <Placed
         class="person"
         class.on-stage={actor.seat is not none}
+        class.faded={actor.role == :onlooker and not show.is_sealed()}
         spot={actor.seat else actor.home}
         data-tip={describe(show, person)}
+        on.pointerenter={on.point(actor.id)}
+        on.pointerleave={on.point(none)}
       >
         <Figure id={actor.id} role={actor.role} mood={actor.mood}/>
         if actor.seat is not none {
@@ -44,7 +48,7 @@ pub view People(show: Show, round: Round, axis: Axis) {
 }
 
 view Placard(show: Show, person: Person) {
-  live text = crowd.plain(person.score(show.first()))
+  live text = show.rounds_seen().map(it => crowd.plain(person.score(it))).join("→")
   live name = short_name(person.name)
 
   <g class="placard">
@@ -59,9 +63,10 @@ fn short_name(name: Str) -> Text {
 }
 
 fn size_to_fit(text: Str, largest: F64) -> F64 {
-  min(largest, 62.0 / F64(max(text.char_count(), 1)))
+  min(largest, 56.0 / F64(max(text.char_count(), 1)))
 }
 
 fn describe(show: Show, person: Person) -> Text {
-  "{person.name}: {show.crowd.title(show.first())} {crowd.plain(person.score(show.first()))}"
+  scores = show.rounds_seen().map(it => "{show.crowd.title(it)} {crowd.plain(person.score(it))}")
+  "{person.name}: {scores.join(", ")}"
 }

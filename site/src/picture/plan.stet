@@ -1,5 +1,6 @@
 // What the theater shows in each scene, worked out as plain values for the views to draw.
-import ../rules/crowd { Round }
+import ../rules/crowd { Person, Round }
+import ../rules/results { Outcome }
 import ../rules/selection
 import ../rules/show { Show }
 import ./axis { Axis }
@@ -15,15 +16,40 @@ pub const narrow_width = 520.0
 // One person in one round. `home` is their place in the crowd, and `seat` is one on the stage.
 pub data Actor { key id: Size, role: Role, mood: Mood, home: Spot, seat: Spot? }
 
-pub const crowd_band = Band { top: 275.0, height: 290.0 }
-pub const line_y = crowd_band.top + crowd_band.height
+pub data Average { key role: Role, outcome: Outcome }
+
+// While the second round is sealed, the first has the floor to itself.
+pub const lone_line_y = 545.0
+pub const upper_line_y = 384.0
+pub const lower_line_y = 506.0
+const crowd_top = 240.0
+
+pub fn line_y(show: Show, round: Round) -> F64 {
+  if show.is_sealed() { return lone_line_y }
+  if round == show.first() { upper_line_y } else { lower_line_y }
+}
+
+// A title goes on the side of its line that the crowd doesn't.
+pub fn title_y(show: Show, round: Round) -> F64 {
+  line_y(show, round) + (if round == show.first() { 40.0 } else { -18.0 })
+}
+
+fn band(show: Show, round: Round) -> Band {
+  if round == show.first() {
+    return Band { top: crowd_top, height: line_y(show, round) - crowd_top }
+  }
+
+  Band { top: lower_line_y + 24.0, height: upper_line_y - crowd_top, is_hanging: true }
+}
 
 pub fn actors(show: Show, round: Round, axis: Axis) -> List<Actor> {
-  homes = layout.stack(show.crowd.scores(round), axis, crowd_band)
-  seats = seat_patients(show, axis.width)
+  other_round = if show.is_sealed() { [] } else { show.crowd.scores(round.other()) }
+  homes = layout.stack(show.crowd.scores(round), other_round, axis, band(show, round))
+  seats = if round == show.first() { seat_patients(show, axis.width) } else { Map<Size, Spot>() }
   cast = roles(show)
   List.filled_by(homes.size, id => {
-    Actor { id, role: cast[id], mood: mood(cast[id]), home: homes[id], seat: seats.get(id) }
+    feeling = mood(show, show.crowd.people[id], cast[id])
+    Actor { id, role: cast[id], mood: feeling, home: homes[id], seat: seats.get(id) }
   })
 }
 
@@ -35,8 +61,20 @@ pub fn roles(show: Show) -> List<Role> {
   cast
 }
 
-fn mood(role: Role) -> Mood {
-  if role == :onlooker { :calm } else { :ailing }
+fn mood(show: Show, person: Person, role: Role) -> Mood {
+  if role is :onlooker | :tied { return :calm }
+  if show.is_sealed() { return :ailing }
+  gain = show.crowd.worst.badness(person.score(show.first()) - person.score(show.second()))
+  if gain > 0 { :glad } else if gain < 0 { :glum } else { :calm }
+}
+
+// The averages of each group that the scene is about.
+pub fn averages(show: Show) -> List<Average> {
+  cast = roles(show)
+  [Role.patient, Role.untreated, Role.best].filter_map(role => {
+    ids = show.crowd.ids().filter(id => cast[id] == role)
+    Average { role, outcome: try results.outcome(show.crowd, ids, show.first()) }
+  })
 }
 
 // The wide theater leaves room on the left for the doctor.

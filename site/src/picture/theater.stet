@@ -3,8 +3,7 @@ import viewport
 import ../rules/show { Show }
 import ../words
 import ./axis { Axis }
-import ./number_line { NumberLine }
-import ./people { People }
+import ./floor { Floor }
 import ./plan
 import ./scenery
 
@@ -26,7 +25,7 @@ pub view Theater(show: Show, on.hook: Size) {
   fn grab(event: PointerEvent) {
     (x, y) = position(event)
     if show.act() != :hook or event.button != 0 { return }
-    if not (scenery.floor_top < y < plan.line_y + 25.0) { return }
+    if not (scenery.floor_top < y < plan.lone_line_y + 25.0) { return }
     @grabbed_x = x
 
     // A finger may only be starting to scroll.
@@ -61,12 +60,4 @@ pub view Theater(show: Show, on.hook: Size) {
     if not @is_narrow { <scenery.Doctor/> }
     <Floor show={show} axis={@axis}/>
   </svg>
-}
-
-view Floor(show: Show, axis: Axis) {
-  <text class="round-title" x="16" y="252">{show.crowd.title(show.first())}</text>
-  <text class="scale-hint" x={axis.width - 16.0} y="252">{words.scale_hint(show.crowd)}</text>
-  <NumberLine axis={axis} y={plan.line_y}/>
-  <scenery.Envelope title={show.crowd.title(show.second())} x={axis.width / 2.0} y={634.0}/>
-  <People show={show} round={show.first()} axis={axis}/>
 }

@@ -1,13 +1,26 @@
 // Act II, in which the patients get a useless cure, and seem to get better.
 import ../picture/props { Prop }
 import ../rules/cure { Cure }
+import ../rules/results { Outcome }
 import ../rules/show { Show }
 import ../state
-import ./parts { Next }
+import ./parts { Next, Result }
 
-pub view CureAct(show: Show) {
-  <h2>"Choose their medicine!"</h2>
+pub view CureAct(show: Show, outcome: Outcome) {
+  <h2>
+    if show.is_sealed() {
+      "Choose their medicine!"
+    } else if outcome.gain > 0 {
+      "It works! Or does it?"
+    } else {
+      "Oh dear. It flopped."
+    }
+  </h2>
   <Shelf chosen={show.cure}/>
+  if show.is_sealed() { <Pitch show={show}/> } else { <Verdict show={show} outcome={outcome}/> }
+}
+
+view Pitch(show: Show) {
   <p class="patter">"“Behold {show.cure.title}! {show.cure.boast}”"</p>
   <p>
     "Between us, it does nothing at all. The scores from {show.crowd.title(show.second())} are "
@@ -15,6 +28,17 @@ pub view CureAct(show: Show) {
   </p>
   <p class="ask">"Will the people on stage do better, worse or the same?"</p>
   <div class="buttons"><Next label="Award {show.cure.title}" step={:award_cure}/></div>
+}
+
+view Verdict(show: Show, outcome: Outcome) {
+  <Result label="The {outcome.size} on stage" role={:patient} outcome={outcome}/>
+  <p>
+    <strong>"{outcome.improved} of {outcome.size} improved."</strong>
+    " Follow their red threads from {show.crowd.title(show.first())} down to "
+    "{show.crowd.title(show.second())}."
+  </p>
+  <p class="ask">"Try another cure. Why doesn't a single number change?"</p>
+  <div class="buttons"><Next label="Now try it backward" step={:go_to(:backward)}/></div>
 }
 
 view Shelf(chosen: Cure) {

@@ -13,3 +13,57 @@ test "the chosen cure goes on each patient's head, once it's awarded" {
   tab.click("Award the Stern Duck")
   expect tab.count(css(".theater .prop")) == 2 and tab.count(css(".on-stage .prop-duck")) == 2
 }
+
+test "whichever cure is awarded, the scores and the miracle are the same" {
+  cure = each(Cure.all)
+  tab = classroom.open()
+  tab.type("Seats on stage", "5")
+  tab.click("On to the cure")
+  tab.click(cure.label)
+  tab.click("Award {cure.title}")
+  expect classroom.results(tab) == ["The 5 on stage", "average 16.8 → 13", "3.8 better"]
+  expect tab.texts(css(".average text")) == ["avg 16.8", "avg 13"]
+  expect tab.texts(css(".placard .score")).sorted() == ["15→10", "15→15", "15→9", "18→19", "21→12"]
+  expect tab.is_visible("A miracle! 3.8 fewer points!") and tab.is_visible("3 of 5 improved.")
+  expect tab.count(css(".on-stage .glad")) == 3 and tab.count(css(".on-stage .glum")) == 1
+}
+
+test "each thread joins a person's two scores, and lights up with them" {
+  tab = classroom.open()
+  tab.click("II The cure")
+  tab.click("Award the Lucky Sock")
+  expect classroom.thread(tab, 1) == [21.0, 12.0] and classroom.thread(tab, 6) == [7.0, 21.0]
+  expect tab.count(css(".thread.role-patient")) == 2
+  tab.hover(css(".on-stage", text: "18→19Bo"))
+  expect tab.count(css(".spotlit")) == 1 and tab.count(css(".spotlit:nth-child(2)")) == 1
+}
+
+test "the second round is nowhere in the picture until the cure is awarded" {
+  tab = classroom.open()
+  tab.click("II The cure")
+  expect tab.count(css(".round-later, .thread, [data-tip*=June]")) == 0
+  tab.click("Award the Lucky Sock")
+  expect tab.count(css("[data-tip='Flo: May 7, June 21']")) == 2
+}
+
+test "where low scores are worst, a rise is the miracle" {
+  tab = classroom.open(worst: "Score low")
+  tab.click("II The cure")
+  tab.click("Award the Lucky Sock")
+  expect tab.is_visible("A miracle! 3.5 more points!")
+}
+
+test "no miracle is claimed when the patients get worse" {
+  tab = classroom.open("9,12\n8,8\n1,1")
+  tab.click("II The cure")
+  tab.click("Award the Lucky Sock")
+  expect tab.is_visible("No miracle today. No refunds!")
+  expect classroom.results(tab)[2] == "1.5 worse"
+}
+
+test "there's no cure to award on an empty stage" {
+  tab = classroom.open()
+  tab.click("II The cure")
+  tab.type("Seats on stage", "0")
+  expect tab.is_visible("We need more patients!") and tab.count(css("#next")) == 0
+}

@@ -1,13 +1,19 @@
 // The sheet beside the theater, which tells the story and has the controls.
+import ../rules/results
 import ../rules/show { Show }
 import ./cure_act { CureAct }
 import ./hook_act { HookAct }
+import ./parts
 import ./seats { Seats }
 
 pub view Playbill(show: Show) {
   <div class="playbill">
     <section class="story">
-      if show.act() == :hook { <HookAct show={show}/> } else { <CureAct show={show}/> }
+      match (show.act(), results.of_stage(show, :earlier)) {
+        (:hook, _) => <HookAct show={show}/>
+        (_, none) => <parts.TooFew needed="someone"/>
+        (_, some(outcome)) => <CureAct show={show} outcome={outcome}/>
+      }
     </section>
     <Seats show={show}/>
   </div>

@@ -39,6 +39,9 @@ pub fn Person.score(self, round: Round) -> Score {
   if round == :earlier { @earlier } else { @later }
 }
 
+// A person's id is their place in the list.
+pub fn Crowd.ids(self) -> List<Size> { List.filled_by(@people.size, id => id) }
+
 pub fn Crowd.scores(self, round: Round) -> List<Score> { @people.map(it => it.score(round)) }
 
 pub fn Crowd.title(self, round: Round) -> Str {

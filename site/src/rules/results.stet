@@ -46,9 +46,7 @@ pub fn of_stage(show: Show, first: Round) -> Outcome? {
   outcome(show.crowd, selection.ids(show.selection_by(first).stage), first)
 }
 
-pub fn of_everyone(show: Show) -> Outcome? {
-  outcome(show.crowd, List.filled_by(show.crowd.people.size, id => id), show.first())
-}
+pub fn of_everyone(show: Show) -> Outcome? { outcome(show.crowd, show.crowd.ids(), show.first()) }
 
 // Returns none if either group is empty.
 pub fn compare(show: Show, groups: Groups) -> Comparison? {

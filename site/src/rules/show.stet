@@ -115,6 +115,10 @@ pub fn Show.second(self) -> Round { @first().other() }
 // Whether the second round is hidden from the class.
 pub fn Show.is_sealed(self) -> Bool { @scene is :hook | :cure(false) | :trial(:waiting | :tossed) }
 
+pub fn Show.rounds_seen(self) -> List<Round> {
+  if @is_sealed() { [@first()] } else { [@first(), @second()] }
+}
+
 pub fn Show.is_cure_given(self) -> Bool { @scene is not (:hook | :cure(false) | :trial(:waiting)) }
 
 pub fn Show.selection(self) -> Selection { @selection_by(@first()) }

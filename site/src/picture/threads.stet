@@ -1,0 +1,70 @@
+// A thread from each person's first score to their second, and a rope for each group's average.
+import ../rules/crowd
+import ../rules/show { Show }
+import ./axis { Axis }
+import ./plan { Average }
+
+const top = plan.upper_line_y
+const bottom = plan.lower_line_y
+
+// `spotlit` is the person under the pointer.
+pub view Threads(show: Show, axis: Axis, spotlit: Size?) {
+  live roles = plan.roles(show)
+
+  <g class="threads">
+    for id, person in show.crowd.people key id {
+      role = @roles.get(id) else continue
+      <line
+        class="thread role-{role.name}"
+        class.spotlit={spotlit == id}
+        x1={axis.x(person.score(show.first()))}
+        y1={top}
+        x2={axis.x(person.score(show.second()))}
+        y2={bottom}
+        pathLength="1"
+      />
+    }
+  </g>
+}
+
+pub view Averages(show: Show, axis: Axis) {
+  live averages = plan.averages(show)
+  live befores = tags(@averages.map(it => it.outcome.before), axis)
+  live afters = tags(@averages.map(it => it.outcome.after), axis)
+
+  for i, average in @averages {
+    <g class="average role-{average.role.name}">
+      <Rope average={average} axis={axis}/>
+      <Label tag={@befores[i]} y={top + 15.0}/>
+      <Label tag={@afters[i]} y={bottom - 15.0}/>
+    </g>
+  }
+}
+
+view Rope(average: Average, axis: Axis) {
+  live path = "M{axis.x(average.outcome.before)} {top}L{axis.x(average.outcome.after)} {bottom}"
+
+  <path class="rope-edge" d={@path}/>
+  <path class="rope" d={@path}/>
+}
+
+data Tag { text: Text, x: F64, width: F64 }
+
+// Each tag is centered on its average, unless two would overlap. Then both step aside.
+fn tags(averages: [crowd.Amount], axis: Axis) -> List<Tag> {
+  var placed = averages.map(average => {
+    text = "avg {crowd.plain(average)}"
+    width = 14.0 + 8.6 * F64(text.size)
+    Tag { text, x: axis.x(average).clamp(width / 2.0, axis.width - width / 2.0), width }
+  })
+
+  [a, b] = placed else return placed
+  overlap = max((a.width + b.width) / 2.0 + 8.0 - (a.x - b.x).abs(), 0.0)
+  shift = if a.x <= b.x { overlap / 2.0 } else { -overlap / 2.0 }
+  [Tag { ..a, x: a.x - shift }, Tag { ..b, x: b.x + shift }]
+}
+
+view Label(tag: Tag, y: F64) {
+  <rect x={tag.x - tag.width / 2.0} y={y - 11.0} width={tag.width} height="22" rx="11"/>
+  <text x={tag.x} y={y}>{tag.text}</text>
+}
