@@ -19,7 +19,8 @@ pub fn headline(show: Show) -> Text {
 fn boast(show: Show, gain: Amount) -> Text {
   if gain <= 0 { return "No miracle today. No refunds!" }
   direction = if show.crowd.worst == :high { "fewer" } else { "more" }
-  "A miracle! {crowd.plain(gain)} {direction} {show.crowd.unit}!"
+  cry = if show.first() == :later { "It cures the past!" } else { "A miracle!" }
+  "{cry} {crowd.plain(gain)} {direction} {show.crowd.unit}!"
 }
 
 pub fn scale_hint(people: Crowd) -> Text {

@@ -7,17 +7,16 @@ import ../rules/show { Step }
 import ../state
 import ../words
 
-// The main button, which moves the story on. The next one is often in another act, so the focus is
-// handed to it, and a presenter can go through the whole show with one key.
+// A step often replaces the button that took it. The focus goes to the new main button, so that a
+// presenter can go through the whole show with one key.
+pub fn advance(step: Step) {
+  state.play(step)
+  Window.focus("next")
+}
+
+// The main button, which moves the story on.
 pub view Next(label: Str, step: Step) {
-  <button
-    id="next"
-    class="primary"
-    on.click={
-      state.play(step)
-      Window.focus("next")
-    }
-  >
+  <button id="next" class="primary" on.click={advance(step)}>
     {label}
     if step is :go_to(_) { <Icon name={icons.arrow_right}/> }
   </button>

@@ -1,6 +1,7 @@
 // The sheet beside the theater, which tells the story and has the controls.
 import ../rules/results
 import ../rules/show { Show }
+import ./backward_act { BackwardAct }
 import ./cure_act { CureAct }
 import ./hook_act { HookAct }
 import ./parts
@@ -11,6 +12,7 @@ pub view Playbill(show: Show) {
     <section class="story">
       match (show.act(), results.of_stage(show, :earlier)) {
         (:hook, _) => <HookAct show={show}/>
+        (:backward, _) => <BackwardAct show={show}/>
         (_, none) => <parts.TooFew needed="someone"/>
         (_, some(outcome)) => <CureAct show={show} outcome={outcome}/>
       }
