@@ -113,6 +113,7 @@ body {
 
 .buttons { display: flex; flex-wrap: wrap; gap: 0.5rem; margin-top: auto }
 .buttons button { flex: auto; min-height: 2.6em; font-size: 1em }
+.buttons .slider { width: 100% }
 .buttons .primary { font-weight: 700 }
 
 .slider { display: grid; grid-template-columns: auto 1fr 2.6em; gap: 0.6rem; align-items: center; font-size: 1em }

@@ -1,14 +1,29 @@
 // The show that's on, and the only ways to change it.
 import ./rules/crowd { Crowd }
-import ./rules/invent { Headcount, Recipe }
+import ./rules/invent { Headcount, Percent, Recipe }
 import ./rules/show { Show, Step }
 
-pub var current = Show(invent.invent(Recipe { seed: new_seed() }), new_seed())
+var last_recipe = Recipe { seed: new_seed() }
+
+pub var current = Show(invent.invent(@last_recipe), new_seed())
+
+// How the crowd was invented, or none if a teacher loaded it.
+pub live recipe: Recipe? = if @current.crowd.is_invented() { @last_recipe } else { none }
 
 pub fn play(step: Step) { @current.apply(step) }
 
-pub fn invent_crowd(size: Headcount) { load(invent.invent(Recipe { seed: new_seed(), size })) }
-
 pub fn load(take people: Crowd) { @current = Show(people, new_seed()) }
+
+pub fn invent_crowd(size: Headcount) {
+  @last_recipe = Recipe { seed: new_seed(), size }
+  load(invent.invent(@last_recipe))
+}
+
+// Invents both rounds again, for the same people. A teacher's own scores are never touched.
+pub fn set_luck(luck: Percent) {
+  if @recipe is none { return }
+  @last_recipe.luck = luck
+  @current = @current.with_crowd(invent.invent(@last_recipe))
+}
 
 fn new_seed() -> Int { Random.below(1 << 50) }

@@ -58,6 +58,10 @@ pub fn roles(show: Show) -> List<Role> {
   var cast = List.filled(show.crowd.people.size, Role.onlooker)
   for person in picked.tied { cast[person.id] = :tied }
   for person in picked.stage { cast[person.id] = :patient }
+  if show.act() == :trick {
+    for id in results.best_cases(show) { cast[id] = :best }
+  }
+
   cast
 }
 

@@ -6,6 +6,7 @@ import ./cure_act { CureAct }
 import ./hook_act { HookAct }
 import ./parts
 import ./seats { Seats }
+import ./trick_act { TrickAct }
 
 pub view Playbill(show: Show) {
   <div class="playbill">
@@ -14,6 +15,7 @@ pub view Playbill(show: Show) {
         (:hook, _) => <HookAct show={show}/>
         (:backward, _) => <BackwardAct show={show}/>
         (_, none) => <parts.TooFew needed="someone"/>
+        (:trick, some(outcome)) => <TrickAct show={show} outcome={outcome}/>
         (_, some(outcome)) => <CureAct show={show} outcome={outcome}/>
       }
     </section>

@@ -1,6 +1,6 @@
 // The averages that the show quotes.
 import ./crowd { Amount, Crowd, Round }
-import ./selection
+import ./selection { Candidate }
 import ./show { Show }
 import ./trial { Groups }
 
@@ -27,12 +27,12 @@ pub fn places(crowd: Crowd) -> Size {
 // An average is rounded before anything is worked out from it, so that the sums on the screen come
 // out right for a student who checks them.
 fn average(amounts: [Amount], places: Size) -> Amount? {
+  if amounts.is_empty() { return none }
   amounts.sum().div_to_places(amounts.size, places, :half_up)
 }
 
 // Returns none for a group with nobody in it.
 pub fn outcome(crowd: Crowd, ids: [Size], first: Round) -> Outcome? {
-  if ids.is_empty() { return none }
   (firsts, seconds) = (crowd.scores(first), crowd.scores(first.other()))
   decimals = places(crowd)
   before = try average(ids.map(id => firsts[id]), decimals)
@@ -47,6 +47,22 @@ pub fn of_stage(show: Show, first: Round) -> Outcome? {
 }
 
 pub fn of_everyone(show: Show) -> Outcome? { outcome(show.crowd, show.crowd.ids(), show.first()) }
+
+// The stage's mirror image: as many of the best cases left in the crowd, and any who tie with them.
+pub fn best_cases(show: Show) -> List<Size> {
+  picked = show.selection()
+  mirrored = picked.rest.map(it => Candidate { ..it, badness: -it.badness })
+  seats = min(picked.stage.size, mirrored.size)
+  selection.ids(selection.pick_worst(mirrored, seats, :all_up).stage)
+}
+
+pub fn of_best(show: Show) -> Outcome? { outcome(show.crowd, best_cases(show), show.first()) }
+
+// What the people on the stage would average without luck, if that's known.
+pub fn usual_on_stage(show: Show) -> Amount? {
+  usuals = show.selection().stage.filter_map(it => show.crowd.people[it.id].usual)
+  average(usuals, places(show.crowd))
+}
 
 // Returns none if either group is empty.
 pub fn compare(show: Show, groups: Groups) -> Comparison? {

@@ -28,3 +28,23 @@ test "scores that lie close together get more decimal places" {
   expect places(samples.crowd_of([(0.21, 0.25), (0.4, 0.3)])) == 3
   expect places(samples.crowd_of([(3, 3), (3, 3)])) == 1
 }
+
+test "the best cases include all who tie, but nobody from the stage" {
+  var show = Show(samples.crowd_of([(9, 0), (1, 0), (5, 0), (1, 0)]), 1)
+  show.apply(:set_seats(1))
+  expect best_cases(show).sorted() == [1, 3]
+  show.apply(:set_seats(3))
+  expect best_cases(show).size == 1
+}
+
+test "the usual average is that of the people on stage" {
+  var people = samples.six()
+  for id in people.ids() {
+    people.people[id].usual = if id == 0 { 16 } else { 11 }
+  }
+
+  var show = Show(people, 1)
+  expect usual_on_stage(show) is none
+  show.apply(:set_seats(2))
+  expect usual_on_stage(show) == 13.5
+}

@@ -48,6 +48,11 @@ pub type Show {
 
 pub fn Show.new(take crowd: Crowd, seed: Int) -> Show { Show { crowd, seed } }
 
+// The same show at the same point, about other scores.
+pub fn Show.with_crowd(self, take people: Crowd) -> Show {
+  Show { ..self, seats: min(@seats, people.people.size), crowd: people }
+}
+
 // A step that doesn't belong in this scene does nothing.
 pub fn Show.apply(edit self, step: Step) {
   // Nothing that happens in the show alters a score, least of all a cure.
