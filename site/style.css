@@ -69,6 +69,7 @@ body {
 
 .theater text { dominant-baseline: central }
 .theater .ground { fill: var(--sawdust) }
+.divider { stroke: var(--paper); stroke-width: 3; stroke-dasharray: 9 7 }
 .round-title { fill: var(--ink); font-size: 19px; font-weight: 700; text-anchor: start }
 .scale-hint { fill: var(--faded-ink); font-size: 14px; text-anchor: end }
 .scale-hint.low { text-anchor: start }

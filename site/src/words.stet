@@ -6,6 +6,7 @@ import ./rules/show { Show }
 // What the sign over the stage says.
 pub fn headline(show: Show) -> Text {
   if show.act() == :trick { return "The secret ingredient: picking the worst" }
+  if show.act() == :trial { return "On trial: {show.cure.title}" }
   if not show.is_sealed() and results.of_stage(show, show.first()) is some(outcome) {
     return boast(show, outcome.gain)
   }

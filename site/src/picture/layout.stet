@@ -11,6 +11,7 @@ const face_height = 23.0
 const seat_width = 50.0
 const seat_height = 90.0
 const name_height = 13.0
+const aisle_width = 44.0
 
 // `x` and `y` are where the feet are.
 pub data Spot { x: F64, y: F64, scale: F64 }
@@ -18,6 +19,11 @@ pub data Spot { x: F64, y: F64, scale: F64 }
 pub data Area { left: F64, top: F64, width: F64, height: F64 }
 
 pub fn Area.center(self) -> F64 { @left + @width / 2.0 }
+
+pub fn Area.halves(self) -> (Area, Area) {
+  width = (@width - aisle_width) / 2.0
+  (Area { ..self, width }, Area { ..self, left: @left + width + aisle_width, width })
+}
 
 // A crowd piles up from the bottom of its band of the picture, or hangs down from the top.
 pub data Band { top: F64, height: F64, is_hanging: Bool = false }

@@ -58,7 +58,9 @@ pub fn roles(show: Show) -> List<Role> {
   var cast = List.filled(show.crowd.people.size, Role.onlooker)
   for person in picked.tied { cast[person.id] = :tied }
   for person in picked.stage { cast[person.id] = :patient }
-  if show.act() == :trick {
+  if show.groups() is some(groups) {
+    for id in groups.untreated { cast[id] = :untreated }
+  } else if show.act() == :trick {
     for id in results.best_cases(show) { cast[id] = :best }
   }
 
@@ -87,8 +89,15 @@ pub fn stage_area(width: F64) -> Area {
   Area { left, top: 66.0, width: width - left - right, height: 144.0 }
 }
 
+// In a trial, the treated stand on the left and the untreated on the right.
 fn seat_patients(show: Show, width: F64) -> Map<Size, Spot> {
-  Map.of(seat_group(selection.ids(show.selection().stage), stage_area(width)), it => it)
+  (left, right) = stage_area(width).halves()
+  seated = match show.groups() {
+    some(groups) => seat_group(groups.treated, left) + seat_group(groups.untreated, right)
+    none => seat_group(selection.ids(show.selection().stage), stage_area(width))
+  }
+
+  Map.of(seated, it => it)
 }
 
 fn seat_group(ids: [Size], area: Area) -> List<(Size, Spot)> {

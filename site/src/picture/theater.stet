@@ -4,6 +4,7 @@ import ../rules/show { Show }
 import ../words
 import ./axis { Axis }
 import ./floor { Floor }
+import ./layout { Area }
 import ./plan
 import ./scenery
 
@@ -15,7 +16,6 @@ pub view Theater(show: Show, on.hook: Size) {
   live is_narrow = viewport.width < 640
   live width = if @is_narrow { plan.narrow_width } else { plan.full_width }
   live axis = Axis.for_crowd(show.crowd, @width)
-  live stage = plan.stage_area(@width)
 
   // An event gives pixels on the screen, and the picture may be drawn at any size.
   fn position(event: PointerEvent) -> (F64, F64) {
@@ -44,7 +44,7 @@ pub view Theater(show: Show, on.hook: Size) {
     class="theater act-{show.act().name}"
     viewBox="0 0 {@width} {plan.height}"
     role="img"
-    aria-label="The theater. Its sign says: {words.headline(show)}"
+    aria-label="The theater. {words.headline(show)}"
     on.pointerdown={grab(event)}
     on.pointermove={if not event.touch or event.dx.abs() > event.dy.abs() { pull(event) }}
     on.pointerup={
@@ -55,9 +55,25 @@ pub view Theater(show: Show, on.hook: Size) {
   >
     <rect class="ground" width={@width} height={plan.height}/>
     <scenery.Stage width={@width}/>
-    <scenery.Sign text={words.headline(show)} x={@stage.center()} room={@stage.width - 50.0}/>
     <scenery.Curtains width={@width}/>
+    <Signs show={show} stage={plan.stage_area(@width)}/>
     if not @is_narrow { <scenery.Doctor/> }
     <Floor show={show} axis={@axis}/>
   </svg>
+}
+
+view Signs(show: Show, stage: Area) {
+  if show.groups() is none {
+    <scenery.Sign text={words.headline(show)} x={stage.center()} room={stage.width - 50.0}/>
+  } else {
+    (left, right) = stage.halves()
+    <path class="divider" d="M{stage.center()} 0V212"/>
+    <scenery.Sign text="Given {show.cure.title}" x={left.center()} room={left.width}/>
+    <scenery.Sign
+      class="role-untreated"
+      text="Given nothing"
+      x={right.center()}
+      room={right.width}
+    />
+  }
 }

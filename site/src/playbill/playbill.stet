@@ -6,6 +6,7 @@ import ./cure_act { CureAct }
 import ./hook_act { HookAct }
 import ./parts
 import ./seats { Seats }
+import ./trial_act { TrialAct }
 import ./trick_act { TrickAct }
 
 pub view Playbill(show: Show) {
@@ -14,9 +15,10 @@ pub view Playbill(show: Show) {
       match (show.act(), results.of_stage(show, :earlier)) {
         (:hook, _) => <HookAct show={show}/>
         (:backward, _) => <BackwardAct show={show}/>
+        (:trial, _) => <TrialAct show={show}/>
         (_, none) => <parts.TooFew needed="someone"/>
         (:trick, some(outcome)) => <TrickAct show={show} outcome={outcome}/>
-        (_, some(outcome)) => <CureAct show={show} outcome={outcome}/>
+        (:cure, some(outcome)) => <CureAct show={show} outcome={outcome}/>
       }
     </section>
     <Seats show={show}/>

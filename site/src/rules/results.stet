@@ -64,6 +64,8 @@ pub fn usual_on_stage(show: Show) -> Amount? {
   average(usuals, places(show.crowd))
 }
 
+pub fn of_trial(show: Show) -> Comparison? { compare(show, try show.groups()) }
+
 // Returns none if either group is empty.
 pub fn compare(show: Show, groups: Groups) -> Comparison? {
   Comparison {
