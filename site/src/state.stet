@@ -3,6 +3,8 @@ import ./rules/crowd { Crowd }
 import ./rules/invent { Headcount, Percent, Recipe }
 import ./rules/show { Show, Step }
 
+pub const city_size = 200
+
 var last_recipe = Recipe { seed: new_seed() }
 
 pub var current = Show(invent.invent(@last_recipe), new_seed())
@@ -12,7 +14,12 @@ pub live recipe: Recipe? = if @current.crowd.is_invented() { @last_recipe } else
 
 pub fn play(step: Step) { @current.apply(step) }
 
-pub fn load(take people: Crowd) { @current = Show(people, new_seed()) }
+// Starts the show again, but keeps the class's favorite cure.
+pub fn load(take people: Crowd) {
+  cure = @current.cure
+  @current = Show(people, new_seed())
+  play(:choose(cure))
+}
 
 pub fn invent_crowd(size: Headcount) {
   @last_recipe = Recipe { seed: new_seed(), size }

@@ -12,7 +12,9 @@ pub view Desk() {
       view label() { <Icon name={icons.dices}/>"New crowd" }
       <menus.MenuItem on.click={state.invent_crowd(25)}>"A village of 25"</menus.MenuItem>
       <menus.MenuItem on.click={state.invent_crowd(50)}>"A town of 50"</menus.MenuItem>
-      <menus.MenuItem on.click={state.invent_crowd(200)}>"A city of 200"</menus.MenuItem>
+      <menus.MenuItem on.click={state.invent_crowd(state.city_size)}>
+        "A city of {state.city_size}"
+      </menus.MenuItem>
     </menus.Menu>
     <button on.click={@is_loading = true}><Icon name={icons.upload}/>"Load scores"</button>
   </div>

@@ -1,5 +1,5 @@
 // Where everyone stands: in columns along a number line, or in rows on the stage.
-import ../rules/crowd { Score }
+import ../rules/crowd { Amount }
 import ./axis { Axis }
 
 // A figure's size at a scale of 1. Rows may overlap, as long as this much of each face shows.
@@ -31,7 +31,7 @@ pub data Band { top: F64, height: F64, is_hanging: Bool = false }
 // Returns a spot for each score. In a column, a later person is lower in the picture, so drawing
 // them in order puts each in front of the last.
 // They're packed just as `other_round` would be, so that the two shapes can be compared.
-pub fn stack(scores: [Score], other_round: [Score], axis: Axis, band: Band) -> List<Spot> {
+pub fn stack(scores: [Amount], other_round: [Amount], axis: Axis, band: Band) -> List<Spot> {
   columns = in_columns(scores, axis)
   tallest = (columns + in_columns(other_round, axis)).map(it => it.size).max() else 0
   packing = pack(tallest, axis.column_width(), band.height)
@@ -46,7 +46,7 @@ pub fn stack(scores: [Score], other_round: [Score], axis: Axis, band: Band) -> L
   spots
 }
 
-fn in_columns(scores: [Score], axis: Axis) -> List<List<Size>> {
+fn in_columns(scores: [Amount], axis: Axis) -> List<List<Size>> {
   var columns = List.filled(axis.columns, List<Size>())
   for id, score in scores { columns[axis.column_of(score)].push(id) }
   columns

@@ -3,7 +3,7 @@ import ../rules/crowd { Person, Round }
 import ../rules/show { Show }
 import ./axis { Axis }
 import ./figure { Figure, Placed }
-import ./plan
+import ./plan { Actor }
 import ./props { Prop }
 
 // With more than this, the hiccups would hide the people.
@@ -20,24 +20,12 @@ pub view People(show: Show, round: Round, axis: Axis, on.point: Size?) {
       }
     }
     for actor in @actors {
-      person = show.crowd.people.get(actor.id) else continue
-      <Placed
-        class="person"
-        class.on-stage={actor.seat is not none}
-        class.faded={actor.role == :onlooker and not show.is_sealed()}
-        spot={actor.seat else actor.home}
-        data-tip={describe(show, person)}
+      <Performer
+        show={show}
+        actor={actor}
         on.pointerenter={on.point(actor.id)}
         on.pointerleave={on.point(none)}
-      >
-        <Figure id={actor.id} role={actor.role} mood={actor.mood}/>
-        if actor.seat is not none {
-          <Placard show={show} person={person}/>
-          if actor.role == :patient and show.is_cure_given() {
-            <g class="award"><Prop cure={show.cure}/></g>
-          }
-        }
-      </Placed>
+      />
     }
     if show.crowd.is_invented() and show.is_sealed() {
       for actor in @actors[..min(@actors.size, max_hiccupers)] {
@@ -45,6 +33,33 @@ pub view People(show: Show, round: Round, axis: Axis, on.point: Size?) {
       }
     }
   </g>
+}
+
+// Just the people on the stage, for when the floor is needed for something else.
+pub view Patients(show: Show, axis: Axis) {
+  for actor in plan.actors(show, show.first(), axis) {
+    if actor.seat is not none { <Performer show={show} actor={actor}/> }
+  }
+}
+
+view Performer(show: Show, actor: Actor, ...Placed) {
+  person = show.crowd.people.get(actor.id) else return
+  <Placed
+    class="person"
+    class.on-stage={actor.seat is not none}
+    class.faded={actor.role == :onlooker and not show.is_sealed()}
+    spot={actor.seat else actor.home}
+    data-tip={describe(show, person)}
+    ...
+  >
+    <Figure id={actor.id} role={actor.role} mood={actor.mood}/>
+    if actor.seat is not none {
+      <Placard show={show} person={person}/>
+      if actor.role == :patient and show.is_cure_given() {
+        <g class="award"><Prop cure={show.cure}/></g>
+      }
+    }
+  </Placed>
 }
 
 view Placard(show: Show, person: Person) {

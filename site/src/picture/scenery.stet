@@ -38,8 +38,8 @@ view Drape() {
 }
 
 // The proprietor, who has one hand on his hook and holds up a bottle with the other.
-pub view Doctor() {
-  <g class="doctor" transform="translate(104 204)">
+pub view Doctor(is_leaving: Bool) {
+  <g class="doctor" class.leaving={is_leaving}>
     <path class="hook" d="M-36 0V-112A11 11 0 1 0-58-112"/>
     <path class="limbs" d="M-8-34V-3H-18M8-34V-3H18"/>
     <path class="sleeves" d="M-14-72L-26-56L-35-62M14-72L31-68L40-84"/>

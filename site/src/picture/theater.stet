@@ -3,8 +3,10 @@ import viewport
 import ../rules/show { Show }
 import ../words
 import ./axis { Axis }
+import ./coin_pile { CoinPile }
 import ./floor { Floor }
 import ./layout { Area }
+import ./people
 import ./plan
 import ./scenery
 
@@ -15,6 +17,7 @@ pub view Theater(show: Show, on.hook: Size) {
 
   live is_narrow = viewport.width < 640
   live width = if @is_narrow { plan.narrow_width } else { plan.full_width }
+  live is_finale = show.scene == :trial(:repeated)
   live axis = Axis.for_crowd(show.crowd, @width)
 
   // An event gives pixels on the screen, and the picture may be drawn at any size.
@@ -57,8 +60,13 @@ pub view Theater(show: Show, on.hook: Size) {
     <scenery.Stage width={@width}/>
     <scenery.Curtains width={@width}/>
     <Signs show={show} stage={plan.stage_area(@width)}/>
-    if not @is_narrow { <scenery.Doctor/> }
-    <Floor show={show} axis={@axis}/>
+    if not @is_narrow { <scenery.Doctor is_leaving={@is_finale}/> }
+    if @is_finale {
+      <people.Patients show={show} axis={@axis}/>
+      <CoinPile show={show} width={@width}/>
+    } else {
+      <Floor show={show} axis={@axis}/>
+    }
   </svg>
 }
 

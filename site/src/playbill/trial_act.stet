@@ -2,6 +2,7 @@
 import ../rules/crowd
 import ../rules/results { Comparison }
 import ../rules/show { Show }
+import ../state
 import ./parts { Next, Result }
 
 pub view TrialAct(show: Show) {
@@ -15,6 +16,7 @@ pub view TrialAct(show: Show) {
   match results.of_trial(show) {
     none => <Plan show={show} patients={@patients}/>
     some(comparison) if show.is_sealed() => <Tossed show={show} comparison={comparison}/>
+    some(_) if show.scene == :trial(:repeated) => <Finale show={show}/>
     some(comparison) => <Opened show={show} comparison={comparison}/>
   }
 }
@@ -71,7 +73,36 @@ view Opened(show: Show, comparison: Comparison) {
   <p class="ask">"How big a gap could the coins make by themselves?"</p>
   <div class="buttons">
     <button on.click={parts.advance(:toss_coins)}>"Toss again"</button>
+    <Next label="Run {results.repeats} trials" step={:repeat_trial}/>
   </div>
+}
+
+view Finale(show: Show) {
+  live gaps = results.repeat_trial(show)
+
+  <h2>"The doctor is leaving town"</h2>
+  <p>"Each coin is one more split of the same people. The dark one is yours. The cure did:"</p>
+  <dl class="tally">
+    <div><dt>"Worse"</dt><dd>"{@gaps.count(it => it < 0)}"</dd></div>
+    <div><dt>"The same"</dt><dd>"{@gaps.count(it => it == 0)}"</dd></div>
+    <div><dt>"Better"</dt><dd>"{@gaps.count(it => it > 0)}"</dd></div>
+  </dl>
+  <p>"Chance alone made all of these gaps. A real medicine has to stand out from the pile."</p>
+  <p class="ask">
+    "Speed cameras go up where crashes were worst, and crashes fall. How would you test them fairly?"
+  </p>
+  <div class="buttons">
+    if show.crowd.is_invented() and show.crowd.people.size < state.city_size {
+      <button on.click={try_a_city()}>"Try a bigger trial"</button>
+    }
+    <Next label="Toss again" step={:toss_coins}/>
+  </div>
+}
+
+// With more people in each group, chance makes smaller gaps.
+fn try_a_city() {
+  state.invent_crowd(state.city_size)
+  parts.advance(:go_to(:trial))
 }
 
 fn standing(advantage: crowd.Amount) -> Text {

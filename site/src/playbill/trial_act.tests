@@ -1,4 +1,4 @@
-import test_tabs { BrowserTab, css }
+import test_tabs { BrowserTab, css, open_tab }
 import ../classroom
 
 with test_tabs
@@ -55,4 +55,28 @@ test "changing the stage after the result calls the trial off" {
   expect tab.is_visible("Toss the coins") and tab.is_visible("June: no peeking")
   tab.type("Seats on stage", "1")
   expect tab.is_visible("We need more patients!")
+}
+
+test "200 trials fall on both sides of no effect, as the tally says" {
+  tab = tossed(classroom.scores, "2")
+  tab.click("Open the envelope")
+  is_ahead = tab.is_visible("The cure is 10 ahead.")
+  tab.click("Run 200 trials")
+  tally = tab.texts(css(".tally dd")).filter_map(it => it.to_int())
+  expect tally
+    == [tab.count(css(".coin[data-tip='-10']")), 0, tab.count(css(".coin[data-tip='10']"))]
+  expect tally.sum() == 200 and 70 < tally[0] < 130
+  expect tab.attribute(css(".coin.own"), "data-tip") == (if is_ahead { "10" } else { "-10" })
+  expect tab.is_visible("The doctor claimed 4") and not tab.is_visible("Try a bigger trial")
+}
+
+test "a bigger trial tests the same cure on a city" {
+  tab = open_tab("/")
+  for label in ["II The cure", "Duck", "V A fair test", "Toss the coins", "Open the envelope"] {
+    tab.click(label)
+  }
+
+  tab.click("Run 200 trials")
+  tab.click("Try a bigger trial")
+  expect tab.count(css(".person")) == 200 and tab.is_visible("On trial: the Stern Duck")
 }

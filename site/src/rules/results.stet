@@ -4,6 +4,8 @@ import ./selection { Candidate }
 import ./show { Show }
 import ./trial { Groups }
 
+pub const repeats = 200
+
 // How a group did. `gain` is how far its average moved away from the worst end of the scale.
 pub data Outcome { size: Size, before: Amount, after: Amount, gain: Amount, improved: Size }
 
@@ -72,4 +74,10 @@ pub fn compare(show: Show, groups: Groups) -> Comparison? {
     treated: try outcome(show.crowd, groups.treated, show.first()),
     untreated: try outcome(show.crowd, groups.untreated, show.first()),
   }
+}
+
+// The cure's advantage in each of many trials on the same people. The class's own trial is first.
+pub fn repeat_trial(show: Show) -> List<Amount> {
+  splits = List.filled_by(repeats, toss => show.groups_after(toss))
+  splits.filter_map(groups => compare(show, groups)?.advantage())
 }

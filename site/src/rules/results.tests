@@ -1,4 +1,5 @@
 import ./samples
+import ./show { Step }
 
 test "a fall is a gain where high scores are worst" {
   expect outcome(samples.six(), [0, 2, 4], :earlier)
@@ -47,4 +48,13 @@ test "the usual average is that of the people on stage" {
   expect usual_on_stage(show) is none
   show.apply(:set_seats(2))
   expect usual_on_stage(show) == 13.5
+}
+
+test "repeated trials begin with the class's own, and reach each gap that the pairs allow" {
+  // The pairs gain 8 and 2, and then 3 and 1, so the gap is (±6 ± 2) / 2.
+  var show = Show(samples.crowd_of([(20, 12), (10, 7), (19, 17), (9, 8), (1, 50)]), each(1..4))
+  for step in [Step.set_seats(4), Step.go_to(:trial), Step.toss_coins] { show.apply(step) }
+  gaps = repeat_trial(show)
+  expect gaps.size == 200 and gaps[0] == of_trial(show)?.advantage()
+  expect Set.of(gaps) == Set<Amount>.of([-4, -2, 2, 4])
 }
