@@ -1,11 +1,13 @@
-// The teacher's buttons, for choosing whose scores the show uses.
+// The teacher's buttons, for choosing whose scores the show uses, and for looking them up.
 import icons { Icon }
 import widgets/menus
 import ../state
+import ./ledger { Ledger }
 import ./loader { Loader }
 
 pub view Desk() {
   var is_loading = false
+  var shows_ledger = false
 
   <div class="desk">
     <menus.Menu>
@@ -17,6 +19,10 @@ pub view Desk() {
       </menus.MenuItem>
     </menus.Menu>
     <button on.click={@is_loading = true}><Icon name={icons.upload}/>"Load scores"</button>
+    <button on.click={@shows_ledger = true}><Icon name={icons.book_open}/>"Ledger"</button>
   </div>
+  if @shows_ledger {
+    <Ledger show={state.current} on.close={@shows_ledger = false}/>
+  }
   if @is_loading { <Loader on.close={@is_loading = false}/> }
 }

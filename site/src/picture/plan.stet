@@ -1,5 +1,5 @@
 // What the theater shows in each scene, worked out as plain values for the views to draw.
-import ../rules/crowd { Person, Round }
+import ../rules/crowd { Round }
 import ../rules/results { Outcome }
 import ../rules/selection
 import ../rules/show { Show }
@@ -48,7 +48,7 @@ pub fn actors(show: Show, round: Round, axis: Axis) -> List<Actor> {
   seats = if round == show.first() { seat_patients(show, axis.width) } else { Map<Size, Spot>() }
   cast = roles(show)
   List.filled_by(homes.size, id => {
-    feeling = mood(show, show.crowd.people[id], cast[id])
+    feeling = mood(show, id, cast[id])
     Actor { id, role: cast[id], mood: feeling, home: homes[id], seat: seats.get(id) }
   })
 }
@@ -67,10 +67,10 @@ pub fn roles(show: Show) -> List<Role> {
   cast
 }
 
-fn mood(show: Show, person: Person, role: Role) -> Mood {
+fn mood(show: Show, id: Size, role: Role) -> Mood {
   if role is :onlooker | :tied { return :calm }
   if show.is_sealed() { return :ailing }
-  gain = show.crowd.worst.badness(person.score(show.first()) - person.score(show.second()))
+  gain = show.crowd.gain(id, show.first())
   if gain > 0 { :glad } else if gain < 0 { :glum } else { :calm }
 }
 

@@ -44,6 +44,11 @@ pub fn Crowd.ids(self) -> List<Size> { List.filled_by(@people.size, id => id) }
 
 pub fn Crowd.scores(self, round: Round) -> List<Score> { @people.map(it => it.score(round)) }
 
+// How far a person moved away from the worst end, going from `first` to the other round.
+pub fn Crowd.gain(self, id: Size, first: Round) -> Amount {
+  @worst.badness(@people[id].score(first) - @people[id].score(first.other()))
+}
+
 pub fn Crowd.title(self, round: Round) -> Str {
   if round == :earlier { @earlier_title } else { @later_title }
 }

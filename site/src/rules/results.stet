@@ -39,7 +39,7 @@ pub fn outcome(crowd: Crowd, ids: [Size], first: Round) -> Outcome? {
   decimals = places(crowd)
   before = try average(ids.map(id => firsts[id]), decimals)
   after = try average(ids.map(id => seconds[id]), decimals)
-  improved = ids.count(id => crowd.worst.badness(firsts[id] - seconds[id]) > 0)
+  improved = ids.count(id => crowd.gain(id, first) > 0)
   Outcome { size: ids.size, before, after, gain: crowd.worst.badness(before - after), improved }
 }
 

@@ -1,0 +1,81 @@
+// A table of everyone's scores, so that the class can check the doctor's sums.
+import fields
+import extra/data_table
+import widgets/dialog
+import ../picture/figure { Role }
+import ../picture/plan
+import ../rules/crowd { Amount }
+import ../rules/show { Show }
+import ../words
+
+// `second` and `gain` are left out while they're sealed, or sorting by them would give them away.
+pub data Entry {
+  ticket: Int,
+  name: Text,
+  place: Text,
+  first: Amount,
+  second: Amount?,
+  gain: Amount?,
+}
+
+pub Entry is fields.Fields
+
+table place(role: Role, is_cure_given: Bool) -> Str {
+  :patient   | true  => "Given the cure"
+  :patient   | false => "On stage"
+  :untreated | _     => "Given nothing"
+  :tied      | _     => "Tied, stayed down"
+  :best      | _     => "Among the best"
+  :onlooker  | _     => "In the crowd"
+}
+
+// Lists the worst cases first.
+fn entries(show: Show) -> List<Entry> {
+  (picked, roles) = (show.selection(), plan.roles(show))
+  (picked.stage + picked.rest).map(candidate => {
+    person = show.crowd.people[candidate.id]
+    Entry {
+      ticket: candidate.ticket,
+      name: person.name,
+      place: place(roles[candidate.id], show.is_cure_given()),
+      first: person.score(show.first()),
+      second: if show.is_sealed() { none } else { person.score(show.second()) },
+      gain: if show.is_sealed() { none } else { show.crowd.gain(candidate.id, show.first()) },
+    }
+  })
+}
+
+pub view Ledger(show: Show, on.close) {
+  live columns = [
+    data_table.column("name", "Name"),
+    data_table.column("place", "Where"),
+    data_table.column("ticket", "Ticket"),
+    data_table.column("first", show.crowd.title(show.first())),
+    data_table.column("second", show.crowd.title(show.second())),
+    data_table.column("gain", "Change"),
+  ]
+  live table = data_table.table(entries(show), it => "{it.ticket}", @columns)
+
+  <dialog.Dialog class="ledger" aria-label="The ledger" on.close={on.close()}>
+    <header>
+      <h2>"The ledger"</h2>
+      <button autofocus on.click={on.close()}>"Close"</button>
+    </header>
+    <data_table.Table
+      table={@table}
+      label="Everyone's scores"
+      cards={false}
+      style.max-height="62dvh"
+    >
+      view cell(entry, field) {
+        match field {
+          "first" => "{crowd.plain(entry.first)}"
+          "second" => "{entry.second.map(crowd.plain) else "sealed"}"
+          "gain" => "{entry.gain.map(words.change) else "sealed"}"
+          else => "{@table.cell_text(entry, field)}"
+        }
+      }
+    </data_table.Table>
+    <data_table.Footer table={@table}/>
+  </dialog.Dialog>
+}
