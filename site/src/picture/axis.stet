@@ -1,5 +1,5 @@
 // A number line across the picture, divided into columns for people to stand in.
-import ../rules/crowd { Amount, Crowd }
+import ../rules/crowd { Amount }
 
 const max_columns = 36.0
 const margin = 26.0
@@ -19,11 +19,10 @@ pub fn Axis.new(low: F64, high: F64, grain: F64, width: F64) -> Axis {
   Axis { first, step, columns: last - first + 1, width }
 }
 
-// Both rounds share one scale, so that a thread's slant is a person's change.
-pub fn Axis.for_crowd(people: Crowd, width: F64) -> Axis {
-  (low, high) = people.extremes()
-  is_whole = people.people.all(it => is_integer(it.earlier) and is_integer(it.later))
-  Axis(to_float(low), to_float(high), if is_whole { 1.0 } else { to_float(Amount.units(1)) }, width)
+pub fn Axis.for_scores(scores: [Amount], width: F64) -> Axis {
+  (low, high) = (scores.min() else 0, scores.max() else 0)
+  grain = if scores.all(is_integer) { 1.0 } else { to_float(Amount.units(1)) }
+  Axis(to_float(low), to_float(high), grain, width)
 }
 
 pub fn Axis.column_width(self) -> F64 { (@width - 2.0 * margin) / F64(@columns) }

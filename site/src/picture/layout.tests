@@ -3,8 +3,8 @@ import ../rules/invent { Headcount, Recipe }
 test "a crowd of any size stays in its band and its columns, each in a spot of their own" {
   size: Headcount = each(2, 60, 500)
   people = invent.invent(Recipe { seed: 3, size })
-  line = Axis.for_crowd(people, each(520.0, 960.0))
   scores = people.scores(:earlier)
+  line = Axis.for_scores(scores, each(520.0, 960.0))
   spots = stack(scores, [], line, Band { top: 100.0, height: 140.0, is_hanging: each(false, true) })
   for id, spot in spots {
     expect line.column_at(spot.x) == line.column_of(scores[id])

@@ -24,6 +24,12 @@ pub const upper_line_y = 384.0
 pub const lower_line_y = 506.0
 const crowd_top = 240.0
 
+// Both rounds share one scale, so that a thread's slant is a person's change. A sealed round is
+// left out, or it would shape the columns from which the class hooks people.
+pub fn scale(show: Show, width: F64) -> Axis {
+  Axis.for_scores(show.rounds_seen().flat_map(round => show.crowd.scores(round)), width)
+}
+
 pub fn line_y(show: Show, round: Round) -> F64 {
   if show.is_sealed() { return lone_line_y }
   if round == show.first() { upper_line_y } else { lower_line_y }

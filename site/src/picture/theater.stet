@@ -2,7 +2,6 @@
 import viewport
 import ../rules/show { Show }
 import ../words
-import ./axis { Axis }
 import ./coin_pile { CoinPile }
 import ./floor { Floor }
 import ./layout { Area }
@@ -18,7 +17,7 @@ pub view Theater(show: Show, on.hook: Size) {
   live is_narrow = viewport.width < 640
   live width = if @is_narrow { plan.narrow_width } else { plan.full_width }
   live is_finale = show.scene == :trial(:repeated)
-  live axis = Axis.for_crowd(show.crowd, @width)
+  live axis = plan.scale(show, @width)
 
   // An event gives pixels on the screen, and the picture may be drawn at any size.
   fn position(event: PointerEvent) -> (F64, F64) {

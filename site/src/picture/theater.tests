@@ -33,3 +33,8 @@ test "a finger hooks nobody until it's lifted, since it may be scrolling" {
   tab.finger_up()
   expect on_stage(tab) == ["Al", "Bo"]
 }
+
+test "the number line gives away nothing of a sealed round" {
+  tab = classroom.open("1,9\n2,900\n3,0.5")
+  expect tab.texts(css(".number-line text")) == ["1", "2", "3"]
+}
