@@ -14,7 +14,7 @@
   --green: #256b37;
   --font-heading: Rockwell, Superclarendon, "Roboto Slab", "DejaVu Serif", Georgia, serif;
   --font-sans: Charter, Georgia, "Liberation Serif", serif;
-  --font-size: 1.0625rem;
+  --font-size: clamp(1.0625rem, min(1.2vw, 2.15vh), 1.5rem);
   --radius: 6px;
 }
 
@@ -25,7 +25,7 @@ body {
 
 /* The page is as wide as it can be with the whole theater in view, as on a classroom projector. */
 .page {
-  --playbill-width: clamp(21rem, 27vw, 30rem);
+  --playbill-width: clamp(21rem, 27vw, 34rem);
   max-width: max(62rem, (100dvh - 8.25rem) * 960 / 680 + var(--playbill-width) + 3rem);
   margin: 0 auto;
   padding: 0.6rem 1rem 1rem;
@@ -59,6 +59,7 @@ body {
 
 .theater {
   display: block;
+  align-self: start;
   width: 100%;
   border-radius: 10px;
   box-shadow: 0 0 0 2px #b98a32, 0 12px 30px #0008;
@@ -125,13 +126,15 @@ body {
 @media (max-width: 56rem) {
   .house { grid-template-columns: minmax(0, 1fr) }
   .story { min-height: 0 }
+
+  /* The buttons stay in reach while the theater is in view. */
+  .buttons { position: sticky; bottom: 0; padding: 0.4rem 0; background: var(--paper) }
 }
 
 .desk { display: flex; flex-wrap: wrap; gap: 0.4rem }
-.desk > button { border-color: #f0bd4f66; background: none; color: var(--paper); box-shadow: none }
+.desk > button { background: none; color: var(--paper); box-shadow: none }
 .desk > button:hover { background: #ffffff1a }
 .desk > button:focus-visible { outline: 2px solid var(--gold) }
-dialog { background: #fffaf0 }
 dialog h2 { color: var(--red) }
 
 .acts { display: flex; gap: 0.4rem; margin: 0 0 0.8rem; padding: 0; border: 0; box-shadow: none; overflow: visible }
@@ -162,6 +165,9 @@ dialog h2 { color: var(--red) }
 .ask::before { content: "Ask the class: "; color: var(--blue); font-weight: 700 }
 
 @media (max-width: 40rem) {
+  .page { padding-inline: 0.5rem }
+  .desk { flex: 1 0 100%; gap: 0; justify-content: space-between }
+  .desk > button { padding-inline: 0.4rem; font-size: 0.95rem }
   .acts { gap: 0.2rem }
   .acts [role="tab"] { flex-direction: column; gap: 0; font-size: 0.72rem }
 }

@@ -12,9 +12,22 @@ test "the page opens on an invented crowd, an empty stage and a sealed envelope"
 
 test "the button and the slider hook people onto the stage" {
   tab = open_tab("/")
-  tab.click("Hook the worst 10")
-  expect tab.count(css(".on-stage")) == 10 and tab.count(css(".gap")) == 10
-  expect tab.is_visible("The 10 worst cases in town")
+  tab.click("Hook the worst 12")
+  expect tab.count(css(".on-stage")) == 12 and tab.count(css(".gap")) == 12
+  expect tab.is_visible("The 12 worst cases in town")
   tab.type("Seats on stage", "1")
   expect tab.count(css(".on-stage")) == 1
+}
+
+test "one key takes a presenter through the whole show, on a screen as small as a phone's" {
+  set_time_limit(120s)
+  tab = open_tab("/")
+  tab.resize(360, 740)
+  tab.focus("Hook the worst 12")
+  for _ in 0..10 {
+    tab.press("enter")
+    expect not tab.overflows_horizontally(css("html"))
+  }
+
+  expect tab.is_visible("The doctor is leaving town")
 }

@@ -1,5 +1,11 @@
 .figure { stroke: var(--ink); stroke-width: 1; stroke-linecap: round; stroke-linejoin: round }
-.coat { fill: var(--role) }
+.coat { color: var(--role) }
+
+/* A faded figure is mixed with the floor's color. If it were see-through, its neighbors would stain it. */
+.coat, .tinted { fill: currentColor }
+.faded:not(:hover) { stroke: #8d7a60 }
+.faded:not(:hover) :is(.coat, .tinted) { fill: color-mix(in srgb, currentColor 50%, var(--sawdust)) }
+
 .halo { fill: var(--role); stroke: none }
 .on-stage .halo { display: none }
 .legs { fill: none; stroke-width: 2.6 }

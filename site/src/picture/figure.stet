@@ -43,14 +43,18 @@ pub view Placed(spot: Spot, children: view(), ...g) {
 }
 
 // A person's looks follow from their id, so they're the same in both rounds.
-pub view Figure(id: Size, role: Role, mood: Mood) {
-  <g class="figure role-{role.name} {mood.name}" style.animation-delay="{id * 737 % 3100}ms">
+pub view Figure(id: Size, role: Role, mood: Mood, is_faded: Bool) {
+  <g
+    class="figure role-{role.name} {mood.name}"
+    class.faded={is_faded}
+    style.animation-delay="{id * 737 % 3100}ms"
+  >
     if role != :onlooker { <circle class="halo" cy="-36" r="16.5"/> }
     <path class="legs" d="M-4-7V-1H-7M4-7V-1H7"/>
     if mood == :glad { <path class="arms" d="M-8-19L-17-30M8-19L17-30"/> }
     <path class="coat" d={coat}/>
-    <circle cy="-36" r="12" fill={skin_colors[id % skin_colors.size]}/>
-    <path d={hairdos[id % hairdos.size]} fill={hair_colors[id % hair_colors.size]}/>
+    <circle class="tinted" cy="-36" r="12" color={skin_colors[id % skin_colors.size]}/>
+    <path class="tinted" d={hairdos[id % hairdos.size]} color={hair_colors[id % hair_colors.size]}/>
     <path class="eyes" d="M-4.5-37.5v1M4.5-37.5v1"/>
     <path class="mouth" d={mouth(mood)}/>
   </g>

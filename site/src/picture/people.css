@@ -1,7 +1,7 @@
 .placard { fill: var(--ink) }
 .placard rect { fill: #fffaf0; stroke: var(--ink); stroke-width: 0.8 }
 .score { font-weight: 700 }
-.faded:not(:hover) { opacity: 0.6 }
+.bench { fill: #f0d29a; stroke: #8a5d2c; stroke-width: 0.6 }
 .award { transform: translateY(-49px) }
 
 @media (prefers-reduced-motion: no-preference) {

@@ -47,12 +47,16 @@ view Performer(show: Show, actor: Actor, ...Placed) {
   <Placed
     class="person"
     class.on-stage={actor.seat is not none}
-    class.faded={actor.role == :onlooker and not show.is_sealed()}
     spot={actor.seat else actor.home}
     data-tip={describe(show, person)}
     ...
   >
-    <Figure id={actor.id} role={actor.role} mood={actor.mood}/>
+    <Figure
+      id={actor.id}
+      role={actor.role}
+      mood={actor.mood}
+      is_faded={actor.role == :onlooker and not show.is_sealed()}
+    />
     if actor.seat is not none {
       <Placard show={show} person={person}/>
       if actor.role == :patient and show.is_cure_given() {
@@ -67,9 +71,10 @@ view Placard(show: Show, person: Person) {
   live name = short_name(person.name)
 
   <g class="placard">
+    <path class="bench" d="M-25 0.5H25V13H-25Z"/>
     <rect x="-22" y="-21" width="44" height="15" rx="2"/>
     <text class="score" y="-13.5" font-size={size_to_fit(@text, 11.0)}>{@text}</text>
-    <text class="name" y="7" font-size={size_to_fit(@name, 9.5)}>{@name}</text>
+    <text class="name" y="7" font-size={size_to_fit(@name, 9.0)}>{@name}</text>
   </g>
 }
 

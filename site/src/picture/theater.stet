@@ -59,7 +59,7 @@ pub view Theater(show: Show, on.hook: Size) {
     <scenery.Stage width={@width}/>
     <scenery.Curtains width={@width}/>
     <Signs show={show} stage={plan.stage_area(@width)}/>
-    if not @is_narrow { <scenery.Doctor is_leaving={@is_finale}/> }
+    if not @is_narrow or show.seats == 0 { <scenery.Doctor is_leaving={@is_finale}/> }
     if @is_finale {
       <people.Patients show={show} axis={@axis}/>
       <CoinPile show={show} width={@width}/>

@@ -32,9 +32,12 @@ pub view Averages(show: Show, axis: Axis) {
   live befores = tags(@averages.map(it => it.outcome.before), axis)
   live afters = tags(@averages.map(it => it.outcome.after), axis)
 
+  // The labels are drawn last, so that neither rope can cross one.
+  for average in @averages {
+    <g class="average role-{average.role.name}"><Rope average={average} axis={axis}/></g>
+  }
   for i, average in @averages {
     <g class="average role-{average.role.name}">
-      <Rope average={average} axis={axis}/>
       <Label tag={@befores[i]} y={top + 15.0}/>
       <Label tag={@afters[i]} y={bottom - 15.0}/>
     </g>

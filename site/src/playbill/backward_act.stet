@@ -12,18 +12,14 @@ pub view BackwardAct(show: Show) {
   </h2>
   if results.of_stage(show, :earlier) is some(forward) {
     <Result
-      label="Forward: worst {forward.size} from {show.crowd.earlier_title}"
+      label="The worst {forward.size}, forward"
       role={if @is_reversed { :onlooker } else { :patient }}
       outcome={forward}
     />
   }
   if @is_reversed {
     if @backward is some(outcome) {
-      <Result
-        label="Backward: worst {outcome.size} from {show.crowd.later_title}"
-        role={:patient}
-        outcome={outcome}
-      />
+      <Result label="The worst {outcome.size}, backward" role={:patient} outcome={outcome}/>
     }
     <p>{moral(@backward)}</p>
     <p class="ask">"If the cure didn't move their scores, what did?"</p>

@@ -13,8 +13,8 @@ test "reversing time hooks June's worst, who were better in May" {
   expect tab.texts(css(".average text")) == ["avg 20", "avg 12.5"]
   expect tab.is_visible("It cures the past! 7.5 fewer points!")
   expect classroom.results(tab) == [
-    "Forward: worst 2 from May", "average 19.5 → 15.5", "4 better",
-    "Backward: worst 2 from June", "average 20 → 12.5", "7.5 better",
+    "The worst 2, forward", "average 19.5 → 15.5", "4 better",
+    "The worst 2, backward", "average 20 → 12.5", "7.5 better",
   ]
 
   tab.click("Run forward")

@@ -11,7 +11,7 @@ import ./trick_act { TrickAct }
 
 pub view Playbill(show: Show) {
   <div class="playbill">
-    <section class="story">
+    <section class="story" aria-live="polite">
       match (show.act(), results.of_stage(show, :earlier)) {
         (:hook, _) => <HookAct show={show}/>
         (:backward, _) => <BackwardAct show={show}/>

@@ -2,6 +2,8 @@
 import csv
 import ./crowd { Amount, Crowd, End, Person, Score }
 
+const max_title_length = 24
+
 type Row { line: Size, cells: List<Text> }
 
 // Every row that isn't blank.
@@ -84,12 +86,23 @@ pub fn Sheet.read(self, columns: Columns, unit: Str, worst: End) -> Reading {
   if people.size < crowd.min_people { fail Problem.too_few }
   if people.size > crowd.max_people { fail Problem.too_many(people.size) }
 
-  earlier_title = @heading(columns.earlier, columns.has_headings) else "Round 1"
-  later_title = @heading(columns.later, columns.has_headings) else "Round 2"
+  (earlier_title, later_title) = @titles(columns) else ("Round 1", "Round 2")
   Reading {
     crowd: Crowd { people, earlier_title, later_title, unit, worst },
     left_out: body.filter(it => it.person(columns) is none).map(it => it.line),
   }
+}
+
+// Returns none unless the headings tell the rounds apart, and are short enough to use in a
+// sentence.
+fn Sheet.titles(self, columns: Columns) -> (Text, Text)? {
+  earlier = try @heading(columns.earlier, columns.has_headings)
+  later = try @heading(columns.later, columns.has_headings)
+  if earlier == later or max(earlier.char_count(), later.char_count()) > max_title_length {
+    return none
+  }
+
+  (earlier, later)
 }
 
 fn Row.person(self, columns: Columns) -> Person? {

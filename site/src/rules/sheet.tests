@@ -24,6 +24,11 @@ test "bare pairs of numbers are enough" {
   expect summary("1,2\n3,400") == "Round 1/Round 2: Row 1 1 2; Row 2 3 400"
 }
 
+test "headings that are alike or very long give way to plain ones" {
+  headings = each("Score,Score", "May,Reaction time after lunch")
+  expect summary("{headings}\n1,2\n3,4").starts_with("Round 1/Round 2: Row 2 1 2")
+}
+
 test "a pasted name may have a comma in it" {
   expect summary("Lee, Al\t1\t2\nRay, Bo\t3\t4") == "Round 1/Round 2: Lee, Al 1 2; Ray, Bo 3 4"
 }

@@ -99,7 +99,7 @@ table opening(act: Act) -> Scene {
   :trial    => :trial(:waiting)
 }
 
-pub fn Show.suggested_seats(self) -> Size { max(@crowd.people.size / 5, 2) }
+pub fn Show.suggested_seats(self) -> Size { max(@crowd.people.size / 4, 2) }
 
 pub fn Show.act(self) -> Act {
   match @scene {
