@@ -1,4 +1,5 @@
 import test_tabs { css, open_tab }
+import ./classroom
 
 with test_tabs
 
@@ -30,4 +31,26 @@ test "one key takes a presenter through the whole show, on a screen as small as 
   }
 
   expect tab.is_visible("The doctor is leaving town")
+}
+
+test "awkward scores get through every act" {
+  set_time_limit(120s)
+  tab = classroom.open(
+    each(
+      "3,3\n3,3",
+      "-1000000000,1000000000\n1000000000,-1000000000\n0,0.000001",
+      "0.000001,0.000002\n0.000002,0.000001\n0,0",
+      "7,1\n7,2\n".repeat(250),
+    )
+  )
+  for _ in 0..10 { tab.click(css("#next")) }
+  expect tab.count(css(".coin")) == 200
+}
+
+test "random clicking breaks nothing" {
+  set_time_limit(120s)
+  tab = classroom.open()
+  tab.set_reduced_motion(true)
+  tab.click(each("I The hook", "II The cure", "III Backward", "IV The trick", "V A fair test"))
+  tab.run_random_steps(40)
 }

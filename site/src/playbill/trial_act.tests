@@ -72,6 +72,8 @@ test "200 trials fall on both sides of no effect, as the tally says" {
 
 test "a bigger trial tests the same cure on a city" {
   tab = open_tab("/")
+  tab.click("New crowd")
+  tab.click("A village of 25")
   for label in ["II The cure", "Duck", "V A fair test", "Toss the coins", "Open the envelope"] {
     tab.click(label)
   }
@@ -79,4 +81,5 @@ test "a bigger trial tests the same cure on a city" {
   tab.click("Run 200 trials")
   tab.click("Try a bigger trial")
   expect tab.count(css(".person")) == 200 and tab.is_visible("On trial: the Stern Duck")
+  expect tab.value("Seats on stage") == "50"
 }

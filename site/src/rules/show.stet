@@ -158,6 +158,8 @@ fn shuffled_tickets(count: Size, seed: Int) -> List<Int> {
 
 // The trial's groups, once the coins have been tossed.
 pub fn Show.groups(self) -> Groups? {
+  claim if result is some(groups) { groups == @groups_after(0) }
+
   if @scene is :trial(:tossed | :opened | :repeated) { @groups_after(0) } else { none }
 }
 
@@ -188,6 +190,22 @@ pub proof fn nobody_is_passed_over(show: Show) {
         scores[up.id] >= scores[down.id]
       } else {
         scores[up.id] <= scores[down.id]
+      }
+    }
+  }
+}
+
+// Everyone is considered, and two people with the same score are parted only by a tie that names
+// them.
+pub proof fn ties_are_open(show: Show) {
+  spec picked = show.selection()
+  spec scores = show.crowd.scores(show.first())
+  claim picked.stage.size + picked.rest.size == show.crowd.people.size
+  claim if show.tie_rule == :raffle or picked.tied.is_empty() { picked.stage.size == show.seats }
+  claim every up in picked.stage {
+    every down in picked.rest {
+      if scores[up.id] == scores[down.id] {
+        show.tie_rule == :raffle and picked.tied.has(up) and picked.tied.has(down)
       }
     }
   }
