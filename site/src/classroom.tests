@@ -17,7 +17,7 @@ pub const scores = """
 pub fn open(text: Str = scores, worst: Str = "Score high") -> BrowserTab {
   tab = open_tab("/")
   tab.click("Load scores")
-  tab.type("Scores", text)
+  tab.paste("Scores", text)
   tab.type("The worst cases", worst)
   tab.click("Start the show")
   tab

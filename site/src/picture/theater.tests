@@ -1,4 +1,4 @@
-import test_tabs { css }
+import test_tabs { BrowserTab, css }
 import ../classroom { on_stage, x_of }
 
 with test_tabs
@@ -37,4 +37,51 @@ test "a finger hooks nobody until it's lifted, since it may be scrolling" {
 test "the number line gives away nothing of a sealed round" {
   tab = classroom.open("1,9\n2,900\n3,0.5")
   expect tab.texts(css(".number-line text")) == ["1", "2", "3"]
+}
+
+// The middle of an element, in the theater's own coordinates.
+fn middle(tab: BrowserTab, target: Str) -> (F64, F64) {
+  (frame, box) = (tab.bounding_box(css(".ground")), tab.bounding_box(target))
+  zoom = 960.0 / frame.width
+  ((box.x + box.width / 2.0 - frame.x) * zoom, (box.y + box.height / 2.0 - frame.y) * zoom)
+}
+
+fn still_picture(act: Str) -> BrowserTab {
+  tab = classroom.open()
+  tab.set_reduced_motion(true)
+  tab.click(act)
+  tab
+}
+
+test "a person stands at their score in each round, and the rounds swap when time is reversed" {
+  tab = still_picture("III Backward")
+  (in_may, in_june) = (css(".round-earlier [data-tip^=Hal]"), css(".round-later [data-tip^=Hal]"))
+  for is_forward in [true, false] {
+    (may, june) = (middle(tab, in_may), middle(tab, in_june))
+    expect (may.0 - x_of(4.0)).abs() < 2.0 and (june.0 - x_of(11.0)).abs() < 2.0
+    expect (may.1 < june.1) == is_forward
+    if is_forward { tab.click("Reverse time") }
+  }
+}
+
+test "the rope runs from the stage's first average to its second" {
+  path = still_picture("III Backward").attribute(css(".average .rope"), "d") else ""
+  numbers = path.replace("M", "").replace("L", " ").words().list().filter_map(it => it.to_float())
+  expect (numbers[0] - x_of(19.5)).abs() < 0.01 and (numbers[2] - x_of(15.5)).abs() < 0.01
+}
+
+test "each group stands under its own sign, and each coin and flag at its own number" {
+  tab = still_picture("V A fair test")
+  tab.click("Toss the coins")
+  sign = middle(tab, css(".sign", text: "Given nothing"))
+  expect (middle(tab, css(".on-stage:not(:has(.prop))")).0 - sign.0).abs() < 2.0
+
+  tab.click("Open the envelope")
+  gap = if tab.is_visible("The cure is 10 ahead.") { "10" } else { "-10" }
+  tab.click("Run 200 trials")
+  own_tick = middle(tab, css(".number-line text", text: gap))
+  expect (middle(tab, css(".coin.own")).0 - own_tick.0).abs() < 21.0
+  boast_tick = middle(tab, css(".number-line text", text: "4"))
+  flag = tab.attribute(css(".flag.role-patient path"), "d") else ""
+  expect flag.cut(' ').0[1..].to_float() is some(x) and (x - boast_tick.0).abs() < 2.0
 }
