@@ -34,6 +34,16 @@ test "a finger hooks nobody until it's lifted, since it may be scrolling" {
   expect on_stage(tab) == ["Al", "Bo"]
 }
 
+test "a stray click on the crowd doesn't upset a trial" {
+  tab = classroom.open()
+  tab.click("V A fair test")
+  tab.click("Toss the coins")
+  tab.point_at(css(".theater"), x_of(7.0), 540.0)
+  tab.pointer_down()
+  tab.pointer_up()
+  expect on_stage(tab) == ["Al", "Bo"] and tab.is_visible("Open the envelope")
+}
+
 test "the number line gives away nothing of a sealed round" {
   tab = classroom.open("1,9\n2,900\n3,0.5")
   expect tab.texts(css(".number-line text")) == ["1", "2", "3"]

@@ -9,6 +9,7 @@ test "a tie is announced, and the lowest tickets go up" {
   expect tab.is_visible("Nobody is tied for the last seat.")
   tab.type("Seats on stage", "4")
   expect tab.is_visible("A tie! 3 people on 15, and 2 seats left.")
+  expect tab.count(css(".figure.role-tied")) == 1 and tab.count(css(".figure.role-patient")) == 4
 
   // Each reads like "#3 Cy goes up".
   tied = tab.texts(css(".tie li"))

@@ -31,3 +31,10 @@ test "without luck there's no miracle, and the same luck brings the same one bac
   tab.type("How much is luck?", "60")
   expect classroom.results(tab) == at_first and at_first[2].ends_with("better")
 }
+
+test "when it's all luck, the patients' ordinary day is the same as anyone's" {
+  tab = open_tab("/")
+  tab.click("IV The trick")
+  tab.type("How much is luck?", "100")
+  expect tab.has_text(css(".story"), "On an ordinary day, our patients average 15.")
+}
