@@ -2,10 +2,19 @@
 import widgets/tabs
 import widgets/tooltips
 import ./desk/desk { Desk }
+import ./desk/loader
 import ./picture/theater { Theater }
 import ./playbill/playbill { Playbill }
+import ./playbill/trial_act
+import ./playbill/trick_act
 import ./rules/show { Act }
+import ./rules/tent { Tent }
 import ./state
+
+// No handler gets other scores except by loading them, asking for a new crowd or moving the slider.
+claim never uses Tent.new except [state.tonight, Tent.restart]
+claim never uses Tent.restart except [loader.Loader, desk.NewCrowd, trial_act.try_a_city]
+claim never uses Tent.set_luck except [trick_act.LuckSlider]
 
 view Page() {
   <div class="page light">

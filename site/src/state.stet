@@ -1,39 +1,39 @@
 // The show that's on, and the only ways to change it.
 import ./rules/crowd { Crowd }
 import ./rules/invent { Headcount, Percent, Recipe }
-import ./rules/show { Show, Step }
+import ./rules/show { Step }
+import ./rules/tent { Tent }
 
 pub const city_size = 200
 
-var last_recipe = Recipe { seed: new_seed() }
-
-var whole = Show(invent.invent(@last_recipe), new_seed())
+var tonight = Tent(:invented(Recipe { seed: new_seed() }), new_seed())
 
 // The views get only this, so they can't depend on a sealed round.
-pub live current = @whole.as_seen()
+pub live current = @tonight.seen()
 
-// How the crowd was invented, or none if a teacher loaded it.
-pub live recipe: Recipe? = if @current.crowd.is_invented() { @last_recipe } else { none }
+pub live recipe = @tonight.recipe()
 
-pub fn play(step: Step) { @whole.apply(step) }
+pub fn play(step: Step) {
+  claim identical(@tonight.scores(), (old @tonight).scores())
+  claim @tonight.is_loaded() == (old @tonight).is_loaded()
 
-// Starts the show again, but keeps the class's favorite cure.
+  @tonight.play(step)
+}
+
 pub fn load(take people: Crowd) {
-  cure = @current.cure
-  @whole = Show(people, new_seed())
-  play(:choose(cure))
+  claim @tonight.is_loaded() and identical(@tonight.scores(), people)
+
+  @tonight.restart(:loaded(people), new_seed())
 }
 
 pub fn invent_crowd(size: Headcount) {
-  @last_recipe = Recipe { seed: new_seed(), size }
-  load(invent.invent(@last_recipe))
+  @tonight.restart(:invented(Recipe { seed: new_seed(), size }), new_seed())
 }
 
-// Invents both rounds again, for the same people. A teacher's own scores are never touched.
 pub fn set_luck(luck: Percent) {
-  if @recipe is none { return }
-  @last_recipe.luck = luck
-  @whole = @whole.with_crowd(invent.invent(@last_recipe))
+  claim if (old @tonight).is_loaded() { identical(@tonight, old @tonight) }
+
+  @tonight.set_luck(luck)
 }
 
 fn new_seed() -> Int { Random.below(1 << 50) }

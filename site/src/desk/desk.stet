@@ -10,14 +10,7 @@ pub view Desk() {
   var shows_ledger = false
 
   <div class="desk">
-    <menus.Menu>
-      view label() { <Icon name={icons.dices}/>"New crowd" }
-      <menus.MenuItem on.click={state.invent_crowd(25)}>"A village of 25"</menus.MenuItem>
-      <menus.MenuItem on.click={state.invent_crowd(50)}>"A town of 50"</menus.MenuItem>
-      <menus.MenuItem on.click={state.invent_crowd(state.city_size)}>
-        "A city of {state.city_size}"
-      </menus.MenuItem>
-    </menus.Menu>
+    <NewCrowd/>
     <button on.click={@is_loading = true}><Icon name={icons.upload}/>"Load scores"</button>
     <button on.click={@shows_ledger = true}><Icon name={icons.book_open}/>"Ledger"</button>
   </div>
@@ -25,4 +18,15 @@ pub view Desk() {
     <Ledger show={state.current} on.close={@shows_ledger = false}/>
   }
   if @is_loading { <Loader on.close={@is_loading = false}/> }
+}
+
+view NewCrowd() {
+  <menus.Menu>
+    view label() { <Icon name={icons.dices}/>"New crowd" }
+    <menus.MenuItem on.click={state.invent_crowd(25)}>"A village of 25"</menus.MenuItem>
+    <menus.MenuItem on.click={state.invent_crowd(50)}>"A town of 50"</menus.MenuItem>
+    <menus.MenuItem on.click={state.invent_crowd(state.city_size)}>
+      "A city of {state.city_size}"
+    </menus.MenuItem>
+  </menus.Menu>
 }

@@ -1,5 +1,6 @@
 // Act IV, which shows what the doctor left out.
 import ../rules/crowd
+import ../rules/invent { Percent }
 import ../rules/results { Outcome }
 import ../rules/show { Show }
 import ../state
@@ -22,21 +23,23 @@ pub view TrickAct(show: Show, outcome: Outcome) {
     }
   </p>
   <div class="buttons">
-    if state.recipe is some(recipe) {
-      <label class="slider">
-        <span>"How much is luck?"</span>
-        <input
-          type="range"
-          aria-label="How much is luck?"
-          min="0"
-          max="100"
-          step="5"
-          value={recipe.luck}
-          on.input={state.set_luck(value)}
-        />
-        <b>"{recipe.luck}%"</b>
-      </label>
-    }
+    if state.recipe is some(recipe) { <LuckSlider luck={recipe.luck}/> }
     <Next label="Run a fair test" step={:go_to(:trial)}/>
   </div>
+}
+
+view LuckSlider(luck: Percent) {
+  <label class="slider">
+    <span>"How much is luck?"</span>
+    <input
+      type="range"
+      aria-label="How much is luck?"
+      min="0"
+      max="100"
+      step="5"
+      value={luck}
+      on.input={state.set_luck(value)}
+    />
+    <b>"{luck}%"</b>
+  </label>
 }

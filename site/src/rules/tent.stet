@@ -1,0 +1,68 @@
+// The show that's on, where its scores came from, and every way in which the page can change it.
+import ./crowd { Crowd }
+import ./invent { Percent, Recipe }
+import ./show { Show, Step }
+
+pub type Source = invented(Recipe) | loaded(Crowd)
+
+fn Source.crowd(self) -> Crowd {
+  match self {
+    :invented(recipe) => invent.invent(recipe)
+    :loaded(people) => people
+  }
+}
+
+// The fields are private, so `seen` is the page's only way to a score.
+pub type Tent { source: Source, show: Show }
+  // Whatever has happened since, the scores are just those that were loaded or invented.
+  claim if @source is :loaded(people) { identical(@show.crowd, people) }
+  claim if @source is :invented(recipe) { identical(@show.crowd, invent.invent(recipe)) }
+
+pub fn Tent.new(take source: Source, seed: Int) -> Tent {
+  claim identical(result.source, source)
+  claim identical(result.show, Show(result.show.crowd, seed))
+
+  Tent { show: Show(source.crowd(), seed), source }
+}
+
+// These two are for other files' claims. The scores include a round that's sealed.
+pub spec fn Tent.scores(self) -> Crowd { @show.crowd }
+pub spec fn Tent.is_loaded(self) -> Bool { @source is :loaded(_) }
+
+pub fn Tent.seen(self) -> Show {
+  claim identical(result, @show.as_seen())
+
+  @show.as_seen()
+}
+
+// How the crowd was invented, or none if a teacher loaded it.
+pub fn Tent.recipe(self) -> Recipe? {
+  if @source is :invented(recipe) { recipe } else { none }
+}
+
+pub fn Tent.play(edit self, step: Step) {
+  claim identical(@source, old @source) and identical(@show.crowd, old @show.crowd)
+
+  @show.apply(step)
+}
+
+// Starts the show again, but keeps the class's favorite cure.
+pub fn Tent.restart(edit self, take source: Source, seed: Int) {
+  claim identical(@source, source) and @show.cure == old @show.cure
+  claim @show.scene == :hook and @show.seats == 0
+
+  cure = @show.cure
+  self = Tent(source, seed)
+  @play(:choose(cure))
+}
+
+// Invents both rounds again, for the same people.
+pub fn Tent.set_luck(edit self, luck: Percent) {
+  // A teacher's own scores are never touched.
+  claim if old @source is :loaded(_) { identical(self, old self) }
+  claim if old @source is :invented(recipe) { @source == :invented(Recipe { ..recipe, luck }) }
+
+  :invented(recipe) = @source else return
+  source = Source.invented(Recipe { ..recipe, luck })
+  self = Tent { show: @show.with_crowd(source.crowd()), source }
+}
