@@ -28,3 +28,15 @@ test "the ledger follows time backward" {
   expect column(tab, 4) == "5, 4, 2.5" and column(tab, 5) == "5, 3, 9"
   expect column(tab, 6) == "no change, 1 better, 6.5 worse"
 }
+
+test "everyone has a ticket of their own, and it's the one that the raffle shows" {
+  tab = classroom.open()
+  tab.type("Seats on stage", "3")
+  raffled = tab.texts(css(".tie li b"))
+  tab.click("Ledger")
+  tickets = tab.texts(css("tbody td:nth-child(3)"))
+  expect tickets.sorted() == ["1", "2", "3", "4", "5", "6", "7", "8"]
+  expect tickets[2..5].map(it => "#{it}") == raffled
+  expect tab.texts(css("tbody td:nth-child(2)"))[2..6]
+    == ["On stage", "Tied, stayed down", "Tied, stayed down", "In the crowd"]
+}

@@ -27,7 +27,9 @@ test "the class can keep a tie together" {
   tab.click("All go up")
   expect classroom.on_stage(tab) == ["Al", "Bo", "Cy", "Di", "Ed"]
   expect tab.is_visible("That makes 5 on stage.")
+  expect tab.texts(css(".tie li")).sorted() == ["Cy goes up", "Di goes up", "Ed goes up"]
   tab.click("None go up")
+  expect tab.texts(css(".tie li")).sorted() == ["Cy stays down", "Di stays down", "Ed stays down"]
   expect classroom.on_stage(tab) == ["Al", "Bo"]
   expect tab.is_visible("A tie! 3 people on 15, and 1 seat left.")
 }

@@ -42,6 +42,22 @@ pub fn pick_worst(candidates: [Candidate], seats: Size, rule: TieRule) -> Select
     every b in result.tied { a.badness == b.badness }
   }
 
+  // Under every rule, a tie lists everyone on its score, once each.
+  claim every one in result.tied {
+    every other in candidates { result.tied.has(other) == (other.badness == one.badness) }
+  }
+
+  claim every one in result.tied { candidates.has(one) }
+  claim if candidates.all_distinct(it => it.id) { result.tied.all_distinct(it => it.id) }
+
+  // A tie that's kept together is on the side that the class chose, and really didn't fit.
+  claim if rule == :all_up { result.tied.all(it => result.stage.has(it)) }
+  claim if rule == :all_down { result.tied.all(it => result.rest.has(it)) }
+  claim if rule != :raffle and not result.tied.is_empty() { result.stage.size != seats }
+  claim if rule == :raffle and not result.tied.is_empty() {
+    result.tied.has(result.stage[seats - 1]) and result.tied.has(result.rest[0])
+  }
+
   // The seats are filled exactly, unless a tie that's reported is kept together.
   claim if rule == :raffle or result.tied.is_empty() { result.stage.size == seats }
   claim if rule == :all_up { result.stage.size >= seats }
@@ -69,6 +85,7 @@ fn tie_around(line: [Candidate], seats: Size) -> (Size, Size) {
   require seats <= line.size
   claim result.0 <= seats <= result.1 <= line.size
   claim every i in result.0..result.1 { line[i].badness == line[seats].badness }
+  claim result.0 == result.1 or result.0 < seats < result.1
   claim is_clean_cut(line, result.0) and is_clean_cut(line, result.1)
 
   if seats == 0 or seats == line.size { return (seats, seats) }

@@ -151,6 +151,8 @@ fn hand_out_tickets(scores: [Score], worst: End, seed: Int) -> List<Candidate> {
       and candidate.badness == (if worst == :high { scores[id].units } else { -scores[id].units })
   }
 
+  claim result.all_distinct(it => it.ticket)
+
   tickets = shuffled_tickets(scores.size, seed)
   List.filled_by(scores.size, id => Candidate {
     id,
@@ -160,6 +162,9 @@ fn hand_out_tickets(scores: [Score], worst: End, seed: Int) -> List<Candidate> {
 }
 
 fn shuffled_tickets(count: Size, seed: Int) -> List<Int> {
+  claim result.size == count and result.all_distinct(it => it)
+  claim every ticket in result { 1 <= ticket <= count }
+
   var tickets = List<Int>.filled_by(count, i => i + 1), rng = random.new(seed)
   rng.shuffle(edit tickets)
   tickets
@@ -176,6 +181,14 @@ pub fn Show.groups(self) -> Groups? {
 pub fn Show.groups_after(self, more_tosses: Size) -> Groups {
   cases = selection.ids(@selection().stage)
   trial.split(cases, trial.toss_coins(cases.size.ceil_div(2), @seed, @tosses + more_tosses))
+}
+
+// A person's score in the round that's treated as first. It shares no helper with the code.
+spec fn first_score(show: Show, id: Size) -> Score {
+  require id < show.crowd.people.size
+
+  person = show.crowd.people[id]
+  if show.scene == :backward(true) { person.later } else { person.earlier }
 }
 
 // Two shows may differ in every score of the second round, and in their cures, and they still put
@@ -216,6 +229,40 @@ pub proof fn ties_are_open(show: Show) {
       if scores[up.id] == scores[down.id] {
         show.tie_rule == :raffle and picked.tied.has(up) and picked.tied.has(down)
       }
+    }
+  }
+}
+
+// Each person is on the stage or in the crowd, once, with a ticket that nobody else has. It's the
+// same ticket in either direction of time.
+pub proof fn everyone_has_their_own_ticket(show: Show) {
+  spec everyone = show.selection().stage + show.selection().rest
+  spec size = show.crowd.people.size
+  claim everyone.size == size
+  claim every person in everyone { person.id < size and 1 <= person.ticket <= size }
+  claim everyone.all_distinct(it => it.id)
+  claim everyone.all_distinct(it => it.ticket)
+  claim every person in everyone {
+    person.ticket == shuffled_tickets(size, show.seed)[person.id]
+  }
+}
+
+// Nobody loses a seat to an equal case for their place in the list, but only to a lower ticket.
+pub proof fn only_a_lower_ticket_wins(show: Show) {
+  claim every up in show.selection().stage {
+    every down in show.selection().rest {
+      if first_score(show, up.id) == first_score(show, down.id) { up.ticket < down.ticket }
+    }
+  }
+}
+
+// Whether it's raffled or kept together, a tie lists just the people on its score, once each.
+pub proof fn a_tie_lists_everyone_on_its_score(show: Show) {
+  spec picked = show.selection()
+  claim picked.tied.all_distinct(it => it.id)
+  claim every one in picked.tied {
+    every other in picked.stage + picked.rest {
+      picked.tied.has(other) == (first_score(show, other.id) == first_score(show, one.id))
     }
   }
 }
