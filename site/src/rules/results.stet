@@ -1,5 +1,5 @@
 // The averages that the show quotes.
-import ./crowd { Amount, Crowd, Round }
+import ./crowd { Amount, Crowd, Round, Score }
 import ./selection { Candidate }
 import ./show { Show }
 import ./trial { Groups }
@@ -28,13 +28,17 @@ pub fn places(crowd: Crowd) -> Size {
 
 // An average is rounded before anything is worked out from it, so that the sums on the screen come
 // out right for a student who checks them.
-fn average(amounts: [Amount], places: Size) -> Amount? {
-  if amounts.is_empty() { return none }
-  amounts.sum().div_to_places(amounts.size, places, :half_up)
+fn average(scores: [Score], places: Size) -> Amount? {
+  claim (result is none) == scores.is_empty()
+
+  if scores.is_empty() { return none }
+  scores.sum().div_to_places(scores.size, places, :half_up)
 }
 
 // Returns none for a group with nobody in it.
 pub fn outcome(crowd: Crowd, ids: [Size], first: Round) -> Outcome? {
+  claim (result is none) == ids.is_empty()
+
   (firsts, seconds) = (crowd.scores(first), crowd.scores(first.other()))
   decimals = places(crowd)
   before = try average(ids.map(id => firsts[id]), decimals)
@@ -70,6 +74,8 @@ pub fn of_trial(show: Show) -> Comparison? { compare(show, try show.groups()) }
 
 // Returns none if either group is empty.
 pub fn compare(show: Show, groups: Groups) -> Comparison? {
+  claim (result is none) == (groups.treated.is_empty() or groups.untreated.is_empty())
+
   Comparison {
     treated: try outcome(show.crowd, groups.treated, show.first()),
     untreated: try outcome(show.crowd, groups.untreated, show.first()),
@@ -78,6 +84,13 @@ pub fn compare(show: Show, groups: Groups) -> Comparison? {
 
 // The cure's advantage in each of many trials on the same people. The class's own trial is first.
 pub fn repeat_trial(show: Show) -> List<Amount> {
+  // Each is the next toss of the coins, and none is dropped or tossed again for how it came out.
+  claim if show.selection().stage.size >= 2 {
+    result.size == repeats and every toss in 0..repeats {
+      compare(show, show.groups_after(toss))?.advantage() == result[toss]
+    }
+  }
+
   splits = List.filled_by(repeats, toss => show.groups_after(toss))
   splits.filter_map(groups => compare(show, groups)?.advantage())
 }

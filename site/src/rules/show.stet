@@ -58,6 +58,18 @@ pub fn Show.apply(edit self, step: Step) {
   // Nothing that happens in the show alters a score, least of all a cure.
   claim identical(@crowd, old @crowd)
 
+  // Choosing a cure changes nothing else, so it can't move anyone on the stage or between groups.
+  claim if step is :choose(cure) { identical(self, Show { ..old self, cure }) }
+
+  // Nobody can tune a trial: a change of seats or of the rule for ties calls it off, and new coins
+  // seal the envelope again.
+  claim if @scene is :trial(phase) and (@seats, @tie_rule) != old (@seats, @tie_rule) {
+    phase == :waiting
+  }
+
+  claim @seed == old @seed
+  claim if @tosses != old @tosses { step == :toss_coins and @scene == :trial(:tossed) }
+
   match step {
     :set_seats(seats) => @restage(min(seats, @crowd.people.size), @tie_rule)
     :settle_ties(rule) => @restage(@seats, rule)
@@ -180,7 +192,11 @@ pub fn Show.groups(self) -> Groups? {
 // The groups that there would be after this many more tosses.
 pub fn Show.groups_after(self, more_tosses: Size) -> Groups {
   cases = selection.ids(@selection().stage)
-  trial.split(cases, trial.toss_coins(cases.size.ceil_div(2), @seed, @tosses + more_tosses))
+  trial.split(cases, @coins_after(more_tosses, cases.size))
+}
+
+fn Show.coins_after(self, more_tosses: Size, cases: Size) -> List<Bool> {
+  trial.toss_coins(cases.ceil_div(2), @seed, @tosses + more_tosses)
 }
 
 // A person's score in the round that's treated as first. It shares no helper with the code.
@@ -191,15 +207,47 @@ spec fn first_score(show: Show, id: Size) -> Score {
   if show.scene == :backward(true) { person.later } else { person.earlier }
 }
 
-// Two shows may differ in every score of the second round, and in their cures, and they still put
-// the same people on the stage and in each group.
-pub proof fn outcomes_play_no_part(a: Show, b: Show) {
-  require a.scene == b.scene, a.seats == b.seats, a.tie_rule == b.tie_rule
-  require a.seed == b.seed, a.tosses == b.tosses, a.crowd.worst == b.crowd.worst
-  require a.crowd.scores(a.first()) == b.crowd.scores(b.first())
+// Two shows are at the same point, with the same tickets and coins. Their scores, names and cures
+// may all differ.
+spec fn are_in_step(a: Show, b: Show) -> Bool {
+  (a.scene, a.seats, a.tie_rule) == (b.scene, b.seats, b.tie_rule)
+    and (a.seed, a.tosses) == (b.seed, b.tosses)
+    and (a.crowd.people.size, a.crowd.worst) == (b.crowd.people.size, b.crowd.worst)
+}
+
+// A step in a form that claims can call.
+pub fn Show.after(self, step: Step) -> Show {
+  var next = self
+  next.apply(step)
+  next
+}
+
+// No step looks at a score, as it would if it tossed again until the cure came out ahead.
+pub proof fn no_step_peeks(a: Show, b: Show, step: Step) {
+  require are_in_step(a, b)
+
+  claim are_in_step(a.after(step), b.after(step))
+}
+
+// Nor does starting a show, or inventing its scores again.
+pub proof fn no_start_peeks(a: Crowd, b: Crowd, seed: Int, show: Show) {
+  require a.people.size == b.people.size, a.worst == b.worst
+
+  claim are_in_step(Show(a, seed), Show(b, seed))
+  claim are_in_step(show.with_crowd(a), show.with_crowd(b))
+}
+
+// Two shows may differ in every score of the second round, and they still put the same people on
+// the stage and in each group, in the class's own trial and in every repeat of it.
+pub proof fn outcomes_play_no_part(a: Show, b: Show, more_tosses: Size) {
+  require are_in_step(a, b)
+  require every id in 0..a.crowd.people.size { first_score(a, id) == first_score(b, id) }
 
   claim a.selection() == b.selection()
   claim a.groups() == b.groups()
+  claim a.groups_after(more_tosses) == b.groups_after(more_tosses)
+
+  prove a.crowd.scores(a.first()) == b.crowd.scores(b.first())
 }
 
 // Nobody is left in the crowd while someone with a better first score is on the stage.
@@ -267,12 +315,45 @@ pub proof fn a_tie_lists_everyone_on_its_score(show: Show) {
   }
 }
 
+proof fn nobody_has_two_seats(show: Show) {
+  claim selection.ids(show.selection().stage).all_distinct(id => id)
+
+  everyone_has_their_own_ticket(show)
+}
+
 // Between them the groups have just the people on the stage, and nobody is in both.
 pub proof fn groups_are_fair(show: Show, more_tosses: Size) {
   spec groups = show.groups_after(more_tosses)
   claim is_permutation(groups.treated + groups.untreated, selection.ids(show.selection().stage))
   claim every id in groups.treated { not groups.untreated.has(id) }
   claim -1 <= groups.treated.size - groups.untreated.size <= 1
+
+  nobody_has_two_seats(show)
+}
+
+// The stage is in order of first score, so neighbors on it are similar cases.
+pub proof fn the_stage_is_in_order(show: Show) {
+  spec stage = show.selection().stage
+  claim every i in 1..stage.size {
+    (ahead, behind) = (first_score(show, stage[i - 1].id), first_score(show, stage[i].id))
+    if show.crowd.worst == :high { ahead >= behind } else { ahead <= behind }
+  }
+}
+
+// In every trial, one of each pair of neighbors is treated and the other isn't. The pair's own coin
+// says which, and an odd one out has a coin too.
+pub proof fn coins_part_neighbors(show: Show, more_tosses: Size, pair: Size) {
+  require 2 * pair < show.selection().stage.size
+
+  spec stage = selection.ids(show.selection().stage)
+  spec groups = show.groups_after(more_tosses)
+  spec is_heads = show.coins_after(more_tosses, stage.size)[pair]
+  spec first = stage[2 * pair]
+  claim if is_heads { groups.treated.has(first) } else { groups.untreated.has(first) }
+  claim if 2 * pair + 1 < stage.size {
+    second = stage[2 * pair + 1]
+    if is_heads { groups.untreated.has(second) } else { groups.treated.has(second) }
+  }
 }
 
 // The scenes before the cure is awarded, and before a trial's envelope is opened.
@@ -307,5 +388,5 @@ pub proof fn the_rest_is_seen_truly(show: Show) {
 
   claim seen.selection() == show.selection() and seen.groups() == show.groups()
 
-  outcomes_play_no_part(seen, show)
+  outcomes_play_no_part(seen, show, 0)
 }

@@ -44,3 +44,45 @@ test "the raffle favors nobody for their place in the list" {
 
   expect wins.all(count => 250 < count < 350)
 }
+
+test "at any level of badness, neither group has more than one extra case" (
+  levels: [(u8, u8); 9],
+  seats: u8,
+  worst: End,
+  seed: Int,
+  toss: u8,
+) {
+  one: Score = 1
+  scores: List<(Score, Score)> = levels.map(((a, b)) => (one * (a % 5), one * b))
+  var show = Show(samples.crowd_of(scores, worst), seed)
+  show.apply(:set_seats(seats % 10))
+  groups = show.groups_after(toss)
+  for (level, _) in scores {
+    as_bad = show.crowd.ids().filter(id => {
+      if worst == :high { scores[id].0 >= level } else { scores[id].0 <= level }
+    })
+
+    treated = groups.treated.count(id => as_bad.has(id))
+    expect (treated - groups.untreated.count(id => as_bad.has(id))).abs() <= 1
+  }
+}
+
+test "from show to show, each of four tied people is as likely to be treated on the first toss" {
+  var times_treated = [0; 4]
+  for seed in 0..800 {
+    var show = Show(samples.crowd_of([(5, 1), (5, 2), (5, 3), (5, 4)]), seed)
+    for step in [Step.go_to(:trial), Step.toss_coins] { show.apply(step) }
+    for id in show.groups_after(0).treated { times_treated[id] += 1 }
+  }
+
+  // Each is expected 200 times, with a standard deviation of 12.
+  expect times_treated.all(count => 160 < count < 240)
+}
+
+test "the worse of a pair is treated in about half of all shows" {
+  heads = List.filled_by(400, seed => seed).count(seed => {
+    Show(samples.six(), seed).after(:set_seats(2)).groups_after(1).treated == [0]
+  })
+
+  expect 165 < heads < 235
+}

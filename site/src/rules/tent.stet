@@ -42,6 +42,7 @@ pub fn Tent.recipe(self) -> Recipe? {
 
 pub fn Tent.play(edit self, step: Step) {
   claim identical(@source, old @source) and identical(@show.crowd, old @show.crowd)
+  claim identical(@show, (old @show).after(step))
 
   @show.apply(step)
 }
