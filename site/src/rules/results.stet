@@ -16,6 +16,8 @@ pub fn Comparison.advantage(self) -> Amount { @treated.gain - @untreated.gain }
 
 // The number of decimal places that tells this crowd's averages apart.
 pub fn places(crowd: Crowd) -> Size {
+  claim 1 <= result <= 6
+
   (low, high) = crowd.extremes()
   var count = 1, span: Amount = high - low
   while 0 < span < 5 and count < Amount.places {
@@ -26,10 +28,27 @@ pub fn places(crowd: Crowd) -> Size {
   count
 }
 
+// `mean` is within half of its last decimal place of the exact average. Units are millionths.
+spec fn is_rounded_mean(mean: Amount, scores: [Score], places: Size) -> Bool {
+  last_place = match places {
+    1 => 100_000
+    2 => 10_000
+    3 => 1000
+    4 => 100
+    5 => 10
+    else => 1
+  }
+
+  error = mean.units * scores.size - scores.sum(it => it.units)
+  -last_place * scores.size <= 2 * error <= last_place * scores.size
+}
+
 // An average is rounded before anything is worked out from it, so that the sums on the screen come
 // out right for a student who checks them.
 fn average(scores: [Score], places: Size) -> Amount? {
+  require 1 <= places <= Amount.places
   claim (result is none) == scores.is_empty()
+  claim if result is some(mean) { is_rounded_mean(mean, scores, places) }
 
   if scores.is_empty() { return none }
   scores.sum().div_to_places(scores.size, places, :half_up)
@@ -38,6 +57,17 @@ fn average(scores: [Score], places: Size) -> Amount? {
 // Returns none for a group with nobody in it.
 pub fn outcome(crowd: Crowd, ids: [Size], first: Round) -> Outcome? {
   claim (result is none) == ids.is_empty()
+  spec earlier = ids.map(id => crowd.people[id].earlier)
+  spec later = ids.map(id => crowd.people[id].later)
+  claim if result is some(it) {
+    is_rounded_mean(it.before, if first == :earlier { earlier } else { later }, places(crowd))
+      and is_rounded_mean(it.after, if first == :earlier { later } else { earlier }, places(crowd))
+  }
+
+  // The sum on the screen comes out right.
+  claim if result is some(it) {
+    it.gain == (if crowd.worst == :high { it.before - it.after } else { it.after - it.before })
+  }
 
   (firsts, seconds) = (crowd.scores(first), crowd.scores(first.other()))
   decimals = places(crowd)
