@@ -65,6 +65,7 @@ test "200 trials fall on both sides of no effect, as the tally says" {
   tally = tab.texts(css(".tally dd")).filter_map(it => it.to_int())
   expect tally
     == [tab.count(css(".coin[data-tip='-10']")), 0, tab.count(css(".coin[data-tip='10']"))]
+  expect tally == [tab.count(css(".coin.behind")), 0, tab.count(css(".coin.ahead"))]
   expect tally.sum() == 200 and 70 < tally[0] < 130
   expect tab.attribute(css(".coin.own"), "data-tip") == (if is_ahead { "10" } else { "-10" })
   expect tab.is_visible("The doctor claimed 4") and not tab.is_visible("Try a bigger trial")
@@ -82,4 +83,79 @@ test "a bigger trial tests the same cure on a city" {
   tab.click("Try a bigger trial")
   expect tab.count(css(".person")) == 200 and tab.is_visible("On trial: the Stern Duck")
   expect tab.value("Seats on stage") == "50"
+}
+
+test "uneven groups each get their own size and averages, in the playbill, picture and ledger" {
+  // Al and Bo are alike, so a group's size and averages depend only on whether it has Cy.
+  with_cy = ("2", "15", "10.5")
+  without_cy = ("1", "20", "12")
+  tab = tossed("Al,20,12\nBo,20,12\nCy,10,9\nDi,1,1", "3")
+  var seen = Set<Bool>()
+  for _ in 0..8 {
+    (treated, untreated) = (names(tab, "patient"), names(tab, "untreated"))
+    seen.add(treated.has("Cy"))
+    (size, before, after) = if treated.has("Cy") { with_cy } else { without_cy }
+    (other_size, other_before, other_after) = if treated.has("Cy") { without_cy } else { with_cy }
+    labels: List<Text> = ["{size} given the Lucky Sock", "{other_size} given nothing"]
+    expect tab.texts(css(".result span")) == labels
+    expect tab.texts(css(".result small")) == ["average {before} → ?", "average {other_before} → ?"]
+
+    tab.click("Open the envelope")
+    expect (names(tab, "patient"), names(tab, "untreated")) == (treated, untreated)
+    expect tab.texts(css(".result span")) == labels
+    expect tab.texts(css(".average.role-patient text")) == ["avg {before}", "avg {after}"]
+    expect tab.texts(css(".average.role-untreated text"))
+      == ["avg {other_before}", "avg {other_after}"]
+
+    tab.click("Ledger")
+    for name in ["Al", "Bo", "Cy"] {
+      place = if treated.has(name) { "Given the cure" } else { "Given nothing" }
+      expect tab.texts(css("tbody tr")).count(it => it.starts_with("{name} {place}")) == 1
+    }
+
+    tab.click("Close")
+    tab.click("Toss again")
+  }
+
+  expect seen.size == 2
+}
+
+test "nobody has the cure before the toss, and only an odd stage has an odd one out" {
+  seats = each("4", "5")
+  tab = classroom.open()
+  tab.type("Seats on stage", seats)
+  tab.click("V A fair test")
+  expect tab.count(css(".theater .prop")) == 0
+  expect tab.has_text(css(".story"), "The odd one out") == (seats == "5")
+}
+
+test "doing nothing is said to work too only if both groups improved" {
+  (scores, heading) =
+    each(("9,5\n8,7", "Doing nothing works too!"), ("9,5\n8,8", "The envelope is open"))
+  tab = tossed(scores, "2")
+  tab.click("Open the envelope")
+  expect tab.texts(css(".story h2")) == [heading]
+}
+
+test "equal gains are a dead heat, and count for neither side" {
+  tab = tossed("9,5\n8,4", "2")
+  tab.click("Open the envelope")
+  expect tab.is_visible("It's a dead heat.")
+  tab.click("Run 200 trials")
+  expect tab.texts(css(".tally dd")) == ["0", "200", "0"]
+  expect tab.count(css(".coin.ahead, .coin.behind")) == 0
+}
+
+test "the same scores get fresh coins each time that they're loaded" {
+  tab = classroom.open()
+  var seen = Set<List<Text>>()
+  for _ in 0..8 {
+    for label in ["Load scores", "Start the show", "V A fair test", "Toss the coins"] {
+      tab.click(label)
+    }
+
+    seen.add(names(tab, "patient"))
+  }
+
+  expect seen.size == 2
 }
