@@ -40,3 +40,11 @@ test "everyone has a ticket of their own, and it's the one that the raffle shows
   expect tab.texts(css("tbody td:nth-child(2)"))[2..6]
     == ["On stage", "Tied, stayed down", "Tied, stayed down", "In the crowd"]
 }
+
+test "in the fourth act, the ledger marks the best cases too" {
+  tab = classroom.open("Al,3,4\nBo,9,2.5\nCy,5,5")
+  tab.type("Seats on stage", "1")
+  tab.click("IV The trick")
+  tab.click("Ledger")
+  expect column(tab, 2) == "Given the cure, In the crowd, Among the best"
+}

@@ -56,3 +56,22 @@ test "a new crowd starts the show again" {
   tab.click("A village of 25")
   expect tab.count(css(".person")) == 25 and classroom.on_stage(tab).is_empty()
 }
+
+test "each new crowd has new scores" {
+  tab = open_tab("/")
+  var seen = Set<List<Text>>()
+  for _ in 0..3 {
+    for label in ["New crowd", "A village of 25", "IV The trick"] { tab.click(label) }
+    tab.type("Seats on stage", "25")
+    seen.add(tab.texts(css(".placard .score")))
+  }
+
+  expect seen.size == 3
+}
+
+test "a long list of unusable lines is cut short, and the rest are counted" {
+  tab = open_tab("/")
+  tab.click("Load scores")
+  tab.paste("Scores", "1,2\n3,4\n" + "5,\n".repeat(15))
+  expect tab.has_text(css(".report"), "lines 3, 4, 5, 6, 7, 8, 9, 10, 11, 12, 13, 14 and 3 more.")
+}

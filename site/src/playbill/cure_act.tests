@@ -67,3 +67,13 @@ test "there's no cure to award on an empty stage" {
   tab.type("Seats on stage", "0")
   expect tab.is_visible("We need more patients!") and tab.count(css("#next")) == 0
 }
+
+test "no miracle is claimed, in either direction of time, when nothing changes" {
+  tab = classroom.open("9,9\n8,8\n1,1")
+  tab.click("II The cure")
+  tab.click("Award the Lucky Sock")
+  expect tab.is_visible("No miracle today. No refunds!") and tab.is_visible("Oh dear. It flopped.")
+  tab.click("Now try it backward")
+  tab.click("Reverse time")
+  expect tab.has_text(css(".story"), "No backward miracle this time.")
+}

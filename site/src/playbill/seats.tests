@@ -33,3 +33,15 @@ test "the class can keep a tie together" {
   expect classroom.on_stage(tab) == ["Al", "Bo"]
   expect tab.is_visible("A tie! 3 people on 15, and 1 seat left.")
 }
+
+test "a large tie at the low end names everyone in it, under each rule" {
+  tab = classroom.open("3,1\n".repeat(40) + "2,1\n9,1", worst: "Score low")
+  tab.type("Seats on stage", "6")
+  expect tab.is_visible("A tie! 40 people on 3, and 5 seats left.")
+  for (rule, going_up) in [("All go up", 40), ("None go up", 0), ("Raffle", 5)] {
+    tab.click(rule)
+    listed = tab.texts(css(".tie li"))
+    expect listed.size == 40 and listed.count(it => it.ends_with("goes up")) == going_up
+    for row in 1..=40 { expect listed.any(it => it.contains("Row {row} ")) }
+  }
+}
