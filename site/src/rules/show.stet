@@ -184,6 +184,7 @@ fn shuffled_tickets(count: Size, seed: Int) -> List<Int> {
 
 // The trial's groups, once the coins have been tossed.
 pub fn Show.groups(self) -> Groups? {
+  claim (result is none) == (@act() != :trial or @scene == :trial(:waiting))
   claim if result is some(groups) { groups == @groups_after(0) }
 
   if @scene is :trial(:tossed | :opened | :repeated) { @groups_after(0) } else { none }

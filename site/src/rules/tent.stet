@@ -49,8 +49,8 @@ pub fn Tent.play(edit self, step: Step) {
 
 // Starts the show again, but keeps the class's favorite cure.
 pub fn Tent.restart(edit self, take source: Source, seed: Int) {
-  claim identical(@source, source) and @show.cure == old @show.cure
-  claim @show.scene == :hook and @show.seats == 0
+  claim identical(@source, source)
+  claim identical(@show, Show(@show.crowd, seed).after(:choose(old @show.cure)))
 
   cure = @show.cure
   self = Tent(source, seed)
@@ -62,6 +62,7 @@ pub fn Tent.set_luck(edit self, luck: Percent) {
   // A teacher's own scores are never touched.
   claim if old @source is :loaded(_) { identical(self, old self) }
   claim if old @source is :invented(recipe) { @source == :invented(Recipe { ..recipe, luck }) }
+  claim identical(@show, (old @show).with_crowd(@show.crowd))
 
   :invented(recipe) = @source else return
   source = Source.invented(Recipe { ..recipe, luck })
