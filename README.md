@@ -23,18 +23,27 @@ Put it on a projector, and follow the red button through five acts.
 
 ## The rules that it keeps
 
-These are proved, for any scores, of the code in site/src/rules.
+These are proved, for any scores, of site/src/rules and site/src/state.stet.
 
 - **Selection uses only the round that's treated as first.** Change every score in the other round, and the same people go up. Nobody stays down while a milder case is on the stage.
-- **Ties are open.** People with the same score are parted only by the raffle, in which lower tickets go up, and then they're all listed in the tie. The seats are filled exactly, unless the class keeps a listed tie together, on the stage or off it.
-- **A cure never alters a score.** Nor does any other step of the show. A new crowd, loaded scores and the luck slider aren't steps: they replace both rounds.
-- **The groups are fair.** They have just the people on the stage, share nobody, and differ in size by at most one. Change every score in the second round, and the same coins give the same groups.
+- **Ties are open.** People with the same score are parted only by the raffle, in which the tickets all differ and the lower ones go up. The seats are filled exactly, unless the class keeps a tie together, on the stage or off it. Either way, the tie lists everyone on that score, and nobody else.
+- **A cure never alters a score.** Nor does any other step of the show: its scores are always just those that were last loaded or invented. The luck slider invents both rounds again, and does nothing to a teacher's own.
+- **The groups are fair,** in the class's own trial and in all 200. They have just the people on the stage, share nobody, and differ in size by at most one. The stage is in order of first score, and each pair of neighbors is parted by its coin.
+- **The groups are blind.** Change every score in the second round, and all 200 splits stay the same. No score has a say in which coins are tossed, and no trial is dropped for how it came out. Changing the seats or the rule for ties calls a trial off.
+- **A sealed round isn't seen.** Put any other scores in the envelope, and the views are given the very same show. It has the true first scores, stage and groups, and the true second scores once the envelope is open.
+- **A group's averages are right,** to within half of the last decimal place that they're rounded to, and its change is their difference.
+
+The compiler also checks that only four controls can reach the code that replaces the scores: Load scores, New crowd, Try a bigger trial and the luck slider.
+
+The proofs stop at the values that the views are given. They're about calls that return, so they don't rule out a panic, and those about state.stet rely on Stet's experimental model of a page. Limits on numbers, such as a crowd's size or an index, are checked at run time wherever they aren't proved.
 
 These are only tested.
 
-- That the tickets and coins are even-handed, and that neither invented day is better than the other.
-- The averages, the tally of 200 trials, and reading a teacher's scores.
-- All that the page draws and says, including that it names those who are tied and hides a sealed round. The page tests read it back, and compare it with a class of eight that's worked out by hand.
+- That the tickets and coins are even-handed, that each show gets fresh coins, and that neither invented day is better than the other.
+- How many decimal places an average gets, who counts as improved or among the best, the gap between two groups, and the tally of 200 trials.
+- Reading a teacher's scores, and handing them to the show.
+- All that the page draws and says, including that it names those who are tied and quotes each group's own averages. The page tests read it back, and compare it with small classes that are worked out by hand.
+- That nothing else on the page gives a sealed round away. Two classes that differ only in that round go through every sealed scene, and their words, people and ledgers are compared.
 
 ## What it decides where the brief is silent
 
@@ -44,11 +53,12 @@ These are only tested.
 - A crowd has 2 to 500 people. A score is at most a billion either side of zero, and is rounded to six decimal places as it's loaded.
 - A row without two readable scores is left out, and the dialog says which. `3,5` and `80%` are read, but `1,250` isn't, since it could be either of two numbers.
 - The rounds are named for their headings, unless those are alike or over 24 characters.
-- Averages are rounded before they're subtracted, so that the sums on the screen come out right.
+- Averages are rounded before they're subtracted, so that the sums on the screen come out right. Like the number line, their decimal places suit the rounds that can be seen, so opening the envelope may round a first average differently.
+- The envelope seals the show and the ledger, but not the teacher's form. **Load scores** still holds what was last pasted, with both rounds.
 - If there are many different scores, people stand in the nearest column. Their threads, and the selection, use the exact scores.
 
 ## The code
 
-In site/src, rules/ has no vars or views, and state.stet holds the one show that's on. picture/ draws the theater, playbill/ has a file for each act, and desk/ has the teacher's dialogs.
+In site/src, rules/ has no vars or views, and state.stet holds the one show that's on, inside a `Tent` that keeps a sealed round private. picture/ draws the theater, playbill/ has a file for each act, and desk/ has the teacher's dialogs.
 
 Of Stet's own parts, it uses the look, tabs, dialog, menus, tooltips, uploads, icons and extra/data_table. It leaves out toasts, since each message belongs beside its field, shortcuts, since Enter and the tabs' arrow keys run the whole show, and combobox, since a plain select is enough for a sheet's columns.
