@@ -159,3 +159,16 @@ test "the same scores get fresh coins each time that they're loaded" {
 
   expect seen.size == 2
 }
+
+test "tossing again gives 200 new trials, and not the last pile with one coin changed" {
+  tab = tossed(classroom.scores, "2")
+  var worse = List<Int>()
+  for _ in 0..4 {
+    for label in ["Open the envelope", "Run 200 trials"] { tab.click(label) }
+    worse.push(tab.count(css(".coin.behind")))
+    tab.click("Toss again")
+  }
+
+  // Two fresh tallies differ with a standard deviation of 10.
+  expect [1, 2, 3].any(i => (worse[i] - worse[i - 1]).abs() > 1)
+}
