@@ -2,6 +2,7 @@
 import random
 import ./crowd { Crowd, End, Person, Round, Score }
 import ./cure { Cure }
+import ./results
 import ./selection { Candidate, Selection, TieRule }
 import ./trial { Groups }
 
@@ -69,6 +70,7 @@ pub fn Show.apply(edit self, step: Step) {
 
   claim @seed == old @seed
   claim if @tosses != old @tosses { step == :toss_coins and @scene == :trial(:tossed) }
+  claim if step == :toss_coins and old @scene is :trial(_) { @tosses > old @tosses }
 
   match step {
     :set_seats(seats) => @restage(min(seats, @crowd.people.size), @tie_rule)
@@ -197,8 +199,10 @@ pub fn Show.groups_after(self, more_tosses: Size) -> Groups {
 }
 
 fn Show.coins_after(self, more_tosses: Size, cases: Size) -> List<Bool> {
-  trial.toss_coins(cases.ceil_div(2), @seed, @tosses + more_tosses)
+  trial.toss_coins(cases.ceil_div(2), @seed, @run_of_coins(more_tosses))
 }
+
+fn Show.run_of_coins(self, more_tosses: Size) -> Int { @tosses + more_tosses }
 
 // A person's score in the round that's treated as first. It shares no helper with the code.
 spec fn first_score(show: Show, id: Size) -> Score {
@@ -355,6 +359,13 @@ pub proof fn coins_part_neighbors(show: Show, more_tosses: Size, pair: Size) {
     second = stage[2 * pair + 1]
     if is_heads { groups.untreated.has(second) } else { groups.treated.has(second) }
   }
+}
+
+// No trial takes its coins from another, in its own pile or in that of any other toss.
+pub proof fn every_trial_has_its_own_coins(a: Show, b: Show, in_a: Size, in_b: Size) {
+  require in_a < results.repeats, in_b < results.repeats
+
+  claim if a.run_of_coins(in_a) == b.run_of_coins(in_b) { a.tosses == b.tosses and in_a == in_b }
 }
 
 // The scenes before the cure is awarded, and before a trial's envelope is opened.
