@@ -2,6 +2,7 @@
 import ../rules/crowd
 import ../rules/results { Comparison }
 import ../rules/show { Show }
+import ../rules/trial
 import ../state
 import ./parts { Next, Result }
 
@@ -73,7 +74,7 @@ view Opened(show: Show, comparison: Comparison) {
   <p class="ask">"How big a gap could the coins make by themselves?"</p>
   <div class="buttons">
     <button on.click={parts.advance(:toss_coins)}>"Toss again"</button>
-    <Next label="Run {results.repeats} trials" step={:repeat_trial}/>
+    <Next label="Run {trial.repeats} trials" step={:repeat_trial}/>
   </div>
 }
 

@@ -4,8 +4,6 @@ import ./selection { Candidate }
 import ./show { Show }
 import ./trial { Groups }
 
-pub const repeats = 200
-
 // How a group did. `gain` is how far its average moved away from the worst end of the scale.
 pub data Outcome { size: Size, before: Amount, after: Amount, gain: Amount, improved: Size }
 
@@ -114,13 +112,13 @@ pub fn compare(show: Show, groups: Groups) -> Comparison? {
 
 // The cure's advantage in each of many trials on the same people. The class's own trial is first.
 pub fn repeat_trial(show: Show) -> List<Amount> {
-  // Each is the next toss of the coins, and none is dropped or tossed again for how it came out.
+  // None is dropped or tossed again for how it came out.
   claim if show.selection().stage.size >= 2 {
-    result.size == repeats and every toss in 0..repeats {
-      compare(show, show.groups_after(toss))?.advantage() == result[toss]
+    result.size == trial.repeats and every repeat in 0..trial.repeats {
+      compare(show, show.groups_in(repeat))?.advantage() == result[repeat]
     }
   }
 
-  splits = List.filled_by(repeats, toss => show.groups_after(toss))
+  splits = List.filled_by(trial.repeats, repeat => show.groups_in(repeat))
   splits.filter_map(groups => compare(show, groups)?.advantage())
 }

@@ -2,7 +2,6 @@
 import random
 import ./crowd { Crowd, End, Person, Round, Score }
 import ./cure { Cure }
-import ./results
 import ./selection { Candidate, Selection, TieRule }
 import ./trial { Groups }
 
@@ -187,22 +186,23 @@ fn shuffled_tickets(count: Size, seed: Int) -> List<Int> {
 // The trial's groups, once the coins have been tossed.
 pub fn Show.groups(self) -> Groups? {
   claim (result is none) == (@act() != :trial or @scene == :trial(:waiting))
-  claim if result is some(groups) { groups == @groups_after(0) }
+  claim if result is some(groups) { groups == @groups_in(0) }
 
-  if @scene is :trial(:tossed | :opened | :repeated) { @groups_after(0) } else { none }
+  if @scene is :trial(:tossed | :opened | :repeated) { @groups_in(0) } else { none }
 }
 
-// The groups that there would be after this many more tosses.
-pub fn Show.groups_after(self, more_tosses: Size) -> Groups {
+// The groups in one repeat of the trial. The class's own is number 0.
+pub fn Show.groups_in(self, repeat: Size) -> Groups {
   cases = selection.ids(@selection().stage)
-  trial.split(cases, @coins_after(more_tosses, cases.size))
+  trial.split(cases, @coins_in(repeat, cases.size))
 }
 
-fn Show.coins_after(self, more_tosses: Size, cases: Size) -> List<Bool> {
-  trial.toss_coins(cases.ceil_div(2), @seed, @run_of_coins(more_tosses))
+fn Show.coins_in(self, repeat: Size, cases: Size) -> List<Bool> {
+  trial.toss_coins(cases.ceil_div(2), @seed, @run_of_coins(repeat))
 }
 
-fn Show.run_of_coins(self, more_tosses: Size) -> Int { @tosses + more_tosses }
+// Each toss has a block of runs to itself, with one for each repeat.
+fn Show.run_of_coins(self, repeat: Size) -> Int { @tosses * trial.repeats + repeat }
 
 // A person's score in the round that's treated as first. It shares no helper with the code.
 spec fn first_score(show: Show, id: Size) -> Score {
@@ -244,13 +244,13 @@ pub proof fn no_start_peeks(a: Crowd, b: Crowd, seed: Int, show: Show) {
 
 // Two shows may differ in every score of the second round, and they still put the same people on
 // the stage and in each group, in the class's own trial and in every repeat of it.
-pub proof fn outcomes_play_no_part(a: Show, b: Show, more_tosses: Size) {
+pub proof fn outcomes_play_no_part(a: Show, b: Show, repeat: Size) {
   require are_in_step(a, b)
   require every id in 0..a.crowd.people.size { first_score(a, id) == first_score(b, id) }
 
   claim a.selection() == b.selection()
   claim a.groups() == b.groups()
-  claim a.groups_after(more_tosses) == b.groups_after(more_tosses)
+  claim a.groups_in(repeat) == b.groups_in(repeat)
 
   prove a.crowd.scores(a.first()) == b.crowd.scores(b.first())
 }
@@ -327,8 +327,8 @@ proof fn nobody_has_two_seats(show: Show) {
 }
 
 // Between them the groups have just the people on the stage, and nobody is in both.
-pub proof fn groups_are_fair(show: Show, more_tosses: Size) {
-  spec groups = show.groups_after(more_tosses)
+pub proof fn groups_are_fair(show: Show, repeat: Size) {
+  spec groups = show.groups_in(repeat)
   claim is_permutation(groups.treated + groups.untreated, selection.ids(show.selection().stage))
   claim every id in groups.treated { not groups.untreated.has(id) }
   claim -1 <= groups.treated.size - groups.untreated.size <= 1
@@ -347,12 +347,12 @@ pub proof fn the_stage_is_in_order(show: Show) {
 
 // In every trial, one of each pair of neighbors is treated and the other isn't. The pair's own coin
 // says which, and an odd one out has a coin too.
-pub proof fn coins_part_neighbors(show: Show, more_tosses: Size, pair: Size) {
+pub proof fn coins_part_neighbors(show: Show, repeat: Size, pair: Size) {
   require 2 * pair < show.selection().stage.size
 
   spec stage = selection.ids(show.selection().stage)
-  spec groups = show.groups_after(more_tosses)
-  spec is_heads = show.coins_after(more_tosses, stage.size)[pair]
+  spec groups = show.groups_in(repeat)
+  spec is_heads = show.coins_in(repeat, stage.size)[pair]
   spec first = stage[2 * pair]
   claim if is_heads { groups.treated.has(first) } else { groups.untreated.has(first) }
   claim if 2 * pair + 1 < stage.size {
@@ -363,7 +363,7 @@ pub proof fn coins_part_neighbors(show: Show, more_tosses: Size, pair: Size) {
 
 // No trial takes its coins from another, in its own pile or in that of any other toss.
 pub proof fn every_trial_has_its_own_coins(a: Show, b: Show, in_a: Size, in_b: Size) {
-  require in_a < results.repeats, in_b < results.repeats
+  require in_a < trial.repeats, in_b < trial.repeats
 
   claim if a.run_of_coins(in_a) == b.run_of_coins(in_b) { a.tosses == b.tosses and in_a == in_b }
 }

@@ -56,7 +56,7 @@ test "at any level of badness, neither group has more than one extra case" (
   scores: List<(Score, Score)> = levels.map(((a, b)) => (one * (a % 5), one * b))
   var show = Show(samples.crowd_of(scores, worst), seed)
   show.apply(:set_seats(seats % 10))
-  groups = show.groups_after(toss)
+  groups = show.groups_in(toss)
   for (level, _) in scores {
     as_bad = show.crowd.ids().filter(id => {
       if worst == :high { scores[id].0 >= level } else { scores[id].0 <= level }
@@ -72,7 +72,7 @@ test "from show to show, each of four tied people is as likely to be treated on 
   for seed in 0..800 {
     var show = Show(samples.crowd_of([(5, 1), (5, 2), (5, 3), (5, 4)]), seed)
     for step in [Step.go_to(:trial), Step.toss_coins] { show.apply(step) }
-    for id in show.groups_after(0).treated { times_treated[id] += 1 }
+    for id in show.groups_in(0).treated { times_treated[id] += 1 }
   }
 
   // Each is expected 200 times, with a standard deviation of 12.
@@ -81,7 +81,7 @@ test "from show to show, each of four tied people is as likely to be treated on 
 
 test "the worse of a pair is treated in about half of all shows" {
   heads = List.filled_by(400, seed => seed).count(seed => {
-    Show(samples.six(), seed).after(:set_seats(2)).groups_after(1).treated == [0]
+    Show(samples.six(), seed).after(:set_seats(2)).groups_in(1).treated == [0]
   })
 
   expect 165 < heads < 235

@@ -2,6 +2,8 @@
 // never a score.
 import random
 
+pub const repeats = 200
+
 pub data Groups { treated: List<Size> = [], untreated: List<Size> = [] }
 
 // `cases` are in order of how bad they are, so the first two are alike, as are the next two, and so
