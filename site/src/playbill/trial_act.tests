@@ -172,3 +172,12 @@ test "tossing again gives 200 new trials, and not the last pile with one coin ch
   // Two fresh tallies differ with a standard deviation of 10.
   expect [1, 2, 3].any(i => (worse[i] - worse[i - 1]).abs() > 1)
 }
+
+test "rounding makes no winner when everyone gains the same" {
+  // The averages are shown as 9 → 8.8 and 3.3 → 3, but each falls by 0.25.
+  tab = tossed("9,8.75\n3.25,3", "2")
+  tab.click("Open the envelope")
+  expect tab.texts(css(".story p strong")) == ["It's a dead heat."]
+  tab.click("Run 200 trials")
+  expect tab.texts(css(".tally dd")) == ["0", "200", "0"]
+}
