@@ -52,6 +52,17 @@ fn average(scores: [Score], places: Size) -> Amount? {
   scores.sum().div_to_places(scores.size, places, :half_up)
 }
 
+// How far a group moved away from the worst end, all told, in millionths. It shares no helper with
+// the code.
+spec fn exact_gain(crowd: Crowd, ids: [Size], first: Round) -> Int {
+  require ids.all(id => id < crowd.people.size)
+
+  ids.sum(id => {
+    fall = crowd.people[id].earlier.units - crowd.people[id].later.units
+    if (crowd.worst == :high) == (first == :earlier) { fall } else { -fall }
+  })
+}
+
 // Returns none for a group with nobody in it.
 pub fn outcome(crowd: Crowd, ids: [Size], first: Round) -> Outcome? {
   claim (result is none) == ids.is_empty()
@@ -60,6 +71,12 @@ pub fn outcome(crowd: Crowd, ids: [Size], first: Round) -> Outcome? {
   claim if result is some(it) {
     is_rounded_mean(it.before, if first == :earlier { earlier } else { later }, places(crowd))
       and is_rounded_mean(it.after, if first == :earlier { later } else { earlier }, places(crowd))
+  }
+
+  // A group is called better or worse just when it really is.
+  claim if result is some(it) {
+    exact = exact_gain(crowd, ids, first)
+    (it.gain > 0) == (exact > 0) and (it.gain < 0) == (exact < 0)
   }
 
   // The sum on the screen comes out right.
@@ -103,6 +120,19 @@ pub fn of_trial(show: Show) -> Comparison? { compare(show, try show.groups()) }
 // Returns none if either group is empty.
 pub fn compare(show: Show, groups: Groups) -> Comparison? {
   claim (result is none) == (groups.treated.is_empty() or groups.untreated.is_empty())
+
+  // Each group gets its own figures.
+  claim if result is some(it) {
+    outcome(show.crowd, groups.treated, show.first()) == it.treated
+      and outcome(show.crowd, groups.untreated, show.first()) == it.untreated
+  }
+
+  // The cure is called ahead or behind just when it really is.
+  claim if result is some(it) {
+    treated = exact_gain(show.crowd, groups.treated, show.first()) * groups.untreated.size
+    untreated = exact_gain(show.crowd, groups.untreated, show.first()) * groups.treated.size
+    (it.advantage() > 0) == (treated > untreated) and (it.advantage() < 0) == (treated < untreated)
+  }
 
   Comparison {
     treated: try outcome(show.crowd, groups.treated, show.first()),
