@@ -29,9 +29,10 @@ These are proved, for any scores, of site/src/rules and site/src/state.stet.
 - **Ties are open.** People with the same score are parted only by the raffle, in which the tickets all differ and the lower ones go up. The seats are filled exactly, unless the class keeps a tie together, on the stage or off it. Either way, the tie lists everyone on that score, and nobody else.
 - **A cure never alters a score.** Nor does any other step of the show: its scores are always just those that were last loaded or invented. The luck slider invents both rounds again, and does nothing to a teacher's own.
 - **The groups are fair,** in the class's own trial and in all 200. They have just the people on the stage, share nobody, and differ in size by at most one. The stage is in order of first score, and each pair of neighbors is parted by its coin.
-- **The groups are blind.** Change every score in the second round, and all 200 splits stay the same. No score has a say in which coins are tossed, and no trial is dropped for how it came out. Changing the seats or the rule for ties calls a trial off.
+- **The groups are blind.** Change every score in the second round, and all 200 splits stay the same. No score has a say in which coins are tossed, and no trial is dropped from the 200 for how it came out. Every trial has its own run of coins, so tossing again gives 200 new ones. Changing the seats or the rule for ties calls a trial off.
 - **A sealed round isn't seen.** Put any other scores in the envelope, and the views are given the very same show. It has the true first scores, stage and groups, and the true second scores once the envelope is open.
-- **A group's averages are right,** to within half of the last decimal place that they're rounded to, and its change is their difference.
+- **A group's averages are right,** to within half of the last decimal place that they're rounded to, and its change is their difference, unless that would give the wrong verdict. The same goes for the gap between two groups.
+- **Rounding never decides a verdict.** A group's change is better or worse, and the cure is ahead or behind, just when the exact scores say so.
 
 The compiler also checks that only four controls can reach the code that replaces the scores: Load scores, New crowd, Try a bigger trial and the luck slider.
 
@@ -40,7 +41,7 @@ The proofs stop at the values that the views are given. They're about calls that
 These are only tested.
 
 - That the tickets and coins are even-handed, that each show gets fresh coins, and that neither invented day is better than the other.
-- How many decimal places an average gets, who counts as improved or among the best, the gap between two groups, and the tally of 200 trials.
+- How many decimal places an average gets, who counts as improved or among the best, the size of a change or a gap that rounding would have got wrong, and the tally of 200 trials.
 - Reading a teacher's scores, and handing them to the show.
 - All that the page draws and says, including that it names those who are tied and quotes each group's own averages. The page tests read it back, and compare it with small classes that are worked out by hand.
 - That nothing else on the page gives a sealed round away. Two classes that differ only in that round go through every sealed scene, and their words, people and ledgers are compared.
@@ -53,7 +54,7 @@ These are only tested.
 - A crowd has 2 to 500 people. A score is at most a billion either side of zero, and is rounded to six decimal places as it's loaded.
 - A row without two readable scores is left out, and the dialog says which. `3,5` and `80%` are read, but `1,250` isn't, since it could be either of two numbers.
 - The rounds are named for their headings, unless those are alike or over 24 characters.
-- Averages are rounded before they're subtracted, so that the sums on the screen come out right. Like the number line, their decimal places suit the rounds that can be seen, so opening the envelope may round a first average differently.
+- Averages are rounded before they're subtracted, so that the sums on the screen come out right. Where that would give the wrong verdict, the page gives the real difference, to one digit, and says that the other figures are rounded. Like the number line, their decimal places suit the rounds that can be seen, so opening the envelope may round a first average differently.
 - The envelope seals the show and the ledger, but not the teacher's form. **Load scores** still holds what was last pasted, with both rounds.
 - If there are many different scores, people stand in the nearest column. Their threads, and the selection, use the exact scores.
 

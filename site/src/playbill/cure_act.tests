@@ -82,6 +82,6 @@ test "rounding doesn't make a flop of a cure after which everyone improved" {
   tab = classroom.open("18.34,18.26\n17.94,17.86\n12.1,12.2")
   tab.click("II The cure")
   tab.click("Award the Lucky Sock")
-  expect tab.is_visible("2 of 2 improved.")
+  expect tab.is_visible("2 of 2 improved.") and tab.is_visible("average 18.1 → 18.1, rounded")
   expect classroom.results(tab)[2] == "0.08 better" and tab.is_visible("It works! Or does it?")
 }

@@ -25,10 +25,11 @@ pub view Next(label: Str, step: Step) {
 // One group's averages in the two rounds, in the color that it has in the picture.
 pub view Result(label: Str, role: Role, outcome: Outcome, is_sealed: Bool = false) {
   live after = if is_sealed { "?" } else { crowd.plain(outcome.after) }
+  live note = if outcome.before == outcome.after and outcome.gain != 0 { ", rounded" } else { "" }
 
   <div class="result role-{role.name}">
     <span>{label}</span>
-    <small>"average {crowd.plain(outcome.before)} → {@after}"</small>
+    <small>"average {crowd.plain(outcome.before)} → {@after}{@note}"</small>
     if not is_sealed { <strong>{words.change(outcome.gain)}</strong> }
   </div>
 }

@@ -68,7 +68,8 @@ view Opened(show: Show, comparison: Comparison) {
   <Result label="{treated.size} given {show.cure.title}" role={:patient} outcome={treated}/>
   <Result label="{untreated.size} given nothing" role={:untreated} outcome={untreated}/>
   <p>
-    <strong>{standing(comparison.advantage())}</strong>
+    <strong>{standing(comparison.advantage)}</strong>
+    if comparison.advantage != treated.gain - untreated.gain { " (The figures above are rounded.)" }
     " Only the gap between the groups could be the cure's doing."
   </p>
   <p class="ask">"How big a gap could the coins make by themselves?"</p>

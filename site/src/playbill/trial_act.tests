@@ -140,7 +140,7 @@ test "doing nothing is said to work too only if both groups improved" {
 test "equal gains are a dead heat, and count for neither side" {
   tab = tossed("9,5\n8,4", "2")
   tab.click("Open the envelope")
-  expect tab.is_visible("It's a dead heat.")
+  expect tab.is_visible("It's a dead heat.") and not tab.has_text(css(".story"), "rounded")
   tab.click("Run 200 trials")
   expect tab.texts(css(".tally dd")) == ["0", "200", "0"]
   expect tab.count(css(".coin.ahead, .coin.behind")) == 0
@@ -178,6 +178,7 @@ test "rounding makes no winner when everyone gains the same" {
   tab = tossed("9,8.75\n3.25,3", "2")
   tab.click("Open the envelope")
   expect tab.texts(css(".story p strong")) == ["It's a dead heat."]
+  expect tab.has_text(css(".story"), "The figures above are rounded.")
   tab.click("Run 200 trials")
   expect tab.texts(css(".tally dd")) == ["0", "200", "0"]
 }

@@ -7,10 +7,8 @@ import ./trial { Groups }
 // How a group did. `gain` is how far its average moved away from the worst end of the scale.
 pub data Outcome { size: Size, before: Amount, after: Amount, gain: Amount, improved: Size }
 
-pub data Comparison { treated: Outcome, untreated: Outcome }
-
-// How much more the treated group gained.
-pub fn Comparison.advantage(self) -> Amount { @treated.gain - @untreated.gain }
+// `advantage` is how much more the treated group gained.
+pub data Comparison { treated: Outcome, untreated: Outcome, advantage: Amount }
 
 // The number of decimal places that tells this crowd's averages apart.
 pub fn places(crowd: Crowd) -> Size {
@@ -52,6 +50,28 @@ fn average(scores: [Score], places: Size) -> Amount? {
   scores.sum().div_to_places(scores.size, places, :half_up)
 }
 
+// A difference of rounded figures can be on the wrong side of zero. If `rounded` is, it gives way
+// to the real difference, which is `total / count` millionths.
+fn with_true_sign(rounded: Amount, total: i128, count: Int) -> Amount {
+  require count >= 1
+  claim (result > 0) == (total > 0) and (result < 0) == (total < 0)
+  claim result == rounded or result.units.sign() != rounded.units.sign()
+
+  if rounded.units.sign() == total.sign() { return rounded }
+  real = Amount.units(Int(total.div_round(count, :up) else panic("the count isn't 0")))
+
+  // It's next to nothing, so one digit is enough.
+  var decimals = 1
+  while decimals < Amount.places and real.round(decimals, :down) == 0 { decimals += 1 }
+  real.round(decimals, :half_up) else panic("it's far from an Amount's limits")
+}
+
+fn total_gain(crowd: Crowd, ids: [Size], first: Round) -> i128 {
+  claim result == exact_gain(crowd, ids, first)
+
+  ids.sum(id => crowd.gain(id, first).units)
+}
+
 // How far a group moved away from the worst end, all told, in millionths. It shares no helper with
 // the code.
 spec fn exact_gain(crowd: Crowd, ids: [Size], first: Round) -> Int {
@@ -66,6 +86,7 @@ spec fn exact_gain(crowd: Crowd, ids: [Size], first: Round) -> Int {
 // Returns none for a group with nobody in it.
 pub fn outcome(crowd: Crowd, ids: [Size], first: Round) -> Outcome? {
   claim (result is none) == ids.is_empty()
+  claim if result is some(it) { it.size == ids.size }
   spec earlier = ids.map(id => crowd.people[id].earlier)
   spec later = ids.map(id => crowd.people[id].later)
   claim if result is some(it) {
@@ -79,9 +100,10 @@ pub fn outcome(crowd: Crowd, ids: [Size], first: Round) -> Outcome? {
     (it.gain > 0) == (exact > 0) and (it.gain < 0) == (exact < 0)
   }
 
-  // The sum on the screen comes out right.
+  // The sum on the screen comes out right, unless it would give another verdict.
   claim if result is some(it) {
-    it.gain == (if crowd.worst == :high { it.before - it.after } else { it.after - it.before })
+    difference = if crowd.worst == :high { it.before - it.after } else { it.after - it.before }
+    it.gain == difference or it.gain.units.sign() != difference.units.sign()
   }
 
   (firsts, seconds) = (crowd.scores(first), crowd.scores(first.other()))
@@ -89,7 +111,9 @@ pub fn outcome(crowd: Crowd, ids: [Size], first: Round) -> Outcome? {
   before = try average(ids.map(id => firsts[id]), decimals)
   after = try average(ids.map(id => seconds[id]), decimals)
   improved = ids.count(id => crowd.gain(id, first) > 0)
-  Outcome { size: ids.size, before, after, gain: crowd.worst.badness(before - after), improved }
+  rounded_gain = crowd.worst.badness(before - after)
+  gain = with_true_sign(rounded_gain, total_gain(crowd, ids, first), ids.size)
+  Outcome { size: ids.size, before, after, gain, improved }
 }
 
 // How the worst cases of one round did in the other.
@@ -131,13 +155,21 @@ pub fn compare(show: Show, groups: Groups) -> Comparison? {
   claim if result is some(it) {
     treated = exact_gain(show.crowd, groups.treated, show.first()) * groups.untreated.size
     untreated = exact_gain(show.crowd, groups.untreated, show.first()) * groups.treated.size
-    (it.advantage() > 0) == (treated > untreated) and (it.advantage() < 0) == (treated < untreated)
+    (it.advantage > 0) == (treated > untreated) and (it.advantage < 0) == (treated < untreated)
   }
 
-  Comparison {
-    treated: try outcome(show.crowd, groups.treated, show.first()),
-    untreated: try outcome(show.crowd, groups.untreated, show.first()),
+  // The sum on the screen comes out right, unless it would give another verdict.
+  claim if result is some(it) {
+    difference = it.treated.gain - it.untreated.gain
+    it.advantage == difference or it.advantage.units.sign() != difference.units.sign()
   }
+
+  treated = try outcome(show.crowd, groups.treated, show.first())
+  untreated = try outcome(show.crowd, groups.untreated, show.first())
+  lead = total_gain(show.crowd, groups.treated, show.first()) * untreated.size
+    - total_gain(show.crowd, groups.untreated, show.first()) * treated.size
+  advantage = with_true_sign(treated.gain - untreated.gain, lead, treated.size * untreated.size)
+  Comparison { treated, untreated, advantage }
 }
 
 // The cure's advantage in each of many trials on the same people. The class's own trial is first.
@@ -145,10 +177,10 @@ pub fn repeat_trial(show: Show) -> List<Amount> {
   // None is dropped or tossed again for how it came out.
   claim if show.selection().stage.size >= 2 {
     result.size == trial.repeats and every repeat in 0..trial.repeats {
-      compare(show, show.groups_in(repeat))?.advantage() == result[repeat]
+      compare(show, show.groups_in(repeat))?.advantage == result[repeat]
     }
   }
 
   splits = List.filled_by(trial.repeats, repeat => show.groups_in(repeat))
-  splits.filter_map(groups => compare(show, groups)?.advantage())
+  splits.filter_map(groups => compare(show, groups)?.advantage)
 }

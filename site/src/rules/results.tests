@@ -20,7 +20,7 @@ test "backward, the later round is the before" {
 
 test "the cure's advantage is its group's gain less the other's" {
   show = Show(samples.six(), 1)
-  expect compare(show, Groups { treated: [0, 3], untreated: [2] })?.advantage() == -0.5
+  expect compare(show, Groups { treated: [0, 3], untreated: [2] })?.advantage == -0.5
   expect compare(show, Groups { treated: [0] }) is none
 }
 
@@ -55,6 +55,20 @@ test "repeated trials begin with the class's own, and reach each gap that the pa
   var show = Show(samples.crowd_of([(20, 12), (10, 7), (19, 17), (9, 8), (1, 50)]), each(1..4))
   for step in [Step.set_seats(4), Step.go_to(:trial), Step.toss_coins] { show.apply(step) }
   gaps = repeat_trial(show)
-  expect gaps.size == 200 and gaps[0] == of_trial(show)?.advantage()
+  expect gaps.size == 200 and gaps[0] == of_trial(show)?.advantage
   expect Set.of(gaps) == Set<Amount>.of([-4, -2, 2, 4])
+}
+
+test with_true_sign {
+  0.2, 250_000, 1     => 0.2
+  0.1, 0, 36          => 0
+  0, 160_000, 2       => 0.08
+  0.1, -1_000_000, 42 => -0.02
+  0, 1, 500           => 0.000001
+}
+
+test "the largest groups can be compared on the largest changes" {
+  people = samples.crowd_of(List<(Score, Score)>.filled(500, (1_000_000_000, -1_000_000_000)))
+  show = Show(people, 1).after(:set_seats(500))
+  expect compare(show, show.groups_in(0))?.advantage == 0
 }
