@@ -182,3 +182,8 @@ test "rounding makes no winner when everyone gains the same" {
   tab.click("Run 200 trials")
   expect tab.texts(css(".tally dd")) == ["0", "200", "0"]
 }
+
+test "a crowd that's all on one score has that score for its average" {
+  tab = tossed("0.04,0.01\n0.04,0.02", "2")
+  expect tab.texts(css(".result small")) == ["average 0.04 → ?", "average 0.04 → ?"]
+}
