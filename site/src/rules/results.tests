@@ -72,3 +72,19 @@ test "the largest groups can be compared on the largest changes" {
   show = Show(people, 1).after(:set_seats(500))
   expect compare(show, show.groups_in(0))?.advantage == 0
 }
+
+test "rounding moves an average by at most a hundredth of the crowd's range" (
+  base: i32,
+  offsets: List<u8>,
+  zeros: u8,
+) {
+  step = Int(10).pow(zeros % 7)
+  units = [Int(base), Int(base)] + offsets[..min(offsets.size, 20)].map(it => base + step * it)
+  pairs: List<(Score, Score)> = units.map(it => (Amount.units(it), Amount.units(it)))
+  people = samples.crowd_of(pairs)
+  shown = outcome(people, people.ids(), :earlier) else panic("there are people")
+
+  // An Amount can't be closer than half a millionth.
+  range = max((units.max() else 0) - base, 50)
+  expect 100 * (shown.before.units * units.size - units.sum()).abs() <= range * units.size
+}
