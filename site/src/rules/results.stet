@@ -16,7 +16,9 @@ pub fn places(crowd: Crowd) -> Size {
 
   (low, high) = crowd.extremes()
   var count = 1, span: Amount = high - low
-  while 0 < span < 5 and count < Amount.places {
+  while span < 5 and count < Amount.places {
+    // If everyone has the same score, it only has to be written in full.
+    if span == 0 and low.round(count, :down) == low { break }
     span *= 10
     count += 1
   }
