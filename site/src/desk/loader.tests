@@ -75,3 +75,17 @@ test "a long list of unusable lines is cut short, and the rest are counted" {
   tab.paste("Scores", "1,2\n3,4\n" + "5,\n".repeat(15))
   expect tab.has_text(css(".report"), "lines 3, 4, 5, 6, 7, 8, 9, 10, 11, 12, 13, 14 and 3 more.")
 }
+
+test "a score that its own comma has split in two isn't loaded as other scores" {
+  tab = open_tab("/")
+  tab.click("Load scores")
+  tab.paste(
+    "Scores",
+    each(
+      "Name, Quiz 1, Quiz 2\nAl, 3,5, 4,5\nBo, 2,5, 1,5",
+      "Name,May,June,Note\nAl,1,250,980,ill\nBo,900,990,ok\nCy,870,910,ok\nDi,800,820,ok",
+    ),
+  )
+  expect tab.is_disabled("Start the show")
+  expect tab.has_text(css(".report"), "Line 2 has more commas than line 1")
+}
