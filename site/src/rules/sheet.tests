@@ -59,3 +59,52 @@ test "scores read back as they were written" (first: (Score, Score), more: List<
   text = pairs.map(((a, b)) => "Al,{crowd.plain(a)},{b}").join("\n")
   expect guess_and_read(text).crowd.people.map(it => (it.earlier, it.later)) == pairs
 }
+
+type Writing = whole | point | comma | quoted_comma | thousands
+type Between = comma | comma_and_space | semicolon | tab
+
+// A cell as someone might write it, and the score that they'd mean.
+fn written(number: u8, how: Writing) -> (Text, Amount) {
+  whole = Amount.units(Int(number) * 1_000_000)
+  match how {
+    :whole => ("{number}", whole)
+    :point => ("{number}.5", whole + 0.5)
+    :comma => ("{number},5", whole + 0.5)
+    :quoted_comma => ("\"{number},5\"", whole + 0.5)
+    :thousands => ("1,{number.zero_pad(3)}", whole + 1000)
+  }
+}
+
+table mark(between: Between) -> Str {
+  :comma           => ","
+  :comma_and_space => ", "
+  :semicolon       => ";"
+  :tab             => "\t"
+}
+
+test "however scores are written, whoever is loaded has the ones that were meant" (
+  numbers: [u8; 4],
+  ways: [Writing; 4],
+  between: Between,
+  has_headings: Bool,
+) {
+  cells = List.filled_by(4, i => written(numbers[i], ways[i]))
+  headings = if has_headings { "Name|May|June\n" } else { "" }
+  text = "{headings}Al|{cells[0].0}|{cells[1].0}\nBo|{cells[2].0}|{cells[3].0}\nCy|1|2\nDi|3|4"
+  reading = guess_and_read(text.replace("|", mark(between))) catch _ {
+    // It's refused only if commas are doing two jobs.
+    expect between is :comma | :comma_and_space and ways.any(it => it is not (:whole | :point))
+    return
+  }
+
+  for person in reading.crowd.people {
+    meant: (Amount, Amount) = match person.name {
+      "Al" => (cells[0].1, cells[1].1)
+      "Bo" => (cells[2].1, cells[3].1)
+      "Cy" => (1, 2)
+      else => (3, 4)
+    }
+
+    expect person.earlier == meant.0 and person.later == meant.1
+  }
+}
