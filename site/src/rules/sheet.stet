@@ -7,7 +7,7 @@ const max_title_length = 24
 type Row { line: Size, cells: List<Text> }
 
 // Every row that isn't blank.
-pub type Sheet { rows: List<Row> }
+pub type Sheet { rows: List<Row>, separator: csv.Separator }
 
 // Which column holds what, counting from 0.
 pub data Columns {
@@ -22,6 +22,7 @@ pub data Reading { crowd: Crowd, left_out: List<Size> }
 
 pub type Problem =
   | bad_quotes(line: Size)
+  | extra_commas(line: Size, than: Size)
   | one_column
   | same_column
   | too_few
@@ -30,6 +31,7 @@ pub type Problem =
 pub fn Problem.message(self) -> Text {
   match self {
     :bad_quotes(line) => "Line {line} can't be read. Look for a quotation mark that isn't closed."
+    :extra_commas(line, than) => "Line {line} has more commas than line {than}, so a score may have been cut in two. Give them the same number, and write scores like 3.5 or 1250."
     :one_column => "Each line needs two scores, with a comma or a tab between them."
     :same_column => "Choose a different column for each round."
     :too_few =>
@@ -48,7 +50,7 @@ pub fn parse(text: Str) -> Sheet {
     if cells.any(it => not it.is_empty()) { rows.push(Row { line: reader.line, cells }) }
   }
 
-  Sheet { rows }
+  Sheet { rows, separator }
 }
 
 pub fn Sheet.width(self) -> Size { @rows.map(it => it.cells.size).max() else 0 }
@@ -79,6 +81,7 @@ fn Sheet.is_numeric(self, column: Size) -> Bool {
 
 pub fn Sheet.read(self, columns: Columns, unit: Str, worst: End) -> Reading {
   if @width() < 2 { fail Problem.one_column }
+  if @extra_commas() is some(problem) { fail problem }
   if columns.earlier == columns.later { fail Problem.same_column }
 
   body = @rows[if columns.has_headings { 1 } else { 0 }..]
@@ -91,6 +94,21 @@ pub fn Sheet.read(self, columns: Columns, unit: Str, worst: End) -> Reading {
     crowd: Crowd { people, earlier_title, later_title, unit, worst },
     left_out: body.filter(it => it.person(columns) is none).map(it => it.line),
   }
+}
+
+// Between commas, 3,5 and 1,250 are two cells each, and the only sign is a row that's too long.
+// It's measured against the headings, or else the shortest row that could be a person.
+fn Sheet.extra_commas(self) -> Problem? {
+  if @separator != ',' { return none }
+  start = try @rows.find_where(it => it.numbers() >= 2)
+  scored = @rows.filter(it => it.numbers() >= 2)
+
+  // Unlike a title, headings reach over two scores.
+  indent = try @rows[start].cells.find_where(it => read_score(it) is not none)
+  headings = @rows[..start].filter(it => it.numbers() == 0 and it.cells.size >= indent + 2)
+  model = headings.max_by(it => it.cells.size) else try scored.min_by(it => it.cells.size)
+  long = try scored.first_where(it => it.cells.size > model.cells.size)
+  :extra_commas(long.line, model.line)
 }
 
 // Returns none unless the headings tell the rounds apart, and are short enough to use in a
@@ -118,6 +136,8 @@ fn Row.person(self, columns: Columns) -> Person? {
 fn Row.cell(self, column: Size) -> Str { @cells.get(column) else "" }
 
 fn Row.score(self, column: Size) -> Score? { read_score(@cell(column)) }
+
+fn Row.numbers(self) -> Size { @cells.count(it => read_score(it) is not none) }
 
 fn Row.has_words(self, column: Size) -> Bool {
   not @cell(column).is_empty() and @score(column) is none

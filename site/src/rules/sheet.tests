@@ -39,6 +39,17 @@ test "a missing score leaves its row out, and is never taken for a zero" {
   expect reading.left_out == [1, 4, 6]
 }
 
+test "a title, a footnote or a row that stops short isn't taken for a split score" {
+  text = each(
+    "Class 7B, biology\nName,May,June\nAl,1,2\nBo,3,4",
+    "Name,May,June\nAl,1,2\nBo,3,4\nCy, Di, Ed, and Flo were away",
+    "Name,May,June,Note\nAl,1,2\nBo,3,4,late",
+    "Cy,5\nAl,1,2\nBo,3,4",
+    "Cy,absent\nAl,1,2\nBo,3,4",
+  )
+  expect summary(text).ends_with(": Al 1 2; Bo 3 4")
+}
+
 test "a score is read only if it can mean just one number" {
   expect read_score("66.66666666667") == 66.666667
   expect read_score("0,125") == 0.125
