@@ -50,6 +50,11 @@ test "a title, a footnote or a row that stops short isn't taken for a split scor
   expect summary(text).ends_with(": Al 1 2; Bo 3 4")
 }
 
+test "someone between two ditto marks isn't lost without a word" {
+  reading = guess_and_read("Al\t1\t2\tlate\nBo\t3\t4\t\"\nCy\t5\t6\t\"\nDi\t7\t8\t")
+  expect reading.crowd.people.map(it => it.name) == ["Al", "Bo", "Di"] and reading.left_out == [3]
+}
+
 test "a score is read only if it can mean just one number" {
   expect read_score("66.66666666667") == 66.666667
   expect read_score("0,125") == 0.125
