@@ -124,3 +124,25 @@ test "however scores are written, whoever is loaded has the ones that were meant
     expect person.earlier == meant.0 and person.later == meant.1
   }
 }
+
+table Note | text: Str {
+  blank    | ""
+  word     | "late"
+  ditto    | "\""
+  opening  | "\"ill"
+  inches   | "grew 2\""
+  two_rows | "\"came late,\nleft early\""
+}
+
+test "whatever their notes say, everyone is either loaded or named as left out" (
+  notes: [Note; 5],
+  between: Between,
+) {
+  text = notes.map(it => "Al|1|2|{it.text}").join("\n").replace("|", mark(between))
+  reading = guess_and_read(text) catch _ {
+    expect text.has('"')
+    return
+  }
+
+  expect reading.crowd.people.size + reading.left_out.size == notes.size
+}
