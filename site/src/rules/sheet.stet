@@ -46,11 +46,23 @@ pub fn parse(text: Str) -> Sheet {
   repaired = csv.repair(text, separator, csv.Leniency { quotes: :allow_bare })
   var reader = csv.reader(repaired, separator), rows = List<Row>()
   while (reader.next() catch error { fail Problem.bad_quotes(error.line) }) {
+    if reader.row.any(it => has_swallowed_rows(it, separator)) {
+      fail Problem.bad_quotes(reader.line)
+    }
+
     cells: List<Text> = reader.row.map(it => it.trim())
     if cells.any(it => not it.is_empty()) { rows.push(Row { line: reader.line, cells }) }
   }
 
   Sheet { rows, separator }
+}
+
+// Two stray quotation marks make one cell of all that's between them. A real note may have line
+// breaks and commas too, but hardly a tab, or a number by itself.
+fn has_swallowed_rows(cell: Str, separator: csv.Separator) -> Bool {
+  if not (cell.has('\n') and cell.has(separator)) { return false }
+  pieces = cell.lines().flat_map(line => line.split(separator).list())
+  separator == '\t' or pieces.any(it => read_score(it) is not none)
 }
 
 pub fn Sheet.width(self) -> Size { @rows.map(it => it.cells.size).max() else 0 }

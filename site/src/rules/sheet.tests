@@ -51,8 +51,11 @@ test "a title, a footnote or a row that stops short isn't taken for a split scor
 }
 
 test "someone between two ditto marks isn't lost without a word" {
-  reading = guess_and_read("Al\t1\t2\tlate\nBo\t3\t4\t\"\nCy\t5\t6\t\"\nDi\t7\t8\t")
-  expect reading.crowd.people.map(it => it.name) == ["Al", "Bo", "Di"] and reading.left_out == [3]
+  text = each(
+    "Al\t1\t2\tlate\nBo\t3\t4\t\"\nCy\t5\t6\t\"\nDi\t7\t8\t",
+    "Al,late,1,2\nBo,\",3,4\nCy,\",5,6\nDi,,7,8",
+  )
+  expect guess_and_read(text) fails Problem.bad_quotes(2)
 }
 
 test "a score is read only if it can mean just one number" {
@@ -137,10 +140,13 @@ table Note | text: Str {
 test "whatever their notes say, everyone is either loaded or named as left out" (
   notes: [Note; 5],
   between: Between,
+  is_note_first: Bool,
 ) {
-  text = notes.map(it => "Al|1|2|{it.text}").join("\n").replace("|", mark(between))
+  rows = notes.map(it => if is_note_first { "Al|{it.text}|1|2" } else { "Al|1|2|{it.text}" })
+  text = rows.join("\n").replace("|", mark(between))
   reading = guess_and_read(text) catch _ {
-    expect text.has('"')
+    expect notes.any(it => it is :ditto | :opening)
+      or (between == :comma_and_space and notes.has(:two_rows))
     return
   }
 
