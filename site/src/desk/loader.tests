@@ -89,3 +89,10 @@ test "a score that its own comma has split in two isn't loaded as other scores" 
   expect tab.is_disabled("Start the show")
   expect tab.has_text(css(".report"), "Line 2 has more commas than line 1")
 }
+
+test "rounds that are headed by their years don't add a person who scored 2025" {
+  tab = open_tab("/")
+  tab.click("Load scores")
+  tab.paste("Scores", "Junction,2025,2026\nMill Lane,12,9\nHigh Street,7,8\nThe Cross,3,4")
+  expect tab.is_visible("Ready: 3 people, from 2025 to 2026.")
+}
