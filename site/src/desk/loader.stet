@@ -160,9 +160,13 @@ view Report() {
       :refused(message) => <p class="danger">{message}</p>
       :ready(reading) => {
         found = reading.crowd
+        top = found.people[0]
         <p class="success">
           "Ready: {found.people.size} people, from {found.earlier_title} to {found.later_title}."
         </p>
+        <small>
+          "The first is {top.name}, with {crowd.plain(top.earlier)} and then {crowd.plain(top.later)}."
+        </small>
         if not reading.left_out.is_empty() {
           <p class="warning">{left_out_note(reading.left_out)}</p>
         }

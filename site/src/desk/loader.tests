@@ -96,3 +96,12 @@ test "rounds that are headed by their years don't add a person who scored 2025" 
   tab.paste("Scores", "Junction,2025,2026\nMill Lane,12,9\nHigh Street,7,8\nThe Cross,3,4")
   expect tab.is_visible("Ready: 3 people, from 2025 to 2026.")
 }
+
+test "the dialog says how it read the first person, so that a wrong guess shows" {
+  tab = open_tab("/")
+  tab.click("Load scores")
+  tab.paste("Scores", "Week,1,2\nAl,3,4.5\nBo,5,6")
+  expect tab.is_visible("The first is Week, with 1 and then 2.")
+  tab.click("Top row is headings")
+  expect tab.is_visible("The first is Al, with 3 and then 4.5.")
+}

@@ -81,8 +81,16 @@ pub fn Sheet.guess_columns(self) -> Columns {
   [.., earlier, later] = numeric else return Columns {}
   name =
     all.first_where(column => not numeric.has(column) and @rows.any(it => it.has_words(column)))
-  has_headings = top.score(earlier) is none and top.score(later) is none and top.has_words(earlier)
-  Columns { has_headings, name, earlier, later }
+  has_titles = top.has_words(earlier) and top.score(later) is none
+  has_years = @is_headed_by_year(earlier) and @is_headed_by_year(later)
+  Columns { has_headings: has_titles or has_years, name, earlier, later }
+}
+
+// Whether the top cell could be a year, and isn't within a factor of two of any score below it.
+fn Sheet.is_headed_by_year(self, column: Size) -> Bool {
+  year = @rows.first()?.cell(column).to_int() else return false
+  1900 <= year <= 2100
+    and not @rows[1..].any(it => it.score(column) is some(score) and 1000 < score < 4000)
 }
 
 // A few cells may say "absent", and one may be a heading.
