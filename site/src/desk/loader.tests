@@ -105,3 +105,23 @@ test "the dialog says how it read the first person, so that a wrong guess shows"
   tab.click("Top row is headings")
   expect tab.is_visible("The first is Al, with 3 and then 4.5.")
 }
+
+test "names stay hidden when a sheet gains a column" {
+  tab = open_tab("/")
+  tab.click("Load scores")
+  tab.paste("Scores", "Name,A,B\nAl,1,2\nBo,3,4")
+  tab.type("Names", "None")
+  tab.type("Scores", "Name,A,B,C\nAl,1,2,5\nBo,3,4,6")
+  tab.click("Start the show")
+  tab.type("Seats on stage", "2")
+  expect classroom.on_stage(tab) == ["Row 2", "Row 3"]
+}
+
+test "one sheet's headings don't cost the next class its first pupil" {
+  tab = open_tab("/")
+  tab.click("Load scores")
+  tab.paste("Scores", "Week,1,2\nAl,3,4\nBo,5,6")
+  tab.click("Top row is headings")
+  tab.type("Scores", "Cy,7,8\nDi,9,1\nEd,2,3")
+  expect tab.texts(css(".report p")) == ["Ready: 3 people, from Round 1 to Round 2."]
+}
