@@ -1,4 +1,4 @@
-import test_tabs { css, open_tab, role }
+import test_tabs { BrowserTab, css, open_tab, role }
 import ../classroom
 
 with test_tabs
@@ -124,4 +124,41 @@ test "one sheet's headings don't cost the next class its first pupil" {
   tab.click("Top row is headings")
   tab.type("Scores", "Cy,7,8\nDi,9,1\nEd,2,3")
   expect tab.texts(css(".report p")) == ["Ready: 3 people, from Round 1 to Round 2."]
+}
+
+const sheets: List<Text> = [
+  "Name,A,B\nAl,1,2\nBo,3,4", "Name,D,C\nCy,5,6\nDi,7,8", "Ed,2,1\nFlo,4,3\nGus,6,5",
+  "Hal,9,1\nIvy,8,2\nJo,7,3", "1,Kit,2,3\n2,Lu,4,5", "1,2\n3,4\n5,6",
+]
+
+fn paste_over(tab: BrowserTab, scores: Str) {
+  tab.type("Scores", "")
+  tab.paste("Scores", scores)
+}
+
+fn layout(tab: BrowserTab) -> (Text, Text, Bool) {
+  (tab.value("First round"), tab.value("Second round"), tab.is_checked("Top row is headings"))
+}
+
+test "after any other sheet, a sheet is laid out as on a fresh page, but names stay hidden" {
+  set_time_limit(120s)
+  next = each(sheets)
+  fresh = open_tab("/")
+  fresh.click("Load scores")
+  paste_over(fresh, next)
+
+  // The last sheet has no names to hide.
+  for previous in sheets[..5].filter(it => it != next) {
+    tab = open_tab("/")
+    tab.click("Load scores")
+    paste_over(tab, previous)
+    (first, second, _) = layout(tab)
+    tab.type("Names", "None")
+    tab.type("First round", second)
+    tab.type("Second round", first)
+    tab.click("Top row is headings")
+    paste_over(tab, next)
+    expect layout(tab) == layout(fresh) and tab.value("Names") == ""
+    tab.close()
+  }
 }
