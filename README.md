@@ -55,6 +55,7 @@ These are only tested.
 - A row without two readable scores is left out, and the dialog says which. `3,5` and `80%` are read, but `1,250` isn't, since it could be either of two numbers.
 - Where commas separate the cells, a comma in a score would cut it in two. So a sheet is refused if a row of scores has more commas than the headings, or, without headings, than another such row.
 - The rounds are named for their headings, unless those are alike or over 24 characters. Two years count as headings if no score below is near them. The columns are only guessed, so the dialog says how it read the first person.
+- The choice of columns lasts while a sheet keeps its shape, and its top row or half of its rows. Once Names is None, it stays so for every sheet, until it's changed back.
 - Averages are rounded before they're subtracted, so that the sums on the screen come out right. Where that would give the wrong verdict, the page gives the real difference, to one digit, and says that the other figures are rounded. Like the number line, their decimal places suit the rounds that can be seen, so opening the envelope may round a first average differently.
 - The envelope seals the show and the ledger, but not the teacher's form. **Load scores** still holds what was last pasted, with both rounds.
 - If there are many different scores, people stand in the nearest column. Their threads, and the selection, use the exact scores.

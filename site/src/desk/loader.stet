@@ -19,7 +19,12 @@ var worst = End.low
 
 // What the teacher made of each guess at the columns. The guess can come and go while they retype a
 // score, and that mustn't undo their choice.
-var corrections = Map<Columns, Columns>()
+var corrections = Map<Columns, Correction>()
+
+// Unlike the other choices, this holds for every sheet, until the teacher asks for names again.
+var hides_names = false
+
+data Correction { made_for: Sheet, columns: Columns }
 
 type Verdict = blank | refused(Text) | ready(Reading)
 
@@ -38,9 +43,23 @@ fn judge() -> Verdict {
 }
 
 fn set_text(take typed: Text) {
-  @corrections[@guess] = @columns
+  if @parsed is some(made_for) {
+    @corrections[@guess] = Correction { made_for, columns: @columns }
+  }
+
   @text = typed
-  @columns = @corrections.get(@guess) else @guess
+  @columns = corrected_guess() else @guess
+  if @hides_names { @columns.name = none }
+}
+
+fn corrected_guess() -> Columns? {
+  correction = try @corrections.get(@guess)
+  if (try @parsed).is_edit_of(correction.made_for) { correction.columns } else { none }
+}
+
+fn choose_names(column: Size?) {
+  @columns.name = column
+  @hides_names = column is none
 }
 
 pub view Loader(on.close) {
@@ -119,7 +138,7 @@ view Choices(found: Sheet) {
   <div class="choices">
     <label>
       "Names"
-      <select value={edit @columns.name}>
+      <select value={@columns.name} on.change={choose_names(value)}>
         <option value="">"None"</option><ColumnOptions found={found}/>
       </select>
     </label>

@@ -115,6 +115,20 @@ test "names stay hidden when a sheet gains a column" {
   tab.click("Start the show")
   tab.type("Seats on stage", "2")
   expect classroom.on_stage(tab) == ["Row 2", "Row 3"]
+
+  tab.click("Load scores")
+  tab.type("Names", "Name")
+  tab.type("Scores", "Cy,1,2\nDi,3,4")
+  expect tab.is_visible("The first is Cy, with 1 and then 2.")
+}
+
+test "chosen columns outlast a mended score in the top row too" {
+  tab = open_tab("/")
+  tab.click("Load scores")
+  tab.paste("Scores", "Al,1,2,3\nBo,6,5,4")
+  tab.type("First round", "Column 2")
+  paste_over(tab, "Al,9,2,3\nBo,6,5,4")
+  expect tab.is_visible("The first is Al, with 9 and then 3.")
 }
 
 test "one sheet's headings don't cost the next class its first pupil" {

@@ -67,6 +67,13 @@ fn has_swallowed_rows(cell: Str, separator: csv.Separator) -> Bool {
 
 pub fn Sheet.width(self) -> Size { @rows.map(it => it.cells.size).max() else 0 }
 
+// A sheet is still the same one if it has kept its top row, or half of its rows.
+pub fn Sheet.is_edit_of(self, earlier: Sheet) -> Bool {
+  top = earlier.rows.first() else return false
+  kept = Set.of(@rows.map(it => it.cells))
+  @rows.first()?.cells == top.cells or 2 * earlier.rows.count(it => kept.has(it.cells)) >= earlier.rows.size
+}
+
 // Returns none if the sheet has no headings, or this column's is blank.
 pub fn Sheet.heading(self, column: Size, has_headings: Bool) -> Text? {
   text = (try @rows.first()).cell(column)
