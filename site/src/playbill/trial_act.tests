@@ -187,3 +187,13 @@ test "a crowd that's all on one score has that score for its average" {
   tab = tossed("0.04,0.01\n0.04,0.02", "2")
   expect tab.texts(css(".result small")) == ["average 0.04 → ?", "average 0.04 → ?"]
 }
+
+test "a bigger trial has more patients than a full town, and no more luck than it had" {
+  tab = open_tab("/")
+  tab.click("IV The trick")
+  tab.type("How much is luck?", "10")
+  tab.type("Seats on stage", "50")
+  for _ in 0..4 { tab.click(css("#next")) }
+  for label in ["Try a bigger trial", "IV The trick"] { tab.click(label) }
+  expect [tab.value("Seats on stage"), tab.value("How much is luck?")] == ["200", "10"]
+}
