@@ -197,3 +197,19 @@ test "a bigger trial has more patients than a full town, and no more luck than i
   for label in ["Try a bigger trial", "IV The trick"] { tab.click(label) }
   expect [tab.value("Seats on stage"), tab.value("How much is luck?")] == ["200", "10"]
 }
+
+test "wherever the sliders are, a bigger trial keeps the luck and at least the stage's share" {
+  set_time_limit(120s)
+  (luck, seats) = (each("0", "100"), each(2, 13, 30))
+  tab = open_tab("/")
+  tab.click("IV The trick")
+  tab.type("How much is luck?", luck)
+  tab.type("Seats on stage", "{seats}")
+  if tab.is_visible("All go up") { tab.click("All go up") }
+  patients = tab.count(css(".on-stage"))
+  for _ in 0..4 { tab.click(css("#next")) }
+  tab.click("Try a bigger trial")
+  expect tab.count(css(".on-stage")) >= 4 * patients and tab.is_focused("Toss the coins")
+  tab.click("IV The trick")
+  expect tab.value("How much is luck?") == luck
+}
