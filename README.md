@@ -50,6 +50,7 @@ These are only tested.
 
 - "Similar cases" are the people on the stage, paired in order of their first scores. A coin parts each pair, and an odd one out has a coin of their own. By then the class has usually seen the second round, but the coins haven't.
 - The seats can be changed in any act. Changing them, or the rule for ties, calls off a trial. Leaving the first act with no seats gives seats to a quarter of the crowd, and at least two.
+- **Try a bigger trial** invents a city with the same luck, and seats the same share of it, or a quarter if that's more.
 - Time runs backward only in the third act. If the patients don't improve, the page says so.
 - A crowd has 2 to 500 people. A score is at most a billion either side of zero, and is rounded to six decimal places as it's loaded.
 - A row without two readable scores is left out, and the dialog says which. `3,5` and `80%` are read, but `1,250` isn't, since it could be either of two numbers.

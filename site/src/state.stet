@@ -26,8 +26,8 @@ pub fn load(take people: Crowd) {
   @tonight.restart(:loaded(people), new_seed())
 }
 
-pub fn invent_crowd(size: Headcount) {
-  @tonight.restart(:invented(Recipe { seed: new_seed(), size }), new_seed())
+pub fn invent_crowd(size: Headcount, luck: Percent = invent.default_luck) {
+  @tonight.restart(:invented(Recipe { seed: new_seed(), size, luck }), new_seed())
 }
 
 pub fn set_luck(luck: Percent) {

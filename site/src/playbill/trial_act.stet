@@ -95,15 +95,18 @@ view Finale(show: Show) {
   </p>
   <div class="buttons">
     if show.crowd.is_invented() and show.crowd.people.size < state.city_size {
-      <button on.click={try_a_city()}>"Try a bigger trial"</button>
+      <button on.click={try_a_city(show)}>"Try a bigger trial"</button>
     }
     <Next label="Toss again" step={:toss_coins}/>
   </div>
 }
 
-// With more people in each group, chance makes smaller gaps.
-fn try_a_city() {
-  state.invent_crowd(state.city_size)
+// With more people in each group, chance makes smaller gaps. So that the two trials can be
+// compared, the city has the same luck, and no smaller a share of it goes up.
+fn try_a_city(town: Show) {
+  seats = town.selection().stage.size * state.city_size / town.crowd.people.size
+  state.invent_crowd(state.city_size, luck: state.recipe?.luck else panic("the town was invented"))
+  state.play(:set_seats(max(seats, state.current.suggested_seats())))
   parts.advance(:go_to(:trial))
 }
 

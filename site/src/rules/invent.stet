@@ -20,9 +20,11 @@ const last_names = """
 pub type Headcount = Int where crowd.min_people <= it <= crowd.max_people
 pub type Percent = Int where 0 <= it <= 100
 
+pub const default_luck: Percent = 60
+
 // `luck` is the share of the variance in a day's counts that's down to chance. A seed gives the
 // same people the same draws whatever that is, so changing it moves them only a little at a time.
-pub data Recipe { seed: Int, size: Headcount = 50, luck: Percent = 60 }
+pub data Recipe { seed: Int, size: Headcount = 50, luck: Percent = default_luck }
 
 pub fn invent(recipe: Recipe) -> Crowd {
   luck_share = F64(recipe.luck) / 100.0
