@@ -11,7 +11,7 @@ var tonight = Tent(:invented(Recipe { seed: new_seed() }), new_seed())
 // The views get only this, so they can't depend on a sealed round.
 pub live current = @tonight.seen()
 
-pub live recipe = @tonight.recipe()
+pub live invented_luck = @tonight.luck()
 
 pub fn play(step: Step) {
   claim identical(@tonight.scores(), (old @tonight).scores())

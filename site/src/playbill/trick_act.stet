@@ -23,7 +23,7 @@ pub view TrickAct(show: Show, outcome: Outcome) {
     }
   </p>
   <div class="buttons">
-    if state.recipe is some(recipe) { <LuckSlider luck={recipe.luck}/> }
+    if state.invented_luck is some(luck) { <LuckSlider luck={luck}/> }
     <Next label="Run a fair test" step={:go_to(:trial)}/>
   </div>
 }

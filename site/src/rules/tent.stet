@@ -35,9 +35,10 @@ pub fn Tent.seen(self) -> Show {
   @show.as_seen()
 }
 
-// How the crowd was invented, or none if a teacher loaded it.
-pub fn Tent.recipe(self) -> Recipe? {
-  if @source is :invented(recipe) { recipe } else { none }
+// Returns none if a teacher loaded the crowd. The rest of the recipe is private, since its seed
+// would give away a sealed round.
+pub fn Tent.luck(self) -> Percent? {
+  if @source is :invented(recipe) { recipe.luck } else { none }
 }
 
 pub fn Tent.play(edit self, step: Step) {

@@ -12,7 +12,7 @@ test "the luck slider leaves a teacher's scores alone, though a crowd was invent
   tent.restart(:loaded(samples.six()), 2)
   tent.play(:go_to(:trick))
   tent.set_luck(0)
-  expect tent.seen().crowd == samples.six() and tent.recipe() is none
+  expect tent.seen().crowd == samples.six() and tent.luck() is none
 }
 
 test "the luck slider invents the same people again, and keeps the show's place" {
