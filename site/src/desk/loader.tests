@@ -176,3 +176,11 @@ test "after any other sheet, a sheet is laid out as on a fresh page, but names s
     tab.close()
   }
 }
+
+test "the browser asks before a reload loses typed scores" {
+  tab = open_tab("/")
+  tab.click("Load scores")
+  tab.type("Scores", "Al,1,2\nBo,3,4")
+  tab.reload()
+  expect tab.browser_messages() == ["Leave site?"]
+}
