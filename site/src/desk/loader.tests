@@ -184,3 +184,19 @@ test "the browser asks before a reload loses typed scores" {
   tab.reload()
   expect tab.browser_messages() == ["Leave site?"]
 }
+
+test "leaving is questioned just when the form has scores, whatever the show is doing" {
+  tab = open_tab("/")
+  has_scores = each(true, false)
+  tab.click("Load scores")
+  tab.paste("Scores", "Al,1,2\nBo,3,4")
+  tab.click(each("Cancel", "Start the show"))
+  for label in ["New crowd", "A village of 25"] { tab.click(label) }
+  if not has_scores {
+    tab.click("Load scores")
+    tab.type("Scores", "")
+  }
+
+  tab.reload()
+  expect tab.browser_messages().has("Leave site?") == has_scores
+}
