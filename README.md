@@ -19,7 +19,7 @@ Put it on a projector, and follow the red button through five acts.
 4. **The trick.** See what became of the best cases. With an invented crowd, turn the luck down and watch the miracle go.
 5. **A fair test.** Coins split the stage into treated and untreated. Then run 200 trials, to see the gaps that chance makes.
 
-**New crowd** invents hiccup counts. **Load scores** takes your own, pasted from a spreadsheet or from a CSV file. **Ledger** lists everyone, so that the class can check the sums. Nothing is saved or sent, so a reload starts again. Names are shown on the stage, so for your own students' marks, set Names to None.
+**New crowd** invents hiccup counts. **Load scores** takes your own, pasted from a spreadsheet or from a CSV file. **Ledger** lists everyone, so that the class can check the sums. Nothing is saved or sent, so a reload starts again, and the browser asks first if the form has scores in it. Names are shown on the stage, so for your own students' marks, set Names to None.
 
 ## The rules that it keeps
 

@@ -1,4 +1,5 @@
 // The dialog in which a teacher loads two rounds of scores.
+import router
 import uploads
 import widgets/dialog
 import ../rules/crowd { End }
@@ -31,6 +32,13 @@ type Verdict = blank | refused(Text) | ready(Reading)
 live parsed: Sheet? = some(sheet.parse(@text)) catch _ { none }
 live guess = @parsed?.guess_columns() else Columns {}
 live verdict = judge()
+
+// Nothing is saved, so the form may have the only copy of the scores.
+task guard_scores {
+  run while not @text.is_blank()
+
+  await router.ask_before_leaving("Leave, and lose the scores that you entered?")
+}
 
 fn judge() -> Verdict {
   if @text.is_blank() { return :blank }
