@@ -71,7 +71,8 @@ pub fn Sheet.width(self) -> Size { @rows.map(it => it.cells.size).max() else 0 }
 pub fn Sheet.is_edit_of(self, earlier: Sheet) -> Bool {
   top = earlier.rows.first() else return false
   kept = Set.of(@rows.map(it => it.cells))
-  @rows.first()?.cells == top.cells or 2 * earlier.rows.count(it => kept.has(it.cells)) >= earlier.rows.size
+  @rows.first()?.cells == top.cells
+    or 2 * earlier.rows.count(it => kept.has(it.cells)) >= earlier.rows.size
 }
 
 // Returns none if the sheet has no headings, or this column's is blank.
