@@ -9,6 +9,14 @@ It's a page of HTML and SVG, written in Stet. Stet's pages are experimental, and
     stet prove          # proves the claims
     stet release        # writes the site to site/dist
 
+## Open questions for the owner
+
+1. **May a class toss again after it has seen the result?** It can, as often as it likes, so it can stop when the cure is ahead. It can also change the seats with both rounds in view. The code never sees an outcome, but the class does. The alternative is to list every toss so far, or to allow just one.
+2. **Should Load scores hide its text while a round is sealed?** Reopened on a projector, it shows both rounds, and the names even if Names is None. The alternative is to cover the text until the teacher asks for it.
+3. **Should a sheet be shown in full before it's loaded?** The dialog shows just the first person. A closing row of averages is loaded as a person, a last column of totals is guessed to be the second round, and `1.250` is 1.25 even between semicolons. Without headings, commas that cut every row's scores alike aren't noticed.
+4. **Should a file ask before it replaces typed scores?** It replaces them at once, with no undo.
+5. **Should a placard show a whole name?** A name of over seven characters is cut to its first word, so "Plant 10" and "Plant 11" look the same on the stage.
+
 ## How to use it
 
 Put it on a projector, and follow the red button through five acts.
@@ -40,7 +48,7 @@ The proofs stop at the values that the views are given. They're about calls that
 
 These are only tested.
 
-- That the tickets and coins are even-handed, that each show gets fresh coins, and that neither invented day is better than the other.
+- That the tickets and coins are even-handed, that each show and each run gets fresh coins, and that neither invented day is better than the other.
 - How many decimal places an average gets, who counts as improved or among the best, the size of a change or a gap that rounding would have got wrong, and the tally of 200 trials.
 - Reading a teacher's scores, and handing them to the show.
 - All that the page draws and says, including that it names those who are tied and quotes each group's own averages. The page tests read it back, and compare it with small classes that are worked out by hand.
@@ -59,6 +67,8 @@ These are only tested.
 - The choice of columns lasts while a sheet keeps its shape, and its top row or half of its rows. Once Names is None, it stays so for every sheet, until it's changed back.
 - Averages are rounded before they're subtracted, so that the sums on the screen come out right. Where that would give the wrong verdict, the page gives the real difference, to one digit, and says that the other figures are rounded. Like the number line, their decimal places suit the rounds that can be seen, so opening the envelope may round a first average differently.
 - The envelope seals the show and the ledger, but not the teacher's form. **Load scores** still holds what was last pasted, with both rounds.
+- A sheet is refused if stray quotation marks would make one cell of several rows.
+- The exact gap for each of the 200 trials is only in a tooltip. Without a pointer, it has to be read from the number line.
 - If there are many different scores, people stand in the nearest column. Their threads, and the selection, use the exact scores.
 
 ## The code

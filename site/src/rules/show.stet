@@ -61,8 +61,8 @@ pub fn Show.apply(edit self, step: Step) {
   // Choosing a cure changes nothing else, so it can't move anyone on the stage or between groups.
   claim if step is :choose(cure) { identical(self, Show { ..old self, cure }) }
 
-  // Nobody can tune a trial: a change of seats or of the rule for ties calls it off, and new coins
-  // seal the envelope again.
+  // A change of seats or of the rule for ties calls a trial off, and new coins seal the envelope
+  // again.
   claim if @scene is :trial(phase) and (@seats, @tie_rule) != old (@seats, @tie_rule) {
     phase == :waiting
   }
