@@ -200,3 +200,19 @@ test "leaving is questioned just when the form has scores, whatever the show is 
   tab.reload()
   expect tab.browser_messages().has("Leave site?") == has_scores
 }
+
+fn mark_book(last_heading: Str) -> Text {
+  "Name,Quiz 1,Quiz 2,{last_heading}\nAl,12,15,3\nBo,18,16,-2\nCy,9,14,5\nAverage,13,15,2"
+}
+
+test "a mark book's average isn't a person, and its last column isn't a round" {
+  tab = open_tab("/")
+  tab.click("Load scores")
+  tab.paste("Scores", mark_book(each("Change", "TOTAL")))
+  tab.type("Names", each("Name", "None"))
+  expect tab.texts(css(".report p"))
+    == ["Ready: 3 people, from Quiz 1 to Quiz 2.", "Left out, as a summary of other rows: line 5."]
+  tab.click("Start the show")
+  tab.click("IV The trick")
+  expect classroom.results(tab)[..3] == ["The worst 2", "average 10.5 → 14.5", "4 better"]
+}
