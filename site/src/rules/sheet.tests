@@ -170,3 +170,46 @@ test "a sheet has the same people under any two years as it has with no headings
 test "scores that only look like years aren't headings" {
   expect guess_and_read("Al,1990,2010\nBo,2400,2350\nCy,1600,1700").crowd.people.size == 3
 }
+
+table Sum    | text: Str {
+  average    | "Average"
+  mean       | "mean"
+  median     | "MEDIAN"
+  total      | "Total"
+  change     | "change"
+  difference | "Difference"
+}
+
+// What a sheet has to the left of its two rounds.
+table Margin | heading: Str | cells: Str {
+  nothing    | ""           | ""
+  name       | "Name|"      | "Al|"
+  id         | "Id|Name|"   | "101|Al|"
+  indent     | "|Name|"     | "|Al|"
+}
+
+test "the sums that a mark book adds, in rows or in columns, change nobody's name or scores" (
+  scores: [(u8, u8); 3],
+  margin: Margin,
+  between: Between,
+  has_years: Bool,
+  sum_columns: List<Sum>,
+  sum_rows: List<(Sum, u8, [u16; 3], u8)>,
+) {
+  top = margin.heading + (if has_years { "2025|2026" } else { "May|June" })
+  rows = scores.map(((a, b)) => "{margin.cells}{a}|{b}")
+  bare = guess_and_read("{top}\n{rows.join("\n")}".replace("|", mark(between))).crowd
+
+  var lines = rows.map(it => it + "|7".repeat(sum_columns.size))
+  for (sum, place, figures, indent) in sum_rows {
+    if sum is :change | :difference { continue }
+    line = "{"|".repeat(indent % 3)}{sum.text}|{figures.map(it => "{it % 4000}").join("|")}"
+    lines.insert(place % (lines.size + 1), line)
+  }
+
+  lines.insert(0, top + sum_columns.map(it => "|{it.text}").join(""))
+  full = guess_and_read(lines.join("\n").replace("|", mark(between))).crowd
+  expect (full.earlier_title, full.later_title) == (bare.earlier_title, bare.later_title)
+  for round in crowd.Round.all { expect full.scores(round) == bare.scores(round) }
+  expect full.people.all(it => (it.name == "Al") == (margin != :nothing))
+}
