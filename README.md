@@ -13,7 +13,7 @@ It's a page of HTML and SVG, written in Stet. Stet's pages are experimental, and
 
 1. **May a class toss again after it has seen the result?** It can, as often as it likes, so it can stop when the cure is ahead. It can also change the seats with both rounds in view. The code never sees an outcome, but the class does. The alternative is to list every toss so far, or to allow just one.
 2. **Should Load scores hide its text while a round is sealed?** Reopened on a projector, it shows both rounds, and the names even if Names is None. The alternative is to cover the text until the teacher asks for it.
-3. **Should a sheet be shown in full before it's loaded?** The dialog shows just the first person. A closing row of averages is loaded as a person, a last column of totals is guessed to be the second round, and `1.250` is 1.25 even between semicolons. Without headings, commas that cut every row's scores alike aren't noticed.
+3. **Should a sheet be shown in full before it's loaded?** The dialog shows just the first person. `1.250` is 1.25 even between semicolons. Without headings, commas that cut every row's scores alike aren't noticed.
 4. **Should a file ask before it replaces typed scores?** It replaces them at once, with no undo.
 5. **Should a placard show a whole name?** A name of over seven characters is cut to its first word, so "Plant 10" and "Plant 11" look the same on the stage.
 
@@ -62,6 +62,7 @@ These are only tested.
 - Time runs backward only in the third act. If the patients don't improve, the page says so.
 - A crowd has 2 to 500 people. A score is at most a billion either side of zero, and is rounded to six decimal places as it's loaded.
 - A row without two readable scores is left out, and the dialog says which. `3,5` and `80%` are read, but `1,250` isn't, since it could be either of two numbers.
+- So is a row whose first filled cell is Average, Mean, Median or Total, whatever Names is set to. The rounds are guessed to be the last two columns of numbers, but one that's headed by any of those words, or by Change or Difference, is passed over while two others remain. The teacher may still choose it. Both rules match the whole cell, ignoring case.
 - Where commas separate the cells, a comma in a score would cut it in two. So a sheet is refused if a row of scores has more commas than the headings, or, without headings, than another such row.
 - The rounds are named for their headings, unless those are alike or over 24 characters. Two years count as headings if no score below is near them. The columns are only guessed, so the dialog says how it read the first person.
 - The choice of columns lasts while a sheet keeps its shape, and its top row or half of its rows. Once Names is None, it stays so for every sheet, until it's changed back.

@@ -3,7 +3,7 @@ import router
 import uploads
 import widgets/dialog
 import ../rules/crowd { End }
-import ../rules/sheet { Columns, Reading, Sheet }
+import ../rules/sheet { Columns, Omission, Reading, Sheet }
 import ../state
 
 const example: Str = embed "example.csv"
@@ -194,16 +194,17 @@ view Report() {
         <small>
           "The first is {top.name}, with {crowd.plain(top.earlier)} and then {crowd.plain(top.later)}."
         </small>
-        if not reading.left_out.is_empty() {
-          <p class="warning">{left_out_note(reading.left_out)}</p>
+        for omission in Omission.all {
+          lines = reading.left_out.filter(it => it.1 == omission).map(it => it.0)
+          if not lines.is_empty() { <p class="warning">{left_out_note(lines, omission)}</p> }
         }
       }
     }
   </div>
 }
 
-fn left_out_note(lines: [Size]) -> Text {
+fn left_out_note(lines: [Size], omission: Omission) -> Text {
   named = lines[..min(lines.size, max_lines_named)].map(it => "{it}").join(", ")
   more = if lines.size > max_lines_named { " and {lines.size - max_lines_named} more" } else { "" }
-  "Left out, for want of two plain numbers: {if lines.size == 1 { "line" } else { "lines" }} {named}{more}."
+  "Left out, {omission.reason}: {if lines.size == 1 { "line" } else { "lines" }} {named}{more}."
 }

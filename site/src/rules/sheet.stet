@@ -4,6 +4,10 @@ import ./crowd { Amount, Crowd, End, Person, Score }
 
 const max_title_length = 24
 
+// What a mark book calls the rows, and the columns, that it works out from the scores.
+const summary_words: List<Text> = ["average", "mean", "median", "total"]
+const derived_words = summary_words + ["change", "difference"]
+
 type Row { line: Size, cells: List<Text> }
 
 // Every row that isn't blank.
@@ -17,8 +21,14 @@ pub data Columns {
   later: Size = 1,
 }
 
-// `left_out` has the line numbers of the rows that lack a readable score in either round.
-pub data Reading { crowd: Crowd, left_out: List<Size> }
+// Why a row isn't a person.
+pub table Omission | reason: Str {
+  unreadable       | "for want of two plain numbers"
+  summary          | "as a summary of other rows"
+}
+
+// `left_out` has the line number of each row that's left out, and why.
+pub data Reading { crowd: Crowd, left_out: List<(Size, Omission)> }
 
 pub type Problem =
   | bad_quotes(line: Size)
@@ -82,16 +92,33 @@ pub fn Sheet.heading(self, column: Size, has_headings: Bool) -> Text? {
 }
 
 // The rounds are taken to be the last two columns of numbers, since a first one is often an id.
+// Totals and the like are passed over, for as long as two other columns remain.
 pub fn Sheet.guess_columns(self) -> Columns {
   top = @rows.first() else return Columns {}
+
+  // Summaries have no say, but the top row may be headings whatever it begins with.
+  bare = Sheet { ..self, rows: [top] + @rows[1..].filter(it => not it.is_summary()) }
   all = List<Size>.filled_by(@width(), column => column)
-  numeric = all.filter(column => @is_numeric(column))
-  [.., earlier, later] = numeric else return Columns {}
+  numeric = all.filter(column => bare.is_numeric(column))
+  var rounds = copy numeric
+  for i, column in reverse numeric {
+    if rounds.size > 2 and bare.is_derived(column) { _ = rounds.remove(i) }
+  }
+
+  [.., earlier, later] = rounds else return Columns {}
   name =
-    all.first_where(column => not numeric.has(column) and @rows.any(it => it.has_words(column)))
+    all.first_where(column => not numeric.has(column) and bare.rows.any(it => it.has_words(column)))
   has_titles = top.has_words(earlier) and top.score(later) is none
-  has_years = @is_headed_by_year(earlier) and @is_headed_by_year(later)
-  Columns { has_headings: has_titles or has_years, name, earlier, later }
+  has_years = bare.is_headed_by_year(earlier) and bare.is_headed_by_year(later)
+  has_sums =
+    not top.is_summary() and numeric.any(column => is_one_of(derived_words, top.cell(column)))
+  Columns { has_headings: has_titles or has_years or has_sums, name, earlier, later }
+}
+
+// There may be a title over the headings, so any cell above the column's first number counts.
+fn Sheet.is_derived(self, column: Size) -> Bool {
+  start = @rows.find_where(it => it.score(column) is not none) else return false
+  @rows[..start].any(it => is_one_of(derived_words, it.cell(column)))
 }
 
 // Whether the top cell could be a year, and isn't within a factor of two of any score below it.
@@ -120,7 +147,7 @@ pub fn Sheet.read(self, columns: Columns, unit: Str, worst: End) -> Reading {
   (earlier_title, later_title) = @titles(columns) else ("Round 1", "Round 2")
   Reading {
     crowd: Crowd { people, earlier_title, later_title, unit, worst },
-    left_out: body.filter(it => it.person(columns) is none).map(it => it.line),
+    left_out: body.filter(it => it.person(columns) is none).map(it => (it.line, it.omission())),
   }
 }
 
@@ -128,8 +155,8 @@ pub fn Sheet.read(self, columns: Columns, unit: Str, worst: End) -> Reading {
 // It's measured against the headings, or else the shortest row that could be a person.
 fn Sheet.extra_commas(self) -> Problem? {
   if @separator != ',' { return none }
-  start = try @rows.find_where(it => it.numbers() >= 2)
-  scored = @rows.filter(it => it.numbers() >= 2)
+  start = try @rows.find_where(it => it.could_be_person())
+  scored = @rows.filter(it => it.could_be_person())
 
   // Unlike a title, headings reach over two scores.
   indent = try @rows[start].cells.find_where(it => read_score(it) is not none)
@@ -152,6 +179,7 @@ fn Sheet.titles(self, columns: Columns) -> (Text, Text)? {
 }
 
 fn Row.person(self, columns: Columns) -> Person? {
+  if @is_summary() { return none }
   name = if columns.name is some(column) { @cell(column) } else { "" }
   Person {
     name: if name.is_empty() { "Row {@line}" } else { name },
@@ -159,6 +187,18 @@ fn Row.person(self, columns: Columns) -> Person? {
     later: try @score(columns.later),
   }
 }
+
+fn Row.omission(self) -> Omission {
+  if @is_summary() { :summary } else { :unreadable }
+}
+
+fn Row.could_be_person(self) -> Bool { @numbers() >= 2 and not @is_summary() }
+
+fn Row.is_summary(self) -> Bool {
+  @cells.first_where(it => not it.is_empty()) is some(label) and is_one_of(summary_words, label)
+}
+
+fn is_one_of(words: [Text], cell: Str) -> Bool { words.any(it => cell.equals_no_case_ascii(it)) }
 
 // A row may leave off its last cells.
 fn Row.cell(self, column: Size) -> Str { @cells.get(column) else "" }

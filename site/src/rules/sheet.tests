@@ -36,7 +36,7 @@ test "a pasted name may have a comma in it" {
 test "a missing score leaves its row out, and is never taken for a zero" {
   reading = guess_and_read("Al,absent,2\nBo,3,4\n\nCy,5,\nDi,7,8\nEd,9")
   expect reading.crowd.people.map(it => it.name) == ["Bo", "Di"]
-  expect reading.left_out == [1, 4, 6]
+  expect reading.left_out == [(1, :unreadable), (4, :unreadable), (6, :unreadable)]
 }
 
 test "a title, a footnote or a row that stops short isn't taken for a split score" {
@@ -212,4 +212,29 @@ test "the sums that a mark book adds, in rows or in columns, change nobody's nam
   expect (full.earlier_title, full.later_title) == (bare.earlier_title, bare.later_title)
   for round in crowd.Round.all { expect full.scores(round) == bare.scores(round) }
   expect full.people.all(it => (it.name == "Al") == (margin != :nothing))
+}
+
+test "only a whole first cell makes a row a summary" {
+  reading = guess_and_read("Mean Joe,1,2,\n,total,3,4\nAl,5,6,average\nChange,7,8,\nMedian,,")
+  expect reading.crowd.people.map(it => it.name) == ["Mean Joe", "Al", "Change"]
+  expect reading.left_out == [(2, :summary), (5, :summary)]
+}
+
+test "a column of sums is a round if there's no other, or if the teacher chooses it" {
+  (headings, titles) = each(
+    ("Name,May,Total,Change", "May/Total"),
+    ("Name,Mean,Median,Difference", "Mean/Median"),
+    ("Name,May,Total,June", "May/June"),
+    ("Name,May,June,Total 2", "June/Total 2"),
+    ("Name,1,2,Change", "1/2"),
+    ("Total,May,June,July", "June/July"),
+  )
+  text = "{headings}\nAl,1,2,3\nBo,4,5,6"
+  expect summary(text).starts_with("{titles}: Al ")
+  chosen = Columns { has_headings: true, earlier: 1, later: 3 }
+  expect parse(text).read(chosen, "", :low).crowd.scores(:later) == [3, 6]
+}
+
+test "a column of sums is passed over under a title too" {
+  expect summary("Class 7B\nName,May,June,Total\nAl,1,2,3\nBo,4,5,9").ends_with(": Al 1 2; Bo 4 5")
 }
