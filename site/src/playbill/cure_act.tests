@@ -85,3 +85,14 @@ test "rounding doesn't make a flop of a cure after which everyone improved" {
   expect tab.is_visible("2 of 2 improved.") and tab.is_visible("average 18.1 → 18.1, rounded")
   expect classroom.results(tab)[2] == "0.08 better" and tab.is_visible("It works! Or does it?")
 }
+
+test "one wild score, in either round, doesn't spoil the other averages" {
+  (scores, worst, averages, change) = each(
+    ("Al,0.26,0.24\nBo,0.26,0.24\nCy,0.22,27\nDi,0.21,0.23", "Score high", "0.26 → 0.24", "0.02"),
+    ("Al,0.26,0.29\nBo,0.26,0.29\nCy,27,0.32\nDi,0.31,0.3", "Score low", "0.26 → 0.29", "0.03"),
+  )
+  tab = classroom.open(scores, worst: worst)
+  tab.click("II The cure")
+  tab.click("Award the Lucky Sock")
+  expect classroom.results(tab) == ["The 2 on stage", "average {averages}", "{change} better"]
+}

@@ -213,3 +213,12 @@ test "wherever the sliders are, a bigger trial keeps the luck and at least the s
   tab.click("IV The trick")
   expect tab.value("How much is luck?") == luck
 }
+
+const reaction_times = "Al,0.26,0.24\nBo,0.26,0.24\nCy,0.22,27\nDi,0.21,0.23"
+
+test "opening the envelope on a wild score leaves the first averages as they were" {
+  tab = tossed(reaction_times, "2")
+  expect tab.texts(css(".result small")) == ["average 0.26 → ?", "average 0.26 → ?"]
+  tab.click("Open the envelope")
+  expect tab.texts(css(".result small")) == ["average 0.26 → 0.24", "average 0.26 → 0.24"]
+}
