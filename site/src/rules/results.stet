@@ -14,6 +14,9 @@ pub data Comparison { treated: Outcome, untreated: Outcome, advantage: Amount }
 pub fn places(crowd: Crowd) -> Size {
   claim 1 <= result <= 6
 
+  // However far off the others are, there's room for each earlier score, up to three places.
+  claim result >= 3 or crowd.people.all(it => it.earlier.units % last_place(result) == 0)
+
   (low, high) = crowd.extremes()
   var count = 1, span: Amount = high - low
   while span < 5 and count < Amount.places {
@@ -26,9 +29,9 @@ pub fn places(crowd: Crowd) -> Size {
   count
 }
 
-// `mean` is within half of its last decimal place of the exact average. Units are millionths.
-spec fn is_rounded_mean(mean: Amount, scores: [Score], places: Size) -> Bool {
-  last_place = match places {
+// What a 1 in the last decimal place is worth. Units are millionths.
+spec fn last_place(places: Size) -> Int {
+  match places {
     1 => 100_000
     2 => 10_000
     3 => 1000
@@ -36,9 +39,12 @@ spec fn is_rounded_mean(mean: Amount, scores: [Score], places: Size) -> Bool {
     5 => 10
     else => 1
   }
+}
 
+// `mean` is within half of its last decimal place of the exact average.
+spec fn is_rounded_mean(mean: Amount, scores: [Score], places: Size) -> Bool {
   error = mean.units * scores.size - scores.sum(it => it.units)
-  -last_place * scores.size <= 2 * error <= last_place * scores.size
+  -last_place(places) * scores.size <= 2 * error <= last_place(places) * scores.size
 }
 
 // An average is rounded before anything is worked out from it, so that the sums on the screen come
@@ -185,4 +191,15 @@ pub fn repeat_trial(show: Show) -> List<Amount> {
 
   splits = List.filled_by(trial.repeats, repeat => show.groups_in(repeat))
   splits.filter_map(groups => compare(show, groups)?.advantage)
+}
+
+// No later score, sealed or seen, has a say in the decimal places, or in an earlier average.
+pub proof fn later_scores_round_nothing(a: Crowd, b: Crowd, ids: [Size]) {
+  require a.people.size == b.people.size, ids.all(id => id < a.people.size)
+  require every id, person in a.people { person.earlier == b.people[id].earlier }
+
+  claim places(a) == places(b)
+  claim outcome(a, ids, :earlier)?.before == outcome(b, ids, :earlier)?.before
+
+  prove a.scores(:earlier) == b.scores(:earlier)
 }
