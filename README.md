@@ -40,6 +40,7 @@ These are proved, for any scores, of site/src/rules and site/src/state.stet.
 - **The groups are blind.** Change every score in the second round, and all 200 splits stay the same. No score has a say in which coins are tossed, and no trial is dropped from the 200 for how it came out. Every trial has its own run of coins, so tossing again gives 200 new ones. Changing the seats or the rule for ties calls a trial off.
 - **A sealed round isn't seen.** Put any other scores in the envelope, and the views are given the very same show. It has the true first scores, stage and groups, and the true second scores once the envelope is open.
 - **A group's averages are right,** to within half of the last decimal place that they're rounded to, and its change is their difference, unless that would give the wrong verdict. The same goes for the gap between two groups.
+- **A wild score doesn't blur the rest.** No later score has a say in the decimal places, or in an earlier average. There are places enough to write each earlier score, or at least three.
 - **Rounding never decides a verdict.** A group's change is better or worse, and the cure is ahead or behind, just when the exact scores say so.
 
 The compiler also checks that only four controls can reach the code that replaces the scores: Load scores, New crowd, Try a bigger trial and the luck slider.
@@ -49,7 +50,7 @@ The proofs stop at the values that the views are given. They're about calls that
 These are only tested.
 
 - That the tickets and coins are even-handed, that each show and each run gets fresh coins, and that neither invented day is better than the other.
-- How many decimal places an average gets, who counts as improved or among the best, the size of a change or a gap that rounding would have got wrong, and the tally of 200 trials.
+- How the span of the scores sets the decimal places, who counts as improved or among the best, the size of a change or a gap that rounding would have got wrong, and the tally of 200 trials.
 - Reading a teacher's scores, and handing them to the show.
 - All that the page draws and says, including that it names those who are tied and quotes each group's own averages. The page tests read it back, and compare it with small classes that are worked out by hand.
 - That nothing else on the page gives a sealed round away. Two classes that differ only in that round go through every sealed scene, and their words, people and ledgers are compared.
@@ -66,7 +67,8 @@ These are only tested.
 - Where commas separate the cells, a comma in a score would cut it in two. So a sheet is refused if a row of scores has more commas than the headings, or, without headings, than another such row.
 - The rounds are named for their headings, unless those are alike or over 24 characters. Two years count as headings if no score below is near them. The columns are only guessed, so the dialog says how it read the first person.
 - The choice of columns lasts while a sheet keeps its shape, and its top row or half of its rows. Once Names is None, it stays so for every sheet, until it's changed back.
-- Averages are rounded before they're subtracted, so that the sums on the screen come out right. Where that would give the wrong verdict, the page gives the real difference, to one digit, and says that the other figures are rounded. Like the number line, their decimal places suit the rounds that can be seen, so opening the envelope may round a first average differently.
+- Averages are rounded before they're subtracted, so that the sums on the screen come out right. Where that would give the wrong verdict, the page gives the real difference, to one digit, and says that the other figures are rounded.
+- Their decimal places come from the earlier-measured round alone, in every act. They get one place if its scores span 5 or more, two if 0.5 or more, and so on up to six. If its scores are all alike, they get enough to write that score, and at least one. They never get fewer than its scores need, counting up to three.
 - The envelope seals the show and the ledger, but not the teacher's form. **Load scores** still holds what was last pasted, with both rounds.
 - A sheet is refused if stray quotation marks would make one cell of several rows.
 - The exact gap for each of the 200 trials is only in a tooltip. Without a pointer, it has to be read from the number line.

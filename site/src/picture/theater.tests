@@ -95,3 +95,10 @@ test "each group stands under its own sign, and each coin and flag at its own nu
   flag = tab.attribute(css(".flag.role-patient path"), "d") else ""
   expect flag.cut(' ').0[1..].to_float() is some(x) and (x - boast_tick.0).abs() < 2.0
 }
+
+test "a rope stays in the picture when its average is rounded past every score" {
+  tab = classroom.open("3,3.05\n3,3.06")
+  tab.click("III Backward")
+  expect tab.texts(css(".average text")) == ["avg 3", "avg 3.1"]
+  expect tab.attribute(css(".average .rope"), "d") is some(path) and path.ends_with("L944 506")
+}

@@ -45,10 +45,17 @@ pub view Averages(show: Show, axis: Axis) {
 }
 
 view Rope(average: Average, axis: Axis) {
-  live path = "M{axis.x(average.outcome.before)} {top}L{axis.x(average.outcome.after)} {bottom}"
+  live ends = [average.outcome.before, average.outcome.after].map(it => point_to(it, axis))
+  live path = "M{@ends[0]} {top}L{@ends[1]} {bottom}"
 
   <path class="rope-edge" d={@path}/>
   <path class="rope" d={@path}/>
+}
+
+// If the later scores are far finer than the earlier, rounding can put their average beyond the end
+// of the line. Its tag stays in the picture, so its rope does too.
+fn point_to(average: crowd.Amount, axis: Axis) -> F64 {
+  axis.x(average).clamp(16.0, axis.width - 16.0)
 }
 
 data Tag { text: Text, x: F64, width: F64 }

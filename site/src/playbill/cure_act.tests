@@ -79,11 +79,11 @@ test "no miracle is claimed, in either direction of time, when nothing changes" 
 }
 
 test "rounding doesn't make a flop of a cure after which everyone improved" {
-  tab = classroom.open("18.34,18.26\n17.94,17.86\n12.1,12.2")
+  tab = classroom.open("18.3,18.26\n17.9,17.86\n12.1,12.2")
   tab.click("II The cure")
   tab.click("Award the Lucky Sock")
   expect tab.is_visible("2 of 2 improved.") and tab.is_visible("average 18.1 → 18.1, rounded")
-  expect classroom.results(tab)[2] == "0.08 better" and tab.is_visible("It works! Or does it?")
+  expect classroom.results(tab)[2] == "0.04 better" and tab.is_visible("It works! Or does it?")
 }
 
 test "one wild score, in either round, doesn't spoil the other averages" {

@@ -174,8 +174,8 @@ test "tossing again gives 200 new trials, and not the last pile with one coin ch
 }
 
 test "rounding makes no winner when everyone gains the same" {
-  // The averages are shown as 9 → 8.8 and 3.3 → 3, but each falls by 0.25.
-  tab = tossed("9,8.75\n3.25,3", "2")
+  // The averages are shown as 9 → 9 and 3.001 → 3, but each falls by 0.0005.
+  tab = tossed("9,8.9995\n3.0005,3", "2")
   tab.click("Open the envelope")
   expect tab.texts(css(".story p strong")) == ["It's a dead heat."]
   expect tab.has_text(css(".story"), "The figures above are rounded.")

@@ -55,17 +55,6 @@ pub fn Crowd.title(self, round: Round) -> Str {
 
 pub fn Crowd.is_invented(self) -> Bool { @people[0].usual is not none }
 
-// Returns the lowest and the highest score in either round.
-pub fn Crowd.extremes(self) -> (Score, Score) {
-  var low = @people[0].earlier, high = low
-  for score in @scores(:earlier) + @scores(:later) {
-    low = min(low, score)
-    high = max(high, score)
-  }
-
-  (low, high)
-}
-
 // Writes an amount with no zeros trailing after its point.
 pub fn plain(amount: Amount) -> Text {
   var text = amount.text()

@@ -10,14 +10,19 @@ pub data Outcome { size: Size, before: Amount, after: Amount, gain: Amount, impr
 // `advantage` is how much more the treated group gained.
 pub data Comparison { treated: Outcome, untreated: Outcome, advantage: Amount }
 
-// The number of decimal places that tells this crowd's averages apart.
+// The number of decimal places that tells this crowd's averages apart. It comes from the earlier
+// round alone, so it's the same in every act.
 pub fn places(crowd: Crowd) -> Size {
   claim 1 <= result <= 6
 
   // However far off the others are, there's room for each earlier score, up to three places.
   claim result >= 3 or crowd.people.all(it => it.earlier.units % last_place(result) == 0)
 
-  (low, high) = crowd.extremes()
+  places_for(crowd.scores(:earlier))
+}
+
+fn places_for(scores: [Score]) -> Size {
+  (low, high) = (scores.min() else 0, scores.max() else 0)
   var count = 1, span: Amount = high - low
   while span < 5 and count < Amount.places {
     // If everyone has the same score, it only has to be written in full.
@@ -26,6 +31,8 @@ pub fn places(crowd: Crowd) -> Size {
     count += 1
   }
 
+  // One wild score widens the span, and mustn't blur the rest.
+  while count < 3 and scores.any(it => it.round(count, :down) != it) { count += 1 }
   count
 }
 
@@ -199,7 +206,9 @@ pub proof fn later_scores_round_nothing(a: Crowd, b: Crowd, ids: [Size]) {
   require every id, person in a.people { person.earlier == b.people[id].earlier }
 
   claim places(a) == places(b)
-  claim outcome(a, ids, :earlier)?.before == outcome(b, ids, :earlier)?.before
+  claim if outcome(a, ids, :earlier) returns in_a {
+    if outcome(b, ids, :earlier) returns in_b { in_a?.before == in_b?.before }
+  }
 
   prove a.scores(:earlier) == b.scores(:earlier)
 }

@@ -30,6 +30,12 @@ test "scores that lie close together get more decimal places" {
   expect places(samples.crowd_of([(3, 3), (3, 3)])) == 1
 }
 
+test "the earlier round gets the places that its scores need, up to three, and the later has no say" {
+  scores: List<Score> = [1, 1.5, 1.25, 1.125, 1.0625]
+  expect scores.map(it => places(samples.crowd_of([(it, 0.000001), (90, 0.000002)])))
+    == [1, 1, 2, 3, 3]
+}
+
 test "the best cases include all who tie, but nobody from the stage" {
   var show = Show(samples.crowd_of([(9, 0), (1, 0), (5, 0), (1, 0)]), 1)
   show.apply(:set_seats(1))
