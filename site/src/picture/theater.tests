@@ -102,3 +102,26 @@ test "a rope stays in the picture when its average is rounded past every score" 
   expect tab.texts(css(".average text")) == ["avg 3", "avg 3.1"]
   expect tab.attribute(css(".average .rope"), "d") is some(path) and path.ends_with("L944 506")
 }
+
+const plants = """
+  Plant,Week 1,Week 2
+  Plant 10,1,2
+  Plant 11,1,1
+  Plant 12,9,8
+  Plant 13,8,9
+  Plant 14,20,19
+  """
+
+test "people who share a first word get their whole names on their placards" {
+  tab = classroom.open(plants, worst: "Score low")
+  tab.click("IV The trick")
+  expect on_stage(tab) == ["Plant 10", "Plant 11"]
+}
+
+test "a shortened name loses its comma, and is lengthened only when a namesake comes up" {
+  tab = classroom.open("Lee, Alan\t9\t1\nMaria Lopez\t8\t1\nLee, Beth\t7\t1")
+  tab.type("Seats on stage", "2")
+  expect on_stage(tab) == ["Lee", "Maria"]
+  tab.type("Seats on stage", "3")
+  expect on_stage(tab) == ["Lee, Alan", "Maria", "Lee, Beth"]
+}
