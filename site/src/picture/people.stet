@@ -29,7 +29,7 @@ pub view People(show: Show, round: Round, axis: Axis, on.point: Size?) {
     }
     if show.crowd.is_invented() and show.is_sealed() {
       for actor in @actors[..min(@actors.size, max_hiccupers)] {
-        <Placed spot={actor.seat else actor.home}><figure.Hic id={actor.id}/></Placed>
+        <Placed spot={actor.spot()}><figure.Hic id={actor.id}/></Placed>
       }
     }
   </g>
@@ -47,7 +47,7 @@ view Performer(show: Show, actor: Actor, ...Placed) {
   <Placed
     class="person"
     class.on-stage={actor.seat is not none}
-    spot={actor.seat else actor.home}
+    spot={actor.spot()}
     data-tip={describe(show, person)}
     ...
   >
@@ -57,8 +57,8 @@ view Performer(show: Show, actor: Actor, ...Placed) {
       mood={actor.mood}
       is_faded={actor.role == :onlooker and not show.is_sealed()}
     />
-    if actor.seat is not none {
-      <Placard show={show} person={person}/>
+    if actor.seat is some(seat) {
+      <Placard show={show} person={person} name={seat.name}/>
       if actor.role == :patient and show.is_cure_given() {
         <g class="award"><Prop cure={show.cure}/></g>
       }
@@ -66,20 +66,15 @@ view Performer(show: Show, actor: Actor, ...Placed) {
   </Placed>
 }
 
-view Placard(show: Show, person: Person) {
+view Placard(show: Show, person: Person, name: Str) {
   live text = show.rounds_seen().map(it => crowd.plain(person.score(it))).join("→")
-  live name = short_name(person.name)
 
   <g class="placard">
     <path class="bench" d="M-25 0.5H25V13H-25Z"/>
     <rect x="-22" y="-21" width="44" height="15" rx="2"/>
     <text class="score" y="-13.5" font-size={size_to_fit(@text, 11.0)}>{@text}</text>
-    <text class="name" y="7" font-size={size_to_fit(@name, 9.0)}>{@name}</text>
+    <text class="name" y="7" font-size={size_to_fit(name, 9.0)}>{name}</text>
   </g>
-}
-
-fn short_name(name: Str) -> Text {
-  if name.char_count() <= 7 { name } else { name.cut(' ').0 }
 }
 
 fn size_to_fit(text: Str, largest: F64) -> F64 {

@@ -6,6 +6,7 @@ import ../rules/show { Show }
 import ./axis { Axis }
 import ./figure { Mood, Role }
 import ./layout { Area, Band, Spot }
+import ./placards
 
 pub const height = 680.0
 pub const full_width = 960.0
@@ -14,7 +15,12 @@ pub const full_width = 960.0
 pub const narrow_width = 520.0
 
 // One person in one round. `home` is their place in the crowd, and `seat` is one on the stage.
-pub data Actor { key id: Size, role: Role, mood: Mood, home: Spot, seat: Spot? }
+pub data Actor { key id: Size, role: Role, mood: Mood, home: Spot, seat: Seat? }
+
+// `name` is what the placard says.
+pub data Seat { spot: Spot, name: Text }
+
+pub fn Actor.spot(self) -> Spot { @seat?.spot else @home }
 
 pub data Average { key role: Role, outcome: Outcome }
 
@@ -51,7 +57,7 @@ fn band(show: Show, round: Round) -> Band {
 pub fn actors(show: Show, round: Round, axis: Axis) -> List<Actor> {
   other_round = if show.is_sealed() { [] } else { show.crowd.scores(round.other()) }
   homes = layout.stack(show.crowd.scores(round), other_round, axis, band(show, round))
-  seats = if round == show.first() { seat_patients(show, axis.width) } else { Map<Size, Spot>() }
+  seats = if round == show.first() { seat_patients(show, axis.width) } else { Map<Size, Seat>() }
   cast = roles(show)
   List.filled_by(homes.size, id => {
     feeling = mood(show, id, cast[id])
@@ -96,14 +102,17 @@ pub fn stage_area(width: F64) -> Area {
 }
 
 // In a trial, the treated stand on the left and the untreated on the right.
-fn seat_patients(show: Show, width: F64) -> Map<Size, Spot> {
+fn seat_patients(show: Show, width: F64) -> Map<Size, Seat> {
   (left, right) = stage_area(width).halves()
   seated = match show.groups() {
     some(groups) => seat_group(groups.treated, left) + seat_group(groups.untreated, right)
     none => seat_group(selection.ids(show.selection().stage), stage_area(width))
   }
 
-  Map.of(seated, it => it)
+  names = placards.shorten(seated.map(it => show.crowd.people[it.0].name))
+  var seats = Map<Size, Seat>()
+  for i, (id, spot) in seated { seats[id] = Seat { spot, name: names[i] } }
+  seats
 }
 
 fn seat_group(ids: [Size], area: Area) -> List<(Size, Spot)> {
