@@ -15,7 +15,6 @@ It's a page of HTML and SVG, written in Stet. Stet's pages are experimental, and
 2. **Should Load scores hide its text while a round is sealed?** Reopened on a projector, it shows both rounds, and the names even if Names is None. The alternative is to cover the text until the teacher asks for it.
 3. **Should a sheet be shown in full before it's loaded?** The dialog shows just the first person. `1.250` is 1.25 even between semicolons. Without headings, commas that cut every row's scores alike aren't noticed.
 4. **Should a file ask before it replaces typed scores?** It replaces them at once, with no undo.
-5. **Should a placard show a whole name?** A name of over seven characters is cut to its first word, so "Plant 10" and "Plant 11" look the same on the stage.
 
 ## How to use it
 
@@ -31,7 +30,7 @@ Put it on a projector, and follow the red button through five acts.
 
 ## The rules that it keeps
 
-These are proved, for any scores, of site/src/rules and site/src/state.stet.
+These are proved, for any scores, of site/src/rules, site/src/state.stet and site/src/picture/placards.stet.
 
 - **Selection uses only the round that's treated as first.** Change every score in the other round, and the same people go up. Nobody stays down while a milder case is on the stage.
 - **Ties are open.** People with the same score are parted only by the raffle, in which the tickets all differ and the lower ones go up. The seats are filled exactly, unless the class keeps a tie together, on the stage or off it. Either way, the tie lists everyone on that score, and nobody else.
@@ -42,6 +41,7 @@ These are proved, for any scores, of site/src/rules and site/src/state.stet.
 - **A group's averages are right,** to within half of the last decimal place that they're rounded to, and its change is their difference, unless that would give the wrong verdict. The same goes for the gap between two groups.
 - **A wild score doesn't blur the rest.** No later score has a say in the decimal places, or in an earlier average. There are places enough to write each earlier score, or at least three.
 - **Rounding never decides a verdict.** A group's change is better or worse, and the cure is ahead or behind, just when the exact scores say so.
+- **Placards tell people apart.** Among the names that are shortened together, different ones get different placards, and none is cut to end in a comma. That those are the people on the stage is only tested.
 
 The compiler also checks that only four controls can reach the code that replaces the scores: Load scores, New crowd, Try a bigger trial and the luck slider.
 
@@ -72,6 +72,7 @@ These are only tested.
 - The envelope seals the show and the ledger, but not the teacher's form. **Load scores** still holds what was last pasted, with both rounds.
 - A sheet is refused if stray quotation marks would make one cell of several rows.
 - The exact gap for each of the 200 trials is only in a tooltip. Without a pointer, it has to be read from the number line.
+- On a placard, a name of over seven characters is cut to its first word, less any comma. If that would be the same as the placard of someone else on the stage, it's given whole, in smaller letters.
 - If there are many different scores, people stand in the nearest column. Their threads, and the selection, use the exact scores.
 
 ## The code

@@ -12,14 +12,25 @@ pub fn shorten(names: [Text]) -> List<Text> {
   }
 
   // A placard has the whole name, or a start of it that isn't blank and doesn't end in a comma.
-  claim every i, placard in result {
-    placard == names[i]
-      or (names[i].starts_with(placard) and not placard.is_empty() and not placard.ends_with(","))
-  }
+  claim every i, placard in result { placard == names[i] or is_cut_from(placard, names[i]) }
 
-  names.map(it => short_name(it))
+  both = names.map(it => (it, short_name(it)))
+  both.map(((name, short)) => {
+    is_shared =
+      both.any(((other, other_short)) => other != name and (short == other_short or short == other))
+    if is_shared { name } else { short }
+  })
+}
+
+spec fn is_cut_from(short: Str, name: Str) -> Bool {
+  name.starts_with(short) and not short.is_empty() and not short.ends_with(",")
 }
 
 fn short_name(name: Str) -> Text {
-  if name.char_count() <= max_length { name } else { name.cut(' ').0 }
+  claim result == name or is_cut_from(result, name)
+
+  if name.char_count() <= max_length { return name }
+  var word = name.cut(' ').0
+  while word.strip_suffix(",") is some(rest) { word = rest }
+  if word.is_empty() { name } else { word }
 }
