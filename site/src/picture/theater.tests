@@ -125,3 +125,26 @@ test "a shortened name loses its comma, and is lengthened only when a namesake c
   tab.type("Seats on stage", "3")
   expect on_stage(tab) == ["Lee, Alan", "Maria", "Lee, Beth"]
 }
+
+// Both titles, and each average, are inside the theater and clear of one another. A rope may cross
+// a title, but only behind it.
+fn expect_readable_labels(tab: BrowserTab) {
+  frame = tab.bounding_box(css(".ground"))
+  boxes = tab.bounding_boxes(css(".round-title, .average rect"))
+  expect boxes.size == 6
+  for i, box in boxes {
+    expect box.x > frame.x - 1.0 and box.x + box.width < frame.x + frame.width + 1.0
+    expect not boxes[..i].any(it => it.overlaps(box))
+  }
+
+  expect tab.count(css(".round-title:has(~ * .rope, ~ * .thread)")) == 0
+}
+
+test "an average at the far left leaves the rounds' titles readable" {
+  tab = classroom.open(plants, worst: "Score low")
+  tab.set_reduced_motion(true)
+  tab.click("IV The trick")
+  expect tab.texts(css(".round-title")) == ["Week 1", "Week 2"]
+  expect tab.texts(css(".average.role-patient text")) == ["avg 1", "avg 1.5"]
+  expect_readable_labels(tab)
+}
