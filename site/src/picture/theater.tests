@@ -148,3 +148,20 @@ test "an average at the far left leaves the rounds' titles readable" {
   expect tab.texts(css(".average.role-patient text")) == ["avg 1", "avg 1.5"]
   expect_readable_labels(tab)
 }
+
+test "wherever the averages fall, on either size of screen, they and the titles can all be read" {
+  set_time_limit(120s)
+  (first, second) = each((0, 0), (0, 30), (15, 4), (30, 30))
+  tab = classroom.open(
+    "Name,Before the long holiday,After the long holiday\nAl,{first},{second}\nBo,{first},{second}.125\nCy,{if first == 30 { 0 } else { 30 }},0.001\nDi,15.125,30",
+    worst: if first == 30 { "Score high" } else { "Score low" },
+  )
+  tab.set_reduced_motion(true)
+  for width in [1280, 360] {
+    tab.resize(width, 740)
+    tab.click("IV The trick")
+    expect_readable_labels(tab)
+    for label in ["V A fair test", "Toss the coins", "Open the envelope"] { tab.click(label) }
+    expect_readable_labels(tab)
+  }
+}
