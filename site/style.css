@@ -75,6 +75,7 @@ body {
 .scale-hint { fill: var(--faded-ink); font-size: 14px; text-anchor: end }
 .scale-hint.low { text-anchor: start }
 .round-title, .scale-hint { stroke: var(--sawdust); stroke-width: 5; stroke-linejoin: round; paint-order: stroke }
+.round-title { stroke-width: 9 }
 .act-hook { touch-action: pan-y pinch-zoom }
 .act-hook :is(.ground, .gap, .person:not(.on-stage)) { cursor: grab }
 

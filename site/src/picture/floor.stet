@@ -26,10 +26,14 @@ pub view Floor(show: Show, axis: Axis) {
   </text>
   for round in @rounds {
     <NumberLine axis={axis} y={plan.line_y(show, round)}/>
-    <text class="round-title" x="16" y={plan.title_y(show, round)}>{show.crowd.title(round)}</text>
     <People show={show} round={round} axis={axis} on.point={@spotlit = value}/>
   }
   if not show.is_sealed() {
     <threads.Averages key={show.first()} show={show} axis={axis}/>
+  }
+
+  // The titles are drawn last, so that a rope passes behind them.
+  for round in @rounds {
+    <text class="round-title" x="16" y={plan.title_y(show, round)}>{show.crowd.title(round)}</text>
   }
 }

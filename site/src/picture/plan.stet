@@ -41,9 +41,9 @@ pub fn line_y(show: Show, round: Round) -> F64 {
   if round == show.first() { upper_line_y } else { lower_line_y }
 }
 
-// A title goes on the side of its line that the crowd doesn't.
+// A title goes on the side of its line that the crowd doesn't, beyond the averages' tags.
 pub fn title_y(show: Show, round: Round) -> F64 {
-  line_y(show, round) + (if round == show.first() { 40.0 } else { -18.0 })
+  line_y(show, round) + (if round == show.first() { 40.0 } else { -40.0 })
 }
 
 fn band(show: Show, round: Round) -> Band {

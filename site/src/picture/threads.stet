@@ -60,7 +60,8 @@ fn point_to(average: crowd.Amount, axis: Axis) -> F64 {
 
 data Tag { text: Text, x: F64, width: F64 }
 
-// Each tag is centered on its average, unless two would overlap. Then both step aside.
+// Each tag is centered on its average, unless two would overlap. Then both step aside, and if
+// that would take one out of the picture, they move back in together.
 fn tags(averages: [crowd.Amount], axis: Axis) -> List<Tag> {
   var placed = averages.map(average => {
     text = "avg {crowd.plain(average)}"
@@ -71,7 +72,11 @@ fn tags(averages: [crowd.Amount], axis: Axis) -> List<Tag> {
   [a, b] = placed else return placed
   overlap = max((a.width + b.width) / 2.0 + 8.0 - (a.x - b.x).abs(), 0.0)
   shift = if a.x <= b.x { overlap / 2.0 } else { -overlap / 2.0 }
-  [Tag { ..a, x: a.x - shift }, Tag { ..b, x: b.x + shift }]
+  (a_x, b_x) = (a.x - shift, b.x + shift)
+  left = min(a_x - a.width / 2.0, b_x - b.width / 2.0)
+  right = max(a_x + a.width / 2.0, b_x + b.width / 2.0)
+  inward = max(-left, 0.0) - max(right - axis.width, 0.0)
+  [Tag { ..a, x: a_x + inward }, Tag { ..b, x: b_x + inward }]
 }
 
 view Label(tag: Tag, y: F64) {
