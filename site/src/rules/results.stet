@@ -1,7 +1,7 @@
 // The averages that the show quotes.
 import ./crowd { Amount, Crowd, Round, Score }
 import ./selection { Candidate }
-import ./show { Show }
+import ./show { Show, Step }
 import ./trial { Groups }
 
 // How a group did. `gain` is how far its average moved away from the worst end of the scale.
@@ -9,6 +9,9 @@ pub data Outcome { size: Size, before: Amount, after: Amount, gain: Amount, impr
 
 // `advantage` is how much more the treated group gained.
 pub data Comparison { treated: Outcome, untreated: Outcome, advantage: Amount }
+
+// One line of the record of tosses. `gap` is the cure's advantage, or none if it wasn't opened.
+pub data TossResult { number: Int, people: Size, gap: Amount? }
 
 // The number of decimal places that tells this crowd's averages apart. It comes from the earlier
 // round alone, so it's the same in every act.
@@ -187,6 +190,23 @@ pub fn compare(show: Show, groups: Groups) -> Comparison? {
   Comparison { treated, untreated, advantage }
 }
 
+// Every toss that the class has made on these scores, in order.
+pub fn of_tosses(show: Show) -> List<TossResult> {
+  claim result.size == show.record.size
+  claim every i, line in result { line == of_toss(show, i) }
+
+  List.filled_by(show.record.size, i => of_toss(show, i))
+}
+
+fn of_toss(show: Show, index: Size) -> TossResult {
+  claim result.number == index + 1
+  claim show.record[index].is_opened or result.gap is none
+
+  then = show.at_toss(index)
+  gap = if show.record[index].is_opened { of_trial(then)?.advantage } else { none }
+  TossResult { number: index + 1, people: then.selection().stage.size, gap }
+}
+
 // The cure's advantage in each of many trials on the same people. The class's own trial is first.
 pub fn repeat_trial(show: Show) -> List<Amount> {
   // None is dropped or tossed again for how it came out.
@@ -211,4 +231,31 @@ pub proof fn later_scores_round_nothing(a: Crowd, b: Crowd, ids: [Size]) {
   }
 
   prove a.scores(:earlier) == b.scores(:earlier)
+}
+
+// The record has the trial that's on just as the class is told it.
+pub proof fn a_toss_is_recorded_as_announced(show: Show) {
+  require show.scene is :trial(:tossed | :opened | :repeated)
+
+  claim if of_toss(show, show.record.size - 1) returns line {
+    line.people == show.selection().stage.size
+      and if show.scene == :trial(:tossed) {
+        line.gap is none
+      } else if of_trial(show) returns announced {
+        line.gap == announced?.advantage
+      }
+  }
+}
+
+// No step drops a toss from the record, or changes how many took part, or a gap that was opened.
+pub proof fn no_step_rewrites_a_toss(show: Show, step: Step, index: Size) {
+  require index < show.record.size
+
+  spec next = show.after(step)
+  claim index < next.record.size
+  claim if of_toss(show, index) returns was {
+    if of_toss(next, index) returns now {
+      now.people == was.people and (was.gap is none or now.gap == was.gap)
+    }
+  }
 }

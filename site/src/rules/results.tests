@@ -94,3 +94,33 @@ test "rounding moves an average by at most a hundredth of the crowd's range" (
   range = max((units.max() else 0) - base, 50)
   expect 100 * (shown.before.units * units.size - units.sum()).abs() <= range * units.size
 }
+
+type Move = toss | open | other(Step)
+
+test "the record matches the notes of a student who watches the show" (
+  moves: List<Move>,
+  seed: Int,
+) {
+  people = samples.crowd_of([(20, 12), (17, 9), (17, 18), (17, 21), (15, 15), (7, 5)])
+  var show = Show(people, seed).after(:go_to(:trial)), notes = List<TossResult>()
+  for move in moves {
+    step: Step = match move {
+      :toss => :toss_coins
+      :open => :open_envelope
+      :other(:set_seats(seats)) => :set_seats(seats % 7)
+      :other(other) => other
+    }
+
+    show.apply(step)
+    if show.groups() is some(groups) {
+      if step == :toss_coins {
+        size = groups.treated.size + groups.untreated.size
+        notes.push(TossResult { number: notes.size + 1, people: size, gap: none })
+      }
+
+      if not show.is_sealed() { notes[notes.size - 1].gap = of_trial(show)?.advantage }
+    }
+
+    expect of_tosses(show) == notes
+  }
+}

@@ -34,23 +34,57 @@ pub type Step =
   | open_envelope
   | repeat_trial
 
+// One of the class's own tosses. It has what's needed to split the stage in the same way again, and
+// no figure from the scores, so it can't give a sealed round away. `coins` is the show's count of
+// tosses at the time.
+pub data Toss { coins: Int, seats: Size, tie_rule: TieRule, is_opened: Bool = false }
+
 // `seed` decides the raffle tickets and the coins, and `tosses` counts the times that coins were
-// used.
+// used. `record` has every toss on these scores. The count goes on when the record starts again, so
+// that old coins don't come back.
 pub type Show {
   pub readonly crowd: Crowd,
   pub readonly scene: Scene = :hook,
   pub readonly seats: Size = 0,
   pub readonly tie_rule: TieRule = :raffle,
   pub readonly cure: Cure = :sock,
+  pub readonly record: List<Toss> = [],
   seed: Int,
   tosses: Int = 0,
 } where seats <= crowd.people.size
+  claim every toss in @record { toss.seats <= @crowd.people.size }
+  // The toss that's on is the last on the record, and is marked as opened just when it has been.
+  claim if @scene is :trial(phase) and phase != :waiting {
+    @record.last()
+      == Toss { coins: @tosses, seats: @seats, tie_rule: @tie_rule, is_opened: phase != :tossed }
+  }
 
-pub fn Show.new(take crowd: Crowd, seed: Int) -> Show { Show { crowd, seed } }
+pub fn Show.new(take crowd: Crowd, seed: Int) -> Show {
+  claim result.record.is_empty()
 
-// The same show at the same point, about other scores.
+  Show { crowd, seed }
+}
+
+// The same show in the same act, about other scores. Nobody has tossed for those yet.
 pub fn Show.with_crowd(self, take people: Crowd) -> Show {
-  Show { ..self, seats: min(@seats, people.people.size), crowd: people }
+  claim result.record.is_empty() and result.tosses == @tosses
+
+  scene = if @scene is :trial(_) { opening(:trial) } else { @scene }
+  Show { ..self, scene, record: [], seats: min(@seats, people.people.size), crowd: people }
+}
+
+// The show as it stood at one of its tosses, with the envelope open.
+pub fn Show.at_toss(self, index: Size) -> Show {
+  toss = Toss { ..@record[index], is_opened: true }
+  Show {
+    crowd: @crowd,
+    scene: :trial(:opened),
+    seats: toss.seats,
+    tie_rule: toss.tie_rule,
+    record: [toss],
+    seed: @seed,
+    tosses: toss.coins,
+  }
 }
 
 // A step that doesn't belong in this scene does nothing.
@@ -71,6 +105,15 @@ pub fn Show.apply(edit self, step: Step) {
   claim if @tosses != old @tosses { step == :toss_coins and @scene == :trial(:tossed) }
   claim if step == :toss_coins and old @scene is :trial(_) { @tosses > old @tosses }
 
+  // Each toss goes on the record, and nothing else does. Once it's there, it can only be opened.
+  claim @record.size == old @record.size + (@tosses - old @tosses)
+  claim every i, toss in old @record {
+    @record[i] == toss
+      or (step == :open_envelope
+        and i == @record.size - 1
+        and @record[i] == Toss { ..toss, is_opened: true })
+  }
+
   match step {
     :set_seats(seats) => @restage(min(seats, @crowd.people.size), @tie_rule)
     :settle_ties(rule) => @restage(@seats, rule)
@@ -80,9 +123,13 @@ pub fn Show.apply(edit self, step: Step) {
     :reverse_time => if @scene is :backward(is_reversed) { @scene = :backward(not is_reversed) }
     :toss_coins => if @scene is :trial(_) {
       @tosses += 1
+      @record.push(Toss { coins: @tosses, seats: @seats, tie_rule: @tie_rule })
       @scene = :trial(:tossed)
     }
-    :open_envelope => if @scene == :trial(:tossed) { @scene = :trial(:opened) }
+    :open_envelope => if @scene == :trial(:tossed) {
+      @record[@record.size - 1].is_opened = true
+      @scene = :trial(:opened)
+    }
     :repeat_trial => if @scene == :trial(:opened) { @scene = :trial(:repeated) }
   }
 }
@@ -212,11 +259,12 @@ spec fn first_score(show: Show, id: Size) -> Score {
   if show.scene == :backward(true) { person.later } else { person.earlier }
 }
 
-// Two shows are at the same point, with the same tickets and coins. Their scores, names and cures
-// may all differ.
+// Two shows are at the same point, with the same tickets, coins and record. Their scores, names and
+// cures may all differ.
 spec fn are_in_step(a: Show, b: Show) -> Bool {
   (a.scene, a.seats, a.tie_rule) == (b.scene, b.seats, b.tie_rule)
     and (a.seed, a.tosses) == (b.seed, b.tosses)
+    and a.record == b.record
     and (a.crowd.people.size, a.crowd.worst) == (b.crowd.people.size, b.crowd.worst)
 }
 

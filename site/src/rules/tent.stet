@@ -58,14 +58,19 @@ pub fn Tent.restart(edit self, take source: Source, seed: Int) {
   @play(:choose(cure))
 }
 
-// Invents both rounds again, for the same people.
+// Invents both rounds again, for the same people, unless the luck is as it was.
 pub fn Tent.set_luck(edit self, luck: Percent) {
   // A teacher's own scores are never touched.
   claim if old @source is :loaded(_) { identical(self, old self) }
   claim if old @source is :invented(recipe) { @source == :invented(Recipe { ..recipe, luck }) }
-  claim identical(@show, (old @show).with_crowd(@show.crowd))
+  claim if @source == old @source {
+    identical(self, old self)
+  } else {
+    identical(@show, (old @show).with_crowd(@show.crowd))
+  }
 
   :invented(recipe) = @source else return
+  if luck == recipe.luck { return }
   source = Source.invented(Recipe { ..recipe, luck })
   self = Tent { show: @show.with_crowd(source.crowd()), source }
 }

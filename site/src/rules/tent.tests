@@ -21,3 +21,21 @@ test "the luck slider invents the same people again, and keeps the show's place"
   expect tent.seen().crowd == invent.invent(Recipe { seed: 5, size: 20, luck: 10 })
   expect tent.seen().scene == :trick and tent.seen().seats == 5
 }
+
+test "only other scores start a new record, and they don't bring the old coins back" {
+  var tent = Tent(:invented(Recipe { seed: 5 }), 1)
+  for step in [Step.go_to(:trial), Step.toss_coins] { tent.play(step) }
+  first_groups = tent.seen().groups()
+  tent.play(:go_to(:trick))
+  tent.set_luck(invent.default_luck)
+  expect tent.seen().record.size == 1
+
+  tent.set_luck(10)
+  tent.set_luck(invent.default_luck)
+  expect tent.seen().record.is_empty()
+  for step in [Step.go_to(:trial), Step.toss_coins] { tent.play(step) }
+  expect tent.seen().record.size == 1 and tent.seen().groups() != first_groups
+
+  tent.restart(:loaded(samples.six()), 2)
+  expect tent.seen().record.is_empty()
+}
