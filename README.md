@@ -11,7 +11,6 @@ It's a page of HTML and SVG, written in Stet. Stet's pages are experimental, and
 
 ## Open questions for the owner
 
-1. **May a class toss again after it has seen the result?** It can, as often as it likes, so it can stop when the cure is ahead. It can also change the seats with both rounds in view. The code never sees an outcome, but the class does. The alternative is to list every toss so far, or to allow just one.
 2. **Should Load scores hide its text while a round is sealed?** Reopened on a projector, it shows both rounds, and the names even if Names is None. The alternative is to cover the text until the teacher asks for it.
 3. **Should a sheet be shown in full before it's loaded?** The dialog shows just the first person. `1.250` is 1.25 even between semicolons. Without headings, commas that cut every row's scores alike aren't noticed.
 4. **Should a file ask before it replaces typed scores?** It replaces them at once, with no undo.
@@ -37,6 +36,7 @@ These are proved, for any scores, of site/src/rules, site/src/state.stet and sit
 - **A cure never alters a score.** Nor does any other step of the show: its scores are always just those that were last loaded or invented. The luck slider invents both rounds again, and does nothing to a teacher's own.
 - **The groups are fair,** in the class's own trial and in all 200. They have just the people on the stage, share nobody, and differ in size by at most one. The stage is in order of first score, and each pair of neighbors is parted by its coin.
 - **The groups are blind.** Change every score in the second round, and all 200 splits stay the same. No score has a say in which coins are tossed, and no trial is dropped from the 200 for how it came out. Every trial has its own run of coins, so tossing again gives 200 new ones. Changing the seats or the rule for ties calls a trial off.
+- **Every toss is on record,** with the number on the stage, and once it's opened, the gap that was announced. No step of the show drops a toss, or changes its people or an opened gap. Loading or inventing scores starts an empty record.
 - **A sealed round isn't seen.** Put any other scores in the envelope, and the views are given the very same show. It has the true first scores, stage and groups, and the true second scores once the envelope is open.
 - **A group's averages are right,** to within half of the last decimal place that they're rounded to, and its change is their difference, unless that would give the wrong verdict. The same goes for the gap between two groups.
 - **A wild score doesn't blur the rest.** No later score has a say in the decimal places, or in an earlier average. There are places enough to write each earlier score, or at least three.
@@ -59,6 +59,8 @@ These are only tested.
 
 - "Similar cases" are the people on the stage, paired in order of their first scores. A coin parts each pair, and an odd one out has a coin of their own. By then the class has usually seen the second round, but the coins haven't.
 - The seats can be changed in any act. Changing them, or the rule for ties, calls off a trial. Leaving the first act with no seats gives seats to a quarter of the crowd, and at least two.
+- A class may toss again, but every toss is on record, or it could stop when the cure is ahead and forget the rest. Its tosses are numbered from 1, and the 200 repeats don't count. While the envelope is sealed, only the toss's number shows. Once it's open, and in the finale, a list that scrolls has each toss, how many took part, and its gap or "not opened". From the second toss on, the page says that picking the best is the doctor's trick again.
+- Only loading or inventing scores starts a new record. That includes moving the luck slider, and loading the same sheet again.
 - **Try a bigger trial** invents a city with the same luck, and seats the same share of it, or a quarter if that's more.
 - Time runs backward only in the third act. If the patients don't improve, the page says so.
 - A crowd has 2 to 500 people. A score is at most a billion either side of zero, and is rounded to six decimal places as it's loaded.

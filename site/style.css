@@ -114,6 +114,8 @@ body {
   border-bottom: 3px double #c9a869;
 }
 
+.story.with-record { min-height: 28.6em }
+
 .buttons { display: flex; flex-wrap: wrap; gap: 0.5rem; margin-top: auto }
 .buttons button { flex: auto; min-height: 2.6em; font-size: 1em }
 .buttons .slider { width: 100% }
@@ -126,7 +128,7 @@ body {
 
 @media (max-width: 56rem) {
   .house { grid-template-columns: minmax(0, 1fr) }
-  .story { min-height: 0 }
+  .story, .story.with-record { min-height: 0 }
 
   /* The buttons stay in reach while the theater is in view. */
   .buttons { position: sticky; bottom: 0; padding: 0.4rem 0; background: var(--paper) }

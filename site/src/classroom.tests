@@ -38,3 +38,6 @@ pub fn thread(tab: BrowserTab, nth: Int) -> List<F64> {
     ((x - 26.0) * 18.0 / 908.0 + 3.5).round_to(3)
   })
 }
+
+// The rows of the record of tosses, such as "1 2 5 ahead" for the first toss, of 2 people.
+pub fn record(tab: BrowserTab) -> List<Text> { tab.texts(css(".record tbody tr[aria-rowindex]")) }

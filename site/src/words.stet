@@ -42,3 +42,8 @@ pub fn change(gain: Amount) -> Text {
   if gain == 0 { return "no change" }
   "{crowd.plain(gain.abs())} {if gain > 0 { "better" } else { "worse" }}"
 }
+
+pub fn gap(advantage: Amount) -> Text {
+  if advantage == 0 { return "a dead heat" }
+  "{crowd.plain(advantage.abs())} {if advantage > 0 { "ahead" } else { "behind" }}"
+}

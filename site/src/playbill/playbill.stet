@@ -11,7 +11,11 @@ import ./trick_act { TrickAct }
 
 pub view Playbill(show: Show) {
   <div class="playbill">
-    <section class="story" aria-live="polite">
+    <section
+      class="story"
+      class.with-record={show.act() == :trial and not show.record.is_empty()}
+      aria-live="polite"
+    >
       match (show.act(), results.of_stage(show, :earlier)) {
         (:hook, _) => <HookAct show={show}/>
         (:backward, _) => <BackwardAct show={show}/>

@@ -4,7 +4,9 @@ import ../rules/results { Comparison }
 import ../rules/show { Show }
 import ../rules/trial
 import ../state
+import ../words
 import ./parts { Next, Result }
+import ./record { Record }
 
 pub view TrialAct(show: Show) {
   live patients = show.selection().stage.size
@@ -51,6 +53,7 @@ view Tossed(show: Show, comparison: Comparison) {
     is_sealed={true}
   />
   <p>"Nobody is in both groups, and the coins never saw inside the envelope."</p>
+  <Record show={show}/>
   <p class="ask">"If the cure works, what should we see? And if it doesn't?"</p>
   <div class="buttons"><Next label="Open the envelope" step={:open_envelope}/></div>
 }
@@ -72,6 +75,7 @@ view Opened(show: Show, comparison: Comparison) {
     if comparison.advantage != treated.gain - untreated.gain { " (The figures above are rounded.)" }
     " Only the gap between the groups could be the cure's doing."
   </p>
+  <Record show={show}/>
   <p class="ask">"How big a gap could the coins make by themselves?"</p>
   <div class="buttons">
     <button on.click={parts.advance(:toss_coins)}>"Toss again"</button>
@@ -90,6 +94,7 @@ view Finale(show: Show) {
     <div><dt>"Better"</dt><dd>"{@gaps.count(it => it > 0)}"</dd></div>
   </dl>
   <p>"Chance alone made all of these gaps. A real medicine has to stand out from the pile."</p>
+  <Record show={show}/>
   <p class="ask">
     "Speed cameras go up where crashes were worst, and crashes fall. How would you test them fairly?"
   </p>
@@ -111,6 +116,5 @@ fn try_a_city(town: Show) {
 }
 
 fn standing(advantage: crowd.Amount) -> Text {
-  if advantage == 0 { return "It's a dead heat." }
-  "The cure is {crowd.plain(advantage.abs())} {if advantage > 0 { "ahead" } else { "behind" }}."
+  "{if advantage == 0 { "It's" } else { "The cure is" }} {words.gap(advantage)}."
 }
