@@ -12,7 +12,6 @@ It's a page of HTML and SVG, written in Stet. Stet's pages are experimental, and
 ## Open questions for the owner
 
 2. **Should Load scores hide its text while a round is sealed?** Reopened on a projector, it shows both rounds, and the names even if Names is None. The alternative is to cover the text until the teacher asks for it.
-3. **Should a sheet be shown in full before it's loaded?** The dialog shows just the first person. `1.250` is 1.25 even between semicolons. Without headings, commas that cut every row's scores alike aren't noticed.
 4. **Should a file ask before it replaces typed scores?** It replaces them at once, with no undo.
 
 ## How to use it
@@ -41,6 +40,7 @@ These are proved, for any scores, of site/src/rules, site/src/state.stet and sit
 - **A group's averages are right,** to within half of the last decimal place that they're rounded to, and its change is their difference, unless that would give the wrong verdict. The same goes for the gap between two groups.
 - **A wild score doesn't blur the rest.** No later score has a say in the decimal places, or in an earlier average. There are places enough to write each earlier score, or at least three.
 - **Rounding never decides a verdict.** A group's change is better or worse, and the cure is ahead or behind, just when the exact scores say so.
+- **The show has the people that were previewed.** The preview is given every row below the headings, in order, and a sheet's crowd is just the people among those, with the same names and scores.
 - **Placards tell people apart.** Among the names that are shortened together, different ones get different placards, and none is cut to end in a comma. That those are the people on the stage is only tested.
 
 The compiler also checks that only four controls can reach the code that replaces the scores: Load scores, New crowd, Try a bigger trial and the luck slider.
@@ -51,7 +51,7 @@ These are only tested.
 
 - That the tickets and coins are even-handed, that each show and each run gets fresh coins, and that neither invented day is better than the other.
 - How the span of the scores sets the decimal places, who counts as improved or among the best, the size of a change or a gap that rounding would have got wrong, and the tally of 200 trials.
-- Reading a teacher's scores, and handing them to the show.
+- Reading a teacher's scores, and that the dialog previews and loads the same sheet with the same choices.
 - All that the page draws and says, including that it names those who are tied and quotes each group's own averages. The page tests read it back, and compare it with small classes that are worked out by hand.
 - That nothing else on the page gives a sealed round away. Two classes that differ only in that round go through every sealed scene, and their words, people and ledgers are compared.
 
@@ -67,7 +67,8 @@ These are only tested.
 - A row without two readable scores is left out, and the dialog says which. `3,5` and `80%` are read, but `1,250` isn't, since it could be either of two numbers.
 - So is a row whose first filled cell is Average, Mean, Median or Total, whatever Names is set to. The rounds are guessed to be the last two columns of numbers, but one that's headed by any of those words, or by Change or Difference, is passed over while two others remain. The teacher may still choose it. Both rules match the whole cell, ignoring case.
 - Where commas separate the cells, a comma in a score would cut it in two. So a sheet is refused if a row of scores has more commas than the headings, or, without headings, than another such row.
-- The rounds are named for their headings, unless those are alike or over 24 characters. Two years count as headings if no score below is near them. The columns are only guessed, so the dialog says how it read the first person.
+- The rounds are named for their headings, unless those are alike or over 24 characters. Two years count as headings if no score below is near them.
+- The dialog previews the whole sheet, in its order, with each name and both scores as they'll be used, and marks each row that's left out. It's the teacher's check on what can only be guessed: the columns and headings, that `1.250` is 1.25 even between semicolons, and commas that cut every row's scores alike, which aren't noticed without headings.
 - The choice of columns lasts while a sheet keeps its shape, and its top row or half of its rows. Once Names is None, it stays so for every sheet, until it's changed back.
 - Averages are rounded before they're subtracted, so that the sums on the screen come out right. Where that would give the wrong verdict, the page gives the real difference, to one digit, and says that the other figures are rounded.
 - Their decimal places come from the earlier-measured round alone, in every act. They get one place if its scores span 5 or more, two if 0.5 or more, and so on up to six. If its scores are all alike, they get enough to write that score, and at least one. They never get fewer than its scores need, counting up to three.

@@ -1,5 +1,7 @@
-.loader { width: min(42rem, 100vw - 1.5rem); max-width: none }
+.loader { width: min(66rem, 100vw - 1.5rem); max-width: none }
 form { gap: 0.7rem; max-width: none }
+.panes { display: grid; grid-template-columns: minmax(0, 3fr) minmax(0, 2fr); gap: 0.7rem 1.5rem; align-items: start }
+.entry { display: grid; gap: 0.7rem }
 .source { display: grid; gap: 0.5rem; justify-items: stretch; padding: 0; text-align: start }
 
 textarea {
@@ -17,3 +19,7 @@ textarea {
 }
 
 .report p { margin: 0 }
+
+@media (max-width: 56rem) {
+  .panes { grid-template-columns: minmax(0, 1fr) }
+}

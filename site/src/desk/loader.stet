@@ -5,6 +5,7 @@ import widgets/dialog
 import ../rules/crowd { End }
 import ../rules/sheet { Columns, Omission, Reading, Sheet }
 import ../state
+import ./preview { Preview }
 
 const example: Str = embed "example.csv"
 
@@ -30,6 +31,7 @@ data Correction { made_for: Sheet, columns: Columns }
 type Verdict = blank | refused(Text) | ready(Reading)
 
 live parsed: Sheet? = some(sheet.parse(@text)) catch _ { none }
+live with_columns: Sheet? = if @parsed is some(found) and found.width() >= 2 { found } else { none }
 live guess = @parsed?.guess_columns() else Columns {}
 live verdict = judge()
 
@@ -100,40 +102,49 @@ pub view Loader(on.close) {
   <dialog.Dialog class="loader" aria-label="Load scores" on.close={on.close()}>
     <form on.submit={submit()}>
       <h2>"Load two rounds of scores"</h2>
-      <uploads.DropZone class="source" on.files={open_file(value)}>
-        <label>
-          "Scores"
-          <textarea
-            aria-label="Scores"
-            autofocus
-            spellcheck="false"
-            placeholder="Name, Quiz 1, Quiz 2\nAmara, 12, 17\nBen, 25, 21"
-            value={@text}
-            on.input={enter(value)}
-          ></textarea>
-          <small>
-            "Paste from a spreadsheet, or drop a CSV file. Nothing is saved or sent anywhere."
-          </small>
-        </label>
-        <div class="row">
-          <uploads.FileButton
-            class="small"
-            accept=".csv,.tsv,.txt"
-            multiple={false}
-            on.files={open_file(value)}
-          >
-            "Choose a file"
-          </uploads.FileButton>
-          if @text.is_blank() {
-            <button type="button" class="small" on.click={enter(example)}>
-              "Try a made-up quiz"
-            </button>
-          }
+      <div class="panes">
+        <div class="entry">
+          <uploads.DropZone class="source" on.files={open_file(value)}>
+            <label>
+              "Scores"
+              <textarea
+                aria-label="Scores"
+                autofocus
+                spellcheck="false"
+                placeholder="Name, Quiz 1, Quiz 2\nAmara, 12, 17\nBen, 25, 21"
+                value={@text}
+                on.input={enter(value)}
+              ></textarea>
+              <small>
+                "Paste from a spreadsheet, or drop a CSV file. Nothing is saved or sent anywhere."
+              </small>
+            </label>
+            <div class="row">
+              <uploads.FileButton
+                class="small"
+                accept=".csv,.tsv,.txt"
+                multiple={false}
+                on.files={open_file(value)}
+              >
+                "Choose a file"
+              </uploads.FileButton>
+              if @text.is_blank() {
+                <button type="button" class="small" on.click={enter(example)}>
+                  "Try a made-up quiz"
+                </button>
+              }
+            </div>
+          </uploads.DropZone>
+          if @file_problem is some(problem) { <p class="alert danger" role="alert">{problem}</p> }
+          if @with_columns is some(found) { <Choices found={found}/> }
+          <Report/>
         </div>
-      </uploads.DropZone>
-      if @file_problem is some(problem) { <p class="alert danger" role="alert">{problem}</p> }
-      if @parsed is some(found) and found.width() >= 2 { <Choices found={found}/> }
-      <Report/>
+        if @with_columns is some(found) {
+          <Preview found={found} columns={@columns}/>
+        } else {
+          <p class="empty">"Everyone will be listed here, for you to check."</p>
+        }
+      </div>
       <footer>
         <button type="button" on.click={on.close()}>"Cancel"</button>
         <button class="primary" disabled={@verdict is not :ready(_)}>"Start the show"</button>
@@ -187,13 +198,9 @@ view Report() {
       :refused(message) => <p class="danger">{message}</p>
       :ready(reading) => {
         found = reading.crowd
-        top = found.people[0]
         <p class="success">
           "Ready: {found.people.size} people, from {found.earlier_title} to {found.later_title}."
         </p>
-        <small>
-          "The first is {top.name}, with {crowd.plain(top.earlier)} and then {crowd.plain(top.later)}."
-        </small>
         for omission in Omission.all {
           lines = reading.left_out.filter(it => it.1 == omission).map(it => it.0)
           if not lines.is_empty() { <p class="warning">{left_out_note(lines, omission)}</p> }

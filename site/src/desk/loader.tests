@@ -97,13 +97,13 @@ test "rounds that are headed by their years don't add a person who scored 2025" 
   expect tab.is_visible("Ready: 3 people, from 2025 to 2026.")
 }
 
-test "the dialog says how it read the first person, so that a wrong guess shows" {
+test "the dialog says how it read each person, so that a wrong guess shows" {
   tab = open_tab("/")
   tab.click("Load scores")
   tab.paste("Scores", "Week,1,2\nAl,3,4.5\nBo,5,6")
-  expect tab.is_visible("The first is Week, with 1 and then 2.")
+  expect classroom.preview(tab) == ["1 Week 1 2", "2 Al 3 4.5", "3 Bo 5 6"]
   tab.click("Top row is headings")
-  expect tab.is_visible("The first is Al, with 3 and then 4.5.")
+  expect classroom.preview(tab) == ["2 Al 3 4.5", "3 Bo 5 6"]
 }
 
 test "names stay hidden when a sheet gains a column" {
@@ -119,7 +119,7 @@ test "names stay hidden when a sheet gains a column" {
   tab.click("Load scores")
   tab.type("Names", "Name")
   tab.type("Scores", "Cy,1,2\nDi,3,4")
-  expect tab.is_visible("The first is Cy, with 1 and then 2.")
+  expect classroom.preview(tab) == ["1 Cy 1 2", "2 Di 3 4"]
 }
 
 test "chosen columns outlast a mended score in the top row too" {
@@ -128,7 +128,7 @@ test "chosen columns outlast a mended score in the top row too" {
   tab.paste("Scores", "Al,1,2,3\nBo,6,5,4")
   tab.type("First round", "Column 2")
   paste_over(tab, "Al,9,2,3\nBo,6,5,4")
-  expect tab.is_visible("The first is Al, with 9 and then 3.")
+  expect classroom.preview(tab) == ["1 Al 9 3", "2 Bo 6 4"]
 }
 
 test "one sheet's headings don't cost the next class its first pupil" {
@@ -209,7 +209,14 @@ test "a mark book's average isn't a person, and its last column isn't a round" {
   tab = open_tab("/")
   tab.click("Load scores")
   tab.paste("Scores", mark_book(each("Change", "TOTAL")))
-  tab.type("Names", each("Name", "None"))
+  (names, people) = each(("Name", ["Al", "Bo", "Cy"]), ("None", ["Row 2", "Row 3", "Row 4"]))
+  tab.type("Names", names)
+  expect classroom.preview(tab) == [
+    "2 {people[0]} 12 15",
+    "3 {people[1]} 18 16",
+    "4 {people[2]} 9 14",
+    "5 Left out, as a summary of other rows",
+  ]
   expect tab.texts(css(".report p"))
     == ["Ready: 3 people, from Quiz 1 to Quiz 2.", "Left out, as a summary of other rows: line 5."]
   tab.click("Start the show")

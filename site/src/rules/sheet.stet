@@ -27,6 +27,18 @@ pub table Omission | reason: Str {
   summary          | "as a summary of other rows"
 }
 
+// What became of one row, under the teacher's choice of columns.
+pub data Entry { line: Size, taken: Taken }
+pub type Taken = person(Person) | left_out(Omission)
+
+fn Entry.person(self) -> Person? {
+  if @taken is :person(person) { person } else { none }
+}
+
+fn Entry.omission(self) -> (Size, Omission)? {
+  if @taken is :left_out(why) { (@line, why) } else { none }
+}
+
 // `left_out` has the line number of each row that's left out, and why.
 pub data Reading { crowd: Crowd, left_out: List<(Size, Omission)> }
 
@@ -134,20 +146,37 @@ fn Sheet.is_numeric(self, column: Size) -> Bool {
   numbers > 0 and numbers >= @rows.count(it => it.has_words(column)) - 1
 }
 
+// This is what the preview lists.
+pub fn Sheet.entries(self, columns: Columns) -> List<Entry> {
+  // Every row below the headings is there, in the sheet's order.
+  spec skipped = if columns.has_headings and not @rows.is_empty() { 1 } else { 0 }
+  claim result.size == @rows.size - skipped
+  claim every i, entry in result { entry.line == @rows[i + skipped].line }
+
+  body = @rows[if columns.has_headings and not @rows.is_empty() { 1 } else { 0 }..]
+  body.map(it => Entry { line: it.line, taken: it.taken(columns) })
+}
+
 pub fn Sheet.read(self, columns: Columns, unit: Str, worst: End) -> Reading {
+  // The crowd is just the people that the preview lists, with the same names and scores, in order.
+  claim if succeeds {
+    result.crowd.people == @entries(columns)
+      .filter_map(it => if it.taken is :person(person) { some(person) } else { none })
+  }
+
   if @width() < 2 { fail Problem.one_column }
   if @extra_commas() is some(problem) { fail problem }
   if columns.earlier == columns.later { fail Problem.same_column }
 
-  body = @rows[if columns.has_headings { 1 } else { 0 }..]
-  people = body.filter_map(it => it.person(columns))
+  entries = @entries(columns)
+  people = entries.filter_map(it => it.person())
   if people.size < crowd.min_people { fail Problem.too_few }
   if people.size > crowd.max_people { fail Problem.too_many(people.size) }
 
-  (earlier_title, later_title) = @titles(columns) else ("Round 1", "Round 2")
+  (earlier_title, later_title) = @titles(columns)
   Reading {
     crowd: Crowd { people, earlier_title, later_title, unit, worst },
-    left_out: body.filter(it => it.person(columns) is none).map(it => (it.line, it.omission())),
+    left_out: entries.filter_map(it => it.omission()),
   }
 }
 
@@ -166,9 +195,14 @@ fn Sheet.extra_commas(self) -> Problem? {
   :extra_commas(long.line, model.line)
 }
 
+// What the show calls the earlier round, and the later.
+pub fn Sheet.titles(self, columns: Columns) -> (Text, Text) {
+  @own_titles(columns) else ("Round 1", "Round 2")
+}
+
 // Returns none unless the headings tell the rounds apart, and are short enough to use in a
 // sentence.
-fn Sheet.titles(self, columns: Columns) -> (Text, Text)? {
+fn Sheet.own_titles(self, columns: Columns) -> (Text, Text)? {
   earlier = try @heading(columns.earlier, columns.has_headings)
   later = try @heading(columns.later, columns.has_headings)
   if earlier == later or max(earlier.char_count(), later.char_count()) > max_title_length {
@@ -178,18 +212,18 @@ fn Sheet.titles(self, columns: Columns) -> (Text, Text)? {
   (earlier, later)
 }
 
+fn Row.taken(self, columns: Columns) -> Taken {
+  if @is_summary() { return :left_out(:summary) }
+  :person(@person(columns) else return :left_out(:unreadable))
+}
+
 fn Row.person(self, columns: Columns) -> Person? {
-  if @is_summary() { return none }
   name = if columns.name is some(column) { @cell(column) } else { "" }
   Person {
     name: if name.is_empty() { "Row {@line}" } else { name },
     earlier: try @score(columns.earlier),
     later: try @score(columns.later),
   }
-}
-
-fn Row.omission(self) -> Omission {
-  if @is_summary() { :summary } else { :unreadable }
 }
 
 fn Row.could_be_person(self) -> Bool { @numbers() >= 2 and not @is_summary() }
