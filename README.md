@@ -11,7 +11,6 @@ It's a page of HTML and SVG, written in Stet. Stet's pages are experimental, and
 
 ## Open questions for the owner
 
-2. **Should Load scores hide its text while a round is sealed?** Reopened on a projector, it shows both rounds, and the names even if Names is None. The alternative is to cover the text until the teacher asks for it.
 4. **Should a file ask before it replaces typed scores?** It replaces them at once, with no undo.
 
 ## How to use it
@@ -53,7 +52,7 @@ These are only tested.
 - How the span of the scores sets the decimal places, who counts as improved or among the best, the size of a change or a gap that rounding would have got wrong, and the tally of 200 trials.
 - Reading a teacher's scores, and that the dialog previews and loads the same sheet with the same choices.
 - All that the page draws and says, including that it names those who are tied and quotes each group's own averages. The page tests read it back, and compare it with small classes that are worked out by hand.
-- That nothing else on the page gives a sealed round away. Two classes that differ only in that round go through every sealed scene, and their words, people and ledgers are compared.
+- That nothing else on the page gives a sealed round away. Two classes that differ only in that round go through every sealed scene, and their words, people, ledgers and covered forms are compared.
 
 ## What it decides where the brief is silent
 
@@ -72,7 +71,7 @@ These are only tested.
 - The choice of columns lasts while a sheet keeps its shape, and its top row or half of its rows. Once Names is None, it stays so for every sheet, until it's changed back.
 - Averages are rounded before they're subtracted, so that the sums on the screen come out right. Where that would give the wrong verdict, the page gives the real difference, to one digit, and says that the other figures are rounded.
 - Their decimal places come from the earlier-measured round alone, in every act. They get one place if its scores span 5 or more, two if 0.5 or more, and so on up to six. If its scores are all alike, they get enough to write that score, and at least one. They never get fewer than its scores need, counting up to three.
-- The envelope seals the show and the ledger, but not the teacher's form. **Load scores** still holds what was last pasted, with both rounds.
+- Whenever **Load scores** opens with scores in it, it covers the text, the choices and the preview until the teacher presses **Show scores**. Closing it covers them again, and loses nothing. A show can be started from a covered form.
 - A sheet is refused if stray quotation marks would make one cell of several rows.
 - The exact gap for each of the 200 trials is only in a tooltip. Without a pointer, it has to be read from the number line.
 - On a placard, a name of over seven characters is cut to its first word, less any comma. If that would be the same as the placard of someone else on the stage, it's given whole, in smaller letters.

@@ -37,6 +37,10 @@ fn appearance(tab: BrowserTab) -> List<Text?> {
   tab.click("Ledger")
   seen.push(tab.screen())
   tab.click("Close")
+  tab.click("Load scores")
+  seen.push(tab.screen())
+  seen.push("{tab.count(css("textarea"))} fields")
+  tab.click("Cancel")
   seen
 }
 

@@ -31,7 +31,6 @@ data Correction { made_for: Sheet, columns: Columns }
 type Verdict = blank | refused(Text) | ready(Reading)
 
 live parsed: Sheet? = some(sheet.parse(@text)) catch _ { none }
-live with_columns: Sheet? = if @parsed is some(found) and found.width() >= 2 { found } else { none }
 live guess = @parsed?.guess_columns() else Columns {}
 live verdict = judge()
 
@@ -75,6 +74,16 @@ fn choose_names(column: Size?) {
 pub view Loader(on.close) {
   var file_problem: Text? = none
 
+  // The dialog may be on a projector. This starts afresh each time that it opens.
+  var is_covered = not @text.is_blank()
+
+  // The choices are covered too, since a person's row may have been taken for their headings.
+  live shown: Sheet? = if not @is_covered and @parsed is some(found) and found.width() >= 2 {
+    found
+  } else {
+    none
+  }
+
   fn enter(typed: Str) {
     @file_problem = none
     set_text(typed)
@@ -99,26 +108,22 @@ pub view Loader(on.close) {
     on.close()
   }
 
-  <dialog.Dialog class="loader" aria-label="Load scores" on.close={on.close()}>
+  <dialog.Dialog
+    class="loader"
+    class.covered={@is_covered}
+    aria-label="Load scores"
+    on.close={on.close()}
+  >
     <form on.submit={submit()}>
       <h2>"Load two rounds of scores"</h2>
       <div class="panes">
         <div class="entry">
           <uploads.DropZone class="source" on.files={open_file(value)}>
-            <label>
-              "Scores"
-              <textarea
-                aria-label="Scores"
-                autofocus
-                spellcheck="false"
-                placeholder="Name, Quiz 1, Quiz 2\nAmara, 12, 17\nBen, 25, 21"
-                value={@text}
-                on.input={enter(value)}
-              ></textarea>
-              <small>
-                "Paste from a spreadsheet, or drop a CSV file. Nothing is saved or sent anywhere."
-              </small>
-            </label>
+            if @is_covered {
+              <Cover on.lift={@is_covered = false}/>
+            } else {
+              <Field on.enter={enter(value)}/>
+            }
             <div class="row">
               <uploads.FileButton
                 class="small"
@@ -136,21 +141,46 @@ pub view Loader(on.close) {
             </div>
           </uploads.DropZone>
           if @file_problem is some(problem) { <p class="alert danger" role="alert">{problem}</p> }
-          if @with_columns is some(found) { <Choices found={found}/> }
-          <Report/>
+          if @shown is some(found) { <Choices found={found}/> }
+          <Report is_covered={@is_covered}/>
         </div>
-        if @with_columns is some(found) {
+        if @shown is some(found) {
           <Preview found={found} columns={@columns}/>
-        } else {
+        } else if not @is_covered {
           <p class="empty">"Everyone will be listed here, for you to check."</p>
         }
       </div>
       <footer>
-        <button type="button" on.click={on.close()}>"Cancel"</button>
+        // Otherwise the focus would start on Show scores, and a stray Enter would press it.
+        <button type="button" autofocus={@is_covered} on.click={on.close()}>"Cancel"</button>
         <button class="primary" disabled={@verdict is not :ready(_)}>"Start the show"</button>
       </footer>
     </form>
   </dialog.Dialog>
+}
+
+view Cover(on.lift) {
+  <div class="cover">
+    <p>"The scores are covered, in case the class can see this screen."</p>
+    <button type="button" on.click={on.lift()}>"Show scores"</button>
+  </div>
+}
+
+view Field(on.enter: Text) {
+  <label>
+    "Scores"
+    <textarea
+      aria-label="Scores"
+      autofocus
+      spellcheck="false"
+      placeholder="Name, Quiz 1, Quiz 2\nAmara, 12, 17\nBen, 25, 21"
+      value={@text}
+      on.input={on.enter(value)}
+    ></textarea>
+    <small>
+      "Paste from a spreadsheet, or drop a CSV file. Nothing is saved or sent anywhere."
+    </small>
+  </label>
 }
 
 view Choices(found: Sheet) {
@@ -189,7 +219,7 @@ view ColumnOptions(found: Sheet) {
   }
 }
 
-view Report() {
+view Report(is_covered: Bool) {
   <div class="report" role="status">
     match @verdict {
       :blank => <p class="muted">
@@ -198,9 +228,8 @@ view Report() {
       :refused(message) => <p class="danger">{message}</p>
       :ready(reading) => {
         found = reading.crowd
-        <p class="success">
-          "Ready: {found.people.size} people, from {found.earlier_title} to {found.later_title}."
-        </p>
+        rounds = if is_covered { "" } else { ", from {found.earlier_title} to {found.later_title}" }
+        <p class="success">"Ready: {found.people.size} people{rounds}."</p>
         for omission in Omission.all {
           lines = reading.left_out.filter(it => it.1 == omission).map(it => it.0)
           if not lines.is_empty() { <p class="warning">{left_out_note(lines, omission)}</p> }

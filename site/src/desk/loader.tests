@@ -116,7 +116,7 @@ test "names stay hidden when a sheet gains a column" {
   tab.type("Seats on stage", "2")
   expect classroom.on_stage(tab) == ["Row 2", "Row 3"]
 
-  tab.click("Load scores")
+  for label in ["Load scores", "Show scores"] { tab.click(label) }
   tab.type("Names", "Name")
   tab.type("Scores", "Cy,1,2\nDi,3,4")
   expect classroom.preview(tab) == ["1 Cy 1 2", "2 Di 3 4"]
@@ -193,7 +193,7 @@ test "leaving is questioned just when the form has scores, whatever the show is 
   tab.click(each("Cancel", "Start the show"))
   for label in ["New crowd", "A village of 25"] { tab.click(label) }
   if not has_scores {
-    tab.click("Load scores")
+    for label in ["Load scores", "Show scores"] { tab.click(label) }
     tab.type("Scores", "")
   }
 
@@ -222,4 +222,36 @@ test "a mark book's average isn't a person, and its last column isn't a round" {
   tab.click("Start the show")
   tab.click("IV The trick")
   expect classroom.results(tab)[..3] == ["The worst 2", "average 10.5 → 14.5", "4 better"]
+}
+
+test "a form with scores in it opens covered, every time, and loses nothing" {
+  scores = "Al,10,4\nBo,9,8\nCy,2,3\nDi,1,1"
+  tab = open_tab("/")
+  tab.click("Load scores")
+  expect not tab.is_visible("Show scores") and tab.is_focused("Scores")
+  tab.paste("Scores", scores)
+  tab.type("Names", "None")
+  tab.click("Start the show")
+  for way_out in ["Cancel", "escape", "Start the show"] {
+    tab.click("Load scores")
+    expect tab.count(css(".loader :is(textarea, select, table)")) == 0 and tab.is_focused("Cancel")
+    expect tab.texts(css(".loader p"))
+      == ["The scores are covered, in case the class can see this screen.", "Ready: 4 people."]
+
+    tab.click("Show scores")
+    expect tab.value("Scores") == scores and tab.is_focused("Scores")
+    expect classroom.preview(tab) == ["1 Row 1 10 4", "2 Row 2 9 8", "3 Row 3 2 3", "4 Row 4 1 1"]
+    if way_out == "escape" { tab.press("escape") } else { tab.click(way_out) }
+  }
+}
+
+test "a covered form shows nothing of a person who was taken for the headings" {
+  tab = open_tab("/")
+  tab.click("Load scores")
+  tab.paste("Scores", "Zed,71,72\nYan,73,74\nXia,75,76\nWes,77")
+  tab.click("Top row is headings")
+  for label in ["Cancel", "Load scores"] { tab.click(label) }
+  shown = tab.texts(css(".loader"))[0]
+  expect shown.contains("Ready: 2 people.")
+  expect not ["Zed", "Yan", "Xia", "Wes", "7"].any(it => shown.contains(it))
 }
