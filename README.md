@@ -11,7 +11,6 @@ It's a page of HTML and SVG, written in Stet. Stet's pages are experimental, and
 
 ## Open questions for the owner
 
-4. **Should a file ask before it replaces typed scores?** It replaces them at once, with no undo.
 
 ## How to use it
 
@@ -72,6 +71,7 @@ These are only tested.
 - Averages are rounded before they're subtracted, so that the sums on the screen come out right. Where that would give the wrong verdict, the page gives the real difference, to one digit, and says that the other figures are rounded.
 - Their decimal places come from the earlier-measured round alone, in every act. They get one place if its scores span 5 or more, two if 0.5 or more, and so on up to six. If its scores are all alike, they get enough to write that score, and at least one. They never get fewer than its scores need, counting up to three.
 - Whenever **Load scores** opens with scores in it, it covers the text, the choices and the preview until the teacher presses **Show scores**. Closing it covers them again, and loses nothing. A show can be started from a covered form.
+- A file that's chosen or dropped asks before it replaces scores, unless the form is blank. Declining keeps the text and the choices, and agreeing doesn't lift the cover.
 - A sheet is refused if stray quotation marks would make one cell of several rows.
 - The exact gap for each of the 200 trials is only in a tooltip. Without a pointer, it has to be read from the number line.
 - On a placard, a name of over seven characters is cut to its first word, less any comma. If that would be the same as the placard of someone else on the stage, it's given whole, in smaller letters.

@@ -1,4 +1,5 @@
 // A medicine show in five acts, about regression to the mean.
+import widgets/dialog
 import widgets/tabs
 import widgets/tooltips
 import ./desk/desk { Desk }
@@ -38,6 +39,7 @@ view Page() {
         <Playbill show={state.current}/>
       </tabs.Panel>
     </main>
+    <dialog.ConfirmDialog/>
     <tooltips.Tooltips/>
   </div>
 }

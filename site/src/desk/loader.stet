@@ -71,6 +71,16 @@ fn choose_names(column: Size?) {
   @hides_names = column is none
 }
 
+fn agrees_to_replace() -> Bool {
+  await dialog.confirm(
+    "Replace the scores in the form?",
+    detail: "The file will take their place, and there's no undo.",
+    accept: "Replace them",
+    decline: "Keep them",
+    is_destructive: true,
+  )
+}
+
 pub view Loader(on.close) {
   var file_problem: Text? = none
 
@@ -96,7 +106,7 @@ pub view Loader(on.close) {
     if Files.size(file) > max_file_bytes {
       @file_problem = "That file is too large to be a list of scores."
     } else if await Files.read_text(file) is some(contents) {
-      enter(contents)
+      if @text.is_blank() or await agrees_to_replace() { enter(contents) }
     } else {
       @file_problem = "That file can't be read. Save it as “CSV UTF-8”, or paste its cells here."
     }

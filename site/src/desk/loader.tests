@@ -255,3 +255,53 @@ test "a covered form shows nothing of a person who was taken for the headings" {
   expect shown.contains("Ready: 2 people.")
   expect not ["Zed", "Yan", "Xia", "Wes", "7"].any(it => shown.contains(it))
 }
+
+const question = "Replace the scores in the form?"
+
+fn give_file(tab: BrowserTab, is_dropped: Bool) {
+  tab.add_file("next.csv", "text/csv", "Cy,5,6\nDi,7,8".bytes)
+  if is_dropped {
+    tab.drop_files(css(".drop-zone"), ["next.csv"])
+  } else {
+    tab.type(css("input[type=file]"), "next.csv")
+  }
+}
+
+test "a file asks before it replaces scores, and declining keeps the text and the choices" {
+  is_dropped = each(false, true)
+  tab = open_tab("/")
+  tab.click("Load scores")
+  tab.type("Scores", "Al,1,2\nBo,3,4")
+  tab.type("The worst cases", "Score high")
+  tab.type("First round", "Column 3")
+  tab.type("Second round", "Column 2")
+  for uses_escape in [false, true] {
+    give_file(tab, is_dropped)
+    expect tab.is_visible(question)
+    if uses_escape { tab.press("escape") } else { tab.click("Keep them") }
+    expect tab.value("Scores") == "Al,1,2\nBo,3,4" and tab.value("The worst cases") == "high"
+    expect classroom.preview(tab) == ["1 Al 2 1", "2 Bo 4 3"]
+  }
+
+  give_file(tab, is_dropped)
+  tab.click("Replace them")
+  expect classroom.preview(tab) == ["1 Cy 5 6", "2 Di 7 8"]
+}
+
+test "a blank form takes a file with no question" {
+  tab = open_tab("/")
+  tab.click("Load scores")
+  tab.type("Scores", each("", " \n"))
+  give_file(tab, each(false, true))
+  expect not tab.is_visible(question) and classroom.preview(tab) == ["1 Cy 5 6", "2 Di 7 8"]
+}
+
+test "a file asks before it replaces covered scores too, and doesn't lift the cover" {
+  tab = classroom.open()
+  tab.click("Load scores")
+  give_file(tab, each(false, true))
+  tab.click("Replace them")
+  expect tab.is_visible("Ready: 2 people.") and tab.count(css("textarea, .preview")) == 0
+  tab.click("Show scores")
+  expect classroom.preview(tab) == ["1 Cy 5 6", "2 Di 7 8"]
+}
