@@ -259,12 +259,11 @@ spec fn first_score(show: Show, id: Size) -> Score {
   if show.scene == :backward(true) { person.later } else { person.earlier }
 }
 
-// Two shows are at the same point, with the same tickets, coins and record. Their scores, names and
-// cures may all differ.
+// Two shows are at the same point, with the same tickets and coins. Their scores, names and cures
+// may all differ.
 spec fn are_in_step(a: Show, b: Show) -> Bool {
   (a.scene, a.seats, a.tie_rule) == (b.scene, b.seats, b.tie_rule)
     and (a.seed, a.tosses) == (b.seed, b.tosses)
-    and a.record == b.record
     and (a.crowd.people.size, a.crowd.worst) == (b.crowd.people.size, b.crowd.worst)
 }
 
@@ -280,6 +279,7 @@ pub proof fn no_step_peeks(a: Show, b: Show, step: Step) {
   require are_in_step(a, b)
 
   claim are_in_step(a.after(step), b.after(step))
+  claim if a.record == b.record { a.after(step).record == b.after(step).record }
 }
 
 // Nor does starting a show, or inventing its scores again.
