@@ -9,9 +9,6 @@ It's a page of HTML and SVG, written in Stet. Stet's pages are experimental, and
     stet prove          # proves the claims
     stet release        # writes the site to site/dist
 
-## Open questions for the owner
-
-
 ## How to use it
 
 Put it on a projector, and follow the red button through five acts.
@@ -20,9 +17,36 @@ Put it on a projector, and follow the red button through five acts.
 2. **The cure.** Award them a sock, a pickle, a duck or a teapot. Threads to the second round show how they did.
 3. **Backward.** Reverse time, and the cure usually works on the past too.
 4. **The trick.** See what became of the best cases. With an invented crowd, turn the luck down and watch the miracle go.
-5. **A fair test.** Coins split the stage into treated and untreated. Then run 200 trials, to see the gaps that chance makes.
+5. **A fair test.** Coins split the stage into treated and untreated. Then run 200 trials, to see the gaps that chance makes. Each toss stays on record.
 
 **New crowd** invents hiccup counts. **Load scores** takes your own, pasted from a spreadsheet or from a CSV file. **Ledger** lists everyone, so that the class can check the sums. Nothing is saved or sent, so a reload starts again, and the browser asks first if the form has scores in it. Names are shown on the stage, so for your own students' marks, set Names to None.
+
+## The rules for tosses, sheets and labels
+
+Three things must always hold.
+
+- No toss can be dropped from the record, or changed once it's opened, until scores are next loaded or invented.
+- Nothing gives away a sealed round, unless the teacher presses **Show scores**.
+- The show has exactly the people and scores that the preview listed.
+
+### Tosses
+
+- A class may toss again, but every toss is on record, or it could stop when the cure is ahead and forget the rest. Its tosses are numbered from 1, and the 200 repeats don't count. While the envelope is sealed, only the toss's number shows. Once it's open, and in the finale, a list that scrolls has each toss, how many took part, and its gap or "not opened". From the second toss on, the page says that picking the best is the doctor's trick again.
+- Only loading or inventing scores starts a new record. That includes moving the luck slider, and loading the same sheet again.
+
+### Load scores
+
+- A row without two readable scores is left out, and the dialog says which. `3,5` and `80%` are read, but `1,250` isn't, since it could be either of two numbers.
+- A row whose first filled cell is Average, Mean, Median or Total is left out too, whatever Names is set to. The rounds are guessed to be the last two columns of numbers, but one that's headed by any of those words, or by Change or Difference, is passed over while two others remain. The teacher may still choose it. Both rules match the whole cell, ignoring case.
+- The dialog previews the whole sheet, in its order, with each name and both scores as they'll be used, and marks each row that's left out. It's the teacher's check on what can only be guessed: the columns and headings, that `1.250` is 1.25 even between semicolons, and commas that cut every row's scores alike, which aren't noticed without headings.
+- Whenever **Load scores** opens with scores in it, it covers the text, the choices and the preview until the teacher presses **Show scores**. Closing it covers them again, and loses nothing. A show can be started from a covered form.
+- A file that's chosen or dropped asks before it replaces scores, unless the form is blank. Declining keeps the text and the choices, and agreeing doesn't lift the cover.
+
+### Averages and placards
+
+- The decimal places of averages come from the earlier-measured round alone, in every act. There is one place if its scores span 5 or more, two if 0.5 or more, and so on up to six. If its scores are all alike, there are enough to write that score, and at least one. There are never fewer than its scores need, counting up to three.
+- An average never hides a round's title.
+- On a placard, a name of over seven characters is cut to its first word, less any comma. If someone else on the stage would have the same placard for another name, it's given whole, in smaller letters.
 
 ## The rules that it keeps
 
@@ -36,9 +60,9 @@ These are proved, for any scores, of site/src/rules, site/src/state.stet and sit
 - **Every toss is on record,** with the number on the stage, and once it's opened, the gap that was announced. No step of the show drops a toss, or changes its people or an opened gap. Loading or inventing scores starts an empty record.
 - **A sealed round isn't seen.** Put any other scores in the envelope, and the views are given the very same show. It has the true first scores, stage and groups, and the true second scores once the envelope is open.
 - **A group's averages are right,** to within half of the last decimal place that they're rounded to, and its change is their difference, unless that would give the wrong verdict. The same goes for the gap between two groups.
-- **A wild score doesn't blur the rest.** No later score has a say in the decimal places, or in an earlier average. There are places enough to write each earlier score, or at least three.
+- **Opening the envelope never rounds a first average differently.** No later score has a say in the decimal places, or in an earlier average. There are places enough to write each earlier score, or at least three.
 - **Rounding never decides a verdict.** A group's change is better or worse, and the cure is ahead or behind, just when the exact scores say so.
-- **The show has the people that were previewed.** The preview is given every row below the headings, in order, and a sheet's crowd is just the people among those, with the same names and scores.
+- **The show has the people that were previewed.** A sheet's list for the preview has every row below the headings, in order, and its crowd is just the people on that list, with the same names and scores.
 - **Placards tell people apart.** Among the names that are shortened together, different ones get different placards, and none is cut to end in a comma. That those are the people on the stage is only tested.
 
 The compiler also checks that only four controls can reach the code that replaces the scores: Load scores, New crowd, Try a bigger trial and the luck slider.
@@ -50,6 +74,7 @@ These are only tested.
 - That the tickets and coins are even-handed, that each show and each run gets fresh coins, and that neither invented day is better than the other.
 - How the span of the scores sets the decimal places, who counts as improved or among the best, the size of a change or a gap that rounding would have got wrong, and the tally of 200 trials.
 - Reading a teacher's scores, and that the dialog previews and loads the same sheet with the same choices.
+- That the form is covered, and that a file asks first.
 - All that the page draws and says, including that it names those who are tied and quotes each group's own averages. The page tests read it back, and compare it with small classes that are worked out by hand.
 - That nothing else on the page gives a sealed round away. Two classes that differ only in that round go through every sealed scene, and their words, people, ledgers and covered forms are compared.
 
@@ -57,24 +82,15 @@ These are only tested.
 
 - "Similar cases" are the people on the stage, paired in order of their first scores. A coin parts each pair, and an odd one out has a coin of their own. By then the class has usually seen the second round, but the coins haven't.
 - The seats can be changed in any act. Changing them, or the rule for ties, calls off a trial. Leaving the first act with no seats gives seats to a quarter of the crowd, and at least two.
-- A class may toss again, but every toss is on record, or it could stop when the cure is ahead and forget the rest. Its tosses are numbered from 1, and the 200 repeats don't count. While the envelope is sealed, only the toss's number shows. Once it's open, and in the finale, a list that scrolls has each toss, how many took part, and its gap or "not opened". From the second toss on, the page says that picking the best is the doctor's trick again.
-- Only loading or inventing scores starts a new record. That includes moving the luck slider, and loading the same sheet again.
 - **Try a bigger trial** invents a city with the same luck, and seats the same share of it, or a quarter if that's more.
 - Time runs backward only in the third act. If the patients don't improve, the page says so.
 - A crowd has 2 to 500 people. A score is at most a billion either side of zero, and is rounded to six decimal places as it's loaded.
-- A row without two readable scores is left out, and the dialog says which. `3,5` and `80%` are read, but `1,250` isn't, since it could be either of two numbers.
-- So is a row whose first filled cell is Average, Mean, Median or Total, whatever Names is set to. The rounds are guessed to be the last two columns of numbers, but one that's headed by any of those words, or by Change or Difference, is passed over while two others remain. The teacher may still choose it. Both rules match the whole cell, ignoring case.
 - Where commas separate the cells, a comma in a score would cut it in two. So a sheet is refused if a row of scores has more commas than the headings, or, without headings, than another such row.
 - The rounds are named for their headings, unless those are alike or over 24 characters. Two years count as headings if no score below is near them.
-- The dialog previews the whole sheet, in its order, with each name and both scores as they'll be used, and marks each row that's left out. It's the teacher's check on what can only be guessed: the columns and headings, that `1.250` is 1.25 even between semicolons, and commas that cut every row's scores alike, which aren't noticed without headings.
 - The choice of columns lasts while a sheet keeps its shape, and its top row or half of its rows. Once Names is None, it stays so for every sheet, until it's changed back.
 - Averages are rounded before they're subtracted, so that the sums on the screen come out right. Where that would give the wrong verdict, the page gives the real difference, to one digit, and says that the other figures are rounded.
-- Their decimal places come from the earlier-measured round alone, in every act. They get one place if its scores span 5 or more, two if 0.5 or more, and so on up to six. If its scores are all alike, they get enough to write that score, and at least one. They never get fewer than its scores need, counting up to three.
-- Whenever **Load scores** opens with scores in it, it covers the text, the choices and the preview until the teacher presses **Show scores**. Closing it covers them again, and loses nothing. A show can be started from a covered form.
-- A file that's chosen or dropped asks before it replaces scores, unless the form is blank. Declining keeps the text and the choices, and agreeing doesn't lift the cover.
 - A sheet is refused if stray quotation marks would make one cell of several rows.
 - The exact gap for each of the 200 trials is only in a tooltip. Without a pointer, it has to be read from the number line.
-- On a placard, a name of over seven characters is cut to its first word, less any comma. If that would be the same as the placard of someone else on the stage, it's given whole, in smaller letters.
 - If there are many different scores, people stand in the nearest column. Their threads, and the selection, use the exact scores.
 
 ## The code
