@@ -11,13 +11,14 @@ It's a page of HTML and SVG, written in Stet. Stet's pages are experimental, and
 
 ## How to use it
 
-Put it on a projector, and follow the red button through five acts.
+Put it on a projector, and follow the red button through six acts.
 
 1. **The hook.** Click or drag across the crowd, or use the slider, to pull the worst cases onto the stage.
 2. **The cure.** Award them a sock, a pickle, a duck or a teapot. Threads to the second round show how they did.
 3. **Backward.** Reverse time, and the cure usually works on the past too.
 4. **The trick.** See what became of the best cases. With an invented crowd, turn the luck down and watch the miracle go.
 5. **A fair test.** Coins split the stage into treated and untreated. Then run 200 trials, to see the gaps that chance makes. Each toss stays on record.
+6. **The mystery bottle.** Put a bottle that may really work on trial, ask whether chance could have made the gap, make the call, and read the label.
 
 **New crowd** invents hiccup counts. **Load scores** takes your own, pasted from a spreadsheet or from a CSV file. **Ledger** lists everyone, so that the class can check the sums. Nothing is saved or sent, so a reload starts again, and the browser asks first if the form has scores in it. Names are shown on the stage, so for your own students' marks, set Names to None.
 
@@ -46,7 +47,32 @@ Three things must always hold.
 
 - The decimal places of averages come from the earlier-measured round alone, in every act. There is one place if its scores span 5 or more, two if 0.5 or more, and so on up to six. If its scores are all alike, there are enough to write that score, and at least one. There are never fewer than its scores need, counting up to three.
 - An average never hides a round's title.
+- Act II gives the change with its unit, as in "5 hiccups better", since a count of people is beside it.
 - On a placard, a name of over seven characters is cut to its first word, less any comma. If someone else on the stage would have the same placard for another name, it's given whole, in smaller letters.
+
+## The rules for the mystery bottle
+
+Three more things must always hold.
+
+- A bottle changes only the Trial day counts of those who drank it, and water changes none. Monday and Tuesday never change.
+- Until the label is read, only the drinkers' opened counts can betray the contents. Neither the contents nor Trial day has a say in the stage or the coins.
+- No bottle leaves the scoreboard, and no entry changes once shown, until scores are loaded or invented.
+
+### A bottle
+
+- Each is secretly real medicine or water, with even odds. The medicine takes away 5 hiccups, and no count goes below 0.
+- Each has a fresh Trial day, invented from everyone's usual count and the present luck, and sealed until the envelope is opened. In this act, the picture and the ledger have it in place of Tuesday.
+- The stage is picked by Monday and split by coins, as in act V. A bottle gets one toss, and only the treated drink it.
+- No day can be invented for real people, so with loaded scores the act has no coins, and offers a new crowd.
+
+### Chance, the call and the scoreboard
+
+- The class runs 200 splits of the same people and counts, of which its own is the first. The page counts and marks those in which the treated were at least as far ahead as in the class's own, by the exact scores. Act V's finale does the same, for any scores.
+- In act VI, the gap "stands out" at 10 or fewer. Otherwise "chance could have done it", which is no proof of water.
+- The class then calls Real, Water or Can't tell. The call is final, and the label is read at once. Beside it go the doctor's figure (the treated group's own change), the fair gap and the bottle's strength, and the ledger adds each person's count without the bottle.
+- If real medicine didn't stand out, the page says that the trial missed it, and suggests more seats while anyone is left in the crowd. If water stood out, it says that chance does that up to about one time in twenty.
+- The scoreboard lists each bottle from its toss on, with its number, how many took part and, as each becomes known, the gap, the count out of 200, the call and the label. It's separate from act V's record, and is emptied just when that is.
+- Changing the seats, the rule for ties or the act between the toss and the call marks the bottle "called off". It keeps what was known, and its label is never read.
 
 ## The rules that it keeps
 
