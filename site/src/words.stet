@@ -38,9 +38,26 @@ pub fn tie(show: Show) -> Text? {
   "A tie! {picked.tied.size} people on {score}, and {seats_left.with_noun("seat", "seats")} left."
 }
 
-pub fn change(gain: Amount) -> Text {
+pub fn change(gain: Amount) -> Text { change_in(none, gain) }
+
+pub fn change_in(unit: Str?, gain: Amount) -> Text {
   if gain == 0 { return "no change" }
-  "{crowd.plain(gain.abs())} {if gain > 0 { "better" } else { "worse" }}"
+  size = unit.map(it => measure(gain.abs(), it)) else crowd.plain(gain.abs())
+  "{size} {if gain > 0 { "better" } else { "worse" }}"
+}
+
+// Only the page's own units have a singular. A teacher's, such as "ms", stays as it was typed.
+fn measure(size: Amount, unit: Str) -> Text {
+  if size == 1 and unit is "hiccups" | "points" { return "1 {unit[..unit.size - 1]}" }
+  "{crowd.plain(size)} {unit}"
+}
+
+test change_in {
+  "hiccups", 5 => "5 hiccups better"
+  "hiccups", 1 => "1 hiccup better"
+  "points", -1 => "1 point worse"
+  "ms", 1      => "1 ms better"
+  "points", 0  => "no change"
 }
 
 pub fn gap(advantage: Amount) -> Text {

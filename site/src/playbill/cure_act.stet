@@ -31,7 +31,12 @@ view Pitch(show: Show) {
 }
 
 view Verdict(show: Show, outcome: Outcome) {
-  <Result label="The {outcome.size} on stage" role={:patient} outcome={outcome}/>
+  <Result
+    label="The {outcome.size} on stage"
+    role={:patient}
+    outcome={outcome}
+    unit={show.crowd.unit}
+  />
   <p>
     <strong>"{outcome.improved} of {outcome.size} improved."</strong>
     " Follow their red threads from {show.crowd.title(show.first())} down to "

@@ -21,7 +21,7 @@ test "whichever cure is awarded, the scores and the miracle are the same" {
   tab.click("On to the cure")
   tab.click(cure.label)
   tab.click("Award {cure.title}")
-  expect classroom.results(tab) == ["The 5 on stage", "average 16.8 → 13", "3.8 better"]
+  expect classroom.results(tab) == ["The 5 on stage", "average 16.8 → 13", "3.8 points better"]
   expect tab.texts(css(".average text")) == ["avg 16.8", "avg 13"]
   expect tab.texts(css(".placard .score")).sorted() == ["15→10", "15→15", "15→9", "18→19", "21→12"]
   expect tab.is_visible("A miracle! 3.8 fewer points!") and tab.is_visible("3 of 5 improved.")
@@ -58,7 +58,7 @@ test "no miracle is claimed when the patients get worse" {
   tab.click("II The cure")
   tab.click("Award the Lucky Sock")
   expect tab.is_visible("No miracle today. No refunds!")
-  expect classroom.results(tab)[2] == "1.5 worse"
+  expect classroom.results(tab)[2] == "1.5 points worse"
 }
 
 test "there's no cure to award on an empty stage" {
@@ -83,7 +83,8 @@ test "rounding doesn't make a flop of a cure after which everyone improved" {
   tab.click("II The cure")
   tab.click("Award the Lucky Sock")
   expect tab.is_visible("2 of 2 improved.") and tab.is_visible("average 18.1 → 18.1, rounded")
-  expect classroom.results(tab)[2] == "0.04 better" and tab.is_visible("It works! Or does it?")
+  expect classroom.results(tab)[2] == "0.04 points better"
+    and tab.is_visible("It works! Or does it?")
 }
 
 test "one wild score, in either round, doesn't spoil the other averages" {
@@ -94,5 +95,6 @@ test "one wild score, in either round, doesn't spoil the other averages" {
   tab = classroom.open(scores, worst: worst)
   tab.click("II The cure")
   tab.click("Award the Lucky Sock")
-  expect classroom.results(tab) == ["The 2 on stage", "average {averages}", "{change} better"]
+  expect classroom.results(tab)
+    == ["The 2 on stage", "average {averages}", "{change} points better"]
 }

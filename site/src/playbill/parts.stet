@@ -23,14 +23,14 @@ pub view Next(label: Str, step: Step) {
 }
 
 // One group's averages in the two rounds, in the color that it has in the picture.
-pub view Result(label: Str, role: Role, outcome: Outcome, is_sealed: Bool = false) {
+pub view Result(label: Str, role: Role, outcome: Outcome, is_sealed: Bool = false, unit: Str? = none) {
   live after = if is_sealed { "?" } else { crowd.plain(outcome.after) }
   live note = if outcome.before == outcome.after and outcome.gain != 0 { ", rounded" } else { "" }
 
   <div class="result role-{role.name}">
     <span>{label}</span>
     <small>"average {crowd.plain(outcome.before)} → {@after}{@note}"</small>
-    if not is_sealed { <strong>{words.change(outcome.gain)}</strong> }
+    if not is_sealed { <strong>{words.change_in(unit, outcome.gain)}</strong> }
   </div>
 }
 
