@@ -1,29 +1,29 @@
 Name,Quiz 1,Quiz 2
-Amara,14,12
-Ben,20,17
-Carlos,24,15
-Dina,9,12
-Eli,23,24
-Farah,30,27
-Grace,25,21
-Hiro,21,20
-Isla,28,23
-Jamal,27,17
-Kira,23,23
-Leo,19,19
-Maya,17,21
-Noah,20,26
-Olga,13,14
-Pablo,17,9
-Quinn,22,21
-Rani,18,15
-Sam,22,17
-Tess,23,17
-Uma,25,20
-Victor,20,23
-Wen,18,17
-Ximena,23,26
-Yusuf,21,18
-Zoe,26,23
-Arlo,22,10
-Bianca,10,20
+Amara,29,20
+Ben,13,19
+Carlos,29,16
+Dina,19,28
+Eli,18,18
+Farah,20,23
+Grace,24,20
+Hiro,18,20
+Isla,10,9
+Jamal,21,13
+Kira,16,26
+Leo,23,20
+Maya,6,16
+Noah,14,14
+Olga,19,23
+Pablo,22,20
+Quinn,18,21
+Rani,28,25
+Sam,21,19
+Tess,18,14
+Uma,24,22
+Victor,26,27
+Wen,24,25
+Ximena,16,19
+Yusuf,20,22
+Zoe,23,14
+Arlo,16,19
+Bianca,19,18

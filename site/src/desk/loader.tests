@@ -305,3 +305,21 @@ test "a file asks before it replaces covered scores too, and doesn't lift the co
   tab.click("Show scores")
   expect classroom.preview(tab) == ["1 Cy 5 6", "2 Di 7 8"]
 }
+
+test "the made-up quiz is a clear miracle in both directions, though the class hardly moves" {
+  tab = open_tab("/")
+  for label in ["Load scores", "Try a made-up quiz", "Start the show", "Hook the worst 7"] {
+    tab.click(label)
+  }
+
+  expect tab.is_visible("Nobody is tied for the last seat.")
+  for label in ["On to the cure", "Award the Lucky Sock"] { tab.click(label) }
+  expect classroom.results(tab) == ["The 7 on stage", "average 13 → 17.4", "4.4 points better"]
+  expect tab.is_visible("5 of 7 improved.")
+  for label in ["Now try it backward", "Reverse time"] { tab.click(label) }
+  expect classroom.results(tab)[3..]
+    == ["The worst 7, backward", "average 13.7 → 17.3", "3.6 better"]
+  expect tab.is_visible("Nobody is tied for the last seat.")
+  tab.click("Expose the trick")
+  expect classroom.results(tab)[6..] == ["All 28 together", "average 19.8 → 19.6", "0.2 worse"]
+}
