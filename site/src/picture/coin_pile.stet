@@ -12,6 +12,7 @@ const line_y = band.top + band.height
 
 pub view CoinPile(show: Show, width: F64) {
   live gaps = results.repeat_trial(show)
+  live marks = results.as_far_ahead(show)
   live boast = results.of_stage(show, :earlier)?.gain else 0
   live scale = around_zero(@gaps + [max(@boast, 0)], results.places(show.crowd), width)
 
@@ -31,6 +32,7 @@ pub view CoinPile(show: Show, width: F64) {
         class="coin"
         class.ahead={@gaps[trial] > 0}
         class.behind={@gaps[trial] < 0}
+        class.marked={@marks[trial]}
         class.own={trial == 0}
         data-tip={crowd.plain(@gaps[trial])}
         cy="-14"

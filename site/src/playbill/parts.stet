@@ -4,6 +4,7 @@ import ../picture/figure { Role }
 import ../rules/crowd
 import ../rules/results { Outcome }
 import ../rules/show { Step }
+import ../rules/trial
 import ../state
 import ../words
 
@@ -32,6 +33,14 @@ pub view Result(label: Str, role: Role, outcome: Outcome, is_sealed: Bool = fals
     <small>"average {crowd.plain(outcome.before)} → {@after}{@note}"</small>
     if not is_sealed { <strong>{words.change_in(unit, outcome.gain)}</strong> }
   </div>
+}
+
+// How many of the repeats did as well as the class's own trial.
+pub view Count(count: Size) {
+  <p class="count">
+    "In " <strong>"{count} of {trial.repeats}"</strong>
+    ", the treated were at least as far ahead as in yours. Those coins are ringed."
+  </p>
 }
 
 pub view TooFew(needed: Str) {

@@ -93,6 +93,7 @@ view Finale(show: Show) {
     <div><dt>"The same"</dt><dd>"{@gaps.count(it => it == 0)}"</dd></div>
     <div><dt>"Better"</dt><dd>"{@gaps.count(it => it > 0)}"</dd></div>
   </dl>
+  <parts.Count count={results.count_as_far_ahead(show)}/>
   <p>"Chance alone made all of these gaps. A real medicine has to stand out from the pile."</p>
   <Record show={show}/>
   <p class="ask">

@@ -222,3 +222,19 @@ test "opening the envelope on a wild score leaves the first averages as they wer
   tab.click("Open the envelope")
   expect tab.texts(css(".result small")) == ["average 0.26 → 0.24", "average 0.26 → 0.24"]
 }
+
+test "the finale counts and marks the splits that did as well as the class's own" {
+  set_time_limit(120s)
+  tab = tossed("Al,10,4\nBo,9,8\nCy,2,3\nDi,1,1", "2")
+  var seen = Set<List<Text>>()
+  while seen.size < 2 {
+    treated = names(tab, "patient")
+    seen.add(treated)
+    for label in ["Open the envelope", "Run 200 trials"] { tab.click(label) }
+    count = if treated == ["Al"] { tab.texts(css(".tally dd"))[2] } else { "200" }
+    expect tab.texts(css(".count strong")) == ["{count} of 200"]
+    expect "{tab.count(css(".coin.marked"))}" == count
+    expect tab.count(css(".coin.ahead:not(.marked), .coin.own:not(.marked)")) == 0
+    tab.click("Toss again")
+  }
+}

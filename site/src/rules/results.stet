@@ -184,10 +184,16 @@ pub fn compare(show: Show, groups: Groups) -> Comparison? {
 
   treated = try outcome(show.crowd, groups.treated, show.first())
   untreated = try outcome(show.crowd, groups.untreated, show.first())
-  lead = total_gain(show.crowd, groups.treated, show.first()) * untreated.size
-    - total_gain(show.crowd, groups.untreated, show.first()) * treated.size
-  advantage = with_true_sign(treated.gain - untreated.gain, lead, treated.size * untreated.size)
+  (lead, scale) = exact_gap(show, groups)
+  advantage = with_true_sign(treated.gain - untreated.gain, lead, scale)
   Comparison { treated, untreated, advantage }
+}
+
+// How much more the treated gained on average, in millionths, as the top and bottom of a fraction.
+fn exact_gap(show: Show, groups: Groups) -> (i128, Int) {
+  lead = total_gain(show.crowd, groups.treated, show.first()) * groups.untreated.size
+    - total_gain(show.crowd, groups.untreated, show.first()) * groups.treated.size
+  (lead, groups.treated.size * groups.untreated.size)
 }
 
 // Every toss that the class has made on these scores, in order.
@@ -216,9 +222,17 @@ pub fn repeat_trial(show: Show) -> List<Amount> {
     }
   }
 
-  splits = List.filled_by(trial.repeats, repeat => show.groups_in(repeat))
-  splits.filter_map(groups => compare(show, groups)?.advantage)
+  show.splits().filter_map(groups => compare(show, groups)?.advantage)
 }
+
+// For each of those trials, whether the treated were at least as far ahead as in the class's own.
+pub fn as_far_ahead(show: Show) -> List<Bool> {
+  gaps = show.splits().map(groups => exact_gap(show, groups))
+  (own_lead, own_scale) = gaps[0]
+  gaps.map(((lead, scale)) => lead * own_scale >= own_lead * scale)
+}
+
+pub fn count_as_far_ahead(show: Show) -> Size { as_far_ahead(show).count(it => it) }
 
 // No later score, sealed or seen, has a say in the decimal places, or in an earlier average.
 pub proof fn later_scores_round_nothing(a: Crowd, b: Crowd, ids: [Size]) {

@@ -77,6 +77,7 @@ test "the largest groups can be compared on the largest changes" {
   people = samples.crowd_of(List<(Score, Score)>.filled(500, (1_000_000_000, -1_000_000_000)))
   show = Show(people, 1).after(:set_seats(500))
   expect compare(show, show.groups_in(0))?.advantage == 0
+  expect count_as_far_ahead(show) == 200
 }
 
 test "rounding moves an average by at most a hundredth of the crowd's range" (
@@ -123,4 +124,21 @@ test "the record matches the notes of a student who watches the show" (
 
     expect of_tosses(show) == notes
   }
+}
+
+test "a split is as far ahead by the exact scores, even where the gaps are rounded alike" {
+  // The pairs' gains differ by 2 and by 0.000002, so there are four gaps, which round to two.
+  people = samples.crowd_of([(20, 17), (19, 18), (10, 8.999998), (9, 8)])
+  show = Show(people, each(1..9)).after(:set_seats(4))
+  best_first: List<List<Size>> = [[0, 2], [0, 3], [1, 2], [1, 3]]
+  ranks = show.splits().filter_map(it => best_first.find(it.treated))
+  expect Set.of(repeat_trial(show)) == Set<Amount>.of([-1, 1])
+  expect as_far_ahead(show) == ranks.map(it => it <= ranks[0])
+}
+
+test "uneven groups are compared by their averages, and not by their totals" {
+  // Al and Bo each gain 8, and Cy gains 1, so whichever group has Cy is behind.
+  show = Show(samples.crowd_of([(20, 12), (20, 12), (10, 9)]), each(1..9)).after(:set_seats(3))
+  has_cy = show.splits().map(it => it.treated.has(2))
+  expect as_far_ahead(show) == has_cy.map(it => has_cy[0] or not it)
 }

@@ -244,6 +244,15 @@ pub fn Show.groups_in(self, repeat: Size) -> Groups {
   trial.split(cases, @coins_in(repeat, cases.size))
 }
 
+// The groups in every repeat. The stage is picked just once for them all.
+pub fn Show.splits(self) -> List<Groups> {
+  claim result.size == trial.repeats
+  claim every repeat, groups in result { groups == @groups_in(repeat) }
+
+  cases = selection.ids(@selection().stage)
+  List.filled_by(trial.repeats, repeat => trial.split(cases, @coins_in(repeat, cases.size)))
+}
+
 fn Show.coins_in(self, repeat: Size, cases: Size) -> List<Bool> {
   trial.toss_coins(cases.ceil_div(2), @seed, @run_of_coins(repeat))
 }
