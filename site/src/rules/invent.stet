@@ -27,8 +27,7 @@ pub const default_luck: Percent = 60
 pub data Recipe { seed: Int, size: Headcount = 50, luck: Percent = default_luck }
 
 pub fn invent(recipe: Recipe) -> Crowd {
-  luck_share = F64(recipe.luck) / 100.0
-  (usual_spread, luck_spread) = (spread * (1.0 - luck_share).sqrt(), spread * luck_share.sqrt())
+  (usual_spread, luck_spread) = spreads(recipe.luck)
   var rng = random.new(recipe.seed)
   people = List.filled_by(recipe.size, id => {
     usual = (typical_count + usual_spread * rng.normal()).round()
@@ -38,6 +37,21 @@ pub fn invent(recipe: Recipe) -> Crowd {
   })
 
   Crowd { people, earlier_title: "Monday", later_title: "Tuesday", unit: "hiccups", worst: :high }
+}
+
+// One more day for an invented crowd, drawn just as Monday and Tuesday were.
+pub fn another_day(town: Crowd, luck: Percent, edit rng: random.Rng) -> List<Score> {
+  (_, luck_spread) = spreads(luck)
+  town.people.map(person => {
+    usual = person.usual else panic("the town was invented")
+    hiccups(F64(usual.to_int(:down)) + luck_spread * rng.normal())
+  })
+}
+
+// How widely people's usual counts vary, and how widely their luck does.
+fn spreads(luck: Percent) -> (F64, F64) {
+  luck_share = F64(luck) / 100.0
+  (spread * (1.0 - luck_share).sqrt(), spread * luck_share.sqrt())
 }
 
 // Nobody hiccups half a time, or fewer than none.
