@@ -118,6 +118,8 @@ body {
 
 .buttons { display: flex; flex-wrap: wrap; gap: 0.5rem; margin-top: auto }
 .buttons button { flex: auto; min-height: 2.6em; font-size: 1em }
+.buttons.abreast { flex-wrap: nowrap; gap: 0.35rem }
+.buttons.abreast button { min-width: 0; padding: 0.2rem 0.5rem; line-height: 1.1; white-space: normal; overflow-wrap: normal }
 .buttons .slider { width: 100% }
 .buttons .primary { font-weight: 700 }
 

@@ -1,10 +1,11 @@
-// A medicine show in five acts, about regression to the mean.
+// A medicine show in six acts, about regression to the mean.
 import widgets/dialog
 import widgets/tabs
 import widgets/tooltips
 import ./desk/desk { Desk }
 import ./desk/loader
 import ./picture/theater { Theater }
+import ./playbill/bottle_act
 import ./playbill/playbill { Playbill }
 import ./playbill/trial_act
 import ./playbill/trick_act
@@ -14,7 +15,14 @@ import ./state
 
 // No handler gets other scores except by loading them, asking for a new crowd or moving the slider.
 claim never uses Tent.new except [state.tonight, Tent.restart]
-claim never uses Tent.restart except [loader.Loader, desk.NewCrowd, trial_act.try_a_city]
+
+claim never uses Tent.restart except [
+  loader.Loader,
+  desk.NewCrowd,
+  trial_act.try_a_city,
+  bottle_act.invent_a_town,
+]
+
 claim never uses Tent.set_luck except [trick_act.LuckSlider]
 
 view Page() {

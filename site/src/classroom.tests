@@ -23,6 +23,20 @@ pub fn open(text: Str = scores, worst: Str = "Score high") -> BrowserTab {
   tab
 }
 
+// An invented town in act VI, in which everyone has their usual count on every day.
+pub fn still_town(seats: Int) -> BrowserTab {
+  tab = open_tab("/")
+  tab.click("IV The trick")
+  tab.type("How much is luck?", "0")
+  tab.type("Seats on stage", "{seats}")
+  tab.click("VI The mystery bottle")
+  tab
+}
+
+pub fn click_all(tab: BrowserTab, labels: [Str]) {
+  for label in labels { tab.click(label) }
+}
+
 pub fn on_stage(tab: BrowserTab) -> List<Text> { tab.texts(css(".on-stage .name")) }
 
 // In the wide theater, the scores from 4 to 21 make 18 columns between margins of 26.

@@ -59,7 +59,7 @@ test "in every sealed scene, the page is the same whatever is in the envelope" {
     ("Award the Lucky Sock", false), ("III Backward", false), ("Reverse time", false),
     ("I The hook", true), ("V A fair test", true), ("Toss the coins", true),
     ("Open the envelope", false), ("Run 200 trials", false), ("Toss again", true),
-    ("None go up", true),
+    ("None go up", true), ("VI The mystery bottle", true),
   ]
   for (label, is_sealed) in route {
     for tab in tabs { tab.click(label) }

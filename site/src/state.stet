@@ -4,6 +4,7 @@ import ./rules/invent { Headcount, Percent, Recipe }
 import ./rules/show { Step }
 import ./rules/tent { Tent }
 
+pub const town_size = 50
 pub const city_size = 200
 
 var tonight = Tent(:invented(Recipe { seed: new_seed() }), new_seed())

@@ -6,7 +6,7 @@ import ./rules/show { Show }
 // What the sign over the stage says.
 pub fn headline(show: Show) -> Text {
   if show.act() == :trick { return "The secret ingredient: picking the worst" }
-  if show.act() == :trial { return "On trial: {show.cure.title}" }
+  if show.act().has_coins() { return "On trial: {remedy(show)}" }
   if not show.is_sealed() and results.of_stage(show, show.first()) is some(outcome) {
     return boast(show, outcome.gain)
   }
@@ -16,6 +16,10 @@ pub fn headline(show: Show) -> Text {
     1 => "The worst case in town"
     count => "The {count} worst cases in town"
   }
+}
+
+pub fn remedy(show: Show) -> Str {
+  if show.act() == :bottle { "the mystery bottle" } else { show.cure.title }
 }
 
 fn boast(show: Show, gain: Amount) -> Text {

@@ -24,7 +24,9 @@ view NewCrowd() {
   <menus.Menu>
     view label() { <Icon name={icons.dices}/>"New crowd" }
     <menus.MenuItem on.click={state.invent_crowd(25)}>"A village of 25"</menus.MenuItem>
-    <menus.MenuItem on.click={state.invent_crowd(50)}>"A town of 50"</menus.MenuItem>
+    <menus.MenuItem on.click={state.invent_crowd(state.town_size)}>
+      "A town of {state.town_size}"
+    </menus.MenuItem>
     <menus.MenuItem on.click={state.invent_crowd(state.city_size)}>
       "A city of {state.city_size}"
     </menus.MenuItem>

@@ -13,7 +13,7 @@ const line_y = band.top + band.height
 pub view CoinPile(show: Show, width: F64) {
   live gaps = results.repeat_trial(show)
   live marks = results.as_far_ahead(show)
-  live boast = results.of_stage(show, :earlier)?.gain else 0
+  live boast = doctors_claim(show) else 0
   live scale = around_zero(@gaps + [max(@boast, 0)], results.places(show.crowd), width)
 
   <Flag label="No effect" x={@scale.x(0)} y={290.0}/>
@@ -43,6 +43,12 @@ pub view CoinPile(show: Show, width: F64) {
   }
   <text class="side" x={width / 4.0} y="660">"← the cure did worse"</text>
   <text class="side" x={width * 0.75} y="660">"the cure did better →"</text>
+}
+
+// He gave his cure to the whole stage, but only the treated have had the bottle.
+fn doctors_claim(show: Show) -> Amount? {
+  if show.act() == :bottle { return results.of_trial(show)?.treated.gain }
+  results.of_stage(show, :earlier)?.gain
 }
 
 // The scale is the same on both sides, so that a lopsided pile would look lopsided.

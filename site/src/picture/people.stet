@@ -60,7 +60,9 @@ view Performer(show: Show, actor: Actor, ...Placed) {
     if actor.seat is some(seat) {
       <Placard show={show} person={person} name={seat.name}/>
       if actor.role == :patient and show.is_cure_given() {
-        <g class="award"><Prop cure={show.cure}/></g>
+        <g class="award">
+          if show.act() == :bottle { <props.Flask/> } else { <Prop cure={show.cure}/> }
+        </g>
       }
     }
   </Placed>

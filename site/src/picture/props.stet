@@ -12,6 +12,20 @@ pub view Prop(cure: Cure) {
   </g>
 }
 
+// The mystery bottle. It looks the same whatever it holds.
+pub view Flask() {
+  <g class="prop prop-bottle" stroke="#33211a" stroke-linejoin="round" stroke-linecap="round">
+    <path fill="#c9975a" d="M-2.5-24H2.5V-19H-2.5Z"/>
+    <path fill="#5b2d73" d="M-3.5-20H3.5V-15Q9-14 9-9V3H-9V-9Q-9-14-3.5-15Z"/>
+    <path
+      fill="none"
+      stroke="#f0bd4f"
+      stroke-width="1.8"
+      d="M-2.5-9C-2-13 5-11 1.5-7Q0-6 0-4.5M0-1v.1"
+    />
+  </g>
+}
+
 view Sock() {
   <path fill="#fffaf0" d="M-9 3L-8-14Q-8-22 0-22H13A5.5 5.5 0 0 1 13-11H7L9 3Z"/>
   <path fill="#d9383e" d="M-9 3V-1H8.5L9 3ZM-8.5-5V-8H7.5L8-5ZM12-22H13A5.5 5.5 0 0 1 13-11H12Z"/>

@@ -60,7 +60,7 @@ pub view Theater(show: Show, on.hook: Size) {
     <scenery.Curtains width={@width}/>
     <Signs show={show} stage={plan.stage_area(@width)}/>
     if not @is_narrow or show.seats == 0 { <scenery.Doctor is_leaving={@is_finale}/> }
-    if @is_finale {
+    if show.phase() == :repeated {
       <people.Patients show={show} axis={@axis}/>
       <CoinPile show={show} width={@width}/>
     } else {
@@ -75,7 +75,7 @@ view Signs(show: Show, stage: Area) {
   } else {
     (left, right) = stage.halves()
     <path class="divider" d="M{stage.center()} 0V212"/>
-    <scenery.Sign text="Given {show.cure.title}" x={left.center()} room={left.width}/>
+    <scenery.Sign text="Given {words.remedy(show)}" x={left.center()} room={left.width}/>
     <scenery.Sign
       class="role-untreated"
       text="Given nothing"

@@ -2,7 +2,7 @@
 import icons { Icon }
 import ../picture/figure { Role }
 import ../rules/crowd
-import ../rules/results { Outcome }
+import ../rules/results { Comparison, Outcome }
 import ../rules/show { Step }
 import ../rules/trial
 import ../state
@@ -24,7 +24,13 @@ pub view Next(label: Str, step: Step) {
 }
 
 // One group's averages in the two rounds, in the color that it has in the picture.
-pub view Result(label: Str, role: Role, outcome: Outcome, is_sealed: Bool = false, unit: Str? = none) {
+pub view Result(
+  label: Str,
+  role: Role,
+  outcome: Outcome,
+  is_sealed: Bool = false,
+  unit: Str? = none,
+) {
   live after = if is_sealed { "?" } else { crowd.plain(outcome.after) }
   live note = if outcome.before == outcome.after and outcome.gain != 0 { ", rounded" } else { "" }
 
@@ -33,6 +39,16 @@ pub view Result(label: Str, role: Role, outcome: Outcome, is_sealed: Bool = fals
     <small>"average {crowd.plain(outcome.before)} → {@after}{@note}"</small>
     if not is_sealed { <strong>{words.change_in(unit, outcome.gain)}</strong> }
   </div>
+}
+
+// The gap between a trial's groups, to go below their results.
+pub view Standing(remedy: Str, comparison: Comparison) {
+  gap = comparison.advantage
+
+  <strong>"{if gap == 0 { "It's" } else { "{remedy} is" }} {words.gap(gap)}."</strong>
+  if gap != comparison.treated.gain - comparison.untreated.gain {
+    " (The figures above are rounded.)"
+  }
 }
 
 // How many of the repeats did as well as the class's own trial.

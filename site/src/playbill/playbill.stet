@@ -2,6 +2,7 @@
 import ../rules/results
 import ../rules/show { Show }
 import ./backward_act { BackwardAct }
+import ./bottle_act { BottleAct }
 import ./cure_act { CureAct }
 import ./hook_act { HookAct }
 import ./parts
@@ -20,6 +21,7 @@ pub view Playbill(show: Show) {
         (:hook, _) => <HookAct show={show}/>
         (:backward, _) => <BackwardAct show={show}/>
         (:trial, _) => <TrialAct show={show}/>
+        (:bottle, _) => <BottleAct show={show}/>
         (_, none) => <parts.TooFew needed="someone"/>
         (:trick, some(outcome)) => <TrickAct show={show} outcome={outcome}/>
         (:cure, some(outcome)) => <CureAct show={show} outcome={outcome}/>

@@ -1,13 +1,9 @@
 import test_tabs { BrowserTab, css, open_tab }
-import ../classroom
+import ../classroom { click_all }
 
 with test_tabs
 
 const moral = "Picking the best toss is the doctor's trick again."
-
-fn click_all(tab: BrowserTab, labels: [Str]) {
-  for label in labels { tab.click(label) }
-}
 
 // Opens the envelope on Al and Bo, and returns the gap that the record should have.
 fn open_envelope(tab: BrowserTab) -> Text {

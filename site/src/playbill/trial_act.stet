@@ -1,10 +1,8 @@
 // Act V, in which coins decide who gets the cure.
-import ../rules/crowd
 import ../rules/results { Comparison }
 import ../rules/show { Show }
 import ../rules/trial
 import ../state
-import ../words
 import ./parts { Next, Result }
 import ./record { Record }
 
@@ -71,8 +69,7 @@ view Opened(show: Show, comparison: Comparison) {
   <Result label="{treated.size} given {show.cure.title}" role={:patient} outcome={treated}/>
   <Result label="{untreated.size} given nothing" role={:untreated} outcome={untreated}/>
   <p>
-    <strong>{standing(comparison.advantage)}</strong>
-    if comparison.advantage != treated.gain - untreated.gain { " (The figures above are rounded.)" }
+    <parts.Standing remedy="The cure" comparison={comparison}/>
     " Only the gap between the groups could be the cure's doing."
   </p>
   <Record show={show}/>
@@ -99,11 +96,12 @@ view Finale(show: Show) {
   <p class="ask">
     "Speed cameras go up where crashes were worst, and crashes fall. How would you test them fairly?"
   </p>
-  <div class="buttons">
+  <div class="buttons abreast">
     if show.crowd.is_invented() and show.crowd.people.size < state.city_size {
       <button on.click={try_a_city(show)}>"Try a bigger trial"</button>
     }
-    <Next label="Toss again" step={:toss_coins}/>
+    <button on.click={parts.advance(:toss_coins)}>"Toss again"</button>
+    <Next label="Try a mystery bottle" step={:go_to(:bottle)}/>
   </div>
 }
 
@@ -114,8 +112,4 @@ fn try_a_city(town: Show) {
   state.invent_crowd(state.city_size, luck: state.invented_luck else panic("the town was invented"))
   state.play(:set_seats(max(seats, state.current.suggested_seats())))
   parts.advance(:go_to(:trial))
-}
-
-fn standing(advantage: crowd.Amount) -> Text {
-  "{if advantage == 0 { "It's" } else { "The cure is" }} {words.gap(advantage)}."
 }

@@ -2,6 +2,10 @@
 import random
 import ./crowd { Amount, Crowd, Score }
 import ./invent { Recipe }
+import ./show { Show }
+
+// A gap stands out if no more than this many of the repeats do as well.
+const most_that_stand_out = 10
 
 // `strength` is how many hiccups it takes away.
 pub table Contents | label: Str | strength: Amount {
@@ -25,3 +29,14 @@ pub fn Bottle.counts(self, drinkers: [Size]) -> List<Score> {
     if drinkers.has(id) { max(@without[id] - @contents.strength, 0) } else { @without[id] }
   })
 }
+
+// The show as the page is given it, with Trial day in place of Tuesday. The treated have drunk.
+pub fn Bottle.seen_in(self, show: Show) -> Show {
+  require @without.size == show.crowd.people.size
+
+  show.with_later("Trial day", @counts(show.groups()?.treated else [])).as_seen()
+}
+
+pub fn stands_out(as_far_ahead: Size) -> Bool { as_far_ahead <= most_that_stand_out }
+
+expect stands_out(10) and not stands_out(11)

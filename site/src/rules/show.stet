@@ -11,7 +11,10 @@ pub table Act | numeral: Str | title: Str {
   backward    | "III"        | "Backward"
   trick       | "IV"         | "The trick"
   trial       | "V"          | "A fair test"
+  bottle      | "VI"         | "The mystery bottle"
 }
+
+pub fn Act.has_coins(self) -> Bool { self is :trial | :bottle }
 
 pub type TrialPhase = waiting | tossed | opened | repeated
 
@@ -22,6 +25,7 @@ pub type Scene =
   | backward(is_reversed: Bool)
   | trick
   | trial(TrialPhase)
+  | bottle(TrialPhase)
 
 pub type Step =
   | set_seats(Size)
@@ -40,8 +44,8 @@ pub type Step =
 pub data Toss { coins: Int, seats: Size, tie_rule: TieRule, is_opened: Bool = false }
 
 // `seed` decides the raffle tickets and the coins, and `tosses` counts the times that coins were
-// used. `record` has every toss on these scores. The count goes on when the record starts again, so
-// that old coins don't come back.
+// used. `record` has every toss of act V on these scores. The count goes on when the record starts
+// again, so that old coins don't come back. A show doesn't know what's in a bottle.
 pub type Show {
   pub readonly crowd: Crowd,
   pub readonly scene: Scene = :hook,
@@ -50,7 +54,7 @@ pub type Show {
   pub readonly cure: Cure = :sock,
   pub readonly record: List<Toss> = [],
   seed: Int,
-  tosses: Int = 0,
+  pub readonly tosses: Int = 0,
 } where seats <= crowd.people.size
   claim every toss in @record { toss.seats <= @crowd.people.size }
   // The toss that's on is the last on the record, and is marked as opened just when it has been.
@@ -69,7 +73,7 @@ pub fn Show.new(take crowd: Crowd, seed: Int) -> Show {
 pub fn Show.with_crowd(self, take people: Crowd) -> Show {
   claim result.record.is_empty() and result.tosses == @tosses
 
-  scene = if @scene is :trial(_) { opening(:trial) } else { @scene }
+  scene = if @act().has_coins() { opening(@act()) } else { @scene }
   Show { ..self, scene, record: [], seats: min(@seats, people.people.size), crowd: people }
 }
 
@@ -87,6 +91,14 @@ pub fn Show.at_toss(self, index: Size) -> Show {
   }
 }
 
+// The same show, with another day in place of the later round.
+pub fn Show.with_later(self, title: Str, scores: [Score]) -> Show {
+  require scores.size == @crowd.people.size
+
+  people = List.filled_by(scores.size, id => Person { ..@crowd.people[id], later: scores[id] })
+  Show { ..self, crowd: Crowd { ..@crowd, people, later_title: title } }
+}
+
 // A step that doesn't belong in this scene does nothing.
 pub fn Show.apply(edit self, step: Step) {
   // Nothing that happens in the show alters a score, least of all a cure.
@@ -97,16 +109,27 @@ pub fn Show.apply(edit self, step: Step) {
 
   // A change of seats or of the rule for ties calls a trial off, and new coins seal the envelope
   // again.
-  claim if @scene is :trial(phase) and (@seats, @tie_rule) != old (@seats, @tie_rule) {
+  claim if @scene is :trial(phase) | :bottle(phase)
+      and (@seats, @tie_rule) != old (@seats, @tie_rule) {
     phase == :waiting
   }
 
   claim @seed == old @seed
-  claim if @tosses != old @tosses { step == :toss_coins and @scene == :trial(:tossed) }
+  claim if @tosses != old @tosses {
+    step == :toss_coins and @scene is :trial(:tossed) | :bottle(:tossed)
+  }
+
   claim if step == :toss_coins and old @scene is :trial(_) { @tosses > old @tosses }
 
-  // Each toss goes on the record, and nothing else does. Once it's there, it can only be opened.
-  claim @record.size == old @record.size + (@tosses - old @tosses)
+  // A bottle gets one toss.
+  claim if old @act() == :bottle {
+    (@tosses > old @tosses) == (step == :toss_coins and old @scene == :bottle(:waiting))
+  }
+
+  // Each toss of act V goes on the record, and nothing else does. Once it's there, it can only be
+  // opened.
+  claim @record.size
+    == old @record.size + (if @act() == :bottle { 0 } else { @tosses - old @tosses })
   claim every i, toss in old @record {
     @record[i] == toss
       or (step == :open_envelope
@@ -125,12 +148,21 @@ pub fn Show.apply(edit self, step: Step) {
       @tosses += 1
       @record.push(Toss { coins: @tosses, seats: @seats, tie_rule: @tie_rule })
       @scene = :trial(:tossed)
+    } else if @scene == :bottle(:waiting) {
+      @tosses += 1
+      @scene = :bottle(:tossed)
     }
     :open_envelope => if @scene == :trial(:tossed) {
       @record[@record.size - 1].is_opened = true
       @scene = :trial(:opened)
+    } else if @scene == :bottle(:tossed) {
+      @scene = :bottle(:opened)
     }
-    :repeat_trial => if @scene == :trial(:opened) { @scene = :trial(:repeated) }
+    :repeat_trial => if @scene == :trial(:opened) {
+      @scene = :trial(:repeated)
+    } else if @scene == :bottle(:opened) {
+      @scene = :bottle(:repeated)
+    }
   }
 }
 
@@ -140,7 +172,7 @@ fn Show.restage(edit self, seats: Size, rule: TieRule) {
   if seats == @seats and rule == @tie_rule { return }
   @seats = seats
   @tie_rule = rule
-  if @scene is :trial(_) { @scene = :trial(:waiting) }
+  if @act().has_coins() { @scene = opening(@act()) }
 }
 
 fn Show.begin(edit self, act: Act) {
@@ -157,6 +189,7 @@ table opening(act: Act) -> Scene {
   :backward => :backward(false)
   :trick    => :trick
   :trial    => :trial(:waiting)
+  :bottle   => :bottle(:waiting)
 }
 
 pub fn Show.suggested_seats(self) -> Size { max(@crowd.people.size / 4, 2) }
@@ -168,6 +201,15 @@ pub fn Show.act(self) -> Act {
     :backward(_) => :backward
     :trick => :trick
     :trial(_) => :trial
+    :bottle(_) => :bottle
+  }
+}
+
+// How far the trial has got, in an act that has one.
+pub fn Show.phase(self) -> TrialPhase? {
+  match @scene {
+    :trial(phase) | :bottle(phase) => phase
+    else => none
   }
 }
 
@@ -178,7 +220,9 @@ pub fn Show.first(self) -> Round {
 pub fn Show.second(self) -> Round { @first().other() }
 
 // Whether the second round is hidden from the class.
-pub fn Show.is_sealed(self) -> Bool { @scene is :hook | :cure(false) | :trial(:waiting | :tossed) }
+pub fn Show.is_sealed(self) -> Bool {
+  @scene is :hook | :cure(false) or @phase() is some(:waiting | :tossed)
+}
 
 pub fn Show.rounds_seen(self) -> List<Round> {
   if @is_sealed() { [@first()] } else { [@first(), @second()] }
@@ -193,7 +237,9 @@ pub fn Show.as_seen(self) -> Show {
   Show { ..self, crowd: Crowd { ..@crowd, people } }
 }
 
-pub fn Show.is_cure_given(self) -> Bool { @scene is not (:hook | :cure(false) | :trial(:waiting)) }
+pub fn Show.is_cure_given(self) -> Bool {
+  @scene is not (:hook | :cure(false)) and @phase() != :waiting
+}
 
 pub fn Show.selection(self) -> Selection { @selection_by(@first()) }
 
@@ -232,10 +278,11 @@ fn shuffled_tickets(count: Size, seed: Int) -> List<Int> {
 
 // The trial's groups, once the coins have been tossed.
 pub fn Show.groups(self) -> Groups? {
-  claim (result is none) == (@act() != :trial or @scene == :trial(:waiting))
+  claim (result is none)
+    == (@act() is not (:trial | :bottle) or @scene is :trial(:waiting) | :bottle(:waiting))
   claim if result is some(groups) { groups == @groups_in(0) }
 
-  if @scene is :trial(:tossed | :opened | :repeated) { @groups_in(0) } else { none }
+  if @phase() is some(:tossed | :opened | :repeated) { @groups_in(0) } else { none }
 }
 
 // The groups in one repeat of the trial. The class's own is number 0.
@@ -431,7 +478,7 @@ spec fn is_before_the_reveal(scene: Scene) -> Bool {
     :hook => true
     :cure(is_awarded) => not is_awarded
     :backward(_) | :trick => false
-    :trial(phase) => phase is not (:opened | :repeated)
+    :trial(phase) | :bottle(phase) => phase is not (:opened | :repeated)
   }
 }
 

@@ -1,4 +1,5 @@
 // The show that's on, where its scores came from, and every way in which the page can change it.
+import ./bottle { Bottle }
 import ./crowd { Crowd }
 import ./invent { Percent, Recipe }
 import ./show { Show, Step }
@@ -30,9 +31,15 @@ pub spec fn Tent.scores(self) -> Crowd { @show.crowd }
 pub spec fn Tent.is_loaded(self) -> Bool { @source is :loaded(_) }
 
 pub fn Tent.seen(self) -> Show {
-  claim identical(result, @show.as_seen())
+  claim if @show.act() != :bottle or @is_loaded() { identical(result, @show.as_seen()) }
 
-  @show.as_seen()
+  @bottle()?.seen_in(@show) else @show.as_seen()
+}
+
+// The bottle that goes with the latest toss. Only an invented crowd has one, and only in act VI.
+fn Tent.bottle(self) -> Bottle? {
+  :invented(recipe) = @source else return none
+  if @show.act() == :bottle { bottle.fill(@show.crowd, recipe, @show.tosses) } else { none }
 }
 
 // Returns none if a teacher loaded the crowd. The rest of the recipe is private, since its seed
@@ -43,9 +50,17 @@ pub fn Tent.luck(self) -> Percent? {
 
 pub fn Tent.play(edit self, step: Step) {
   claim identical(@source, old @source) and identical(@show.crowd, old @show.crowd)
-  claim identical(@show, (old @show).after(step))
+  claim identical(@show, if old @refuses(step) { old @show } else { (old @show).after(step) })
 
+  if @refuses(step) { return }
   @show.apply(step)
+}
+
+// A bottle's trial needs a day that can be invented, and someone for each group.
+fn Tent.refuses(self, step: Step) -> Bool {
+  step == :toss_coins
+    and @show.act() == :bottle
+    and (@source is :loaded(_) or @show.selection().stage.size < 2)
 }
 
 // Starts the show again, but keeps the class's favorite cure.

@@ -39,3 +39,22 @@ test "only other scores start a new record, and they don't bring the old coins b
   tent.restart(:loaded(samples.six()), 2)
   expect tent.seen().record.is_empty()
 }
+
+fn after(take tent: Tent, steps: [Step]) -> Tent {
+  for step in steps { tent.play(step) }
+  tent
+}
+
+test "there's no toss for a bottle with loaded scores, or with one person on the stage" {
+  (source, seats) =
+    each((Source.loaded(samples.six()), 4), (Source.invented(Recipe { seed: 5 }), 1))
+  tent = after(Tent(source, 1), [:set_seats(seats), :go_to(:bottle), :toss_coins, :open_envelope])
+  expect tent.seen().scene == :bottle(:waiting)
+}
+
+test "a bottle gets one toss, with coins of its own, and act V doesn't record it" {
+  tossed = after(Tent(:invented(Recipe { seed: 5 }), 1), [:go_to(:trial), :toss_coins])
+  tent = after(tossed, [:go_to(:bottle), :toss_coins])
+  expect tent.seen().groups() != tossed.seen().groups()
+  expect after(tent, [:toss_coins]) == tent and tent.seen().record == tossed.seen().record
+}

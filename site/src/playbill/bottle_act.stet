@@ -1,0 +1,102 @@
+// Act VI, in which the class tries a bottle that may really work.
+import ../rules/bottle { Contents }
+import ../rules/crowd
+import ../rules/results { Comparison }
+import ../rules/show { Show }
+import ../rules/trial
+import ../state
+import ../words
+import ./parts { Next, Result }
+
+pub view BottleAct(show: Show) {
+  live patients = show.selection().stage.size
+
+  if not show.crowd.is_invented() {
+    <RealPeople/>
+  } else if @patients < 2 {
+    <parts.TooFew needed="at least two people"/>
+  } else {
+    match results.of_trial(show) {
+      none => <Plan show={show} patients={@patients}/>
+      some(comparison) if show.is_sealed() => <Tossed comparison={comparison}/>
+      some(comparison) if show.scene == :bottle(:opened) => <Opened comparison={comparison}/>
+      some(comparison) => <Chance show={show} gap={comparison.advantage}/>
+    }
+  }
+}
+
+view RealPeople() {
+  <h2>"No bottle for real people"</h2>
+  <p>
+    "Each bottle needs a fresh day of counts, and we can't invent a day for real people. This act "
+    "needs an invented crowd."
+  </p>
+  <p class="aside">"It takes the place of your scores, and starts a new record of tosses."</p>
+  <div class="buttons">
+    <button id="next" class="primary" on.click={invent_a_town()}>"Invent a new crowd"</button>
+  </div>
+}
+
+fn invent_a_town() {
+  state.invent_crowd(state.town_size)
+  parts.advance(:go_to(:bottle))
+}
+
+view Plan(show: Show, patients: Size) {
+  <h2>"Medicine, or water?"</h2>
+  <p>
+    "It's even odds. Real medicine takes away {crowd.plain(Contents.real.strength)} hiccups, and "
+    "water does nothing."
+  </p>
+  <p>
+    "We pair off {show.crowd.earlier_title}'s worst {patients}, and coins decide who drinks. "
+    "Everyone is counted on a fresh " <strong>{show.crowd.later_title}</strong> "."
+  </p>
+  <p class="ask">"How could we tell, without reading the label?"</p>
+  <div class="buttons"><Next label="Toss the coins" step={:toss_coins}/></div>
+}
+
+view Tossed(comparison: Comparison) {
+  <h2>"Bottoms up!"</h2>
+  <Groups comparison={comparison} is_sealed={true}/>
+  <p>"A bottle gets one toss, and the coins don't know what's in it."</p>
+  <p class="ask">"If it's only water, will the drinkers still improve?"</p>
+  <div class="buttons"><Next label="Open the envelope" step={:open_envelope}/></div>
+}
+
+view Opened(comparison: Comparison) {
+  <h2>"The envelope is open"</h2>
+  <Groups comparison={comparison} is_sealed={false}/>
+  <p><parts.Standing remedy="The bottle" comparison={comparison}/></p>
+  <p class="ask">"Could it be chance? Let's split them again. Nobody drinks twice."</p>
+  <div class="buttons"><Next label="Run {trial.repeats} splits" step={:repeat_trial}/></div>
+}
+
+view Groups(comparison: Comparison, is_sealed: Bool) {
+  (treated, untreated) = (comparison.treated, comparison.untreated)
+
+  <Result label="{treated.size} drank it" role={:patient} outcome={treated} is_sealed={is_sealed}/>
+  <Result
+    label="{untreated.size} given nothing"
+    role={:untreated}
+    outcome={untreated}
+    is_sealed={is_sealed}
+  />
+}
+
+view Chance(show: Show, gap: crowd.Amount) {
+  live count = results.count_as_far_ahead(show)
+
+  <h2>
+    if bottle.stands_out(@count) { "The gap stands out" } else { "Chance could have done it" }
+  </h2>
+  <p>"Each coin splits the same counts again. The dark one is yours: {words.gap(gap)}."</p>
+  <parts.Count count={@count}/>
+  <p>
+    if bottle.stands_out(@count) {
+      "Chance seldom does that well."
+    } else {
+      "That doesn't prove that it's water."
+    }
+  </p>
+}
