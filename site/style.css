@@ -165,6 +165,12 @@ dialog h2 { color: var(--red) }
 .acts [role="tab"][aria-selected="true"] { background: var(--gold); color: var(--ink) }
 .page [role="tabpanel"] { margin: 0; padding: 0 }
 
+.tally { display: grid; grid-template-columns: repeat(3, 1fr); gap: 0.4rem; margin: 0; text-align: center }
+.tally div { display: block; padding: 0.2rem; border-radius: 4px; background: #fffdf6 }
+.tally dt { color: var(--faded-ink); font-size: 0.9em }
+.tally dd { margin: 0; font: 700 1.25em var(--font-heading) }
+.findings :is(dt, dd) { font-size: 0.86em }
+
 .patter { color: #5b2d73; font-size: 1.08em; font-style: italic }
 .ask { padding-left: 0.7rem; border-left: 4px solid var(--blue) }
 .ask::before { content: "Ask the class: "; color: var(--blue); font-weight: 700 }

@@ -12,6 +12,9 @@ var tonight = Tent(:invented(Recipe { seed: new_seed() }), new_seed())
 // The views get only this, so they can't depend on a sealed round.
 pub live current = @tonight.seen()
 
+// The bottle whose label is being read, if there is one.
+pub live revealed = @tonight.revealed()
+
 pub live invented_luck = @tonight.luck()
 
 pub fn play(step: Step) {

@@ -1,6 +1,7 @@
 // The sentences that depend on the scores.
+import ./rules/bottle { Contents }
 import ./rules/crowd { Amount, Crowd }
-import ./rules/results
+import ./rules/results { Comparison }
 import ./rules/show { Show }
 
 // What the sign over the stage says.
@@ -67,4 +68,13 @@ test change_in {
 pub fn gap(advantage: Amount) -> Text {
   if advantage == 0 { return "a dead heat" }
   "{crowd.plain(advantage.abs())} {if advantage > 0 { "ahead" } else { "behind" }}"
+}
+
+// What goes beside a bottle's label, as a title and a figure for each.
+pub fn findings(comparison: Comparison, contents: Contents) -> List<(Text, Text)> {
+  [
+    ("Doctor's figure", change(comparison.treated.gain)),
+    ("Fair gap", gap(comparison.advantage)),
+    ("Strength", measure(contents.strength, "hiccups")),
+  ]
 }

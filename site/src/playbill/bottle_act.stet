@@ -2,7 +2,7 @@
 import ../rules/bottle { Contents }
 import ../rules/crowd
 import ../rules/results { Comparison }
-import ../rules/show { Show }
+import ../rules/show { Call, Show }
 import ../rules/trial
 import ../state
 import ../words
@@ -20,7 +20,11 @@ pub view BottleAct(show: Show) {
       none => <Plan show={show} patients={@patients}/>
       some(comparison) if show.is_sealed() => <Tossed comparison={comparison}/>
       some(comparison) if show.scene == :bottle(:opened) => <Opened comparison={comparison}/>
-      some(comparison) => <Chance show={show} gap={comparison.advantage}/>
+      some(comparison) => if show.scene is :label(call) and state.revealed is some(read) {
+        <Label show={show} comparison={comparison} call={call} contents={read.contents}/>
+      } else {
+        <Chance show={show} gap={comparison.advantage}/>
+      }
     }
   }
 }
@@ -99,4 +103,53 @@ view Chance(show: Show, gap: crowd.Amount) {
       "That doesn't prove that it's water."
     }
   </p>
+  <p class="ask">"What's in the bottle? Your call is final."</p>
+
+  // The focus comes to the call that takes no side, and none of them is red.
+  <div class="buttons abreast" role="group" aria-label="Your call">
+    for call in Call.all {
+      <button
+        id={if call == :cant_tell { "next" } else { none }}
+        on.click={parts.advance(:call(call))}
+      >
+        {call.label}
+      </button>
+    }
+  </div>
+}
+
+view Label(show: Show, comparison: Comparison, call: Call, contents: Contents) {
+  live stood_out = bottle.stands_out(results.count_as_far_ahead(show))
+
+  <h2>"The label says: {contents.label}!"</h2>
+  <dl class="tally findings">
+    for i, (title, figure) in words.findings(comparison, contents) key i {
+      <div><dt>{title}</dt><dd>{figure}</dd></div>
+    }
+  </dl>
+  <p>
+    <strong>{judge(call, contents)}</strong>
+    " {moral(contents, @stood_out)}"
+    if contents == :real and not @stood_out and not show.selection().rest.is_empty() {
+      " Try more seats."
+    }
+  </p>
+  <p class="ask">
+    "Which can we trust: the drinkers' own change, which the doctor quotes, or the gap?"
+  </p>
+  <div class="buttons"><Next label="Next bottle" step={:next_bottle}/></div>
+}
+
+table judge(call: Call, contents: Contents) -> Str {
+  :real      | :real  => "You called it!"
+  :water     | :water => "You called it!"
+  :cant_tell | _      => "You couldn't tell."
+  _          | _      => "It fooled you!"
+}
+
+table moral(contents: Contents, stood_out: Bool) -> Str {
+  :real  | true  => "A fair test found a real medicine."
+  :real  | false => "The trial missed a real medicine."
+  :water | true  => "Water stood out! Chance does that up to about one time in twenty."
+  :water | false => "Water didn't stand out, and it seldom does."
 }

@@ -3,6 +3,31 @@ import ../classroom { click_all }
 
 with test_tabs
 
+const to_the_call: List<Str> = ["Toss the coins", "Open the envelope", "Run 200 splits"]
+
+// Goes through bottles until one has this gap, and stops at its call.
+fn find_bottle(tab: BrowserTab, gap: Str) {
+  loop {
+    click_all(tab, to_the_call)
+    if tab.has_text(css(".story"), "yours: {gap}.") { return }
+    click_all(tab, ["Can't tell", "Next bottle"])
+  }
+}
+
+fn count(tab: BrowserTab) -> Int {
+  tab.texts(css(".count strong"))[0].cut(' ').0.to_int() else panic("it begins with a number")
+}
+
+// How far each placard's count fell, for those on the stage in this role.
+fn falls(tab: BrowserTab, role: Str) -> List<Int> {
+  tab.texts(css(".on-stage:has(.role-{role}) .score")).filter_map(text => {
+    (before, after) = text.cut_text("→")
+    (try before.to_int()) - (try after?.to_int())
+  })
+}
+
+fn findings(tab: BrowserTab) -> List<Text> { tab.texts(css(".findings dd")) }
+
 test "the finale leads to a bottle, whose Trial day is sealed until the envelope is opened" {
   tab = open_tab("/")
   click_all(tab, ["V A fair test", "Toss the coins", "Open the envelope", "Run 200 trials"])
@@ -41,4 +66,40 @@ test "loaded scores get no bottle, but the offer of a new crowd" {
 test "a bottle needs two people on the stage" {
   tab = classroom.still_town(1)
   expect tab.is_visible("We need more patients!") and tab.count(css("#next")) == 0
+}
+
+test "water in a still town changes nothing, and chance could have done that" {
+  tab = classroom.still_town(12)
+  find_bottle(tab, "a dead heat")
+  expect falls(tab, "patient") == [0; 6] and falls(tab, "untreated") == [0; 6]
+  expect count(tab) == 200 and tab.count(css(".coin.marked")) == 200
+  expect tab.is_visible("Chance could have done it") and findings(tab).is_empty()
+  expect tab.is_visible("That doesn't prove that it's water.")
+  tab.click("Water")
+  expect tab.is_visible("The label says: Water!") and tab.is_visible("You called it!")
+  expect findings(tab) == ["no change", "a dead heat", "0 hiccups"]
+  expect tab.texts(css(".story .buttons button")) == ["Next bottle"]
+}
+
+test "medicine in a still town stands out, and leaves Tuesday alone" {
+  tab = classroom.still_town(12)
+  find_bottle(tab, "5 ahead")
+  expect falls(tab, "patient") == [5; 6] and falls(tab, "untreated") == [0; 6]
+  expect 1 <= count(tab) <= 10 and tab.is_visible("The gap stands out")
+  expect tab.count(css(".coin.marked[data-tip='5']")) == count(tab)
+  expect tab.count(css(".coin.marked")) == count(tab) and tab.is_visible("The doctor claimed 5")
+  tab.click("Water")
+  expect tab.is_visible("The label says: Real!") and tab.is_visible("It fooled you!")
+  expect findings(tab) == ["5 better", "5 ahead", "5 hiccups"]
+  expect not tab.has_text(css(".story"), "missed")
+  click_all(tab, ["II The cure", "Award the Lucky Sock"])
+  expect falls(tab, "patient") == [0; 12]
+}
+
+test "a trial of two misses a real medicine, and more seats are suggested" {
+  tab = classroom.still_town(2)
+  find_bottle(tab, "5 ahead")
+  expect 70 < count(tab) < 130 and tab.is_visible("Chance could have done it")
+  tab.click("Can't tell")
+  expect tab.has_text(css(".story"), "The trial missed a real medicine. Try more seats.")
 }

@@ -18,7 +18,15 @@ pub fn Act.has_coins(self) -> Bool { self is :trial | :bottle }
 
 pub type TrialPhase = waiting | tossed | opened | repeated
 
-// An act, and how far it has got. Time runs backward only in the third.
+// What the class says that a bottle holds.
+pub table Call | label: Str {
+  real | "Real"
+  water | "Water"
+  cant_tell | "Can't tell"
+}
+
+// An act, and how far it has got. Time runs backward only in the third. The sixth ends with
+// `label`, in which the class has made its call and reads the bottle's label.
 pub type Scene =
   | hook
   | cure(is_awarded: Bool)
@@ -26,6 +34,7 @@ pub type Scene =
   | trick
   | trial(TrialPhase)
   | bottle(TrialPhase)
+  | label(Call)
 
 pub type Step =
   | set_seats(Size)
@@ -37,6 +46,8 @@ pub type Step =
   | toss_coins
   | open_envelope
   | repeat_trial
+  | call(Call)
+  | next_bottle
 
 // One of the class's own tosses. It has what's needed to split the stage in the same way again, and
 // no figure from the scores, so it can't give a sealed round away. `coins` is the show's count of
@@ -109,9 +120,8 @@ pub fn Show.apply(edit self, step: Step) {
 
   // A change of seats or of the rule for ties calls a trial off, and new coins seal the envelope
   // again.
-  claim if @scene is :trial(phase) | :bottle(phase)
-      and (@seats, @tie_rule) != old (@seats, @tie_rule) {
-    phase == :waiting
+  claim if @act() is :trial | :bottle and (@seats, @tie_rule) != old (@seats, @tie_rule) {
+    @scene is :trial(:waiting) | :bottle(:waiting)
   }
 
   claim @seed == old @seed
@@ -124,6 +134,11 @@ pub fn Show.apply(edit self, step: Step) {
   // A bottle gets one toss.
   claim if old @act() == :bottle {
     (@tosses > old @tosses) == (step == :toss_coins and old @scene == :bottle(:waiting))
+  }
+
+  // The label is reached only by a call, and the call is final.
+  claim if @scene is :label(call) {
+    @scene == old @scene or (step == :call(call) and old @scene == :bottle(:repeated))
   }
 
   // Each toss of act V goes on the record, and nothing else does. Once it's there, it can only be
@@ -163,6 +178,8 @@ pub fn Show.apply(edit self, step: Step) {
     } else if @scene == :bottle(:opened) {
       @scene = :bottle(:repeated)
     }
+    :call(call) => if @scene == :bottle(:repeated) { @scene = :label(call) }
+    :next_bottle => if @scene is :label(_) { @scene = opening(:bottle) }
   }
 }
 
@@ -201,7 +218,7 @@ pub fn Show.act(self) -> Act {
     :backward(_) => :backward
     :trick => :trick
     :trial(_) => :trial
-    :bottle(_) => :bottle
+    :bottle(_) | :label(_) => :bottle
   }
 }
 
@@ -209,6 +226,7 @@ pub fn Show.act(self) -> Act {
 pub fn Show.phase(self) -> TrialPhase? {
   match @scene {
     :trial(phase) | :bottle(phase) => phase
+    :label(_) => :repeated
     else => none
   }
 }
@@ -477,7 +495,7 @@ spec fn is_before_the_reveal(scene: Scene) -> Bool {
   match scene {
     :hook => true
     :cure(is_awarded) => not is_awarded
-    :backward(_) | :trick => false
+    :backward(_) | :trick | :label(_) => false
     :trial(phase) | :bottle(phase) => phase is not (:opened | :repeated)
   }
 }

@@ -13,7 +13,7 @@ fn Source.crowd(self) -> Crowd {
   }
 }
 
-// The fields are private, so `seen` is the page's only way to a score.
+// The fields are private, so `seen` and `revealed` are the page's only ways to a score.
 pub type Tent { source: Source, show: Show }
   // Whatever has happened since, the scores are just those that were loaded or invented.
   claim if @source is :loaded(people) { identical(@show.crowd, people) }
@@ -34,6 +34,13 @@ pub fn Tent.seen(self) -> Show {
   claim if @show.act() != :bottle or @is_loaded() { identical(result, @show.as_seen()) }
 
   @bottle()?.seen_in(@show) else @show.as_seen()
+}
+
+// The page is given the bottle itself only once the class has made its call.
+pub fn Tent.revealed(self) -> Bottle? {
+  claim result is none or @show.scene is :label(_)
+
+  if @show.scene is :label(_) { @bottle() } else { none }
 }
 
 // The bottle that goes with the latest toss. Only an invented crowd has one, and only in act VI.

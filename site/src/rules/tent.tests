@@ -1,3 +1,5 @@
+import ./crowd { Amount }
+import ./results
 import ./samples
 
 // Nothing is sealed in the fourth act, which has the luck slider.
@@ -57,4 +59,54 @@ test "a bottle gets one toss, with coins of its own, and act V doesn't record it
   tent = after(tossed, [:go_to(:bottle), :toss_coins])
   expect tent.seen().groups() != tossed.seen().groups()
   expect after(tent, [:toss_coins]) == tent and tent.seen().record == tossed.seen().record
+}
+
+const to_the_call: List<Step> = [:toss_coins, :open_envelope, :repeat_trial]
+
+test "only a call reads the label, and a second call changes nothing" {
+  var tent = after(Tent(:invented(Recipe { seed: 5 }), 1), [:go_to(:bottle)])
+  for step in to_the_call {
+    expect after(tent, [:call(:real), :next_bottle]) == tent
+    tent.play(step)
+    expect tent.revealed() is none
+  }
+
+  tent.play(:call(:real))
+  expect tent.revealed() is not none and after(tent, [:call(:water)]) == tent
+  next = after(tent, [Step.next_bottle] + to_the_call + [Step.call(:real)])
+  expect next.revealed()?.without != tent.revealed()?.without
+  expect next.seen().groups() != tent.seen().groups()
+}
+
+data Tried { is_real: Bool, stood_out: Bool, doctors_figure: Amount, gap: Amount }
+
+fn try_a_bottle(seed: Int, seats: Size) -> Tried {
+  start = after(Tent(:invented(Recipe { seed }), -seed), [:set_seats(seats), :go_to(:bottle)])
+  tent = after(start, to_the_call + [Step.call(:cant_tell)])
+  comparison = results.of_trial(tent.seen()) else panic("the coins were tossed")
+  Tried {
+    is_real: tent.revealed()?.contents == :real,
+    stood_out: bottle.stands_out(results.count_as_far_ahead(tent.seen())),
+    doctors_figure: comparison.treated.gain,
+    gap: comparison.advantage,
+  }
+}
+
+fn percent_that_stood_out(bottles: [Tried]) -> Int {
+  100 * bottles.count(it => it.stood_out) / bottles.size
+}
+
+test "over thousands of bottles, water seldom stands out, and medicine does if there are seats" {
+  set_time_limit(120s)
+  seats: Size = each(12, 50)
+  bottles = List.filled_by(2000, seed => try_a_bottle(seed + 1, seats))
+  (real, water) = (bottles.filter(it => it.is_real), bottles.filter(it => not it.is_real))
+  expect 930 < real.size < 1070 and percent_that_stood_out(water) <= 5
+  if seats == 50 {
+    expect percent_that_stood_out(real) > 95
+  } else {
+    expect 40 <= percent_that_stood_out(real) <= 50
+    expect water.sum(it => it.doctors_figure - 3) > 0
+    expect water.sum(it => it.gap).abs() * 4 < water.sum(_ => Amount.units(1_000_000))
+  }
 }
