@@ -116,7 +116,7 @@ body {
 
 .story.with-record { min-height: 28.6em }
 
-.buttons { display: flex; flex-wrap: wrap; gap: 0.5rem; margin-top: auto }
+.buttons { display: flex; flex-wrap: wrap; order: 1; gap: 0.5rem; margin-top: auto }
 .buttons button { flex: auto; min-height: 2.6em; font-size: 1em }
 .buttons.abreast { flex-wrap: nowrap; gap: 0.35rem }
 .buttons.abreast button { min-width: 0; padding: 0.2rem 0.5rem; line-height: 1.1; white-space: normal; overflow-wrap: normal }

@@ -56,5 +56,10 @@ pub fn thread(tab: BrowserTab, nth: Int) -> List<F64> {
 // The rows of the record of tosses, such as "1 2 5 ahead" for the first toss, of 2 people.
 pub fn record(tab: BrowserTab) -> List<Text> { tab.texts(css(".record tbody tr[aria-rowindex]")) }
 
+// The rows of the scoreboard, such as "1 12 5 ahead 4 Water Real" for a wrong call on bottle 1.
+pub fn scoreboard(tab: BrowserTab) -> List<Text> {
+  tab.texts(css(".scoreboard tbody tr[aria-rowindex]"))
+}
+
 // The rows of the preview, such as "2 Al 12 15" for the sheet's second line.
 pub fn preview(tab: BrowserTab) -> List<Text> { tab.texts(css(".preview tbody tr[aria-rowindex]")) }

@@ -15,6 +15,8 @@ pub live current = @tonight.seen()
 // The bottle whose label is being read, if there is one.
 pub live revealed = @tonight.revealed()
 
+pub live scoreboard = @tonight.scoreboard
+
 pub live invented_luck = @tonight.luck()
 
 pub fn play(step: Step) {

@@ -7,6 +7,7 @@ import ../rules/trial
 import ../state
 import ../words
 import ./parts { Next, Result }
+import ./scoreboard { Scoreboard }
 
 pub view BottleAct(show: Show) {
   live patients = show.selection().stage.size
@@ -27,6 +28,7 @@ pub view BottleAct(show: Show) {
       }
     }
   }
+  if not state.scoreboard.is_empty() { <Scoreboard entries={state.scoreboard}/> }
 }
 
 view RealPeople() {

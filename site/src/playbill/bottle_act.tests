@@ -87,10 +87,12 @@ test "medicine in a still town stands out, and leaves Tuesday alone" {
   expect falls(tab, "patient") == [5; 6] and falls(tab, "untreated") == [0; 6]
   expect 1 <= count(tab) <= 10 and tab.is_visible("The gap stands out")
   expect tab.count(css(".coin.marked[data-tip='5']")) == count(tab)
-  expect tab.count(css(".coin.marked")) == count(tab) and tab.is_visible("The doctor claimed 5")
+  marked = tab.count(css(".coin.marked"))
+  expect marked == count(tab) and tab.is_visible("The doctor claimed 5")
   tab.click("Water")
   expect tab.is_visible("The label says: Real!") and tab.is_visible("It fooled you!")
   expect findings(tab) == ["5 better", "5 ahead", "5 hiccups"]
+  expect classroom.scoreboard(tab).last()?.ends_with(" 12 5 ahead {marked} Water Real") == true
   expect not tab.has_text(css(".story"), "missed")
   click_all(tab, ["II The cure", "Award the Lucky Sock"])
   expect falls(tab, "patient") == [0; 12]

@@ -14,7 +14,9 @@ pub view Playbill(show: Show) {
   <div class="playbill">
     <section
       class="story"
-      class.with-record={show.act() == :trial and not show.record.is_empty()}
+      class.with-record={
+        show.act() == :bottle or (show.act() == :trial and not show.record.is_empty())
+      }
       aria-live="polite"
     >
       match (show.act(), results.of_stage(show, :earlier)) {

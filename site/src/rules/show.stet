@@ -20,9 +20,9 @@ pub type TrialPhase = waiting | tossed | opened | repeated
 
 // What the class says that a bottle holds.
 pub table Call | label: Str {
-  real | "Real"
-  water | "Water"
-  cant_tell | "Can't tell"
+  real         | "Real"
+  water        | "Water"
+  cant_tell    | "Can't tell"
 }
 
 // An act, and how far it has got. Time runs backward only in the third. The sixth ends with

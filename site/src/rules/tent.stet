@@ -2,6 +2,7 @@
 import ./bottle { Bottle }
 import ./crowd { Crowd }
 import ./invent { Percent, Recipe }
+import ./scoreboard { Entry }
 import ./show { Show, Step }
 
 pub type Source = invented(Recipe) | loaded(Crowd)
@@ -13,8 +14,9 @@ fn Source.crowd(self) -> Crowd {
   }
 }
 
-// The fields are private, so `seen` and `revealed` are the page's only ways to a score.
-pub type Tent { source: Source, show: Show }
+// The source and the show are private, so `seen` and `revealed` are the page's only ways to a
+// score.
+pub type Tent { source: Source, show: Show, pub readonly scoreboard: List<Entry> = [] }
   // Whatever has happened since, the scores are just those that were loaded or invented.
   claim if @source is :loaded(people) { identical(@show.crowd, people) }
   claim if @source is :invented(recipe) { identical(@show.crowd, invent.invent(recipe)) }
@@ -61,6 +63,7 @@ pub fn Tent.play(edit self, step: Step) {
 
   if @refuses(step) { return }
   @show.apply(step)
+  scoreboard.follow(edit @scoreboard, @seen(), @revealed()?.contents)
 }
 
 // A bottle's trial needs a day that can be invented, and someone for each group.

@@ -1,6 +1,7 @@
 import ./crowd { Amount }
 import ./results
 import ./samples
+import ./show { Call }
 
 // Nothing is sealed in the fourth act, which has the luck slider.
 fn at_the_trick(take source: Source) -> Tent {
@@ -108,5 +109,65 @@ test "over thousands of bottles, water seldom stands out, and medicine does if t
     expect 40 <= percent_that_stood_out(real) <= 50
     expect water.sum(it => it.doctors_figure - 3) > 0
     expect water.sum(it => it.gap).abs() * 4 < water.sum(_ => Amount.units(1_000_000))
+  }
+}
+
+test "only other scores empty the scoreboard, and they don't bring an old bottle back" {
+  one_bottle = [Step.go_to(:bottle)] + to_the_call + [Step.call(:real)]
+  read = after(Tent(:invented(Recipe { seed: 5 }), 1), one_bottle)
+  var tent = after(read, [:go_to(:trick)])
+  tent.set_luck(invent.default_luck)
+  expect tent.scoreboard == read.scoreboard and tent.scoreboard.size == 1
+
+  tent.set_luck(10)
+  expect tent.scoreboard.is_empty()
+  tent.set_luck(invent.default_luck)
+  tent = after(tent, one_bottle)
+  expect tent.scoreboard.size == 1 and tent.revealed()?.without != read.revealed()?.without
+  tent.restart(:loaded(samples.six()), 2)
+  expect tent.scoreboard.is_empty()
+}
+
+// Any step at all seldom gets as far as a label, so `onward` presses the act's own buttons.
+type Move = onward(presses: u8, Call) | other(Step)
+
+fn steps_of(move: Move) -> List<Step> {
+  match move {
+    :other(:set_seats(seats)) => [:set_seats(seats % 8)]
+    :other(step) => [step]
+    :onward(presses, call) => {
+      round = [Step.go_to(:bottle), Step.next_bottle] + to_the_call + [Step.call(call)]
+      round[..3 + presses % 4]
+    }
+  }
+}
+
+test "the scoreboard matches the notes of a student who watches the show" (
+  moves: List<Move>,
+  seed: i32,
+) {
+  var tent = Tent(:invented(Recipe { seed, size: 7 }), 1), notes = List<Entry>()
+  for step in moves.flat_map(steps_of) {
+    was = tent.seen()
+    tent.play(step)
+    now = tent.seen()
+    last = notes.size - 1
+    if was.scene is :bottle(phase) and phase != :waiting {
+      if (now.seats, now.tie_rule, now.act()) != (was.seats, was.tie_rule, was.act()) {
+        notes[last].ending = :called_off
+      } else if step is :call(call) and tent.revealed() is some(read) {
+        notes[last].ending = :read(call, read.contents)
+      }
+    }
+
+    if now.scene != was.scene and now.scene is :bottle(phase) and now.groups() is some(groups) {
+      match phase {
+        :opened => notes[last].gap = results.of_trial(now)?.advantage
+        :repeated => notes[last].as_far_ahead = results.as_far_ahead(now).count(it => it)
+        else => notes.push(Entry { people: groups.treated.size + groups.untreated.size })
+      }
+    }
+
+    expect tent.scoreboard == notes
   }
 }
