@@ -37,6 +37,15 @@ pub fn click_all(tab: BrowserTab, labels: [Str]) {
   for label in labels { tab.click(label) }
 }
 
+// Goes through bottles until one has this gap, and stops at its call.
+pub fn find_bottle(tab: BrowserTab, gap: Str) {
+  loop {
+    click_all(tab, ["Toss the coins", "Open the envelope", "Run 200 splits"])
+    if tab.has_text(css(".story"), "yours: {gap}.") { return }
+    click_all(tab, ["Can't tell", "Next bottle"])
+  }
+}
+
 pub fn on_stage(tab: BrowserTab) -> List<Text> { tab.texts(css(".on-stage .name")) }
 
 // In the wide theater, the scores from 4 to 21 make 18 columns between margins of 26.

@@ -70,3 +70,33 @@ test "in every sealed scene, the page is the same whatever is in the envelope" {
     }
   }
 }
+
+test "until its envelope is opened, a bottle of medicine looks just like one of water" {
+  set_time_limit(120s)
+
+  // In a still town with two seats, two bottles that have the same drinker differ only in their
+  // contents, and in their lines on the scoreboard.
+  tab = classroom.still_town(2)
+  tab.click("Toss the coins")
+  drinker = tab.texts(css(".on-stage:has(.prop) .name"))
+  var by_contents = Map<Bool, List<Text>>()
+  while by_contents.size < 2 {
+    is_same_drinker = tab.texts(css(".on-stage:has(.prop) .name")) == drinker
+    sealed = if is_same_drinker { all_but_the_scoreboard(tab) } else { [] }
+    tab.click("Open the envelope")
+    if is_same_drinker {
+      by_contents[tab.is_visible("The bottle is 5 ahead.")] = sealed
+    }
+
+    classroom.click_all(tab, ["I The hook", "VI The mystery bottle", "Toss the coins"])
+  }
+
+  expect by_contents.get(true) == by_contents.get(false)
+}
+
+fn all_but_the_scoreboard(tab: BrowserTab) -> List<Text> {
+  tab.click("Ledger")
+  seen = tab.texts(css(".theater text, .story > :not(.scoreboard), .ledger tr"))
+  tab.click("Close")
+  seen + ["{tab.count(css(".theater *"))} elements"]
+}

@@ -15,7 +15,7 @@ pub view Desk() {
     <button on.click={@shows_ledger = true}><Icon name={icons.book_open}/>"Ledger"</button>
   </div>
   if @shows_ledger {
-    <Ledger show={state.current} on.close={@shows_ledger = false}/>
+    <Ledger show={state.current} revealed={state.revealed} on.close={@shows_ledger = false}/>
   }
   if @is_loading { <Loader on.close={@is_loading = false}/> }
 }

@@ -4,11 +4,13 @@ import extra/data_table
 import widgets/dialog
 import ../picture/figure { Role }
 import ../picture/plan
+import ../rules/bottle { Bottle }
 import ../rules/crowd { Amount }
-import ../rules/show { Show }
+import ../rules/show { Act, Show }
 import ../words
 
 // `second` and `gain` are left out while they're sealed, or sorting by them would give them away.
+// So is `without`, until a bottle's label is read.
 pub data Entry {
   ticket: Int,
   name: Text,
@@ -16,36 +18,39 @@ pub data Entry {
   first: Amount,
   second: Amount?,
   gain: Amount?,
+  without: Amount?,
 }
 
 pub Entry is fields.Fields
 
-table place(role: Role, is_cure_given: Bool) -> Str {
-  :patient   | true  => "Given the cure"
-  :patient   | false => "On stage"
-  :untreated | _     => "Given nothing"
-  :tied      | _     => "Tied, stayed down"
-  :best      | _     => "Among the best"
-  :onlooker  | _     => "In the crowd"
+table place(role: Role, is_cure_given: Bool, act: Act) -> Str {
+  :patient   | true  | :bottle => "Drank the bottle"
+  :patient   | true  | _       => "Given the cure"
+  :patient   | false | _       => "On stage"
+  :untreated | _     | _       => "Given nothing"
+  :tied      | _     | _       => "Tied, stayed down"
+  :best      | _     | _       => "Among the best"
+  :onlooker  | _     | _       => "In the crowd"
 }
 
 // Lists the worst cases first.
-fn entries(show: Show) -> List<Entry> {
+fn entries(show: Show, revealed: Bottle?) -> List<Entry> {
   (picked, roles) = (show.selection(), plan.roles(show))
   (picked.stage + picked.rest).map(candidate => {
     person = show.crowd.people[candidate.id]
     Entry {
       ticket: candidate.ticket,
       name: person.name,
-      place: place(roles[candidate.id], show.is_cure_given()),
+      place: place(roles[candidate.id], show.is_cure_given(), show.act()),
       first: person.score(show.first()),
       second: if show.is_sealed() { none } else { person.score(show.second()) },
       gain: if show.is_sealed() { none } else { show.crowd.gain(candidate.id, show.first()) },
+      without: revealed.map(it => it.without[candidate.id]),
     }
   })
 }
 
-pub view Ledger(show: Show, on.close) {
+pub view Ledger(show: Show, revealed: Bottle?, on.close) {
   live columns = [
     data_table.column("name", "Name"),
     data_table.column("place", "Where"),
@@ -53,8 +58,9 @@ pub view Ledger(show: Show, on.close) {
     data_table.column("first", show.crowd.title(show.first())),
     data_table.column("second", show.crowd.title(show.second())),
     data_table.column("gain", "Change"),
+    data_table.column("without", "Without the bottle", hidden: revealed is none),
   ]
-  live table = data_table.table(entries(show), it => "{it.ticket}", @columns)
+  live table = data_table.table(entries(show, revealed), it => "{it.ticket}", @columns)
 
   <dialog.Dialog class="ledger" aria-label="The ledger" on.close={on.close()}>
     <header>
@@ -72,6 +78,7 @@ pub view Ledger(show: Show, on.close) {
           "first" => "{crowd.plain(entry.first)}"
           "second" => "{entry.second.map(crowd.plain) else "sealed"}"
           "gain" => "{entry.gain.map(words.change) else "sealed"}"
+          "without" => "{entry.without.map(crowd.plain) else "sealed"}"
           else => "{@table.cell_text(entry, field)}"
         }
       }

@@ -48,3 +48,34 @@ test "in the fourth act, the ledger marks the best cases too" {
   tab.click("Ledger")
   expect column(tab, 2) == "Given the cure, In the crowd, Among the best"
 }
+
+// The ledger's headings and rows. The scoreboard is a table too.
+fn look_up(tab: BrowserTab) -> (List<Text>, List<List<Text>>) {
+  tab.click("Ledger")
+  (headings, cells) = (tab.texts(css(".ledger th")), tab.texts(css(".ledger td")))
+  tab.click("Close")
+  (headings, cells.chunks(headings.size).map(it => List<Text>.filled_by(it.size, i => it[i])))
+}
+
+test "in act VI the ledger has Trial day, and the counts without the bottle once the label is read" {
+  set_time_limit(120s)
+  tab = classroom.still_town(12)
+  usual: List<Text> = ["Name", "Where", "Ticket", "Monday", "Trial day", "Change"]
+  (sealed_headings, sealed) = look_up(tab)
+  expect sealed_headings == usual and sealed.all(row => row[4] == "sealed")
+
+  classroom.find_bottle(tab, "5 ahead")
+  (opened_headings, opened) = look_up(tab)
+  expect opened_headings == usual and opened.count(row => row[1] == "Drank the bottle") == 6
+  for row in opened {
+    fall = (row[3].to_int() else 0) - (row[4].to_int() else 0)
+    expect fall == (if row[1] == "Drank the bottle" { 5 } else { 0 })
+  }
+
+  tab.click("Water")
+  (read_headings, read) = look_up(tab)
+  expect read_headings == usual + ["Without the bottle"]
+  expect read == opened.map(row => row + [row[3]])
+  tab.click("Next bottle")
+  expect look_up(tab) == (usual, sealed)
+}

@@ -1,18 +1,7 @@
 import test_tabs { BrowserTab, css, open_tab }
-import ../classroom { click_all }
+import ../classroom { click_all, find_bottle }
 
 with test_tabs
-
-const to_the_call: List<Str> = ["Toss the coins", "Open the envelope", "Run 200 splits"]
-
-// Goes through bottles until one has this gap, and stops at its call.
-fn find_bottle(tab: BrowserTab, gap: Str) {
-  loop {
-    click_all(tab, to_the_call)
-    if tab.has_text(css(".story"), "yours: {gap}.") { return }
-    click_all(tab, ["Can't tell", "Next bottle"])
-  }
-}
 
 fn count(tab: BrowserTab) -> Int {
   tab.texts(css(".count strong"))[0].cut(' ').0.to_int() else panic("it begins with a number")

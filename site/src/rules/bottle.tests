@@ -1,4 +1,6 @@
 import ./crowd { Round }
+import ./samples
+import ./show { Step }
 
 test "medicine takes 5 from each drinker, down to 0, and water takes nothing" {
   without: List<Score> = [12, 3, 5, 9, 0]
@@ -40,5 +42,25 @@ test "each Trial day has as much luck as Monday, and shares none with any other 
     expect 0.8 < mean_product(day, day) / variance < 1.2
     expect days.all(other => mean_product(day, other).abs() < 0.15 * variance)
     days.push(day)
+  }
+}
+
+test "two shows that differ in what the bottle holds differ only in the drinkers' opened counts" {
+  without: List<Score> = [3, 8, 3, 14, 12, 6]
+  (real, water) = (Bottle { contents: :real, without }, Bottle { contents: :water, without })
+  var show = Show(samples.six(), each(1..5)).after(:set_seats(4))
+  for step in [Step.go_to(:bottle), Step.toss_coins] {
+    show.apply(step)
+    expect real.seen_in(show) == water.seen_in(show)
+  }
+
+  // The pairs are 0 and 2, who would both have 3, and then 4 and 3.
+  treated = show.groups_in(0).treated
+  first_pair: List<Score> = if treated.has(0) { [0, 8, 3] } else { [3, 8, 0] }
+  second_pair: List<Score> = if treated.has(3) { [9, 12, 6] } else { [14, 7, 6] }
+  for step in [Step.open_envelope, Step.repeat_trial] {
+    show.apply(step)
+    expect water.seen_in(show) == show.with_later("Trial day", without)
+    expect real.seen_in(show) == show.with_later("Trial day", first_pair + second_pair)
   }
 }
