@@ -171,6 +171,11 @@ dialog h2 { color: var(--red) }
 .tally dd { margin: 0; font: 700 1.25em var(--font-heading) }
 .findings :is(dt, dd) { font-size: 0.86em }
 
+/* The playbill waits for the wrapper to come off, so as not to spoil the label. */
+@media (prefers-reduced-motion: no-preference) {
+  .story:has(.findings) > :not(.buttons) { animation: appear 0.4s 1.1s backwards }
+}
+
 .patter { color: #5b2d73; font-size: 1.08em; font-style: italic }
 .ask { padding-left: 0.7rem; border-left: 4px solid var(--blue) }
 .ask::before { content: "Ask the class: "; color: var(--blue); font-weight: 700 }

@@ -43,7 +43,11 @@ view Page() {
         view label(act) { <b>"{act.numeral} "</b><span>{act.title}</span> }
       </tabs.Tabs>
       <tabs.Panel id="acts" class="house">
-        <Theater show={state.current} on.hook={state.play(:set_seats(value))}/>
+        <Theater
+          show={state.current}
+          label={state.revealed?.contents}
+          on.hook={state.play(:set_seats(value))}
+        />
         <Playbill show={state.current}/>
       </tabs.Panel>
     </main>

@@ -1,5 +1,7 @@
 // The big picture: a stage at the top, and the crowd standing on a number line below it.
 import viewport
+import ../rules/bottle { Contents }
+import ../rules/results
 import ../rules/show { Show }
 import ../words
 import ./coin_pile { CoinPile }
@@ -8,9 +10,11 @@ import ./layout { Area }
 import ./people
 import ./plan
 import ./scenery
+import ./unveiling { Unveiling }
 
+// `label` is what a bottle holds, while its label is being read.
 // `on.hook` has the number of worst cases that someone has pulled up with the pointer.
-pub view Theater(show: Show, on.hook: Size) {
+pub view Theater(show: Show, label: Contents?, on.hook: Size) {
   // Where the pointer went down, for as long as it's held.
   var grabbed_x: F64? = none
 
@@ -62,7 +66,11 @@ pub view Theater(show: Show, on.hook: Size) {
     if not @is_narrow or show.seats == 0 { <scenery.Doctor is_leaving={@is_finale}/> }
     if show.phase() == :repeated {
       <people.Patients show={show} axis={@axis}/>
-      <CoinPile show={show} width={@width}/>
+      if label is some(contents) and results.of_trial(show) is some(comparison) {
+        <Unveiling contents={contents} comparison={comparison} width={@width}/>
+      } else {
+        <CoinPile show={show} width={@width}/>
+      }
     } else {
       <Floor show={show} axis={@axis}/>
     }

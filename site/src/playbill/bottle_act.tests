@@ -67,6 +67,7 @@ test "water in a still town changes nothing, and chance could have done that" {
   tab.click("Water")
   expect tab.is_visible("The label says: Water!") and tab.is_visible("You called it!")
   expect findings(tab) == ["no change", "a dead heat", "0 hiccups"]
+  expect tab.texts(css(".unveiling .what")) == ["Water"] and tab.count(css(".goldfish")) == 1
   expect tab.texts(css(".story .buttons button")) == ["Next bottle"]
 }
 
@@ -81,6 +82,8 @@ test "medicine in a still town stands out, and leaves Tuesday alone" {
   tab.click("Water")
   expect tab.is_visible("The label says: Real!") and tab.is_visible("It fooled you!")
   expect findings(tab) == ["5 better", "5 ahead", "5 hiccups"]
+  expect tab.texts(css(".unveiling .what, .finding text"))
+    == ["Real", "Doctor's figure", "5 better", "Fair gap", "5 ahead", "Strength", "5 hiccups"]
   expect classroom.scoreboard(tab).last()?.ends_with(" 12 5 ahead {marked} Water Real") == true
   expect not tab.has_text(css(".story"), "missed")
   click_all(tab, ["II The cure", "Award the Lucky Sock"])
