@@ -134,6 +134,10 @@ body {
 
   /* The buttons stay in reach while the theater is in view. */
   .buttons { position: sticky; bottom: 0; padding: 0.4rem 0; background: var(--paper) }
+
+  /* Act VI's stay even on a screen that the theater fills. */
+  .act-bottle + .playbill { margin-bottom: 3.6em }
+  .act-bottle + .playbill .buttons { position: fixed; inset: auto 0 0; z-index: 5; padding-inline: 1.6rem }
 }
 
 .desk { display: flex; flex-wrap: wrap; gap: 0.4rem }
@@ -145,7 +149,7 @@ dialog h2 { color: var(--red) }
 .acts { display: flex; gap: 0.4rem; margin: 0 0 0.8rem; padding: 0; border: 0; box-shadow: none; overflow: visible }
 
 .acts [role="tab"] {
-  flex: 1;
+  flex: auto;
   gap: 0.45em;
   justify-content: center;
   min-width: 0;
@@ -158,6 +162,8 @@ dialog h2 { color: var(--red) }
   box-shadow: none;
   color: var(--paper);
   font-family: var(--font-heading);
+  line-height: 1.1;
+  white-space: normal;
 }
 
 .acts [role="tab"]:hover { background: #ffffff2b }
@@ -185,5 +191,6 @@ dialog h2 { color: var(--red) }
   .desk { flex: 1 0 100%; gap: 0; justify-content: space-between }
   .desk > button { padding-inline: 0.4rem; font-size: 0.95rem }
   .acts { gap: 0.2rem }
-  .acts [role="tab"] { flex-direction: column; gap: 0; font-size: 0.72rem }
+  .acts [role="tab"] { flex: 1; flex-direction: column; gap: 0; justify-content: start; min-width: min-content; font-size: 0.72rem }
+  .acts [role="tab"]:last-child { flex-grow: 1.8 }
 }

@@ -31,6 +31,8 @@ test "one key takes a presenter through the whole show, on a screen as small as 
   }
 
   expect tab.is_visible("The doctor is leaving town")
+  for _ in 0..5 { tab.press("enter") }
+  expect tab.is_visible("You couldn't tell.") and tab.is_focused("Next bottle")
 }
 
 test "awkward scores get through every act" {
@@ -53,4 +55,13 @@ test "random clicking breaks nothing" {
   tab.set_reduced_motion(true)
   tab.click(each("I The hook", "II The cure", "III Backward", "IV The trick", "V A fair test"))
   tab.run_random_steps(40)
+}
+
+test "random clicking breaks nothing in a bottle's trial" {
+  set_time_limit(120s)
+  tab = open_tab("/")
+  tab.set_reduced_motion(true)
+  tab.click("VI The mystery bottle")
+  for _ in 0..each(1, 3, 4) { tab.click(css("#next")) }
+  tab.run_random_steps(30)
 }

@@ -21,7 +21,7 @@ test "the finale leads to a bottle, whose Trial day is sealed until the envelope
   tab = open_tab("/")
   click_all(tab, ["V A fair test", "Toss the coins", "Open the envelope", "Run 200 trials"])
   stage = classroom.on_stage(tab).sorted()
-  tab.click("Try a mystery bottle")
+  tab.click("Mystery bottle")
   expect tab.is_visible("Trial day: no peeking") and tab.count(css(".theater .prop")) == 0
   expect tab.has_text(css(".story"), "takes away 5 hiccups") and tab.is_focused("Toss the coins")
 
@@ -41,7 +41,7 @@ test "the finale leads to a bottle, whose Trial day is sealed until the envelope
 test "loaded scores get no bottle, but the offer of a new crowd" {
   tab = classroom.open("Al,10,4\nBo,9,8\nCy,2,3\nDi,1,1")
   click_all(tab, ["V A fair test", "Toss the coins", "Open the envelope", "Run 200 trials"])
-  tab.click("Try a mystery bottle")
+  tab.click("Mystery bottle")
   expect tab.has_text(css(".story"), "can't invent a day for real people")
   expect tab.texts(css(".story button")) == ["Invent a new crowd"]
   click_all(tab, ["II The cure", "Award the Lucky Sock"])

@@ -87,3 +87,15 @@ fn shows_toss(tab: BrowserTab, number: Int) -> Bool {
   row = tab.bounding_box(css(".record tr", text: "{number} 2 a dead heat"))
   row.overlaps(tab.bounding_box(css(".record")))
 }
+
+test "the fullest finale, with a long record and three buttons, fits a projector" {
+  set_time_limit(120s)
+  tab = open_tab("/")
+  tab.set_reduced_motion(true)
+  tab.resize(1280, 720)
+  click_all(tab, ["V A fair test", "Toss the coins", "Open the envelope"])
+  for _ in 1..6 { click_all(tab, ["Toss again", "Open the envelope"]) }
+  tab.click("Run 200 trials")
+  (top, buttons) = (tab.bounding_box(css(".masthead")), tab.bounding_box(css(".buttons")))
+  expect tab.count(css(".buttons button")) == 3 and buttons.y + buttons.height - top.y < 700.0
+}

@@ -39,3 +39,25 @@ test "the scoreboard gains each fact as it's known, and keeps the bottles that a
   click_all(tab, ["New crowd", "A town of 50", "VI The mystery bottle", "Toss the coins"])
   expect scoreboard(tab) == ["1 12 on trial"]
 }
+
+test "a long scoreboard follows the latest bottle, and leaves the buttons on the screen" {
+  set_time_limit(120s)
+  (width, height) = each((1280, 720), (360, 640))
+  tab = open_tab("/")
+  tab.set_reduced_motion(true)
+  tab.resize(width, height)
+  tab.click("VI The mystery bottle")
+  for _ in 0..9 {
+    click_all(tab, ["Toss the coins", "I The hook", "VI The mystery bottle"])
+  }
+
+  for _ in 0..5 {
+    tab.click(css("#next"))
+    (top, buttons) = (tab.bounding_box(css(".masthead")), tab.bounding_box(css(".buttons")))
+    expect top.y >= 0.0 and buttons.y + buttons.height <= F64(height)
+    expect not tab.overflows_horizontally(css("html"))
+    expect not tab.overflows_horizontally(css(".scoreboard"))
+    latest = tab.bounding_box(css(".scoreboard tr[aria-rowindex='11']"))
+    expect latest.overlaps(tab.bounding_box(css(".scoreboard")))
+  }
+}

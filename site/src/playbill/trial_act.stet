@@ -101,7 +101,7 @@ view Finale(show: Show) {
       <button on.click={try_a_city(show)}>"Try a bigger trial"</button>
     }
     <button on.click={parts.advance(:toss_coins)}>"Toss again"</button>
-    <Next label="Try a mystery bottle" step={:go_to(:bottle)}/>
+    <Next label="Mystery bottle" step={:go_to(:bottle)}/>
   </div>
 }
 
