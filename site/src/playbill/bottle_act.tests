@@ -97,3 +97,38 @@ test "a trial of two misses a real medicine, and more seats are suggested" {
   tab.click("Can't tell")
   expect tab.has_text(css(".story"), "The trial missed a real medicine. Try more seats.")
 }
+
+test "more seats aren't suggested when the whole crowd is on the stage" {
+  set_time_limit(120s)
+  tab = open_tab("/")
+  click_all(tab, ["New crowd", "A village of 25", "IV The trick"])
+  tab.type("How much is luck?", "100")
+  tab.type("Seats on stage", "25")
+  tab.click("VI The mystery bottle")
+  loop {
+    click_all(tab, ["Toss the coins", "Open the envelope", "Run 200 splits", "Real"])
+    if tab.has_text(css(".story"), "The trial missed a real medicine.") { break }
+    tab.click("Next bottle")
+  }
+
+  expect not tab.has_text(css(".story"), "more seats")
+}
+
+test "water that stands out is put down to chance, and has its own figures beside the label" {
+  set_time_limit(120s)
+  tab = open_tab("/")
+  tab.click("VI The mystery bottle")
+  loop {
+    click_all(tab, ["Toss the coins", "Open the envelope"])
+    (drinkers, standing) = (classroom.results(tab)[2], tab.texts(css(".story p strong"))[0])
+    tab.click("Run 200 splits")
+    stood_out = count(tab) <= 10
+    expect tab.is_visible("The gap stands out") == stood_out
+    tab.click("Real")
+    is_fluke = stood_out and tab.is_visible("The label says: Water!")
+    expect tab.has_text(css(".story"), "up to about one time in twenty") == is_fluke
+    expect findings(tab)[0] == drinkers and standing.ends_with(" {findings(tab)[1]}.")
+    if is_fluke { break }
+    tab.click("Next bottle")
+  }
+}
