@@ -222,17 +222,45 @@ pub fn repeat_trial(show: Show) -> List<Amount> {
     }
   }
 
-  show.splits().filter_map(groups => compare(show, groups)?.advantage)
+  splits = show.splits()
+  prove splits == List.filled_by(trial.repeats, repeat => show.groups_in(repeat))
+  splits.filter_map(groups => compare(show, groups)?.advantage)
 }
 
 // For each of those trials, whether the treated were at least as far ahead as in the class's own.
 pub fn as_far_ahead(show: Show) -> List<Bool> {
+  claim result.size == trial.repeats and result[0]
+  claim every repeat, is_marked in result {
+    is_marked == is_as_far_ahead(show, show.groups_in(repeat), show.groups_in(0))
+  }
+
   gaps = show.splits().map(groups => exact_gap(show, groups))
   (own_lead, own_scale) = gaps[0]
   gaps.map(((lead, scale)) => lead * own_scale >= own_lead * scale)
 }
 
-pub fn count_as_far_ahead(show: Show) -> Size { as_far_ahead(show).count(it => it) }
+pub fn count_as_far_ahead(show: Show) -> Size {
+  claim 1 <= result <= trial.repeats
+
+  as_far_ahead(show).count(it => it)
+}
+
+spec fn is_of(crowd: Crowd, groups: Groups) -> Bool {
+  groups.treated.all(id => id < crowd.people.size)
+    and groups.untreated.all(id => id < crowd.people.size)
+}
+
+// Whether the gap between the exact average gains is as large in `a` as in `b`, with the four
+// divisions multiplied out.
+spec fn is_as_far_ahead(show: Show, a: Groups, b: Groups) -> Bool {
+  require is_of(show.crowd, a), is_of(show.crowd, b)
+
+  in_a = exact_gain(show.crowd, a.treated, show.first()) * a.untreated.size
+    - exact_gain(show.crowd, a.untreated, show.first()) * a.treated.size
+  in_b = exact_gain(show.crowd, b.treated, show.first()) * b.untreated.size
+    - exact_gain(show.crowd, b.untreated, show.first()) * b.treated.size
+  in_a * (b.treated.size * b.untreated.size) >= in_b * (a.treated.size * a.untreated.size)
+}
 
 // No later score, sealed or seen, has a say in the decimal places, or in an earlier average.
 pub proof fn later_scores_round_nothing(a: Crowd, b: Crowd, ids: [Size]) {

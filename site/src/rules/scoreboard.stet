@@ -16,8 +16,30 @@ pub data Entry {
   ending: Ending = :on_trial,
 }
 
+// All that `was` showed is still there, and once a trial has ended, nothing is added either.
+pub spec fn Entry.keeps(self, was: Entry) -> Bool {
+  @people == was.people
+    and (was.gap is none or @gap == was.gap)
+    and (was.as_far_ahead is none or @as_far_ahead == was.as_far_ahead)
+    and (was.ending == :on_trial or self == was)
+}
+
 // Brings the entries up to date after a step. `label` is none unless it's being read.
 pub fn follow(edit entries: List<Entry>, seen: Show, label: Contents?) {
+  claim entries.size >= old entries.size
+  claim every i, entry in old entries { entries[i].keeps(entry) }
+  claim if (old entries).last()?.ending == :on_trial {
+    goes_on = seen.scene is :bottle(:tossed | :opened | :repeated)
+      or (seen.scene is :label(_) and label is not none)
+    (entries.last()?.ending == :called_off) == not goes_on
+  }
+
+  claim if (old entries).last()?.ending == :on_trial
+      and seen.scene is :label(call)
+      and label is some(contents) {
+    entries.last()?.ending == :read(call, contents)
+  }
+
   if entries.last()?.ending != :on_trial {
     if seen.scene == :bottle(:tossed) {
       entries.push(Entry { people: seen.selection().stage.size })

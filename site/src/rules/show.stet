@@ -187,9 +187,9 @@ pub fn Show.apply(edit self, step: Step) {
 // seen.
 fn Show.restage(edit self, seats: Size, rule: TieRule) {
   if seats == @seats and rule == @tie_rule { return }
+  if @act().has_coins() { @scene = opening(@act()) }
   @seats = seats
   @tie_rule = rule
-  if @act().has_coins() { @scene = opening(@act()) }
 }
 
 fn Show.begin(edit self, act: Act) {
@@ -305,6 +305,9 @@ pub fn Show.groups(self) -> Groups? {
 
 // The groups in one repeat of the trial. The class's own is number 0.
 pub fn Show.groups_in(self, repeat: Size) -> Groups {
+  claim result.treated.all(id => id < @crowd.people.size)
+  claim result.untreated.all(id => id < @crowd.people.size)
+
   cases = selection.ids(@selection().stage)
   trial.split(cases, @coins_in(repeat, cases.size))
 }

@@ -2,8 +2,9 @@
 import ./bottle { Bottle }
 import ./crowd { Crowd }
 import ./invent { Percent, Recipe }
+import ./results
 import ./scoreboard { Entry }
-import ./show { Show, Step }
+import ./show { Scene, Show, Step }
 
 pub type Source = invented(Recipe) | loaded(Crowd)
 
@@ -14,16 +15,46 @@ fn Source.crowd(self) -> Crowd {
   }
 }
 
+// The bottle that goes with a show's latest toss. Only an invented crowd has one, in act VI.
+fn Source.bottle(self, show: Show) -> Bottle? {
+  claim (result is none) == (show.act() != :bottle or self is :loaded(_))
+
+  :invented(recipe) = self else return none
+  if show.act() == :bottle { bottle.fill(show.crowd, recipe, show.tosses) } else { none }
+}
+
+fn Source.seen(self, show: Show) -> Show {
+  claim result.scene == show.scene
+
+  @bottle(show)?.seen_in(show) else show.as_seen()
+}
+
+fn Source.revealed(self, show: Show) -> Bottle? {
+  if show.scene is :label(_) { @bottle(show) } else { none }
+}
+
 // The source and the show are private, so `seen` and `revealed` are the page's only ways to a
 // score.
 pub type Tent { source: Source, show: Show, pub readonly scoreboard: List<Entry> = [] }
   // Whatever has happened since, the scores are just those that were loaded or invented.
   claim if @source is :loaded(people) { identical(@show.crowd, people) }
   claim if @source is :invented(recipe) { identical(@show.crowd, invent.invent(recipe)) }
+  // No bottle is ever tried on real people.
+  claim if @source is :loaded(_) { @scoreboard.is_empty() and @show.scene is not :label(_) }
+  // A bottle is on trial from its toss to its call, and its entry has only what the class has seen.
+  claim every i, entry in @scoreboard { entry.ending != :on_trial or i == @scoreboard.size - 1 }
+  claim (@scoreboard.last()?.ending == :on_trial) == is_on_trial(@show.scene)
+  claim if @scoreboard.last() is some(entry) {
+    (@show.scene != :bottle(:tossed) or entry.gap is none)
+      and (@show.scene is not :bottle(:tossed | :opened) or entry.as_far_ahead is none)
+  }
+
+spec fn is_on_trial(scene: Scene) -> Bool { scene is :bottle(:tossed | :opened | :repeated) }
 
 pub fn Tent.new(take source: Source, seed: Int) -> Tent {
   claim identical(result.source, source)
   claim identical(result.show, Show(result.show.crowd, seed))
+  claim result.scoreboard.is_empty()
 
   Tent { show: Show(source.crowd(), seed), source }
 }
@@ -34,21 +65,17 @@ pub spec fn Tent.is_loaded(self) -> Bool { @source is :loaded(_) }
 
 pub fn Tent.seen(self) -> Show {
   claim if @show.act() != :bottle or @is_loaded() { identical(result, @show.as_seen()) }
+  claim if @source.bottle(@show) is some(held) { identical(result, held.seen_in(@show)) }
 
-  @bottle()?.seen_in(@show) else @show.as_seen()
+  @source.seen(@show)
 }
 
 // The page is given the bottle itself only once the class has made its call.
 pub fn Tent.revealed(self) -> Bottle? {
-  claim result is none or @show.scene is :label(_)
+  claim (result is none) == (@show.scene is not :label(_))
+  claim result is none or result == @source.bottle(@show)
 
-  if @show.scene is :label(_) { @bottle() } else { none }
-}
-
-// The bottle that goes with the latest toss. Only an invented crowd has one, and only in act VI.
-fn Tent.bottle(self) -> Bottle? {
-  :invented(recipe) = @source else return none
-  if @show.act() == :bottle { bottle.fill(@show.crowd, recipe, @show.tosses) } else { none }
+  @source.revealed(@show)
 }
 
 // Returns none if a teacher loaded the crowd. The rest of the recipe is private, since its seed
@@ -61,9 +88,34 @@ pub fn Tent.play(edit self, step: Step) {
   claim identical(@source, old @source) and identical(@show.crowd, old @show.crowd)
   claim identical(@show, if old @refuses(step) { old @show } else { (old @show).after(step) })
 
+  // Each bottle goes on the scoreboard as it's tossed. None leaves, and nothing shown there
+  // changes.
+  claim @scoreboard.size
+    == old @scoreboard.size
+      + (if @show.act() == :bottle { @show.tosses - old @show.tosses } else { 0 })
+  claim every i, entry in old @scoreboard { @scoreboard[i].keeps(entry) }
+
+  // Each fact is entered as the class learns it, just as they're told it.
+  claim if @show.scene != old @show.scene and @scoreboard.last() is some(entry) {
+    match @show.scene {
+      :bottle(:tossed) => entry == Entry { people: @seen().selection().stage.size }
+      :bottle(:opened) => entry.gap == results.of_trial(@seen())?.advantage
+      :bottle(:repeated) => entry.as_far_ahead == results.count_as_far_ahead(@seen())
+      :label(call) => @revealed() is some(held) and entry.ending == :read(call, held.contents)
+      else => true
+    }
+  }
+
+  // A change of seats, of the rule for ties or of the act calls a bottle off. Nothing else does.
+  claim if is_on_trial(old @show.scene) {
+    is_changed =
+      (@show.seats, @show.tie_rule, @show.act()) != old (@show.seats, @show.tie_rule, @show.act())
+    (@scoreboard.last()?.ending == :called_off) == is_changed
+  }
+
   if @refuses(step) { return }
   @show.apply(step)
-  scoreboard.follow(edit @scoreboard, @seen(), @revealed()?.contents)
+  scoreboard.follow(edit @scoreboard, @source.seen(@show), @source.revealed(@show)?.contents)
 }
 
 // A bottle's trial needs a day that can be invented, and someone for each group.
@@ -77,6 +129,7 @@ fn Tent.refuses(self, step: Step) -> Bool {
 pub fn Tent.restart(edit self, take source: Source, seed: Int) {
   claim identical(@source, source)
   claim identical(@show, Show(@show.crowd, seed).after(:choose(old @show.cure)))
+  claim @scoreboard.is_empty()
 
   cure = @show.cure
   self = Tent(source, seed)
@@ -91,7 +144,7 @@ pub fn Tent.set_luck(edit self, luck: Percent) {
   claim if @source == old @source {
     identical(self, old self)
   } else {
-    identical(@show, (old @show).with_crowd(@show.crowd))
+    identical(@show, (old @show).with_crowd(@show.crowd)) and @scoreboard.is_empty()
   }
 
   :invented(recipe) = @source else return
