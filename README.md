@@ -80,18 +80,22 @@ These are proved, for any scores, of site/src/rules, site/src/state.stet and sit
 
 - **Selection uses only the round that's treated as first.** Change every score in the other round, and the same people go up. Nobody stays down while a milder case is on the stage.
 - **Ties are open.** People with the same score are parted only by the raffle, in which the tickets all differ and the lower ones go up. The seats are filled exactly, unless the class keeps a tie together, on the stage or off it. Either way, the tie lists everyone on that score, and nobody else.
-- **A cure never alters a score.** Nor does any other step of the show: its scores are always just those that were last loaded or invented. The luck slider invents both rounds again, and does nothing to a teacher's own.
+- **A cure never alters a score.** Nor does any other step of the show, even a bottle: its two rounds are always just those that were last loaded or invented. The luck slider invents both rounds again, and does nothing to a teacher's own.
 - **The groups are fair,** in the class's own trial and in all 200. They have just the people on the stage, share nobody, and differ in size by at most one. The stage is in order of first score, and each pair of neighbors is parted by its coin.
 - **The groups are blind.** Change every score in the second round, and all 200 splits stay the same. No score has a say in which coins are tossed, and no trial is dropped from the 200 for how it came out. Every trial has its own run of coins, so tossing again gives 200 new ones. Changing the seats or the rule for ties calls a trial off.
-- **Every toss is on record,** with the number on the stage, and once it's opened, the gap that was announced. No step of the show drops a toss, or changes its people or an opened gap. Loading or inventing scores starts an empty record.
-- **A sealed round isn't seen.** Put any other scores in the envelope, and the views are given the very same show. It has the true first scores, stage and groups, and the true second scores once the envelope is open.
+- **Every toss in act V is on record,** with the number on the stage, and once it's opened, the gap that was announced. No step of the show drops a toss, or changes its people or an opened gap. Loading or inventing scores starts an empty record.
+- **A sealed round isn't seen.** Put any other scores in the envelope, and the views are given the very same show. It has the true first scores, stage and groups, and the true second scores once the envelope is open, which in act VI are Trial day's.
 - **A group's averages are right,** to within half of the last decimal place that they're rounded to, and its change is their difference, unless that would give the wrong verdict. The same goes for the gap between two groups.
 - **Opening the envelope never rounds a first average differently.** No later score has a say in the decimal places, or in an earlier average. There are places enough to write each earlier score, or at least three.
 - **Rounding never decides a verdict.** A group's change is better or worse, and the cure is ahead or behind, just when the exact scores say so.
+- **The marks in the pile are exact.** A split is marked just when, by the exact scores, its treated were at least as far ahead as the class's own. So the count is never 0.
+- **A bottle changes only its drinkers' counts.** On Trial day, medicine takes 5 from each of the treated, stopping at 0. Everyone else keeps their count, and with water everyone does. All 200 splits are of those same counts. A bottle gets one toss, and none with loaded scores.
+- **A bottle keeps its secret.** While the envelope is sealed, the views are given the very same show for any contents and any Trial day. After that, only the drinkers' counts depend on the contents. Neither has a say in the stage or in any split. The views get the contents, and the counts without the bottle, only after a call, which no step changes.
+- **Every bottle stays on the scoreboard,** from its toss on. Its people, gap, count, call and label are entered as the class learns them, and no step changes one. A change of seats, of the rule for ties or of the act calls off a bottle that's on trial, and nothing else does. After that, nothing is added to its entry. Loading or inventing scores empties the scoreboard.
 - **The show has the people that were previewed.** A sheet's list for the preview has every row below the headings, in order, and its crowd is just the people on that list, with the same names and scores.
 - **Placards tell people apart.** Among the names that are shortened together, different ones get different placards, and none is cut to end in a comma. That those are the people on the stage is only tested.
 
-The compiler also checks that only four controls can reach the code that replaces the scores: Load scores, New crowd, Try a bigger trial and the luck slider.
+The compiler also checks that only five controls can reach the code that replaces the scores: Load scores, New crowd, Try a bigger trial, act VI's Invent a new crowd and the luck slider.
 
 The proofs stop at the values that the views are given. They're about calls that return, so they don't rule out a panic, and those about state.stet rely on Stet's experimental model of a page. Limits on numbers, such as a crowd's size or an index, are checked at run time wherever they aren't proved.
 
@@ -99,16 +103,19 @@ These are only tested.
 
 - That the tickets and coins are even-handed, that each show and each run gets fresh coins, and that neither invented day is better than the other.
 - How the span of the scores sets the decimal places, who counts as improved or among the best, the size of a change or a gap that rounding would have got wrong, and the tally of 200 trials.
+- That half of the bottles are real, that each Trial day is fresh and has the right luck, that a gap stands out at 10 or fewer, and how often it does. Over 2,000 towns with 60% luck, water stands out under 6% of the time, and medicine about 45% with 12 seats and over 95% with 50.
 - Reading a teacher's scores, and that the dialog previews and loads the same sheet with the same choices.
 - That the form is covered, and that a file asks first.
 - All that the page draws and says, including that it names those who are tied and quotes each group's own averages. The page tests read it back, and compare it with small classes that are worked out by hand.
-- That nothing else on the page gives a sealed round away. Two classes that differ only in that round go through every sealed scene, and their words, people, ledgers and covered forms are compared.
+- That nothing else on the page gives a sealed round away. Two classes that differ only in that round go through every sealed scene, and their words, people, ledgers and covered forms are compared. So are the words and ledgers of a sealed bottle of medicine and one of water.
 
 ## What it decides where the brief is silent
 
 - "Similar cases" are the people on the stage, paired in order of their first scores. A coin parts each pair, and an odd one out has a coin of their own. By then the class has usually seen the second round, but the coins haven't.
 - The seats can be changed in any act. Changing them, or the rule for ties, calls off a trial. Leaving the first act with no seats gives seats to a quarter of the crowd, and at least two.
 - **Try a bigger trial** invents a city with the same luck, and seats the same share of it, or a quarter if that's more.
+- The call comes after the 200 splits, and can't be made sooner. None of its buttons is red, and the focus goes to **Can't tell**, so that Enter takes no side. The unwrapped bottle then takes the pile's place.
+- **Invent a new crowd**, in act VI, brings a town of 50 and stays in that act.
 - Time runs backward only in the third act. If the patients don't improve, the page says so.
 - A crowd has 2 to 500 people. A score is at most a billion either side of zero, and is rounded to six decimal places as it's loaded.
 - Where commas separate the cells, a comma in a score would cut it in two. So a sheet is refused if a row of scores has more commas than the headings, or, without headings, than another such row.
@@ -121,6 +128,6 @@ These are only tested.
 
 ## The code
 
-In site/src, rules/ has no vars or views, and state.stet holds the one show that's on, inside a `Tent` that keeps a sealed round private. picture/ draws the theater, playbill/ has a file for each act, and desk/ has the teacher's dialogs.
+In site/src, rules/ has no vars or views, and state.stet holds the one show that's on, inside a `Tent` that keeps a sealed round and a bottle's contents private, and has the scoreboard. picture/ draws the theater, playbill/ has a file for each act, and desk/ has the teacher's dialogs.
 
 Of Stet's own parts, it uses the look, tabs, dialog, menus, tooltips, uploads, icons and extra/data_table. It leaves out toasts, since each message belongs beside its field, shortcuts, since Enter and the tabs' arrow keys run the whole show, and combobox, since a plain select is enough for a sheet's columns.
