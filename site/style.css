@@ -186,11 +186,15 @@ dialog h2 { color: var(--red) }
 .ask { padding-left: 0.7rem; border-left: 4px solid var(--blue) }
 .ask::before { content: "Ask the class: "; color: var(--blue); font-weight: 700 }
 
+@media (max-width: 56rem) {
+  .acts [role="tab"] { flex-direction: column; gap: 0; justify-content: start; font-size: 0.85rem }
+}
+
 @media (max-width: 40rem) {
   .page { padding-inline: 0.5rem }
   .desk { flex: 1 0 100%; gap: 0; justify-content: space-between }
   .desk > button { padding-inline: 0.4rem; font-size: 0.95rem }
   .acts { gap: 0.2rem }
-  .acts [role="tab"] { flex: 1; flex-direction: column; gap: 0; justify-content: start; min-width: min-content; font-size: 0.72rem }
-  .acts [role="tab"]:last-child { flex-grow: 1.8 }
+  .acts [role="tab"] { flex: 1; min-width: min-content; font-size: 0.72rem }
+  .acts [role="tab"]:last-child { flex-grow: 2.2 }
 }

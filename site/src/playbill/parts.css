@@ -1,6 +1,6 @@
 .result {
   display: grid;
-  grid-template-columns: 1fr auto;
+  grid-template-columns: 1fr fit-content(48%);
   gap: 0 0.5rem;
   align-items: center;
   padding: 0.25rem 0.7rem;
@@ -16,6 +16,7 @@
   grid-area: 1 / 2 / 3;
   color: var(--role);
   font: 700 1.1em var(--font-heading);
+  text-align: end;
 }
 
 .role-onlooker strong { color: var(--faded-ink) }
