@@ -86,7 +86,15 @@ pub fn Tent.luck(self) -> Percent? {
 
 pub fn Tent.play(edit self, step: Step) {
   claim identical(@source, old @source) and identical(@show.crowd, old @show.crowd)
-  claim identical(@show, if old @refuses(step) { old @show } else { (old @show).after(step) })
+
+  // Every step is taken, but for a bottle's toss with loaded scores or too few on the stage.
+  spec can_try_a_bottle =
+    not (old @source is :loaded(_)) and (old @show).selection().stage.size >= 2
+  claim if step == :toss_coins and (old @show).act() == :bottle and not can_try_a_bottle {
+    identical(@show, old @show)
+  } else {
+    identical(@show, (old @show).after(step))
+  }
 
   // Each bottle goes on the scoreboard as it's tossed. None leaves, and nothing shown there
   // changes.
