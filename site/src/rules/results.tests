@@ -113,7 +113,7 @@ test "the record matches the notes of a student who watches the show" (
     }
 
     show.apply(step)
-    if show.groups() is some(groups) {
+    if show.act() == :trial and show.groups() is some(groups) {
       if step == :toss_coins {
         size = groups.treated.size + groups.untreated.size
         notes.push(TossResult { number: notes.size + 1, people: size, gap: none })
@@ -141,4 +141,9 @@ test "uneven groups are compared by their averages, and not by their totals" {
   show = Show(samples.crowd_of([(20, 12), (20, 12), (10, 9)]), each(1..9)).after(:set_seats(3))
   has_cy = show.splits().map(it => it.treated.has(2))
   expect as_far_ahead(show) == has_cy.map(it => has_cy[0] or not it)
+}
+
+test "a bottle's toss isn't on the record" {
+  show = Show(samples.six(), 0).after(:go_to(:bottle)).after(:toss_coins)
+  expect show.groups() is not none and of_tosses(show).is_empty()
 }
