@@ -20,7 +20,7 @@ Put it on a projector, and follow the red button through six acts.
 5. **A fair test.** Coins split the stage into treated and untreated. Then run 200 trials, to see the gaps that chance makes. Each toss stays on record.
 6. **The mystery bottle.** Put a bottle that may really work on trial, ask whether chance could have made the gap, make the call, and read the label.
 
-**New crowd** invents hiccup counts. **Load scores** takes your own, pasted from a spreadsheet or from a CSV file. **Ledger** lists everyone, so that the class can check the sums. Nothing is saved or sent, so a reload starts again, and the browser asks first if the form has scores in it. Names are shown on the stage, so for your own students' marks, set Names to None.
+**Back** takes back one press too many. **New crowd** invents hiccup counts. **Load scores** takes your own, pasted from a spreadsheet or from a CSV file. **Ledger** lists everyone, so that the class can check the sums. Nothing is saved or sent, so a reload starts again, and the browser asks first if the form has scores in it. Names are shown on the stage, so for your own students' marks, set Names to None.
 
 ## The rules for tosses, sheets and labels
 
@@ -73,6 +73,30 @@ Three more things must always hold.
 - If real medicine didn't stand out, the page says that the trial missed it, and suggests more seats while anyone is left in the crowd. If water stood out, it says that chance does that up to about one time in twenty.
 - The scoreboard lists each bottle from its toss on, with its number, how many took part and, as each becomes known, the gap, the count out of 200, the call and the label. It's separate from act V's record, and is emptied just when that is.
 - Changing the seats, the rule for ties or the act between the toss and the call marks the bottle "called off". It keeps what was known, and its label is never read.
+
+## The rules for Back
+
+Two more things must always hold.
+
+- Back never alters a score or a raffle ticket.
+- After Back, the stage has just the people that it had before the step that was taken back.
+
+### Steps
+
+- Back returns to the scene before the last step, with the act, the seats, the rule for ties and the cure as they were. Pressing it again takes back the step before that. There's no Forward, and the browser's own Back is left alone.
+- A step is a change of act, of seats, of the rule for ties or of the cure, or a press of a button in the story. A press that changes nothing isn't one, and nor is opening or closing a dialog.
+- Several changes of seats in a row, by slider or by pointer, are one step, or none if they end in the scene where they began. Back ends such a row. **Hook the worst** is a button in the story, so it's a step of its own, and a stray drag after it can be taken back.
+- Back doesn't reach past loading or inventing scores. That includes the luck slider, **Try a bigger trial** and **Invent a new crowd**.
+- It's greyed out when there's no step that it can take back. It's never red, and stays at the top left of the screen in every act. Afterward, Enter goes on with the show.
+
+### Tosses and bottles
+
+The rules for the record and the scoreboard outrank Back, which takes nothing off either.
+
+- In act V, every step can be taken back, and an earlier toss returns with its own number, groups and gap. A toss that's taken back stays on record, as "not opened" or with its gap, and the next toss is a new one.
+- A bottle whose toss is taken back is still on trial. It gets one toss, so **Toss the coins** shows the same groups again. Going back to other seats, another rule for ties or another act calls it off, as any such change does.
+- **Opening a bottle's envelope can't be taken back,** since its gap has to stay on the scoreboard, where it would give away a round that was sealed again. **Nor can the call,** which is final. Back doesn't reach past either. The 200 splits and **Next bottle** can be taken back.
+- A bottle that was called off stays so. Taking back the change that did it restores the act and the stage, ready for the next bottle's toss.
 
 ## The rules that it keeps
 
