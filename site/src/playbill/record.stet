@@ -17,7 +17,7 @@ const columns = [
 
 pub view Record(show: Show) {
   if show.is_sealed() {
-    <p><strong>"This is toss {show.record.size}."</strong></p>
+    <p><strong>"This is toss {show.toss_number}."</strong></p>
   } else {
     <Tosses show={show}/>
   }

@@ -279,7 +279,7 @@ pub proof fn later_scores_round_nothing(a: Crowd, b: Crowd, ids: [Size]) {
 pub proof fn a_toss_is_recorded_as_announced(show: Show) {
   require show.scene is :trial(:tossed | :opened | :repeated)
 
-  claim if of_toss(show, show.record.size - 1) returns line {
+  claim if of_toss(show, show.toss_number - 1) returns line {
     line.people == show.selection().stage.size
       and if show.scene == :trial(:tossed) {
         line.gap is none

@@ -54,9 +54,22 @@ pub type Step =
 // tosses at the time.
 pub data Toss { coins: Int, seats: Size, tie_rule: TieRule, is_opened: Bool = false }
 
+// Where a show stands, which is all that Back restores. It has no score, no ticket and no record.
+// `coins` and `toss_number` say which toss is on, and are 0 if none is.
+pub data Place {
+  scene: Scene,
+  seats: Size,
+  tie_rule: TieRule,
+  cure: Cure,
+  coins: Int = 0,
+  toss_number: Size = 0,
+}
+
 // `seed` decides the raffle tickets and the coins, and `tosses` counts the times that coins were
 // used. `record` has every toss of act V on these scores. The count goes on when the record starts
-// again, so that old coins don't come back. A show doesn't know what's in a bottle.
+// again, so that old coins don't come back. `coins` is that count as it was at the toss that's on,
+// and in act V `toss_number` is its number on the record. After Back, that may not be the latest
+// toss. A show doesn't know what's in a bottle.
 pub type Show {
   pub readonly crowd: Crowd,
   pub readonly scene: Scene = :hook,
@@ -66,13 +79,27 @@ pub type Show {
   pub readonly record: List<Toss> = [],
   seed: Int,
   pub readonly tosses: Int = 0,
+  pub readonly coins: Int = 0,
+  pub readonly toss_number: Size = 0,
 } where seats <= crowd.people.size
   claim every toss in @record { toss.seats <= @crowd.people.size }
-  // The toss that's on is the last on the record, and is marked as opened just when it has been.
+  // The toss that's on is on the record, and is marked as opened if its envelope is open.
   claim if @scene is :trial(phase) and phase != :waiting {
-    @record.last()
-      == Toss { coins: @tosses, seats: @seats, tie_rule: @tie_rule, is_opened: phase != :tossed }
+    has_toss(@record, @toss_number, @coins, @seats, @tie_rule, phase)
   }
+
+spec fn has_toss(
+  record: [Toss],
+  number: Size,
+  coins: Int,
+  seats: Size,
+  tie_rule: TieRule,
+  phase: TrialPhase,
+) -> Bool {
+  toss = record.get(number - 1) else return false
+  (toss.coins, toss.seats, toss.tie_rule) == (coins, seats, tie_rule)
+    and (toss.is_opened or phase == :tossed)
+}
 
 pub fn Show.new(take crowd: Crowd, seed: Int) -> Show {
   claim result.record.is_empty()
@@ -99,7 +126,32 @@ pub fn Show.at_toss(self, index: Size) -> Show {
     record: [toss],
     seed: @seed,
     tosses: toss.coins,
+    coins: toss.coins,
+    toss_number: 1,
   }
+}
+
+pub fn Show.place(self) -> Place {
+  place = Place { scene: @scene, seats: @seats, tie_rule: @tie_rule, cure: @cure }
+  if @phase() is none | some(:waiting) { return place }
+  Place { ..place, coins: @coins, toss_number: if @act() == :trial { @toss_number } else { 0 } }
+}
+
+// The place has no more seats than there are people, and any toss of act V in it is on the record.
+pub spec fn Show.can_return_to(self, place: Place) -> Bool {
+  place.seats <= @crowd.people.size
+    and if place.scene is :trial(phase) and phase != :waiting {
+      has_toss(@record, place.toss_number, place.coins, place.seats, place.tie_rule, phase)
+    }
+}
+
+pub fn Show.return_to(edit self, place: Place) {
+  proved require @can_return_to(place)
+
+  claim identical(@crowd, old @crowd) and @record == old @record and @tosses == old @tosses
+
+  Place { scene, seats, tie_rule, cure, coins, toss_number } = place
+  self = Show { ..self, scene, seats, tie_rule, cure, coins, toss_number }
 }
 
 // The same show, with another day in place of the later round.
@@ -131,6 +183,9 @@ pub fn Show.apply(edit self, step: Step) {
 
   claim if step == :toss_coins and old @scene is :trial(_) { @tosses > old @tosses }
 
+  // A toss has new coins, even after Back, and no other step changes them.
+  claim @coins == (if @tosses != old @tosses { old @tosses + 1 } else { old @coins })
+
   // A bottle gets one toss.
   claim if old @act() == :bottle {
     (@tosses > old @tosses) == (step == :toss_coins and old @scene == :bottle(:waiting))
@@ -148,8 +203,12 @@ pub fn Show.apply(edit self, step: Step) {
   claim every i, toss in old @record {
     @record[i] == toss
       or (step == :open_envelope
-        and i == @record.size - 1
+        and i == @toss_number - 1
         and @record[i] == Toss { ..toss, is_opened: true })
+  }
+
+  claim if @record.size > old @record.size {
+    @toss_number == @record.size and @record.last()?.is_opened == false
   }
 
   match step {
@@ -161,14 +220,17 @@ pub fn Show.apply(edit self, step: Step) {
     :reverse_time => if @scene is :backward(is_reversed) { @scene = :backward(not is_reversed) }
     :toss_coins => if @scene is :trial(_) {
       @tosses += 1
-      @record.push(Toss { coins: @tosses, seats: @seats, tie_rule: @tie_rule })
+      @coins = @tosses
+      @record.push(Toss { coins: @coins, seats: @seats, tie_rule: @tie_rule })
+      @toss_number = @record.size
       @scene = :trial(:tossed)
     } else if @scene == :bottle(:waiting) {
       @tosses += 1
+      @coins = @tosses
       @scene = :bottle(:tossed)
     }
     :open_envelope => if @scene == :trial(:tossed) {
-      @record[@record.size - 1].is_opened = true
+      @record[@toss_number - 1].is_opened = true
       @scene = :trial(:opened)
     } else if @scene == :bottle(:tossed) {
       @scene = :bottle(:opened)
@@ -326,7 +388,7 @@ fn Show.coins_in(self, repeat: Size, cases: Size) -> List<Bool> {
 }
 
 // Each toss has a block of runs to itself, with one for each repeat.
-fn Show.run_of_coins(self, repeat: Size) -> Int { @tosses * trial.repeats + repeat }
+fn Show.run_of_coins(self, repeat: Size) -> Int { @coins * trial.repeats + repeat }
 
 // A person's score in the round that's treated as first. It shares no helper with the code.
 spec fn first_score(show: Show, id: Size) -> Score {
@@ -340,7 +402,7 @@ spec fn first_score(show: Show, id: Size) -> Score {
 // may all differ.
 spec fn are_in_step(a: Show, b: Show) -> Bool {
   (a.scene, a.seats, a.tie_rule) == (b.scene, b.seats, b.tie_rule)
-    and (a.seed, a.tosses) == (b.seed, b.tosses)
+    and (a.seed, a.tosses, a.coins, a.toss_number) == (b.seed, b.tosses, b.coins, b.toss_number)
     and (a.crowd.people.size, a.crowd.worst) == (b.crowd.people.size, b.crowd.worst)
 }
 
@@ -490,7 +552,7 @@ pub proof fn coins_part_neighbors(show: Show, repeat: Size, pair: Size) {
 pub proof fn every_trial_has_its_own_coins(a: Show, b: Show, in_a: Size, in_b: Size) {
   require in_a < trial.repeats, in_b < trial.repeats
 
-  claim if a.run_of_coins(in_a) == b.run_of_coins(in_b) { a.tosses == b.tosses and in_a == in_b }
+  claim if a.run_of_coins(in_a) == b.run_of_coins(in_b) { a.coins == b.coins and in_a == in_b }
 }
 
 // The scenes before the cure is awarded, and before a trial's envelope is opened.

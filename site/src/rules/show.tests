@@ -34,6 +34,17 @@ test "a change of seats calls off the trial, but the same seats don't" {
   expect show.groups() is none and show.is_sealed()
 }
 
+test "a show returns to an earlier toss with its groups, and keeps the later one on record" {
+  first = after([:set_seats(6), :go_to(:trial), :toss_coins])
+  var show = first.after(:set_seats(4)).after(:toss_coins)
+  show.return_to(first.place())
+  expect show.groups() == first.groups() and show.toss_number == 1
+  show.apply(:open_envelope)
+  show.apply(:toss_coins)
+  expect show.record.map(it => (it.coins, it.seats, it.is_opened))
+    == [(1, 6, true), (2, 4, false), (3, 6, false)]
+}
+
 test "the raffle favors nobody for their place in the list" {
   var wins = [0; 3]
   for seed in 0..900 {

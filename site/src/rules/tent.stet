@@ -15,12 +15,12 @@ fn Source.crowd(self) -> Crowd {
   }
 }
 
-// The bottle that goes with a show's latest toss. Only an invented crowd has one, in act VI.
+// The bottle that goes with the toss that's on. Only an invented crowd has one, in act VI.
 fn Source.bottle(self, show: Show) -> Bottle? {
   claim (result is none) == (show.act() != :bottle or self is :loaded(_))
 
   :invented(recipe) = self else return none
-  if show.act() == :bottle { bottle.fill(show.crowd, recipe, show.tosses) } else { none }
+  if show.act() == :bottle { bottle.fill(show.crowd, recipe, show.coins) } else { none }
 }
 
 fn Source.seen(self, show: Show) -> Show {
