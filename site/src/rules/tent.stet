@@ -5,6 +5,7 @@ import ./invent { Percent, Recipe }
 import ./results
 import ./scoreboard { Entry }
 import ./show { Scene, Show, Step }
+import ./trail { Trail }
 
 pub type Source = invented(Recipe) | loaded(Crowd)
 
@@ -35,7 +36,12 @@ fn Source.revealed(self, show: Show) -> Bottle? {
 
 // The source and the show are private, so `seen` and `revealed` are the page's only ways to a
 // score.
-pub type Tent { source: Source, show: Show, pub readonly scoreboard: List<Entry> = [] }
+pub type Tent {
+  source: Source,
+  show: Show,
+  trail: Trail = Trail(),
+  pub readonly scoreboard: List<Entry> = [],
+}
   // Whatever has happened since, the scores are just those that were loaded or invented.
   claim if @source is :loaded(people) { identical(@show.crowd, people) }
   claim if @source is :invented(recipe) { identical(@show.crowd, invent.invent(recipe)) }
@@ -122,9 +128,22 @@ pub fn Tent.play(edit self, step: Step) {
   }
 
   if @refuses(step) { return }
+  (was, entries) = (@show.place(), @scoreboard)
   @show.apply(step)
   scoreboard.follow(edit @scoreboard, @source.seen(@show), @source.revealed(@show)?.contents)
+  if @scoreboard == entries { @trail.note(step, was, @show.place()) } else { @trail = Trail() }
 }
+
+pub fn Tent.can_go_back(self) -> Bool { not @trail.places.is_empty() }
+
+// Takes back the last step, if there's one that can be.
+pub fn Tent.go_back(edit self) {
+  place = @trail.pop() else return
+  @show.return_to(place)
+}
+
+// Back won't reach past this point.
+pub fn Tent.forget_steps(edit self) { @trail = Trail() }
 
 // A bottle's trial needs a day that can be invented, and someone for each group.
 fn Tent.refuses(self, step: Step) -> Bool {
@@ -142,6 +161,7 @@ pub fn Tent.restart(edit self, take source: Source, seed: Int) {
   cure = @show.cure
   self = Tent(source, seed)
   @play(:choose(cure))
+  @forget_steps()
 }
 
 // Invents both rounds again, for the same people, unless the luck is as it was.
