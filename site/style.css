@@ -26,6 +26,7 @@ body {
 /* The page is as wide as it can be with the whole theater in view, as on a classroom projector. */
 .page {
   --playbill-width: clamp(21rem, 27vw, 34rem);
+  --back-width: 4.6rem;
   max-width: max(62rem, (100dvh - 8.25rem) * 960 / 680 + var(--playbill-width) + 3rem);
   margin: 0 auto;
   padding: 0.6rem 1rem 1rem;
@@ -43,10 +44,12 @@ body {
 }
 
 .masthead h1 {
-  margin: 0;
+  min-height: 2.1rem;
+  margin: 0 0 0 calc(var(--back-width) + 0.6rem);
   color: var(--gold);
-  font-size: clamp(1.4rem, 2.6vw, 2.1rem);
+  font-size: clamp(min(1.4rem, 4.8vw), 2.6vw, 2.1rem);
   font-weight: 700;
+  align-content: center;
   text-shadow: 2px 2px 0 #7d161c;
 }
 

@@ -2,6 +2,7 @@
 import widgets/dialog
 import widgets/tabs
 import widgets/tooltips
+import ./desk/back { Back }
 import ./desk/desk { Desk }
 import ./desk/loader
 import ./picture/theater { Theater }
@@ -27,6 +28,7 @@ claim never uses Tent.set_luck except [trick_act.LuckSlider]
 
 view Page() {
   <div class="page light">
+    <Back/>
     <header class="masthead">
       <h1>"The Miracle Hiccup Cure"</h1>
       <Desk/>

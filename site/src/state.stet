@@ -19,12 +19,24 @@ pub live scoreboard = @tonight.scoreboard
 
 pub live invented_luck = @tonight.luck()
 
+pub live can_go_back = @tonight.can_go_back()
+
 pub fn play(step: Step) {
   claim identical(@tonight.scores(), (old @tonight).scores())
   claim @tonight.is_loaded() == (old @tonight).is_loaded()
 
   @tonight.play(step)
 }
+
+pub fn go_back() {
+  claim identical(@tonight.scores(), (old @tonight).scores())
+  claim @tonight.is_loaded() == (old @tonight).is_loaded()
+
+  @tonight.go_back()
+}
+
+// For a button that invents a crowd and then sets its scene, all in one press.
+pub fn forget_steps() { @tonight.forget_steps() }
 
 pub fn load(take people: Crowd) {
   claim @tonight.is_loaded() and identical(@tonight.scores(), people)

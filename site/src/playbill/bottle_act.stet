@@ -46,6 +46,7 @@ view RealPeople() {
 fn invent_a_town() {
   state.invent_crowd(state.town_size)
   parts.advance(:go_to(:bottle))
+  state.forget_steps()
 }
 
 view Plan(show: Show, patients: Size) {

@@ -112,4 +112,5 @@ fn try_a_city(town: Show) {
   state.invent_crowd(state.city_size, luck: state.invented_luck else panic("the town was invented"))
   state.play(:set_seats(max(seats, state.current.suggested_seats())))
   parts.advance(:go_to(:trial))
+  state.forget_steps()
 }
