@@ -104,6 +104,20 @@ test "Back doesn't reach past the luck slider or a new crowd" {
   expect tab.is_disabled("Back")
 }
 
+test "a stray drag across the crowd is one step, apart from the button that hooked the stage" {
+  tab = classroom.open()
+  tab.click("Hook the worst 2")
+  tab.point_at(css(".theater"), classroom.x_of(21.0), 540.0)
+  tab.pointer_down()
+  for score in [15.0, 7.0] { tab.point_at(css(".theater"), classroom.x_of(score), 540.0) }
+  tab.pointer_up()
+  expect on_stage(tab).size == 6
+  tab.click("Back")
+  expect on_stage(tab) == ["Al", "Bo"]
+  tab.click("Back")
+  expect on_stage(tab).is_empty()
+}
+
 test "a button in the story that invents a crowd leaves nothing to take back" {
   tab = open_with_seats([2])
   click_all(tab, ["VI The mystery bottle", "Invent a new crowd"])

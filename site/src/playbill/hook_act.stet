@@ -15,10 +15,7 @@ pub view HookAct(show: Show) {
   <p class="ask">"Why would a swindler want the hardest cases?"</p>
   <div class="buttons">
     if show.seats == 0 {
-      <Next
-        label="Hook the worst {show.suggested_seats()}"
-        step={:set_seats(show.suggested_seats())}
-      />
+      <Next label="Hook the worst {show.suggested_seats()}" step={:hook_the_worst}/>
     } else {
       <Next label="On to the cure" step={:go_to(:cure)}/>
     }

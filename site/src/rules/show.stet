@@ -38,6 +38,7 @@ pub type Scene =
 
 pub type Step =
   | set_seats(Size)
+  | hook_the_worst
   | settle_ties(TieRule)
   | choose(Cure)
   | go_to(Act)
@@ -213,6 +214,7 @@ pub fn Show.apply(edit self, step: Step) {
 
   match step {
     :set_seats(seats) => @restage(min(seats, @crowd.people.size), @tie_rule)
+    :hook_the_worst => if @scene == :hook { @seats = @suggested_seats() }
     :settle_ties(rule) => @restage(@seats, rule)
     :choose(cure) => @cure = cure
     :go_to(act) => @begin(act)
