@@ -16,11 +16,11 @@ const columns = [
 ]
 
 pub view Record(show: Show) {
-  if show.is_sealed() {
+  // After Back, the toss that's on may not be the last in the list.
+  if show.is_sealed() or show.toss_number < show.record.size {
     <p><strong>"This is toss {show.toss_number}."</strong></p>
-  } else {
-    <Tosses show={show}/>
   }
+  if not show.is_sealed() { <Tosses show={show}/> }
   if show.record.size >= 2 {
     <p class="aside">"Picking the best toss is the doctor's trick again."</p>
   }

@@ -50,6 +50,21 @@ test "a toss that's called off stays on the record, and no gap shows while one i
   expect classroom.record(tab).size == 1 and classroom.record(tab)[0].starts_with("1 6 ")
 }
 
+test "Back returns to an earlier toss, and leaves the later one on the record" {
+  (tab, rows) = two_tosses()
+  tab.click("Back")
+  expect tab.is_visible("This is toss 2.") and tab.is_focused("Open the envelope")
+  expect not ["ahead", "behind", "dead heat"].any(it => tab.screen().contains(it))
+  tab.click("Back")
+  expect tab.is_visible("This is toss 1.") and classroom.record(tab) == rows
+  expect tab.is_visible("The cure is {rows[0][4..]}.") and tab.is_visible(moral)
+
+  click_all(tab, ["Back", "Back", "Toss the coins", "Back", "Toss the coins"])
+  expect tab.is_visible("This is toss 4.")
+  fourth = open_envelope(tab)
+  expect classroom.record(tab) == rows + ["3 2 not opened", "4 2 {fourth}"]
+}
+
 test "the record counts those who took part, and not the seats" {
   tab = classroom.open("9,5\n8,4\n8,4\n1,1")
   click_all(tab, ["V A fair test", "Toss the coins", "Open the envelope", "All go up"])
@@ -96,6 +111,7 @@ test "the fullest finale, with a long record and three buttons, fits a projector
   click_all(tab, ["V A fair test", "Toss the coins", "Open the envelope"])
   for _ in 1..6 { click_all(tab, ["Toss again", "Open the envelope"]) }
   tab.click("Run 200 trials")
+  if each(false, true) { click_all(tab, ["Toss again", "Back"]) }
   (top, buttons) = (tab.bounding_box(css(".masthead")), tab.bounding_box(css(".buttons")))
   expect tab.count(css(".buttons button")) == 3 and buttons.y + buttons.height - top.y < 700.0
 }
