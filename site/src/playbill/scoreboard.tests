@@ -40,6 +40,58 @@ test "the scoreboard gains each fact as it's known, and keeps the bottles that a
   expect scoreboard(tab) == ["1 12 on trial"]
 }
 
+test "a bottle whose toss is taken back stays on trial, and has the same toss again" {
+  tab = open_tab("/")
+  click_all(tab, ["VI The mystery bottle", "Toss the coins"])
+  tossed = tab.screen()
+  drinkers = tab.texts(css(".on-stage:has(.prop) .name"))
+  tab.click("Back")
+  expect tab.is_visible("Medicine, or water?") and scoreboard(tab) == ["1 12 on trial"]
+  tab.press("enter")
+  expect tab.screen() == tossed and tab.texts(css(".on-stage:has(.prop) .name")) == drinkers
+
+  click_all(tab, ["Back", "Back", "VI The mystery bottle", "Toss the coins"])
+  expect scoreboard(tab) == ["1 12 called off", "2 12 on trial"]
+}
+
+test "Back stops at a bottle's envelope and at its call, but not at its splits or the next bottle" {
+  tab = open_tab("/")
+  click_all(tab, ["VI The mystery bottle", "Toss the coins"])
+  gap = open_envelope(tab)
+  expect tab.is_disabled("Back")
+  tab.click("Run 200 splits")
+  count = tab.count(css(".coin.marked"))
+  tab.click("Back")
+  expect tab.is_visible("The envelope is open") and tab.is_disabled("Back")
+  expect scoreboard(tab) == ["1 12 {gap} {count} on trial"]
+  tab.press("enter")
+  expect tab.count(css(".coin.marked")) == count
+  tab.press("enter")
+  expect tab.is_visible("You couldn't tell.") and tab.is_disabled("Back")
+
+  (label, first) = (tab.texts(css(".story h2, .findings dd")), scoreboard(tab)[0])
+  click_all(tab, ["Next bottle", "Toss the coins", "Back", "Back"])
+  expect tab.texts(css(".story h2, .findings dd")) == label and tab.is_disabled("Back")
+  expect scoreboard(tab) == [first, "2 12 on trial"]
+}
+
+test "Back restores the stage of a bottle that was called off, but not the bottle" {
+  tab = open_tab("/")
+  tab.click("VI The mystery bottle")
+  stage = classroom.on_stage(tab)
+  tab.click("Toss the coins")
+  gap = open_envelope(tab)
+  tab.click("Run 200 splits")
+  if each(true, false) { tab.type("Seats on stage", "20") } else { tab.click("II The cure") }
+  tab.click("Back")
+  expect classroom.on_stage(tab) == stage and tab.is_visible("Medicine, or water?")
+  expect tab.is_disabled("Back")
+  tab.press("enter")
+  expect scoreboard(tab)[0].starts_with("1 12 {gap} ")
+    and scoreboard(tab)[0].ends_with(" called off")
+  expect scoreboard(tab)[1..] == ["2 12 on trial"]
+}
+
 test "a long scoreboard follows the latest bottle, and leaves the buttons on the screen" {
   set_time_limit(120s)
   (width, height) = each((1280, 720), (360, 640))

@@ -24,16 +24,11 @@ pub spec fn Entry.keeps(self, was: Entry) -> Bool {
     and (was.ending == :on_trial or self == was)
 }
 
-// Brings the entries up to date after a step. `label` is none unless it's being read.
+// Enters what a step has just shown the class. `label` is none unless it's being read.
 pub fn follow(edit entries: List<Entry>, seen: Show, label: Contents?) {
   claim entries.size >= old entries.size
   claim every i, entry in old entries { entries[i].keeps(entry) }
-  claim if (old entries).last()?.ending == :on_trial {
-    goes_on = seen.scene is :bottle(:tossed | :opened | :repeated)
-      or (seen.scene is :label(_) and label is not none)
-    (entries.last()?.ending == :called_off) == not goes_on
-  }
-
+  claim if (old entries).last()?.ending == :on_trial { entries.last()?.ending != :called_off }
   claim if (old entries).last()?.ending == :on_trial
       and seen.scene is :label(call)
       and label is some(contents) {
@@ -50,12 +45,15 @@ pub fn follow(edit entries: List<Entry>, seen: Show, label: Contents?) {
 
   edit entry = entries[entries.size - 1]
   match (seen.scene, label) {
-    (:bottle(:tossed), _) => {}
     (:bottle(:opened), _) => if entry.gap is none { entry.gap = results.of_trial(seen)?.advantage }
     (:bottle(:repeated), _) => if entry.as_far_ahead is none {
       entry.as_far_ahead = results.count_as_far_ahead(seen)
     }
     (:label(call), some(contents)) => entry.ending = :read(call, contents)
-    else => entry.ending = :called_off
+    else => {}
   }
+}
+
+pub fn call_off(edit entries: List<Entry>) {
+  if entries.last()?.ending == :on_trial { entries[entries.size - 1].ending = :called_off }
 }

@@ -66,6 +66,9 @@ pub data Place {
   toss_number: Size = 0,
 }
 
+// A change to any of these calls off a bottle.
+pub fn Place.staging(self) -> (Size, TieRule, Act) { (@seats, @tie_rule, @scene.act()) }
+
 // `seed` decides the raffle tickets and the coins, and `tosses` counts the times that coins were
 // used. `record` has every toss of act V on these scores. The count goes on when the record starts
 // again, so that old coins don't come back. `coins` is that count as it was at the toss that's on,
@@ -275,8 +278,10 @@ table opening(act: Act) -> Scene {
 
 pub fn Show.suggested_seats(self) -> Size { max(@crowd.people.size / 4, 2) }
 
-pub fn Show.act(self) -> Act {
-  match @scene {
+pub fn Show.act(self) -> Act { @scene.act() }
+
+pub fn Scene.act(self) -> Act {
+  match self {
     :hook => :hook
     :cure(_) => :cure
     :backward(_) => :backward
@@ -285,6 +290,9 @@ pub fn Show.act(self) -> Act {
     :bottle(_) | :label(_) => :bottle
   }
 }
+
+// The scenes from a bottle's toss to its call.
+pub fn Scene.is_trying_a_bottle(self) -> Bool { self is :bottle(:tossed | :opened | :repeated) }
 
 // How far the trial has got, in an act that has one.
 pub fn Show.phase(self) -> TrialPhase? {

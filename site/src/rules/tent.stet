@@ -4,7 +4,7 @@ import ./crowd { Crowd }
 import ./invent { Percent, Recipe }
 import ./results
 import ./scoreboard { Entry }
-import ./show { Scene, Show, Step }
+import ./show { Place, Scene, Show, Step }
 import ./trail { Trail }
 
 pub type Source = invented(Recipe) | loaded(Crowd)
@@ -47,12 +47,15 @@ pub type Tent {
   claim if @source is :invented(recipe) { identical(@show.crowd, invent.invent(recipe)) }
   // No bottle is ever tried on real people.
   claim if @source is :loaded(_) { @scoreboard.is_empty() and @show.scene is not :label(_) }
-  // A bottle is on trial from its toss to its call, and its entry has only what the class has seen.
+  // A bottle is on trial from its toss to its call, even if Back has gone to a scene before that
+  // toss. Its entry has only what the class has seen.
   claim every i, entry in @scoreboard { entry.ending != :on_trial or i == @scoreboard.size - 1 }
-  claim (@scoreboard.last()?.ending == :on_trial) == is_on_trial(@show.scene)
-  claim if @scoreboard.last() is some(entry) {
-    (@show.scene != :bottle(:tossed) or entry.gap is none)
-      and (@show.scene is not :bottle(:tossed | :opened) or entry.as_far_ahead is none)
+  claim if is_on_trial(@show.scene) {
+    @scoreboard.last()?.ending == :on_trial and @show.coins == @show.tosses
+  }
+  claim if @scoreboard.last() is some(entry) and entry.ending == :on_trial {
+    @show.act() == :bottle
+      and (@show.scene is :bottle(:opened | :repeated) or entry == Entry { people: entry.people })
   }
 
 spec fn is_on_trial(scene: Scene) -> Bool { scene is :bottle(:tossed | :opened | :repeated) }
@@ -98,6 +101,12 @@ pub fn Tent.play(edit self, step: Step) {
     not (old @source is :loaded(_)) and (old @show).selection().stage.size >= 2
   claim if step == :toss_coins and (old @show).act() == :bottle and not can_try_a_bottle {
     identical(@show, old @show)
+  } else if step == :toss_coins
+      and old @show.scene == :bottle(:waiting)
+      and old @scoreboard.last()?.ending == :on_trial {
+    @show.tosses == old @show.tosses
+      and @show.place()
+        == Place { ..(old @show).place(), scene: :bottle(:tossed), coins: @show.tosses }
   } else {
     identical(@show, (old @show).after(step))
   }
@@ -121,17 +130,30 @@ pub fn Tent.play(edit self, step: Step) {
   }
 
   // A change of seats, of the rule for ties or of the act calls a bottle off. Nothing else does.
-  claim if is_on_trial(old @show.scene) {
+  claim if old @scoreboard.last()?.ending == :on_trial {
     is_changed =
       (@show.seats, @show.tie_rule, @show.act()) != old (@show.seats, @show.tie_rule, @show.act())
     (@scoreboard.last()?.ending == :called_off) == is_changed
   }
 
   if @refuses(step) { return }
-  (was, entries) = (@show.place(), @scoreboard)
-  @show.apply(step)
-  scoreboard.follow(edit @scoreboard, @source.seen(@show), @source.revealed(@show)?.contents)
-  if @scoreboard == entries { @trail.note(step, was, @show.place()) } else { @trail = Trail() }
+  was = @show.place()
+  if step == :toss_coins
+      and was.scene == :bottle(:waiting)
+      and @scoreboard.last()?.ending == :on_trial {
+    // This bottle's toss was taken back. It gets only one, so the class sees that again.
+    @show.return_to(Place { ..was, scene: :bottle(:tossed), coins: @show.tosses })
+  } else {
+    @show.apply(step)
+  }
+
+  now = @show.place()
+  @trail.note(step, was, now)
+  if now.staging() != was.staging() {
+    scoreboard.call_off(edit @scoreboard)
+  } else if now.scene != was.scene {
+    scoreboard.follow(edit @scoreboard, @source.seen(@show), @source.revealed(@show)?.contents)
+  }
 }
 
 pub fn Tent.can_go_back(self) -> Bool { not @trail.places.is_empty() }
@@ -139,6 +161,7 @@ pub fn Tent.can_go_back(self) -> Bool { not @trail.places.is_empty() }
 // Takes back the last step, if there's one that can be.
 pub fn Tent.go_back(edit self) {
   place = @trail.pop() else return
+  if place.staging() != @show.place().staging() { scoreboard.call_off(edit @scoreboard) }
   @show.return_to(place)
 }
 

@@ -1,5 +1,5 @@
 // The steps that Back can take back.
-import ./show { Place, Step }
+import ./show { Place, Scene, Step }
 
 // `places` has where the show stood before each step, with the latest last. `is_seating` says that
 // the latest was a change of seats, so that another would be part of the same step.
@@ -10,12 +10,31 @@ pub fn Trail.new() -> Trail { Trail {} }
 // Notes a press that took the show from `was` to `now`.
 pub fn Trail.note(edit self, step: Step, was: Place, now: Place) {
   if now == was { return }
+  if is_final(was.scene, now.scene) {
+    self = Trail()
+    return
+  }
+
+  // A bottle that's called off stays so. Its steps are dropped, and Back will find its stage ready
+  // for the next one.
+  var before = was
+  if was.scene.is_trying_a_bottle() and now.staging() != was.staging() {
+    @places.retain(it => not it.scene.is_trying_a_bottle())
+    before = Place { ..was, scene: :bottle(:waiting), coins: 0 }
+  }
+
   changes_seats = step is :set_seats(_)
-  if not (changes_seats and @is_seating) { @places.push(was) }
+  if not (changes_seats and @is_seating) and @places.last() != before { @places.push(before) }
   @is_seating = changes_seats
 
   // A row of changes that ends where it began leaves nothing to take back.
   if @places.last() == now { _ = @pop() }
+}
+
+// A bottle's envelope can't be sealed again with its gap on the scoreboard, and its call can't be
+// made again once the label has been read.
+fn is_final(from: Scene, to: Scene) -> Bool {
+  (from, to) is (:bottle(:tossed), :bottle(:opened)) | (:bottle(:repeated), :label(_))
 }
 
 pub fn Trail.pop(edit self) -> Place? {

@@ -39,6 +39,12 @@ test "changes of seats that end where they began are a step if they called off a
   expect tent.seen() == opened.seen()
 }
 
+test "the toss of a bottle that was called off is no step, since there's nothing to take back" {
+  var tent = Tent(:invented(Recipe { seed: 5 }), 1)
+  for step in [Step.go_to(:bottle), Step.toss_coins, Step.set_seats(20)] { tent.play(step) }
+  expect seats_going_back(tent) == [12, 0]
+}
+
 test "Back ends a row of changes of seats" {
   var tent = after([:set_seats(2), :choose(:duck), :set_seats(5)])
   tent.go_back()
