@@ -2,6 +2,7 @@ import ./crowd { Amount }
 import ./results
 import ./samples
 import ./show { Call }
+import ./trial
 
 // Nothing is sealed in the fourth act, which has the luck slider.
 fn at_the_trick(take source: Source) -> Tent {
@@ -129,15 +130,17 @@ test "only other scores empty the scoreboard, and they don't bring an old bottle
 }
 
 // Any step at all seldom gets as far as a label, so `onward` presses the act's own buttons.
-type Move = onward(presses: u8, Call) | other(Step)
+type Move = onward(presses: u8, Call) | back(presses: u8) | other(Step)
 
-fn steps_of(move: Move) -> List<Step> {
+// None stands for Back.
+fn steps_of(move: Move) -> List<Step?> {
   match move {
-    :other(:set_seats(seats)) => [:set_seats(seats % 8)]
+    :back(presses) => List<Step?>.filled(1 + presses % 3, none)
+    :other(:set_seats(seats)) => [Step.set_seats(seats % 8)]
     :other(step) => [step]
     :onward(presses, call) => {
       round = [Step.go_to(:bottle), Step.next_bottle] + to_the_call + [Step.call(call)]
-      round[..3 + presses % 4]
+      round[..3 + presses % 4].map(it => some(it))
     }
   }
 }
@@ -147,15 +150,19 @@ test "the scoreboard matches the notes of a student who watches the show" (
   seed: i32,
 ) {
   var tent = Tent(:invented(Recipe { seed, size: 7 }), 1), notes = List<Entry>()
+  var drinking = trial.Groups {}
   for step in moves.flat_map(steps_of) {
     was = tent.seen()
-    tent.play(step)
+    if step is some(forward) { tent.play(forward) } else { tent.go_back() }
     now = tent.seen()
     last = notes.size - 1
-    if was.scene is :bottle(phase) and phase != :waiting {
+    is_on_trial = notes.last()?.ending == :on_trial
+    if is_on_trial {
       if (now.seats, now.tie_rule, now.act()) != (was.seats, was.tie_rule, was.act()) {
         notes[last].ending = :called_off
-      } else if step is :call(call) and tent.revealed() is some(read) {
+      } else if step is some(:call(call))
+          and was.scene == :bottle(:repeated)
+          and tent.revealed() is some(read) {
         notes[last].ending = :read(call, read.contents)
       }
     }
@@ -164,7 +171,12 @@ test "the scoreboard matches the notes of a student who watches the show" (
       match phase {
         :opened => notes[last].gap = results.of_trial(now)?.advantage
         :repeated => notes[last].as_far_ahead = results.as_far_ahead(now).count(it => it)
-        else => notes.push(Entry { people: groups.treated.size + groups.untreated.size })
+        else => if is_on_trial {
+          expect groups == drinking
+        } else {
+          notes.push(Entry { people: groups.treated.size + groups.untreated.size })
+          drinking = groups
+        }
       }
     }
 

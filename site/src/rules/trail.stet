@@ -15,17 +15,15 @@ pub fn Trail.note(edit self, step: Step, was: Place, now: Place) {
     return
   }
 
-  // A bottle that's called off stays so. Its steps are dropped, and Back will find its stage ready
-  // for the next one.
-  var before = was
-  if was.scene.is_trying_a_bottle() and now.staging() != was.staging() {
-    @places.retain(it => not it.scene.is_trying_a_bottle())
-    before = Place { ..was, scene: :bottle(:waiting), coins: 0 }
-  }
-
   changes_seats = step is :set_seats(_)
-  if not (changes_seats and @is_seating) and @places.last() != before { @places.push(before) }
+  if not (changes_seats and @is_seating) { @places.push(was) }
   @is_seating = changes_seats
+
+  // A bottle that's called off stays so, which leaves nothing of its own steps to take back.
+  if was.scene.is_trying_a_bottle() and now.staging() != was.staging() {
+    @places = @places.map(without_the_bottle)
+    @places.dedup()
+  }
 
   // A row of changes that ends where it began leaves nothing to take back.
   if @places.last() == now { _ = @pop() }
@@ -35,6 +33,15 @@ pub fn Trail.note(edit self, step: Step, was: Place, now: Place) {
 // made again once the label has been read.
 fn is_final(from: Scene, to: Scene) -> Bool {
   (from, to) is (:bottle(:tossed), :bottle(:opened)) | (:bottle(:repeated), :label(_))
+}
+
+// The same stage, ready for the next bottle's toss.
+fn without_the_bottle(place: Place) -> Place {
+  if place.scene.is_trying_a_bottle() {
+    Place { ..place, scene: :bottle(:waiting), coins: 0 }
+  } else {
+    place
+  }
 }
 
 pub fn Trail.pop(edit self) -> Place? {

@@ -1,5 +1,10 @@
 import ./invent { Recipe }
+import ./results
 import ./samples
+import ./selection { Selection }
+import ./show { Show }
+import ./trial { Groups }
+import ./cure { Cure }
 import ./tent { Tent }
 
 fn after(steps: [Step]) -> Tent {
@@ -45,6 +50,14 @@ test "the toss of a bottle that was called off is no step, since there's nothing
   expect seats_going_back(tent) == [12, 0]
 }
 
+test "a change of cure is still a step after the bottle that was on trial is called off" {
+  var tent = Tent(:invented(Recipe { seed: 5 }), 1)
+  steps: List<Step> = [:go_to(:bottle), :toss_coins, :open_envelope, :choose(:duck), :go_to(:trial)]
+  for step in steps { tent.play(step) }
+  for _ in 0..2 { tent.go_back() }
+  expect (tent.seen().scene, tent.seen().cure) == (Scene.bottle(:waiting), Cure.sock)
+}
+
 test "Back ends a row of changes of seats" {
   var tent = after([:set_seats(2), :choose(:duck), :set_seats(5)])
   tent.go_back()
@@ -61,4 +74,100 @@ test "Back doesn't reach past other scores, but a luck slider that stays put bri
   was = tent
   tent.go_back()
   expect not was.can_go_back() and tent == was and tent.seen().cure == :duck
+}
+
+// What a student would note of a scene. `bottle` is its number if it's on trial, and otherwise 0.
+data Sketch {
+  scene: Scene,
+  settings: (Size, selection.TieRule, Cure),
+  picked: Selection,
+  groups: Groups?,
+  toss: Size,
+  bottle: Size,
+}
+
+fn sketch(tent: Tent) -> Sketch {
+  seen = tent.seen()
+  Sketch {
+    scene: seen.scene,
+    settings: (seen.seats, seen.tie_rule, seen.cure),
+    picked: seen.selection(),
+    groups: seen.groups(),
+    toss: if seen.act() == :trial and seen.groups() is not none { seen.toss_number } else { 0 },
+    bottle: if seen.scene is :bottle(_) and seen.groups() is not none {
+      tent.scoreboard.size
+    } else {
+      0
+    },
+  }
+}
+
+// The scenes that Back should go through, with the next one last.
+fn way_back(sketches: [Sketch], tent: Tent) -> List<Sketch> {
+  var way = List<Sketch>()
+  for noted in sketches + [sketch(tent)] {
+    is_called_off = noted.bottle > 0 and tent.scoreboard[noted.bottle - 1].ending == :called_off
+    shown = if is_called_off {
+      Sketch { ..noted, scene: :bottle(:waiting), groups: none, bottle: 0 }
+    } else {
+      noted
+    }
+
+    if way.last() != shown { way.push(shown) }
+  }
+
+  way[..way.size - 1]
+}
+
+// `onward` presses the main button, since any step at all seldom gets far into a trial.
+type Move = back(u8) | onward(u8) | seats(u8) | to_trial | to_bottle | other(Step)
+
+// None stands for Back.
+fn press(move: Move, seen: Show) -> Step? {
+  match move {
+    :back(_) => none
+    :seats(seats) => Step.set_seats(2 + seats % 3)
+    :to_trial => Step.go_to(:trial)
+    :to_bottle => Step.go_to(:bottle)
+    :other(step) => step
+    :onward(_) => match seen.scene {
+      :trial(:waiting | :repeated) | :bottle(:waiting) => Step.toss_coins
+      :trial(:tossed) | :bottle(:tossed) => Step.open_envelope
+      :trial(:opened) | :bottle(:opened) => Step.repeat_trial
+      :bottle(:repeated) => Step.call(:real)
+      :label(_) => Step.next_bottle
+      else => Step.go_to(:bottle)
+    }
+  }
+}
+
+fn presses(move: Move) -> List<Move> {
+  List.filled(if move is :back(more) | :onward(more) { 1 + more % 4 } else { 1 }, move)
+}
+
+test "Back goes through the scenes that a student sketched, and takes nothing off the record" (
+  moves: List<Move>,
+  seed: i32,
+) {
+  var tent = Tent(:invented(Recipe { seed, size: 7 }), 1)
+  var sketches = List<Sketch>(), is_in_a_row = false
+  for move in moves.flat_map(presses) {
+    was = tent
+    if press(move, tent.seen()) is some(step) {
+      tent.play(step)
+      if sketch(tent) != sketch(was) {
+        if not (is_in_a_row and step is :set_seats(_)) { sketches.push(sketch(was)) }
+        is_in_a_row = step is :set_seats(_)
+        if was.seen().act() == :bottle and step is :open_envelope | :call(_) { sketches.clear() }
+      }
+    } else {
+      tent.go_back()
+      sketches = way_back(sketches, was)
+      is_in_a_row = false
+      expect sketch(tent) == (sketches.pop() else sketch(was))
+      expect (tent.seen().record, tent.scoreboard.size) == (was.seen().record, was.scoreboard.size)
+    }
+
+    expect tent.can_go_back() == not way_back(sketches, tent).is_empty()
+  }
 }
