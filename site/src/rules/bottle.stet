@@ -92,3 +92,16 @@ pub proof fn a_bottle_picks_nobody(bottle: Bottle, real: Show, repeat: Size) {
 
   show.outcomes_play_no_part(seen, real, repeat)
 }
+
+// Once the envelope is open, the page is given the same Trial day in every scene.
+pub proof fn an_open_day_stays_put(bottle: Bottle, a: Show, b: Show) {
+  require a.scene is :bottle(:opened | :repeated), b.scene is :bottle(:opened | :repeated)
+  require show.are_alike(a, b), bottle.without.size == a.crowd.people.size
+
+  claim show.are_alike(bottle.seen_in(a), bottle.seen_in(b))
+
+  prove a.selection() == b.selection()
+  prove a.groups_in(0) == b.groups_in(0)
+  prove a.groups() == b.groups()
+  prove bottle.counts(a.groups()?.treated else []) == bottle.counts(b.groups()?.treated else [])
+}

@@ -275,13 +275,13 @@ pub proof fn later_scores_round_nothing(a: Crowd, b: Crowd, ids: [Size]) {
   prove a.scores(:earlier) == b.scores(:earlier)
 }
 
-// The record has the trial that's on just as the class is told it.
+// The record has the trial that's on just as the class is told it, or was before they went back.
 pub proof fn a_toss_is_recorded_as_announced(show: Show) {
   require show.scene is :trial(:tossed | :opened | :repeated)
 
   claim if of_toss(show, show.toss_number - 1) returns line {
     line.people == show.selection().stage.size
-      and if show.scene == :trial(:tossed) {
+      and if show.scene == :trial(:tossed) and not show.record[show.toss_number - 1].is_opened {
         line.gap is none
       } else if of_trial(show) returns announced {
         line.gap == announced?.advantage
@@ -300,4 +300,15 @@ pub proof fn no_step_rewrites_a_toss(show: Show, step: Step, index: Size) {
       now.people == was.people and (was.gap is none or now.gap == was.gap)
     }
   }
+}
+
+// Neither the scene nor the cure has a say in the count.
+pub proof fn the_count_follows_the_toss(a: Show, b: Show) {
+  require show.are_alike(a, b)
+
+  claim count_as_far_ahead(a) == count_as_far_ahead(b)
+
+  prove a.selection() == b.selection()
+  prove a.splits() == b.splits()
+  prove as_far_ahead(a) == as_far_ahead(b)
 }

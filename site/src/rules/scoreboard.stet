@@ -26,13 +26,34 @@ pub spec fn Entry.keeps(self, was: Entry) -> Bool {
 
 // Enters what a step has just shown the class. `label` is none unless it's being read.
 pub fn follow(edit entries: List<Entry>, seen: Show, label: Contents?) {
-  claim entries.size >= old entries.size
   claim every i, entry in old entries { entries[i].keeps(entry) }
+  claim entries.size
+    == old entries.size
+      + (if seen.scene == :bottle(:tossed) and (old entries).last()?.ending != :on_trial {
+        1
+      } else {
+        0
+      })
+
+  claim if seen.scene is :bottle(:waiting | :tossed) and (old entries).last()?.ending == :on_trial {
+    entries == old entries
+  }
+
   claim if (old entries).last()?.ending == :on_trial { entries.last()?.ending != :called_off }
   claim if (old entries).last()?.ending == :on_trial
       and seen.scene is :label(call)
       and label is some(contents) {
     entries.last()?.ending == :read(call, contents)
+  }
+
+  claim if (old entries).last() is some(was) and was.ending == :on_trial {
+    match seen.scene {
+      :bottle(:opened) if was.gap is none =>
+        entries.last()?.gap == results.of_trial(seen)?.advantage
+      :bottle(:repeated) if was.as_far_ahead is none =>
+        entries.last()?.as_far_ahead == results.count_as_far_ahead(seen)
+      else => true
+    }
   }
 
   if entries.last()?.ending != :on_trial {

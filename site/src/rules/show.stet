@@ -143,15 +143,18 @@ pub fn Show.place(self) -> Place {
 
 // The place has no more seats than there are people, and any toss of act V in it is on the record.
 pub spec fn Show.can_return_to(self, place: Place) -> Bool {
-  place.seats <= @crowd.people.size
-    and if place.scene is :trial(phase) and phase != :waiting {
+  place.seats <= @crowd.people.size and match place.scene {
+    :trial(phase) if phase != :waiting =>
       has_toss(@record, place.toss_number, place.coins, place.seats, place.tie_rule, phase)
-    }
+    :bottle(:tossed | :opened | :repeated) | :label(_) => place.toss_number == 0
+    else => (place.coins, place.toss_number) == (0, 0)
+  }
 }
 
 pub fn Show.return_to(edit self, place: Place) {
   proved require @can_return_to(place)
 
+  claim @place() == place
   claim identical(@crowd, old @crowd) and @record == old @record and @tosses == old @tosses
 
   Place { scene, seats, tie_rule, cure, coins, toss_number } = place
@@ -339,6 +342,9 @@ pub fn Show.selection_by(self, first: Round) -> Selection {
   selection.pick_worst(candidates, @seats, @tie_rule)
 }
 
+// Everyone's raffle ticket, for other files' claims.
+pub spec fn Show.tickets(self) -> List<Int> { shuffled_tickets(@crowd.people.size, @seed) }
+
 // A person's ticket is the same in either direction of time.
 fn hand_out_tickets(scores: [Score], worst: End, seed: Int) -> List<Candidate> {
   claim result.size == scores.size
@@ -412,8 +418,15 @@ spec fn first_score(show: Show, id: Size) -> Score {
 // may all differ.
 spec fn are_in_step(a: Show, b: Show) -> Bool {
   (a.scene, a.seats, a.tie_rule) == (b.scene, b.seats, b.tie_rule)
-    and (a.seed, a.tosses, a.coins, a.toss_number) == (b.seed, b.tosses, b.coins, b.toss_number)
+    and (a.seed, a.tosses, a.coins) == (b.seed, b.tosses, b.coins)
     and (a.crowd.people.size, a.crowd.worst) == (b.crowd.people.size, b.crowd.worst)
+}
+
+// Two shows have the same scores, tickets, seats and coins, and time runs the same way in both.
+pub spec fn are_alike(a: Show, b: Show) -> Bool {
+  identical(a.crowd, b.crowd)
+    and (a.seed, a.seats, a.tie_rule, a.coins) == (b.seed, b.seats, b.tie_rule, b.coins)
+    and a.first() == b.first()
 }
 
 // A step in a form that claims can call.
@@ -428,7 +441,10 @@ pub proof fn no_step_peeks(a: Show, b: Show, step: Step) {
   require are_in_step(a, b)
 
   claim are_in_step(a.after(step), b.after(step))
-  claim if a.record == b.record { a.after(step).record == b.after(step).record }
+  claim if (a.record, a.toss_number) == (b.record, b.toss_number) {
+    (a.after(step).record, a.after(step).toss_number)
+      == (b.after(step).record, b.after(step).toss_number)
+  }
 }
 
 // Nor does starting a show, or inventing its scores again.

@@ -4,7 +4,7 @@ import ./crowd { Crowd }
 import ./invent { Percent, Recipe }
 import ./results
 import ./scoreboard { Entry }
-import ./show { Place, Scene, Show, Step }
+import ./show { Place, Scene, Show, Step, the_rest_is_seen_truly }
 import ./trail { Trail }
 
 pub type Source = invented(Recipe) | loaded(Crowd)
@@ -25,9 +25,12 @@ fn Source.bottle(self, show: Show) -> Bottle? {
 }
 
 fn Source.seen(self, show: Show) -> Show {
-  claim result.scene == show.scene
+  claim result.scene == show.scene and result.selection() == show.selection()
 
-  @bottle(show)?.seen_in(show) else show.as_seen()
+  proof the_rest_is_seen_truly(show)
+  held = @bottle(show) else return show.as_seen()
+  proof bottle.a_bottle_picks_nobody(held, show, 0)
+  held.seen_in(show)
 }
 
 fn Source.revealed(self, show: Show) -> Bottle? {
@@ -55,7 +58,14 @@ pub type Tent {
   }
   claim if @scoreboard.last() is some(entry) and entry.ending == :on_trial {
     @show.act() == :bottle
+      and entry.people == @show.selection().stage.size
       and (@show.scene is :bottle(:opened | :repeated) or entry == Entry { people: entry.people })
+  }
+  // Back has nowhere to go that would break those rules.
+  claim every place in @trail.places {
+    @show.can_return_to(place)
+      and trail.is_way_back(@show.place(), place)
+      and (place.scene is not :label(_) or @source is :invented(_))
   }
 
 spec fn is_on_trial(scene: Scene) -> Bool { scene is :bottle(:tossed | :opened | :repeated) }
@@ -63,7 +73,7 @@ spec fn is_on_trial(scene: Scene) -> Bool { scene is :bottle(:tossed | :opened |
 pub fn Tent.new(take source: Source, seed: Int) -> Tent {
   claim identical(result.source, source)
   claim identical(result.show, Show(result.show.crowd, seed))
-  claim result.scoreboard.is_empty()
+  claim result.scoreboard.is_empty() and not result.can_go_back()
 
   Tent { show: Show(source.crowd(), seed), source }
 }
@@ -96,7 +106,8 @@ pub fn Tent.luck(self) -> Percent? {
 pub fn Tent.play(edit self, step: Step) {
   claim identical(@source, old @source) and identical(@show.crowd, old @show.crowd)
 
-  // Every step is taken, but for a bottle's toss with loaded scores or too few on the stage.
+  // Every step is taken, but for a bottle's toss with loaded scores or too few on the stage. One
+  // that was taken back is only shown again.
   spec can_try_a_bottle =
     not (old @source is :loaded(_)) and (old @show).selection().stage.size >= 2
   claim if step == :toss_coins and (old @show).act() == :bottle and not can_try_a_bottle {
@@ -104,7 +115,8 @@ pub fn Tent.play(edit self, step: Step) {
   } else if step == :toss_coins
       and old @show.scene == :bottle(:waiting)
       and old @scoreboard.last()?.ending == :on_trial {
-    @show.tosses == old @show.tosses
+    (@show.tosses, @show.record, @show.tickets())
+        == old (@show.tosses, @show.record, @show.tickets())
       and @show.place()
         == Place { ..(old @show).place(), scene: :bottle(:tossed), coins: @show.tosses }
   } else {
@@ -118,12 +130,14 @@ pub fn Tent.play(edit self, step: Step) {
       + (if @show.act() == :bottle { @show.tosses - old @show.tosses } else { 0 })
   claim every i, entry in old @scoreboard { @scoreboard[i].keeps(entry) }
 
-  // Each fact is entered as the class learns it, just as they're told it.
+  // Each fact is entered as the class learns it, just as they're told it. If they run the splits
+  // again, the_count_stands says that they're told the same.
   claim if @show.scene != old @show.scene and @scoreboard.last() is some(entry) {
     match @show.scene {
       :bottle(:tossed) => entry == Entry { people: @seen().selection().stage.size }
       :bottle(:opened) => entry.gap == results.of_trial(@seen())?.advantage
-      :bottle(:repeated) => entry.as_far_ahead == results.count_as_far_ahead(@seen())
+      :bottle(:repeated) => entry.as_far_ahead
+        == (old @scoreboard.last()?.as_far_ahead else results.count_as_far_ahead(@seen()))
       :label(call) => @revealed() is some(held) and entry.ending == :read(call, held.contents)
       else => true
     }
@@ -134,6 +148,20 @@ pub fn Tent.play(edit self, step: Step) {
     is_changed =
       (@show.seats, @show.tie_rule, @show.act()) != old (@show.seats, @show.tie_rule, @show.act())
     (@scoreboard.last()?.ending == :called_off) == is_changed
+  }
+
+  // A press that changes nothing isn't a step, and Back stops at a bottle's opening and its call.
+  // Any other step leaves its place on the trail.
+  claim if @show.place() == (old @show).place() {
+    @trail == old @trail
+  } else if (old @show).act() == :bottle and step is :open_envelope | :call(_) {
+    not @can_go_back()
+  } else if not (old @trail.is_seating and step is :set_seats(_)) {
+    if is_on_trial(old @show.scene) and @scoreboard.last()?.ending == :called_off {
+      @trail.places.last() == Place { ..(old @show).place(), scene: :bottle(:waiting), coins: 0 }
+    } else {
+      @trail.places == old @trail.places + [(old @show).place()]
+    }
   }
 
   if @refuses(step) { return }
@@ -148,10 +176,31 @@ pub fn Tent.play(edit self, step: Step) {
   }
 
   now = @show.place()
+  spec entries = @scoreboard
+  prove if now.staging() == was.staging() and @show.act() == :bottle {
+    @show.selection() == (old @show).selection()
+  }
+
+  prove (@show.act() == :bottle and @show.tosses != old @show.tosses)
+    == (now.scene == :bottle(:tossed) and entries.last()?.ending != :on_trial)
+  prove if @show.tosses != old @show.tosses {
+    @show.tosses == old @show.tosses + 1 and now.staging() == was.staging()
+  }
+
   @trail.note(step, was, now)
   if now.staging() != was.staging() {
     scoreboard.call_off(edit @scoreboard)
   } else if now.scene != was.scene {
+    prove if now.scene == :bottle(:opened) {
+      was.scene == :bottle(:tossed)
+        and entries.last()?.ending == :on_trial
+        and entries.last()?.gap is none
+    }
+
+    prove if now.scene == :bottle(:repeated) {
+      was.scene == :bottle(:opened) and entries.last()?.ending == :on_trial
+    }
+
     scoreboard.follow(edit @scoreboard, @source.seen(@show), @source.revealed(@show)?.contents)
   }
 }
@@ -160,6 +209,30 @@ pub fn Tent.can_go_back(self) -> Bool { not @trail.places.is_empty() }
 
 // Takes back the last step, if there's one that can be.
 pub fn Tent.go_back(edit self) {
+  claim identical(@source, old @source) and identical(@show.crowd, old @show.crowd)
+  claim @show.tickets() == (old @show).tickets()
+
+  // The show stands just where it did before the last step.
+  claim if (old @trail).places.last() is some(place) {
+    @show.place() == place and @trail.places + [place] == (old @trail).places
+  } else {
+    identical(@show, old @show)
+  }
+
+  // Nothing leaves the record or the scoreboard, and nothing shown there changes.
+  claim @show.record == old @show.record and @show.tosses == old @show.tosses
+  claim @scoreboard.size == old @scoreboard.size
+  claim every i, entry in old @scoreboard { @scoreboard[i].keeps(entry) }
+
+  // As with any step, a change of seats, of the rule for ties or of the act calls a bottle off.
+  claim if old @scoreboard.last()?.ending == :on_trial
+      and (@show.seats, @show.tie_rule, @show.act())
+        != old (@show.seats, @show.tie_rule, @show.act()) {
+    @scoreboard.last()?.ending == :called_off
+  } else {
+    @scoreboard == old @scoreboard
+  }
+
   place = @trail.pop() else return
   if place.staging() != @show.place().staging() { scoreboard.call_off(edit @scoreboard) }
   @show.return_to(place)
@@ -179,7 +252,7 @@ fn Tent.refuses(self, step: Step) -> Bool {
 pub fn Tent.restart(edit self, take source: Source, seed: Int) {
   claim identical(@source, source)
   claim identical(@show, Show(@show.crowd, seed).after(:choose(old @show.cure)))
-  claim @scoreboard.is_empty()
+  claim @scoreboard.is_empty() and not @can_go_back()
 
   cure = @show.cure
   self = Tent(source, seed)
@@ -195,11 +268,62 @@ pub fn Tent.set_luck(edit self, luck: Percent) {
   claim if @source == old @source {
     identical(self, old self)
   } else {
-    identical(@show, (old @show).with_crowd(@show.crowd)) and @scoreboard.is_empty()
+    identical(@show, (old @show).with_crowd(@show.crowd))
+      and @scoreboard.is_empty()
+      and not @can_go_back()
   }
 
   :invented(recipe) = @source else return
   if luck == recipe.luck { return }
   source = Source.invented(Recipe { ..recipe, luck })
   self = Tent { show: @show.with_crowd(source.crowd()), source }
+}
+
+// These two are in a form that claims can call.
+fn Tent.after(self, step: Step) -> Tent {
+  var next = self
+  next.play(step)
+  next
+}
+
+fn Tent.after_back(self) -> Tent {
+  var next = self
+  next.go_back()
+  next
+}
+
+// Back undoes any one step but a bottle's opening and its call. A further change of seats is part
+// of the step before it.
+pub proof fn back_takes_back_a_step(tent: Tent, step: Step) {
+  require not (tent.trail.is_seating and step is :set_seats(_))
+  require not (tent.show.act() == :bottle and step is :open_envelope | :call(_))
+
+  claim if tent.after(step) returns next {
+    if next.show.place() != tent.show.place() and next.after_back() returns back {
+      (was, now) = (tent.show, back.show)
+      (now.act(), now.seats, now.tie_rule, now.cure)
+          == (was.act(), was.seats, was.tie_rule, was.cure)
+        and now.selection() == was.selection()
+        and if is_on_trial(was.scene) and next.scoreboard.last()?.ending == :called_off {
+          now.scene == :bottle(:waiting)
+        } else {
+          now.place() == was.place() and back.trail.places == tent.trail.places
+        }
+    }
+  }
+}
+
+// Taking back a bottle's splits and running them again gives the count that's on the scoreboard.
+pub proof fn the_count_stands(source: Source, a: Show, b: Show) {
+  require a.scene is :bottle(:opened | :repeated), b.scene is :bottle(:opened | :repeated)
+  require show.are_alike(a, b)
+
+  claim if results.count_as_far_ahead(source.seen(a)) returns in_a {
+    if results.count_as_far_ahead(source.seen(b)) returns in_b { in_a == in_b }
+  }
+
+  prove identical(source.bottle(a), source.bottle(b))
+
+  if source.bottle(a) is some(held) { bottle.an_open_day_stays_put(held, a, b) }
+  results.the_count_follows_the_toss(source.seen(a), source.seen(b))
 }

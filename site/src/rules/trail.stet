@@ -4,11 +4,44 @@ import ./show { Place, Scene, Step }
 // `places` has where the show stood before each step, with the latest last. `is_seating` says that
 // the latest was a change of seats, so that another would be part of the same step.
 pub type Trail { pub readonly places: List<Place> = [], pub readonly is_seating: Bool = false }
+  claim every j, later in @places {
+    every i in 0..j { is_way_back(later, @places[i]) }
+  }
+
+// Back never enters a bottle's trial from outside it, and never seals a bottle's envelope again.
+pub spec fn is_way_back(from: Place, to: Place) -> Bool {
+  (from.scene is :bottle(:opened | :repeated)) == (to.scene is :bottle(:opened | :repeated))
+    and if to.scene is :bottle(:tossed | :opened | :repeated) {
+      from.scene is :bottle(:tossed | :opened | :repeated)
+        and (from.seats, from.tie_rule, from.coins) == (to.seats, to.tie_rule, to.coins)
+    }
+}
 
 pub fn Trail.new() -> Trail { Trail {} }
 
 // Notes a press that took the show from `was` to `now`.
 pub fn Trail.note(edit self, step: Step, was: Place, now: Place) {
+  proved require every place in @places { is_way_back(was, place) }
+
+  // Back goes only where the show has been, or to the stage of a bottle that was called off.
+  claim every place in @places {
+    any known in old @places + [was] { place == known or place == without_the_bottle(known) }
+  }
+
+  // A new step is added to those before it, and a row of changes of seats keeps its first place.
+  claim if now != was and not is_final(was.scene, now.scene) {
+    is_in_a_row = old @is_seating and step is :set_seats(_)
+    if was.scene.is_trying_a_bottle() and now.staging() != was.staging() {
+      is_in_a_row or @places.last() == Place { ..was, scene: :bottle(:waiting), coins: 0 }
+    } else if not is_in_a_row {
+      @places == old @places + [was]
+    } else if (old @places).last() == now {
+      @places + [now] == old @places
+    } else {
+      @places == old @places
+    }
+  }
+
   if now == was { return }
   if is_final(was.scene, now.scene) {
     self = Trail()

@@ -1,5 +1,4 @@
 import ./invent { Recipe }
-import ./results
 import ./samples
 import ./selection { Selection }
 import ./show { Show }
