@@ -99,9 +99,4 @@ pub proof fn an_open_day_stays_put(bottle: Bottle, a: Show, b: Show) {
   require show.are_alike(a, b), bottle.without.size == a.crowd.people.size
 
   claim show.are_alike(bottle.seen_in(a), bottle.seen_in(b))
-
-  prove a.selection() == b.selection()
-  prove a.groups_in(0) == b.groups_in(0)
-  prove a.groups() == b.groups()
-  prove bottle.counts(a.groups()?.treated else []) == bottle.counts(b.groups()?.treated else [])
 }

@@ -187,6 +187,13 @@ pub fn Tent.play(edit self, step: Step) {
     @show.tosses == old @show.tosses + 1 and now.staging() == was.staging()
   }
 
+  // A bottle's trial is entered only by its toss, and never along with a change of stage.
+  prove if is_on_trial(now.scene) {
+    now.staging() == was.staging()
+      and (entries.last()?.ending == :on_trial
+        or (was.scene, now.scene) is (:bottle(:waiting), :bottle(:tossed)))
+  }
+
   @trail.note(step, was, now)
   if now.staging() != was.staging() {
     scoreboard.call_off(edit @scoreboard)
@@ -303,12 +310,18 @@ pub proof fn back_takes_back_a_step(tent: Tent, step: Step) {
       (was, now) = (tent.show, back.show)
       (now.act(), now.seats, now.tie_rule, now.cure)
           == (was.act(), was.seats, was.tie_rule, was.cure)
-        and now.selection() == was.selection()
         and if is_on_trial(was.scene) and next.scoreboard.last()?.ending == :called_off {
           now.scene == :bottle(:waiting)
         } else {
           now.place() == was.place() and back.trail.places == tent.trail.places
         }
+    }
+  }
+
+  // The stage has just the people that it had, with the same tickets.
+  claim if tent.after(step) returns next {
+    if next.show.place() != tent.show.place() and next.after_back() returns back {
+      back.show.selection() == tent.show.selection()
     }
   }
 }
