@@ -117,7 +117,7 @@ These are proved, for any scores, of site/src/rules, site/src/state.stet and sit
 - **A bottle keeps its secret.** While the envelope is sealed, the views are given the very same show for any contents and any Trial day. After that, only the drinkers' counts depend on the contents. Neither has a say in the stage or in any split. The views get the contents, and the counts without the bottle, only after a call, which no step changes.
 - **Every bottle stays on the scoreboard,** from its toss on. Its people, gap, count, call and label are entered as the class learns them, and no step changes one. A change of seats, of the rule for ties or of the act calls off a bottle that's on trial, and nothing else does. After that, nothing is added to its entry. Loading or inventing scores empties the scoreboard.
 - **Back alters no score and no ticket.** It takes nothing off the record or the scoreboard, and changes nothing that's shown there, except that a change of seats, of the rule for ties or of the act calls off a bottle, as ever.
-- **Back restores the stage.** After any step but a bottle's opening or its call, it brings back the act, the seats, the rule for ties, the cure and the very same people on the stage. Unless the step called off a bottle, it also brings back the scene, the toss that was on and the steps before it. A row of changes of seats goes back to where it began. A press that changes nothing adds no step.
+- **Back restores the stage.** After any one step but a bottle's opening or its call, it brings back the act, the seats, the rule for ties, the cure and the very same people on the stage. Unless the step called off a bottle, it also brings back the scene, the toss that was on and the steps before it. A press that changes nothing adds no step.
 - **Back gives no bottle a second chance.** It stops at a bottle's opening and at its call, and never returns to a trial that was called off. A toss that's taken back returns with the same coins, and splits that are run again have the same count. Nor does Back reach past loading or inventing scores.
 - **The show has the people that were previewed.** A sheet's list for the preview has every row below the headings, in order, and its crowd is just the people on that list, with the same names and scores.
 - **Placards tell people apart.** Among the names that are shortened together, different ones get different placards, and none is cut to end in a comma. That those are the people on the stage is only tested.
@@ -131,7 +131,7 @@ These are only tested.
 - That the tickets and coins are even-handed, that each show and each run gets fresh coins, and that neither invented day is better than the other.
 - How the span of the scores sets the decimal places, who counts as improved or among the best, the size of a change or a gap that rounding would have got wrong, and the tally of 200 trials.
 - That half of the bottles are real, that each Trial day is fresh and has the right luck, that a gap stands out at 10 or fewer, and how often it does. Over 2,000 towns with 60% luck, water stands out under 6% of the time, and medicine about 45% with 12 seats and over 95% with 50.
-- Just which changes of seats count as one row, and the steps that are left once a bottle is called off. Random presses are compared with a plain model of Back.
+- That a row of changes of seats is taken back as one step, and the steps that are left once a bottle is called off. Random presses are compared with a plain model of Back.
 - That **Try a bigger trial** and **Invent a new crowd** leave nothing to take back, where Back is on the screen, and where the focus goes after it. The spacing of the scoreboard's columns was only checked by eye.
 - Reading a teacher's scores, and that the dialog previews and loads the same sheet with the same choices.
 - That the form is covered, and that a file asks first.
