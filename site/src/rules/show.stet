@@ -87,6 +87,8 @@ pub type Show {
   pub readonly toss_number: Size = 0,
 } where seats <= crowd.people.size
   claim every toss in @record { toss.seats <= @crowd.people.size }
+  // Wherever Back has gone, the next toss's coins are still unused.
+  claim 0 <= @coins <= @tosses and every toss in @record { 0 <= toss.coins <= @tosses }
   // The toss that's on is on the record, and is marked as opened if its envelope is open.
   claim if @scene is :trial(phase) and phase != :waiting {
     has_toss(@record, @toss_number, @coins, @seats, @tie_rule, phase)
@@ -143,7 +145,7 @@ pub fn Show.place(self) -> Place {
 
 // The place has no more seats than there are people, and any toss of act V in it is on the record.
 pub spec fn Show.can_return_to(self, place: Place) -> Bool {
-  place.seats <= @crowd.people.size and match place.scene {
+  place.seats <= @crowd.people.size and 0 <= place.coins <= @tosses and match place.scene {
     :trial(phase) if phase != :waiting =>
       has_toss(@record, place.toss_number, place.coins, place.seats, place.tie_rule, phase)
     :bottle(:tossed | :opened | :repeated) | :label(_) => place.toss_number == 0
