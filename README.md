@@ -100,42 +100,44 @@ The rules for the record and the scoreboard outrank Back, which takes nothing of
 
 ## The rules that it keeps
 
-These are proved, for any scores, of site/src/rules, site/src/state.stet and site/src/picture/placards.stet.
+These are proved, for any scores. The proofs stop at the figures and lists that the page is given to draw. What it draws, and that each button takes the right step, are only tested.
+
+### Proved
 
 - **Selection uses only the round that's treated as first.** Change every score in the other round, and the same people go up. Nobody stays down while a milder case is on the stage.
 - **Ties are open.** People with the same score are parted only by the raffle, in which the tickets all differ and the lower ones go up. The seats are filled exactly, unless the class keeps a tie together, on the stage or off it. Either way, the tie lists everyone on that score, and nobody else.
-- **A cure never alters a score.** Nor does any other step of the show, even a bottle: its two rounds are always just those that were last loaded or invented. The luck slider invents both rounds again, and does nothing to a teacher's own.
+- **A cure never alters a score.** Nor does any other step of the show, even a bottle. The two rounds are always those that were last loaded or invented. The luck slider invents both again, and does nothing to a teacher's own.
 - **The groups are fair,** in the class's own trial and in all 200. They have just the people on the stage, share nobody, and differ in size by at most one. The stage is in order of first score, and each pair of neighbors is parted by its coin.
-- **The groups are blind.** Change every score in the second round, and all 200 splits stay the same. No score has a say in which coins are tossed, and no trial is dropped from the 200 for how it came out. Every trial has its own run of coins, so tossing again gives 200 new ones. Changing the seats or the rule for ties calls a trial off.
+- **The groups are blind.** Change every score in the second round, and all 200 splits stay the same. No score has a say in which coins are tossed, and no trial is dropped from the 200 for how it came out. Changing the seats or the rule for ties calls a trial off.
 - **Every toss in act V is on record,** with the number on the stage, and once it's opened, the gap that was announced. No step of the show drops a toss, or changes its people or an opened gap. Loading or inventing scores starts an empty record.
-- **A sealed round isn't seen.** Put any other scores in the envelope, and the views are given the very same show. It has the true first scores, stage and groups, and the true second scores once the envelope is open, which in act VI are Trial day's.
-- **A group's averages are right,** to within half of the last decimal place that they're rounded to, and its change is their difference, unless that would give the wrong verdict. The same goes for the gap between two groups.
-- **Opening the envelope never rounds a first average differently.** No later score has a say in the decimal places, or in an earlier average. There are places enough to write each earlier score, or at least three.
-- **Rounding never decides a verdict.** A group's change is better or worse, and the cure is ahead or behind, just when the exact scores say so.
-- **The marks in the pile are exact.** A split is marked just when, by the exact scores, its treated were at least as far ahead as the class's own. So the count is never 0.
+- **A sealed round isn't seen.** The second round is sealed in act I, in act II until the award, and in acts V and VI until the envelope is opened. Put any other scores in it, and the page is given the very same show to draw. The first scores, the stage and the groups are always the true ones, and so are the second scores once they're open, which in act VI are Trial day's.
+- **A group's averages are right,** to within half of their last decimal place. Its change is the difference of those rounded averages, and the gap is the difference of two changes, unless that would give the wrong verdict. So changes and gaps are less exact: a gap of 0.67 may be shown as 0.8.
+- **Rounding never decides a verdict.** A group is called better or worse, and the cure ahead or behind, just when the exact scores say so.
+- **Opening the envelope never changes a first average.** No later score has a say in it, or in the number of decimal places. There are enough places to write each earlier score, or else at least three.
+- **The marks in the pile are exact.** A split is marked just when, by the exact scores, its treated were at least as far ahead as the class's own. The count out of 200 is never 0. That it's the number of marks is only tested.
 - **A bottle changes only its drinkers' counts.** On Trial day, medicine takes 5 from each of the treated, stopping at 0. Everyone else keeps their count, and with water everyone does. All 200 splits are of those same counts. A bottle gets one toss, and none with loaded scores.
-- **A bottle keeps its secret.** While the envelope is sealed, the views are given the very same show for any contents and any Trial day. After that, only the drinkers' counts depend on the contents. Neither has a say in the stage or in any split. The views get the contents, and the counts without the bottle, only after a call, which no step changes.
+- **A bottle keeps its secret.** While the envelope is sealed, the page is given the very same show for any contents and any Trial day. After that, only the drinkers' counts depend on the contents. Neither the contents nor Trial day has a say in the stage or in any split. The page gets the label, and the counts without the bottle, only after the call, which is final. That it's still the same bottle after the call is only tested.
 - **Every bottle stays on the scoreboard,** from its toss on. Its people, gap, count, call and label are entered as the class learns them, and no step changes one. A change of seats, of the rule for ties or of the act calls off a bottle that's on trial, and nothing else does. After that, nothing is added to its entry. Loading or inventing scores empties the scoreboard.
-- **Back alters no score and no ticket.** It takes nothing off the record or the scoreboard, and changes nothing that's shown there, except that a change of seats, of the rule for ties or of the act calls off a bottle, as ever.
-- **Back restores the stage.** After any one step but a bottle's opening or its call, it brings back the act, the seats, the rule for ties, the cure and the very same people on the stage. Unless the step called off a bottle, it also brings back the scene, the toss that was on and the steps before it. A press that changes nothing adds no step.
-- **Back gives no bottle a second chance.** It stops at a bottle's opening and at its call, and never returns to a trial that was called off. A toss that's taken back returns with the same coins, and splits that are run again have the same count. Nor does Back reach past loading or inventing scores.
-- **The show has the people that were previewed.** A sheet's list for the preview has every row below the headings, in order, and its crowd is just the people on that list, with the same names and scores.
-- **Placards tell people apart.** Among the names that are shortened together, different ones get different placards, and none is cut to end in a comma. That those are the people on the stage is only tested.
+- **Back alters no score and no ticket.** It takes nothing off the record or the scoreboard. It changes nothing there either, except to call off a bottle by going back to other seats, another rule for ties or another act.
+- **Back restores the stage** after a single change or press, other than opening a bottle's envelope or making its call. It brings back the act, the seats, the rule for ties, the cure and the very same people. Unless that step called off a bottle, it also brings back the scene, the toss that was on and the steps before it. A press that changes nothing adds no step. Several changes of seats in a row, as in most drags, are only tested, and [REVIEWS.md](REVIEWS.md) has a case that goes wrong.
+- **Back gives no bottle a second chance.** It stops at a bottle's opening and at its call, and never returns to a bottle that was called off. A bottle's toss that's taken back returns with the same coins, and splits that are run again have the same count.
+- **Back doesn't reach past loading or inventing scores.**
+- **A sheet that's accepted gives just the people on the preview's list,** in order, with the same names and scores. The list has every row that was read below the headings. Reading the rows and their scores is only tested, and REVIEWS.md has two cases that go wrong.
+- **Placards tell people apart.** Different names get different placards, and none is cut to end in a comma. That the names compared are those on the stage is only tested.
 
-The compiler also checks that only five controls can reach the code that replaces the scores: Load scores, New crowd, Try a bigger trial, act VI's Invent a new crowd and the luck slider.
+The compiler also checks that only five controls can replace the scores: Load scores, New crowd, Try a bigger trial, act VI's Invent a new crowd and the luck slider.
 
-The proofs stop at the values that the views are given. They're about calls that return, so they don't rule out a panic, and those about state.stet rely on Stet's experimental model of a page. Limits on numbers, such as a crowd's size or an index, are checked at run time wherever they aren't proved.
+The proofs don't rule out an error that stops a step, as when a number is found to be out of range while the page runs. The claims are in site/src/rules, site/src/picture/placards.stet and site/src/state.stet, and those in the last rely on Stet's experimental model of a page.
 
-These are only tested.
+### Only tested
 
-- That the tickets and coins are even-handed, that each show and each run gets fresh coins, and that neither invented day is better than the other.
+- That the tickets and coins are even-handed, that each show, each toss and each of its 200 trials gets fresh coins, and that neither invented day is better than the other.
 - How the span of the scores sets the decimal places, who counts as improved or among the best, the size of a change or a gap that rounding would have got wrong, and the tally of 200 trials.
 - That half of the bottles are real, that each Trial day is fresh and has the right luck, that a gap stands out at 10 or fewer, and how often it does. Over 2,000 towns with 60% luck, water stands out under 6% of the time, and medicine about 45% with 12 seats and over 95% with 50.
-- That a row of changes of seats is taken back as one step, and the steps that are left once a bottle is called off. Random presses are compared with a plain model of Back.
+- Which steps Back has left once a bottle is called off. Random presses are compared with a plain model of Back.
 - That **Try a bigger trial** and **Invent a new crowd** leave nothing to take back, where Back is on the screen, and where the focus goes after it. The spacing of the scoreboard's columns was only checked by eye.
-- Reading a teacher's scores, and that the dialog previews and loads the same sheet with the same choices.
-- That the form is covered, and that a file asks first.
-- All that the page draws and says, including that it names those who are tied and quotes each group's own averages. The page tests read it back, and compare it with small classes that are worked out by hand.
+- That the dialog previews and loads the same sheet with the same choices, that the form is covered, and that a file asks first.
+- That the page names those who are tied, and quotes each group's own averages. The page tests read back what it draws and says, and compare that with small classes that are worked out by hand.
 - That nothing else on the page gives a sealed round away. Two classes that differ only in that round go through every sealed scene, and their words, people, ledgers and covered forms are compared. So are the words and ledgers of a sealed bottle of medicine and one of water.
 
 ## What it decides where the brief is silent
