@@ -323,3 +323,38 @@ test "the made-up quiz is a clear miracle in both directions, though the class h
   tab.click("Expose the trick")
   expect classroom.results(tab)[6..] == ["All 28 together", "average 19.8 → 19.6", "0.2 worse"]
 }
+
+fn worst_two(tab: BrowserTab) -> List<Text> {
+  classroom.click_all(tab, ["Start the show", "IV The trick"])
+  classroom.results(tab)[..2]
+}
+
+test "the headings are found under a title, and the dialog says which line that is" {
+  (title, mark) =
+    each(("Year 9 science,,", ","), ("Year 9 science", ","), ("Year 9 science,,", "\t"))
+  tab = open_tab("/")
+  tab.click("Load scores")
+  tab.paste("Scores", "{title}\nName,Quiz 1,Quiz 2\nAl,12,15\nBo,18,16\nCy,9,14".replace(",", mark))
+  expect tab.texts(css(".report p"))
+    == ["Ready: 3 people, from Quiz 1 to Quiz 2.", "Line 1 is a title."]
+  expect classroom.preview(tab) == ["3 Al 12 15", "4 Bo 18 16", "5 Cy 9 14"]
+  expect worst_two(tab) == ["The worst 2", "average 10.5 → 14.5"]
+}
+
+test "years under a title are headings, and don't join the crowd" {
+  tab = open_tab("/")
+  tab.click("Load scores")
+  tab.paste("Scores", "Results,,\nSchool,2025,2026\nAsh,61,66\nElm,72,70\nOak,55,63")
+  expect tab.is_visible("Ready: 3 people, from 2025 to 2026.")
+  expect worst_two(tab) == ["The worst 2", "average 58 → 64.5"]
+}
+
+test "the top row is the first one below the titles, which are named even in a refused sheet" {
+  tab = open_tab("/")
+  tab.click("Load scores")
+  tab.paste("Scores", "Year 9\n\n,Spring,\nWeek,1,2\nAl,3,4")
+  expect classroom.preview(tab) == ["4 Week 1 2", "5 Al 3 4"]
+  tab.click("Top row is headings")
+  expect classroom.preview(tab) == ["5 Al 3 4"] and tab.is_disabled("Start the show")
+  expect tab.is_visible("Lines 1, 3 are titles.")
+}

@@ -238,3 +238,11 @@ test "a column of sums is a round if there's no other, or if the teacher chooses
 test "a column of sums is passed over under a title too" {
   expect summary("Class 7B\nName,May,June,Total\nAl,1,2,3\nBo,4,5,9").ends_with(": Al 1 2; Bo 4 5")
 }
+
+test "a title with commas in it, or an absent pupil, doesn't let cut scores through" {
+  cut = "Al,3,5,4\nBo,9,8,5\nCy,6,7,5"
+  expect guess_and_read(
+    "Biology, Year 9, Set 2, Spring term\nName,A,B\n{cut}"
+  ) fails Problem.extra_commas(3, 2)
+  expect guess_and_read("Name,A,B\nZed,absent,absent,ill\n{cut}") fails Problem.extra_commas(3, 1)
+}
