@@ -246,3 +246,87 @@ test "a title with commas in it, or an absent pupil, doesn't let cut scores thro
   ) fails Problem.extra_commas(3, 2)
   expect guess_and_read("Name,A,B\nZed,absent,absent,ill\n{cut}") fails Problem.extra_commas(3, 1)
 }
+
+table Headings | text: Str {
+  nothing      | ""
+  words        | "Name|May|June\n"
+  years        | "Name|2025|2026\n"
+  units        | "Name, first|Time 1, s|Time 2, s\n"
+}
+
+table Title | text: Str {
+  words     | "Year 9 science"
+  year      | "2027"
+  sum       | "Total"
+  commas    | "Biology, Year 9, Set 2, Spring term"
+  numbers   | "Sets 1, 2, 3"
+  semicolon | "Year 9; set 2"
+  bar       | "Year 9 | set 2"
+  tab       | "Year 9\tset 2"
+  quotation | "\"Hiccups\" in Year 9"
+  two_lines | "Year 9\nSpring term"
+}
+
+// A cell as a spreadsheet saves it, though one that's typed may have bare quotation marks.
+fn saved(cell: Str, separator: Str) -> Text {
+  if not (cell.contains(separator) or cell.has('\n')) { return cell }
+  "\"{cell.replace("\"", "\"\"")}\""
+}
+
+// Who is loaded and who is left out, with the lines counted from below the first `skipped`. It's
+// none if the sheet is refused.
+fn outcome(text: Str, skipped: Int = 0) -> (Text, Text, List<Text>, List<Int>)? {
+  reading = guess_and_read(text) catch _ { return none }
+  people = reading.crowd.people.map(it => {
+    name = it.name.strip_prefix("Row ")?.to_int().map(line => "Row {line - skipped}") else it.name
+    "{name} {it.earlier} {it.later}"
+  })
+
+  left_out = reading.left_out.map(it => it.0 - skipped)
+  (reading.crowd.earlier_title, reading.crowd.later_title, people, left_out)
+}
+
+// A score that's none is written as "absent".
+test "a title of one cell never changes who is loaded, or their scores" (
+  scores: [((u8, Writing)?, (u8, Writing)); 4],
+  headings: Headings,
+  has_names: Bool,
+  indent: u8,
+  padding: u8,
+) {
+  separator = each(",", ";", "\t", "|")
+  ending = each("\n", "\r\n", "\r")
+  name = if has_names { "Al|" } else { "" }
+  rows = scores.map(((a, b)) => {
+    "{name}{a.map(it => written(it.0, it.1).0) else "absent"}|{written(b.0, b.1).0}"
+  })
+
+  top = if has_names { headings.text } else { headings.text.cut('|').1 else "" }
+  bare = "{top}{rows.join("\n")}".replace("|", separator).replace("\n", ending)
+  for title in Title.all {
+    line =
+      separator.repeat(indent % 2) + saved(title.text, separator) + separator.repeat(padding % 5)
+    expect outcome("{line}{ending}{bare}", skipped: title.text.lines().size) == outcome(bare)
+  }
+}
+
+table Remark | text: Str {
+  title      | "Year 9 science"
+  long_title | "Biology, Year 9, Set 2, Spring term"
+  absent     | "Zed,absent,absent"
+  ill        | "Zed,absent,absent,ill"
+  no_scores  | "Zed,,"
+}
+
+test "whatever is written around the headings, a sheet is refused just if its scores are cut" (
+  above: List<Remark>,
+  below: List<Remark>,
+  has_years: Bool,
+  is_cut: [Bool; 3],
+) {
+  headings: Text = if has_years { "Name,2025,2026" } else { "Name,A,B" }
+  remarks = (above.map(it => "{it.text}\n").join(""), below.map(it => "{it.text}\n").join(""))
+  rows = is_cut.map(it => if it { "Al,3,5,4" } else { "Al,3.5,4" })
+  problem = parse("{remarks.0}{headings}\n{remarks.1}{rows.join("\n")}").extra_commas()
+  expect (problem is not none) == is_cut.has(true)
+}
