@@ -24,11 +24,12 @@ Put it on a projector, and follow the red button through six acts.
 
 ## The rules for tosses, sheets and labels
 
-Three things must always hold.
+Four things must always hold.
 
 - No toss can be dropped from the record, or changed once it's opened, until scores are next loaded or invented.
 - Nothing gives away a sealed round, unless the teacher presses **Show scores**.
 - The show has exactly the people and scores that the preview listed.
+- Putting a title of one cell above a sheet never changes who is loaded, or their scores.
 
 ### Tosses
 
@@ -37,6 +38,8 @@ Three things must always hold.
 
 ### Load scores
 
+- Lines at the top with only one filled cell are titles, and the dialog gives their line numbers. The separator, headings, columns and scores are found as they would be without them, and **Top row is headings** means the first row below them. A name such as "Row 3" is still the line's number in the whole sheet.
+- A title whose commas part it into several cells is an ordinary row, so it may be taken for the headings. A first pupil with nothing but a name is taken for a title.
 - A row without two readable scores is left out, and the dialog says which. `3,5` and `80%` are read, but `1,250` isn't, since it could be either of two numbers.
 - A row whose first filled cell is Average, Mean, Median or Total is left out too, whatever Names is set to. The rounds are guessed to be the last two columns of numbers, but one that's headed by any of those words, or by Change or Difference, is passed over while two others remain. The teacher may still choose it. Both rules match the whole cell, ignoring case.
 - The dialog previews the whole sheet, in its order, with each name and both scores as they'll be used, and marks each row that's left out. It's the teacher's check on what can only be guessed: the columns and headings, that `1.250` is 1.25 even between semicolons, and commas that cut every row's scores alike, which aren't noticed without headings.
@@ -149,7 +152,7 @@ The proofs don't rule out an error that stops a step, as when a number is found 
 - **Invent a new crowd**, in act VI, brings a town of 50 and stays in that act.
 - Time runs backward only in the third act. If the patients don't improve, the page says so.
 - A crowd has 2 to 500 people. A score is at most a billion either side of zero, and is rounded to six decimal places as it's loaded.
-- Where commas separate the cells, a comma in a score would cut it in two. So a sheet is refused if a row of scores has more commas than the headings, or, without headings, than another such row.
+- Where commas separate the cells, a comma in a score would cut it in two. So a sheet is refused if a row of scores has more commas than the headings, or, without headings, than another such row. If several lines above the scores could be the headings, the shortest counts. So a good sheet is refused too if a title of several cells, or an absent pupil's row, reaches over two scores but stops short of the notes.
 - The rounds are named for their headings, unless those are alike or over 24 characters. Two years count as headings if no score below is near them.
 - The choice of columns lasts while a sheet keeps its shape, and its top row or half of its rows. Once Names is None, it stays so for every sheet, until it's changed back.
 - Averages are rounded before they're subtracted, so that the sums on the screen come out right. Where that would give the wrong verdict, the page gives the real difference, to one digit, and says that the other figures are rounded.

@@ -246,11 +246,26 @@ view Report(is_covered: Bool) {
         }
       }
     }
+    // Until there's a row of two cells, every line would be a title.
+    if @parsed is some(found) and found.width() >= 2 and not found.title_lines.is_empty() {
+      <p class="muted">{titles_note(found.title_lines)}</p>
+    }
   </div>
 }
 
 fn left_out_note(lines: [Size], omission: Omission) -> Text {
+  "Left out, {omission.reason}: {if lines.size == 1 { "line" } else { "lines" }} {listed(lines)}."
+}
+
+fn titles_note(lines: [Size]) -> Text {
+  if lines.size == 1 { "Line {lines[0]} is a title." } else { "Lines {listed(lines)} are titles." }
+}
+
+fn listed(lines: [Size]) -> Text {
   named = lines[..min(lines.size, max_lines_named)].map(it => "{it}").join(", ")
-  more = if lines.size > max_lines_named { " and {lines.size - max_lines_named} more" } else { "" }
-  "Left out, {omission.reason}: {if lines.size == 1 { "line" } else { "lines" }} {named}{more}."
+  if lines.size > max_lines_named {
+    "{named} and {lines.size - max_lines_named} more"
+  } else {
+    named
+  }
 }

@@ -3,15 +3,20 @@ import csv
 import ./crowd { Amount, Crowd, End, Person, Score }
 
 const max_title_length = 24
+const separators: List<csv.Separator> = ['\t', ';', '|', ',']
 
 // What a mark book calls the rows, and the columns, that it works out from the scores.
 const summary_words: List<Text> = ["average", "mean", "median", "total"]
 const derived_words = summary_words + ["change", "difference"]
 
-type Row { line: Size, cells: List<Text> }
+// `cells` are trimmed. `written` has them as they came, with any line break at either end.
+type Row { line: Size, cells: List<Text>, written: List<Text> }
 
-// Every row that isn't blank.
-pub type Sheet { rows: List<Row>, separator: csv.Separator }
+// `rows` has every row below the titles that isn't blank.
+pub type Sheet { pub readonly title_lines: List<Size>, rows: List<Row>, separator: csv.Separator }
+
+// A sheet's text, cut after its titles. `below` begins on line `first_line`.
+type Parts { titles: List<Row>, above: Text, below: Text, first_line: Size }
 
 // Which column holds what, counting from 0.
 pub data Columns {
@@ -63,20 +68,77 @@ pub fn Problem.message(self) -> Text {
 }
 
 pub fn parse(text: Str) -> Sheet {
-  // Cells that are copied from a spreadsheet have tabs between them, and may have commas inside.
-  separator: csv.Separator = if text.trim().has('\t') { '\t' } else { csv.guess_separator(text) }
-  repaired = csv.repair(text, separator, csv.Leniency { quotes: :allow_bare })
-  var reader = csv.reader(repaired, separator), rows = List<Row>()
-  while (reader.next() catch error { fail Problem.bad_quotes(error.line) }) {
-    if reader.row.any(it => has_swallowed_rows(it, separator)) {
-      fail Problem.bad_quotes(reader.line)
+  separator = find_separator(text)
+  parts = cut_titles(text, separator)
+  (rows, unread_line) = read_rows(parts.below, separator, :allow_bare, parts.first_line)
+  for row in parts.titles + rows {
+    if row.written.any(it => has_swallowed_rows(it, separator)) {
+      fail Problem.bad_quotes(row.line)
     }
-
-    cells: List<Text> = reader.row.map(it => it.trim())
-    if cells.any(it => not it.is_empty()) { rows.push(Row { line: reader.line, cells }) }
   }
 
-  Sheet { rows, separator }
+  if unread_line is some(line) { fail Problem.bad_quotes(line) }
+  Sheet { title_lines: parts.titles.map(it => it.line), rows, separator }
+}
+
+// A title has no say in the separator, but which lines are titles depends on that. So each is tried
+// in turn, without the titles that it would leave.
+fn find_separator(text: Str) -> csv.Separator {
+  separators.first_where(it => suits(text, it))
+    else guess_separator(cut_titles(text, guess_separator(text)).below)
+}
+
+// To any other separator, a comma sheet is all titles down to its first note that has one. So more
+// rows below the titles must have a number than commas would find people among the titles.
+fn suits(text: Str, separator: csv.Separator) -> Bool {
+  if not text.has(separator) { return false }
+  parts = cut_titles(text, separator)
+  guess_separator(parts.below) == separator
+    and rough_rows(parts.below, separator).count(it => it.filled() > 1 and it.has_a_number())
+      > rough_rows(parts.above, ',').count(it => it.could_be_person())
+}
+
+fn guess_separator(text: Str) -> csv.Separator {
+  // Cells that are copied from a spreadsheet have tabs between them, and may have commas inside.
+  if text.trim().has('\t') { '\t' } else { csv.guess_separator(text) }
+}
+
+// The titles are the rows at the top that have only one filled cell.
+fn cut_titles(text: Str, separator: csv.Separator) -> Parts {
+  (rows, _) = read_rows(text, separator, :allow_stray)
+  count = rows.find_where(it => it.filled() > 1) else rows.size
+  lines = csv.repair(text, separator).split('\n').list()
+  end = if count == 0 { 0 } else { rows[count - 1].last_line() }
+  Parts {
+    titles: rows[..count],
+    above: lines[..end].join("\n"),
+    below: lines[end..].join("\n"),
+    first_line: end + 1,
+  }
+}
+
+// Returns the rows that aren't blank, as far as any line that can't be read, and that line.
+fn read_rows(
+  text: Str,
+  separator: csv.Separator,
+  quotes: csv.QuoteMode,
+  first_line: Size = 1,
+) -> (List<Row>, Size?) {
+  repaired = csv.repair(text, separator, csv.Leniency { quotes })
+  var reader = csv.reader(repaired, separator), rows = List<Row>()
+  while (reader.next() catch error { return (rows, first_line + error.line - 1) }) {
+    cells: List<Text> = reader.row.map(it => it.trim())
+    row = Row { line: first_line + reader.line - 1, cells, written: reader.row }
+    if row.filled() > 0 { rows.push(row) }
+  }
+
+  (rows, none)
+}
+
+// A stray quotation mark mustn't count against a separator, so then they're all ignored.
+fn rough_rows(text: Str, separator: csv.Separator) -> List<Row> {
+  (rows, unread_line) = read_rows(text, separator, :allow_bare)
+  if unread_line is none { rows } else { read_rows(text, separator, :off).0 }
 }
 
 // Two stray quotation marks make one cell of all that's between them. A real note may have line
@@ -127,7 +189,7 @@ pub fn Sheet.guess_columns(self) -> Columns {
   Columns { has_headings: has_titles or has_years or has_sums, name, earlier, later }
 }
 
-// There may be a title over the headings, so any cell above the column's first number counts.
+// The headings may not be the top row, so any cell above the column's first number counts.
 fn Sheet.is_derived(self, column: Size) -> Bool {
   start = @rows.find_where(it => it.score(column) is not none) else return false
   @rows[..start].any(it => is_one_of(derived_words, it.cell(column)))
@@ -138,6 +200,10 @@ fn Sheet.is_headed_by_year(self, column: Size) -> Bool {
   year = @rows.first()?.cell(column).to_int() else return false
   1900 <= year <= 2100
     and not @rows[1..].any(it => it.score(column) is some(score) and 1000 < score < 4000)
+}
+
+fn Sheet.is_headed_by_years(self) -> Bool {
+  List<Size>.filled_by(@width(), column => column).count(it => @is_headed_by_year(it)) >= 2
 }
 
 // A few cells may say "absent", and one may be a heading.
@@ -187,10 +253,16 @@ fn Sheet.extra_commas(self) -> Problem? {
   start = try @rows.find_where(it => it.could_be_person())
   scored = @rows.filter(it => it.could_be_person())
 
-  // Unlike a title, headings reach over two scores.
+  // Headings reach over two scores. Where several rows could be them, the shortest is the measure.
   indent = try @rows[start].cells.find_where(it => read_score(it) is not none)
-  headings = @rows[..start].filter(it => it.numbers() == 0 and it.cells.size >= indent + 2)
-  model = headings.max_by(it => it.cells.size) else try scored.min_by(it => it.cells.size)
+  var headings = @rows[..start].filter(
+    it => it.numbers() == 0 and it.filled() > 1 and it.cells.size >= indent + 2
+  )
+  if not headings.is_empty() and Sheet { ..self, rows: @rows[start..] }.is_headed_by_years() {
+    headings.push(@rows[start])
+  }
+
+  model = headings.min_by(it => it.cells.size) else try scored.min_by(it => it.cells.size)
   long = try scored.first_where(it => it.cells.size > model.cells.size)
   :extra_commas(long.line, model.line)
 }
@@ -239,7 +311,16 @@ fn Row.cell(self, column: Size) -> Str { @cells.get(column) else "" }
 
 fn Row.score(self, column: Size) -> Score? { read_score(@cell(column)) }
 
+fn Row.last_line(self) -> Size { @line + @written.join("").bytes.count(it => it == '\n') }
+
+fn Row.filled(self) -> Size { @cells.count(it => not it.is_empty()) }
+
 fn Row.numbers(self) -> Size { @cells.count(it => read_score(it) is not none) }
+
+// Even 1,250 counts, though it can't be read as a score.
+fn Row.has_a_number(self) -> Bool {
+  @cells.any(it => read_score(it.replace(",", ".")) is not none)
+}
 
 fn Row.has_words(self, column: Size) -> Bool {
   not @cell(column).is_empty() and @score(column) is none

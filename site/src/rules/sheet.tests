@@ -269,9 +269,10 @@ table Title | text: Str {
 
 // A cell as a spreadsheet saves it, though one that's typed may have bare quotation marks.
 fn saved(cell: Str, separator: Str) -> Text {
-  if not (cell.contains(separator) or cell.has('\n')) { return cell }
-  "\"{cell.replace("\"", "\"\"")}\""
+  if cell.contains(separator) or cell.has('\n') { quoted(cell) } else { cell }
 }
+
+fn quoted(cell: Str) -> Text { "\"{cell.replace("\"", "\"\"")}\"" }
 
 // Who is loaded and who is left out, with the lines counted from below the first `skipped`. It's
 // none if the sheet is refused.
@@ -303,11 +304,28 @@ test "a title of one cell never changes who is loaded, or their scores" (
 
   top = if has_names { headings.text } else { headings.text.cut('|').1 else "" }
   bare = "{top}{rows.join("\n")}".replace("|", separator).replace("\n", ending)
+
+  // If the separator is guessed wrongly, a title needs quotation marks to be one cell either way.
+  is_misread = "{Char(find_separator(bare))}" != separator
   for title in Title.all {
-    line =
+    line = if is_misread {
+      quoted(title.text)
+    } else {
       separator.repeat(indent % 2) + saved(title.text, separator) + separator.repeat(padding % 5)
+    }
+
     expect outcome("{line}{ending}{bare}", skipped: title.text.lines().size) == outcome(bare)
   }
+}
+
+test "rows of scores aren't taken for titles because a later note has another separator" {
+  note = each("missed 3; 5; 7", "3|5|7")
+  expect summary("Name,A,B,Note\nAl,1,2,\nBo,3,4,\nCy,5,6,{note}") == "A/B: Al 1 2; Bo 3 4; Cy 5 6"
+}
+
+test "a title's commas don't cut a sheet that has no readable scores" {
+  text = "Biology, Year 9, Set 2, Spring term\nabsent;0\n1,250;3,5\n1,500;4,5"
+  expect guess_and_read(text.replace(";", each(";", "|"))) fails Problem.too_few
 }
 
 table Remark | text: Str {
