@@ -348,3 +348,16 @@ test "whatever is written around the headings, a sheet is refused just if its sc
   problem = parse("{remarks.0}{headings}\n{remarks.1}{rows.join("\n")}").extra_commas()
   expect (problem is not none) == is_cut.has(true)
 }
+
+test "commas in the headings don't get a semicolon sheet cut at its decimal commas" {
+  expect summary("Time 1, s;Time 2, s\n3,5;4,5\n6,5;7,5\n1,5;2,5")
+    == "Time 1, s/Time 2, s: Row 2 3.5 4.5; Row 3 6.5 7.5; Row 4 1.5 2.5"
+  expect summary(
+    "Name, first;Time 1, s;Time 2, s\nLee, Al;3,5;4,5\nFox, Bo;6,5;7,5\nDay, Cy;1,5;2,5"
+  ) == "Time 1, s/Time 2, s: Lee, Al 3.5 4.5; Fox, Bo 6.5 7.5; Day, Cy 1.5 2.5"
+}
+
+test "a semicolon in a note doesn't part a comma sheet" {
+  expect summary("Name,A,B,Note\nAl,10,4,late; ill\nBo,9,8,\nCy,6,7,")
+    == "A/B: Al 10 4; Bo 9 8; Cy 6 7"
+}
