@@ -361,3 +361,41 @@ test "a semicolon in a note doesn't part a comma sheet" {
   expect summary("Name,A,B,Note\nAl,10,4,late; ill\nBo,9,8,\nCy,6,7,")
     == "A/B: Al 10 4; Bo 9 8; Cy 6 7"
 }
+
+// A row that's none is someone who was absent.
+test "a semicolon sheet with scores on half of its lines gives them, wherever else it has commas" (
+  scores: [(u8, u8, Bool)?; 5],
+  titles: [Title?; 2],
+  headings: Headings,
+  has_blank_lines: Bool,
+) {
+  (name, has_names) = each(("", false), ("Al;", true), ("Lee, Al;", true))
+  var lines: List<Text> = titles.filter_map(it => it).map(it => saved(it.text, ";"))
+  var meant = List<(Amount, Amount)>()
+  top = if has_names { headings.text } else { headings.text.cut('|').1 else "" }
+  if not top.is_empty() { lines.push(top.trim().replace("|", ";")) }
+  for row in scores {
+    if row is some((a, b, is_quoted)) {
+      (first, second) =
+        (written(a, if is_quoted { :quoted_comma } else { :comma }), written(b, :comma))
+      lines.push("{name}{first.0};{second.0}")
+      meant.push((first.1, second.1))
+    } else {
+      lines.push("{name}absent, ill;absent, ill")
+    }
+  }
+
+  // With headings or without, three is half of the lines.
+  if meant.size < 3 { return }
+  sheet = parse(lines.join(if has_blank_lines { "\n;\n\n" } else { "\n" }))
+  first_round = if has_names { 1 } else { 0 }
+  columns = Columns {
+    has_headings: not top.is_empty(),
+    earlier: first_round,
+    later: first_round + 1,
+  }
+
+  people = sheet.read(columns, "", :low).crowd.people
+  expect people.map(it => (it.earlier.units, it.later.units))
+    == meant.map(it => (it.0.units, it.1.units))
+}
