@@ -40,6 +40,8 @@ Four things must always hold.
 
 - Lines at the top with only one filled cell are titles, and the dialog gives their line numbers. The separator, headings, columns and scores are found as they would be without them, and **Top row is headings** means the first row below them. A name such as "Row 3" is still the line's number in the whole sheet.
 - A title whose commas part it into several cells is an ordinary row, so it may be taken for the headings. A first pupil with nothing but a name is taken for a title.
+- A sheet with a tab below its titles is parted by tabs. Any other is parted by semicolons whenever that gives two scores on at least half of its lines, titles and blank lines aside. Otherwise the separator is guessed from the shape of its first rows, so a semicolon sheet with fewer scores than that may still be cut at its commas.
+- To semicolons, a comma sheet is all titles down to its first note that has one. So lines aren't set aside as titles if commas find as many people among them as there are rows with numbers below. This is the limit of the rule for titles: enough of them like `Sets 1, 2, 3`, over a very short sheet, are read as its scores.
 - A row without two readable scores is left out, and the dialog says which. `3,5` and `80%` are read, but `1,250` isn't, since it could be either of two numbers.
 - A row whose first filled cell is Average, Mean, Median or Total is left out too, whatever Names is set to. The rounds are guessed to be the last two columns of numbers, but one that's headed by any of those words, or by Change or Difference, is passed over while two others remain. The teacher may still choose it. Both rules match the whole cell, ignoring case.
 - The dialog previews the whole sheet, in its order, with each name and both scores as they'll be used, and marks each row that's left out. It's the teacher's check on what can only be guessed: the columns and headings, that `1.250` is 1.25 even between semicolons, and commas that cut every row's scores alike, which aren't noticed without headings.

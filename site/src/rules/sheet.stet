@@ -100,7 +100,15 @@ fn suits(text: Str, separator: csv.Separator) -> Bool {
 
 fn guess_separator(text: Str) -> csv.Separator {
   // Cells that are copied from a spreadsheet have tabs between them, and may have commas inside.
-  if text.trim().has('\t') { '\t' } else { csv.guess_separator(text) }
+  if text.trim().has('\t') { return '\t' }
+
+  // With decimal commas, and commas in its headings, a semicolon sheet fits commas just as well.
+  if text.has(';') {
+    rows = rough_rows(text, ';')
+    if 2 * rows.count(it => it.numbers() >= 2) >= rows.size { return ';' }
+  }
+
+  csv.guess_separator(text)
 }
 
 // The titles are the rows at the top that have only one filled cell.
