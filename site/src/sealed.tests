@@ -100,3 +100,22 @@ fn all_but_the_scoreboard(tab: BrowserTab) -> List<Text> {
   tab.click("Close")
   seen + ["{tab.count(css(".theater *"))} elements"]
 }
+
+test "a column of results isn't taken for the names, in a file that's chosen under the cover" {
+  tab = classroom.open("Al,1,2\nBo,3,4", worst: "Score low")
+  tab.click("Load scores")
+  file = """
+    Id,Before,After,Result
+    101,4,9,improved
+    102,5,3,worse
+    103,8,9,improved
+    104,9,6,worse
+    """
+  tab.add_file("results.csv", "text/csv", file.bytes)
+  tab.type(css("input[type=file]"), "results.csv")
+  classroom.click_all(tab, ["Replace them", "Start the show"])
+  tab.type("Seats on stage", "2")
+  expect classroom.on_stage(tab) == ["Row 2", "Row 3"]
+  tab.click("Ledger")
+  expect tab.texts(css(".ledger tbody td:first-child")) == ["Row 2", "Row 3", "Row 4", "Row 5"]
+}

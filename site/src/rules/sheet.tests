@@ -399,3 +399,8 @@ test "a semicolon sheet with scores on half of its lines gives them, wherever el
   expect people.map(it => (it.earlier.units, it.later.units))
     == meant.map(it => (it.0.units, it.1.units))
 }
+
+test "names are found between an id and the rounds, though results follow them" {
+  expect summary("Id,Name,Before,After,Result\n101,Al,4,9,improved\n102,Bo,5,3,worse")
+    == "Before/After: Al 4 9; Bo 5 3"
+}
