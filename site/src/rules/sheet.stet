@@ -176,6 +176,9 @@ pub fn Sheet.heading(self, column: Size, has_headings: Bool) -> Text? {
 // The rounds are taken to be the last two columns of numbers, since a first one is often an id.
 // Totals and the like are passed over, for as long as two other columns remain.
 pub fn Sheet.guess_columns(self) -> Columns {
+  // Names are on show while a round is sealed, and what's written after a score may be about it.
+  claim if result.name is some(column) { column < result.earlier and column < result.later }
+
   top = @rows.first() else return Columns {}
 
   // Summaries have no say, but the top row may be headings whatever it begins with.

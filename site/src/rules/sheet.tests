@@ -404,3 +404,23 @@ test "names are found between an id and the rounds, though results follow them" 
   expect summary("Id,Name,Before,After,Result\n101,Al,4,9,improved\n102,Bo,5,3,worse")
     == "Before/After: Al 4 9; Bo 5 3"
 }
+
+test "nothing that's written after the first round has a say in anyone's name" (
+  scores: [(u8, u8); 3],
+  margin: Margin,
+  has_ids: Bool,
+  is_between: Bool,
+) {
+  (id_heading, id) = if has_ids { ("No|", "7|") } else { ("", "") }
+  top = id_heading
+    + margin.heading
+    + (if is_between { "May|Result|June" } else { "May|June|Result" })
+  rows = scores.map(((a, b)) => {
+    verdict = if b > a { "improved" } else { "worse" }
+    id + margin.cells + (if is_between { "{a}|{verdict}|{b}" } else { "{a}|{b}|{verdict}" })
+  })
+
+  people = guess_and_read("{top}\n{rows.join("\n")}".replace("|", ",")).crowd.people
+  expect people.map(it => it.name).join(" ")
+    == (if margin == :nothing { "Row 2 Row 3 Row 4" } else { "Al Al Al" })
+}
