@@ -44,6 +44,7 @@ Four things must always hold.
 - To semicolons, a comma sheet is all titles down to its first note that has one. So lines aren't set aside as titles if commas find as many people among them as there are rows with numbers below. This is the limit of the rule for titles: enough of them like `Sets 1, 2, 3`, over a very short sheet, are read as its scores.
 - A row without two readable scores is left out, and the dialog says which. `3,5` and `80%` are read, but `1,250` isn't, since it could be either of two numbers.
 - A row whose first filled cell is Average, Mean, Median or Total is left out too, whatever Names is set to. The rounds are guessed to be the last two columns of numbers, but one that's headed by any of those words, or by Change or Difference, is passed over while two others remain. The teacher may still choose it. Both rules match the whole cell, ignoring case.
+- Names are guessed only from a column to the left of both guessed rounds. If there's none, people go by their row numbers. The teacher may still choose any column. The page can't tell a name from another word, so a column of results to the left of both rounds may still be guessed.
 - The dialog previews the whole sheet, in its order, with each name and both scores as they'll be used, and marks each row that's left out. It's the teacher's check on what can only be guessed: the columns and headings, that `1.250` is 1.25 even between semicolons, and commas that cut every row's scores alike, which aren't noticed without headings.
 - Whenever **Load scores** opens with scores in it, it covers the text, the choices and the preview until the teacher presses **Show scores**. Closing it covers them again, and loses nothing. A show can be started from a covered form.
 - A file that's chosen or dropped asks before it replaces scores, unless the form is blank. Declining keeps the text and the choices, and agreeing doesn't lift the cover.
@@ -128,6 +129,7 @@ These are proved, for any scores. The proofs stop at the figures and lists that 
 - **Back gives no bottle a second chance.** It stops at a bottle's opening and at its call, and never returns to a bottle that was called off. A bottle's toss that's taken back returns with the same coins, and splits that are run again have the same count.
 - **Back doesn't reach past loading or inventing scores.**
 - **A sheet that's accepted gives just the people on the preview's list,** in order, with the same names and scores. The list has every row that was read below the headings. Reading the rows and their scores is only tested, and REVIEWS.md has two cases that go wrong.
+- **Guessed names come from the left** of both guessed rounds. Which of those columns is taken, and that the form uses the guess, are only tested.
 - **Placards tell people apart.** Different names get different placards, and none is cut to end in a comma. That the names compared are those on the stage is only tested.
 
 The compiler also checks that only five controls can replace the scores: Load scores, New crowd, Try a bigger trial, act VI's Invent a new crowd and the luck slider.
@@ -156,7 +158,7 @@ The proofs don't rule out an error that stops a step, as when a number is found 
 - A crowd has 2 to 500 people. A score is at most a billion either side of zero, and is rounded to six decimal places as it's loaded.
 - Where commas separate the cells, a comma in a score would cut it in two. So a sheet is refused if a row of scores has more commas than the headings, or, without headings, than another such row. If several lines above the scores could be the headings, the shortest counts. So a good sheet is refused too if a title of several cells, or an absent pupil's row, reaches over two scores but stops short of the notes.
 - The rounds are named for their headings, unless those are alike or over 24 characters. Two years count as headings if no score below is near them.
-- The choice of columns lasts while a sheet keeps its shape, and its top row or half of its rows. Once Names is None, it stays so for every sheet, until it's changed back.
+- The choice of columns lasts while a sheet keeps its shape, and its top row or half of its rows. Once the teacher chooses None for Names, it stays so for every sheet, until it's changed back. A None that the page guessed doesn't, so the next sheet's names are shown.
 - Averages are rounded before they're subtracted, so that the sums on the screen come out right. Where that would give the wrong verdict, the page gives the real difference, to one digit, and says that the other figures are rounded.
 - A sheet is refused if stray quotation marks would make one cell of several rows.
 - The exact gap for each of the 200 trials is only in a tooltip. Without a pointer, it has to be read from the number line.

@@ -122,6 +122,18 @@ test "names stay hidden when a sheet gains a column" {
   expect classroom.preview(tab) == ["1 Cy 1 2", "2 Di 3 4"]
 }
 
+test "a None that was only guessed doesn't last, and the teacher may choose any column" {
+  tab = open_tab("/")
+  tab.click("Load scores")
+  tab.paste("Scores", "May,June,Name\n1,2,Al\n3,4,Bo")
+  expect tab.value("Names") == ""
+  paste_over(tab, "Cy,1,2\nDi,3,4")
+  expect classroom.preview(tab) == ["1 Cy 1 2", "2 Di 3 4"]
+  paste_over(tab, "May,June,Name\n1,2,Al\n3,4,Bo")
+  tab.type("Names", "Name")
+  expect classroom.preview(tab) == ["2 Al 1 2", "3 Bo 3 4"]
+}
+
 test "chosen columns outlast a mended score in the top row too" {
   tab = open_tab("/")
   tab.click("Load scores")

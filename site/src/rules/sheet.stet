@@ -191,8 +191,12 @@ pub fn Sheet.guess_columns(self) -> Columns {
   }
 
   [.., earlier, later] = rounds else return Columns {}
-  name =
-    all.first_where(column => not numeric.has(column) and bare.rows.any(it => it.has_words(column)))
+  name = all.first_where(column => {
+    column < min(earlier, later)
+      and not numeric.has(column)
+      and bare.rows.any(it => it.has_words(column))
+  })
+
   has_titles = top.has_words(earlier) and top.score(later) is none
   has_years = bare.is_headed_by_year(earlier) and bare.is_headed_by_year(later)
   has_sums =

@@ -15,9 +15,12 @@ test "names and headings are found, whatever separates them" {
     "Name\tMay\tJune\r\nAl\t3,5\t4\r\n\t\t\r\nBo\t-1\t0\r\n",
     "Name;May;June\nAl; 3,5 ;4%\n\nBo;-1;0",
     "Id,Name,May,June\n101,\"Al\",3.5,4\n102,Bo,-1,0",
-    "May,June,Name\n3.5,4,Al\n-1,0,Bo",
   )
   expect summary(text) == "May/June: Al 3.5 4; Bo -1 0"
+}
+
+test "names to the right of the rounds aren't guessed" {
+  expect summary("May,June,Name\n3.5,4,Al\n-1,0,Bo") == "May/June: Row 2 3.5 4; Row 3 -1 0"
 }
 
 test "bare pairs of numbers are enough" {
