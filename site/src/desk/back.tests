@@ -5,7 +5,7 @@ with test_tabs
 
 fn open_with_seats(seats: [Int]) -> BrowserTab {
   tab = classroom.open("Al,10,4\nBo,9,8\nCy,6,7\nDi,6,2\nEd,2,9\nFlo,1,1")
-  for count in seats { tab.type("Seats on stage", "{count}") }
+  set_seats(tab, seats)
   tab
 }
 
@@ -116,6 +116,34 @@ test "a stray drag across the crowd is one step, apart from the button that hook
   expect on_stage(tab) == ["Al", "Bo"]
   tab.click("Back")
   expect on_stage(tab).is_empty()
+}
+
+fn set_seats(tab: BrowserTab, seats: [Int]) {
+  for count in seats { tab.type("Seats on stage", "{count}") }
+}
+
+test "a nudge of the seats that calls off a bottle is a step, and Back keeps its stage" {
+  tab = open_tab("/")
+  tab.click("VI The mystery bottle")
+  set_seats(tab, [20])
+  stage = on_stage(tab)
+  tab.click("Toss the coins")
+  set_seats(tab, [21, 20])
+  tab.click("Back")
+  expect act(tab) == "VI" and on_stage(tab) == stage and stage.size == 20
+  expect tab.is_focused("Toss the coins") and classroom.scoreboard(tab) == ["1 20 called off"]
+  tab.click("Back")
+  expect act(tab) == "VI" and on_stage(tab).size == 12
+}
+
+test "Back stays in act VI after such a nudge, though the seats were set in another act" {
+  tab = open_tab("/")
+  tab.click("Hook the worst 12")
+  stage = on_stage(tab)
+  click_all(tab, ["VI The mystery bottle", "Toss the coins"])
+  set_seats(tab, [13, 12])
+  tab.click("Back")
+  expect act(tab) == "VI" and on_stage(tab) == stage and stage.size == 12
 }
 
 test "a button in the story that invents a crowd leaves nothing to take back" {

@@ -43,6 +43,26 @@ test "changes of seats that end where they began are a step if they called off a
   expect tent.seen() == opened.seen()
 }
 
+fn in_town(steps: [Step]) -> Tent {
+  var tent = Tent(:invented(Recipe { seed: 5 }), 1)
+  for step in steps { tent.play(step) }
+  tent
+}
+
+const toss_and_nudge: List<Step> = [:toss_coins, :set_seats(21), :set_seats(20)]
+
+test "each nudge that calls off a bottle is a step of its own" {
+  steps = [Step.go_to(:bottle), Step.set_seats(20)] + toss_and_nudge + toss_and_nudge
+  expect seats_going_back(in_town(steps)) == [20, 20, 12, 0]
+}
+
+test "a nudge is a step if it calls off a bottle whose toss was taken back" {
+  var tent = in_town([:go_to(:bottle), :set_seats(20), :toss_coins])
+  tent.go_back()
+  for seats in [21, 20] { tent.play(:set_seats(seats)) }
+  expect seats_going_back(tent) == [20, 12, 0]
+}
+
 test "the toss of a bottle that was called off is no step, since there's nothing to take back" {
   var tent = Tent(:invented(Recipe { seed: 5 }), 1)
   for step in [Step.go_to(:bottle), Step.toss_coins, Step.set_seats(20)] { tent.play(step) }
