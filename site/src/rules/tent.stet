@@ -286,10 +286,16 @@ pub fn Tent.set_luck(edit self, luck: Percent) {
   self = Tent { show: @show.with_crowd(source.crowd()), source }
 }
 
-// These two are in a form that claims can call.
+// These three are in a form that claims can call.
 fn Tent.after(self, step: Step) -> Tent {
   var next = self
   next.play(step)
+  next
+}
+
+fn Tent.after_seats(self, row: [Size]) -> Tent {
+  var next = self
+  for seats in row { next.play(:set_seats(seats)) }
   next
 }
 
@@ -322,6 +328,22 @@ pub proof fn back_takes_back_a_step(tent: Tent, step: Step) {
   claim if tent.after(step) returns next {
     if next.show.place() != tent.show.place() and next.after_back() returns back {
       back.show.selection() == tent.show.selection()
+    }
+  }
+}
+
+// A row of changes of seats, however long, either leaves no trace or is a step. Back then brings
+// back the act and the people that were on the stage before it.
+pub proof fn back_takes_back_a_row(tent: Tent, row: [Size]) {
+  require not tent.trail.is_seating
+
+  claim if tent.after_seats(row) returns next {
+    if next.show.place() == tent.show.place() and next.scoreboard == tent.scoreboard {
+      next.trail.places == tent.trail.places
+    } else if next.after_back() returns back {
+      next.can_go_back()
+        and back.show.place().staging() == tent.show.place().staging()
+        and back.show.selection() == tent.show.selection()
     }
   }
 }

@@ -121,31 +121,43 @@ fn sketch(tent: Tent) -> Sketch {
   }
 }
 
-// The scenes that Back should go through, with the next one last.
-fn way_back(sketches: [Sketch], tent: Tent) -> List<Sketch> {
-  var way = List<Sketch>()
-  for noted in sketches + [sketch(tent)] {
-    is_called_off = noted.bottle > 0 and tent.scoreboard[noted.bottle - 1].ending == :called_off
-    shown = if is_called_off {
-      Sketch { ..noted, scene: :bottle(:waiting), groups: none, bottle: 0 }
-    } else {
-      noted
-    }
+// One press, or one row of changes of seats.
+data Noted { before: Sketch, after: Sketch, calls_off: Bool }
 
-    if way.last() != shown { way.push(shown) }
+// A bottle that was called off leaves only its stage to go back to.
+fn as_it_is_now(noted: Sketch, tent: Tent) -> Sketch {
+  if noted.bottle > 0 and tent.scoreboard[noted.bottle - 1].ending == :called_off {
+    Sketch { ..noted, scene: :bottle(:waiting), groups: none, bottle: 0 }
+  } else {
+    noted
   }
-
-  way[..way.size - 1]
 }
 
+// The steps that Back should take back, with the next one last.
+fn way_back(notes: [Noted], tent: Tent) -> List<Noted> {
+  notes.filter(it => it.calls_off or as_it_is_now(it.before, tent) != as_it_is_now(it.after, tent))
+}
+
+fn bottles_called_off(tent: Tent) -> Size { tent.scoreboard.count(it => it.ending == :called_off) }
+
 // `onward` presses the main button, since any step at all seldom gets far into a trial.
-type Move = back(u8) | onward(u8) | seats(u8) | to_trial | to_bottle | other(Step)
+type Move =
+  | back(u8)
+  | onward(u8)
+  | seats(u8)
+  | nudge
+  | one_fewer
+  | to_trial
+  | to_bottle
+  | other(Step)
 
 // None stands for Back.
 fn press(move: Move, seen: Show) -> Step? {
   match move {
     :back(_) => none
     :seats(seats) => Step.set_seats(2 + seats % 3)
+    :nudge => Step.set_seats(seen.seats + 1)
+    :one_fewer => Step.set_seats(max(seen.seats, 1) - 1)
     :to_trial => Step.go_to(:trial)
     :to_bottle => Step.go_to(:bottle)
     :other(step) => step
@@ -161,6 +173,7 @@ fn press(move: Move, seen: Show) -> Step? {
 }
 
 fn presses(move: Move) -> List<Move> {
+  if move is :nudge { return [:nudge, :one_fewer] }
   List.filled(if move is :back(more) | :onward(more) { 1 + more % 4 } else { 1 }, move)
 }
 
@@ -169,24 +182,34 @@ test "Back goes through the scenes that a student sketched, and takes nothing of
   seed: i32,
 ) {
   var tent = Tent(:invented(Recipe { seed, size: 7 }), 1)
-  var sketches = List<Sketch>(), is_in_a_row = false
+  var notes = List<Noted>(), is_in_a_row = false
   for move in moves.flat_map(presses) {
     was = tent
     if press(move, tent.seen()) is some(step) {
       tent.play(step)
       if sketch(tent) != sketch(was) {
-        if not (is_in_a_row and step is :set_seats(_)) { sketches.push(sketch(was)) }
+        var noted = Noted {
+          before: sketch(was),
+          after: sketch(tent),
+          calls_off: bottles_called_off(tent) > bottles_called_off(was),
+        }
+
+        if is_in_a_row and step is :set_seats(_) and notes.pop() is some(row) {
+          noted = Noted { ..row, after: noted.after, calls_off: row.calls_off or noted.calls_off }
+        }
+
+        notes.push(noted)
         is_in_a_row = step is :set_seats(_)
-        if was.seen().act() == :bottle and step is :open_envelope | :call(_) { sketches.clear() }
+        if was.seen().act() == :bottle and step is :open_envelope | :call(_) { notes.clear() }
       }
     } else {
       tent.go_back()
-      sketches = way_back(sketches, was)
+      notes = way_back(notes, was)
       is_in_a_row = false
-      expect sketch(tent) == (sketches.pop() else sketch(was))
+      expect sketch(tent) == as_it_is_now(notes.pop()?.before else sketch(was), was)
       expect (tent.seen().record, tent.scoreboard.size) == (was.seen().record, was.scoreboard.size)
     }
 
-    expect tent.can_go_back() == not way_back(sketches, tent).is_empty()
+    expect tent.can_go_back() == not way_back(notes, tent).is_empty()
   }
 }
