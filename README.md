@@ -91,7 +91,7 @@ Two more things must always hold.
 
 - Back returns to the scene before the last step, with the act, the seats, the rule for ties and the cure as they were. Pressing it again takes back the step before that. There's no Forward, and the browser's own Back is left alone.
 - A step is a change of act, of seats, of the rule for ties or of the cure, or a press of a button in the story. A press that changes nothing isn't one, and nor is opening or closing a dialog.
-- Several changes of seats in a row, by slider or by pointer, are one step, or none if they end in the scene where they began. Back ends such a row. **Hook the worst** is a button in the story, so it's a step of its own, and a stray drag after it can be taken back.
+- Several changes of seats in a row, by slider or by pointer, are one step, or none if they end in the scene where they began and have called off no bottle. Back ends such a row. **Hook the worst** is a button in the story, so it's a step of its own, and a stray drag after it can be taken back.
 - Back doesn't reach past loading or inventing scores. That includes the luck slider, **Try a bigger trial** and **Invent a new crowd**.
 - It's greyed out when there's no step that it can take back. It's never red, and stays at the top left of the screen in every act. Afterward, Enter goes on with the show.
 
@@ -102,7 +102,7 @@ The rules for the record and the scoreboard outrank Back, which takes nothing of
 - In act V, every step can be taken back, and an earlier toss returns with its own groups and gap. The page then says which toss it is. A toss that's taken back stays on record, as "not opened" or with its gap, and the next toss is a new one.
 - A bottle whose toss is taken back is still on trial. It gets one toss, so **Toss the coins** shows the same groups again. Going back to other seats, another rule for ties or another act calls it off, as any such change does.
 - **Opening a bottle's envelope can't be taken back,** since its gap has to stay on the scoreboard, where it would give away a round that was sealed again. **Nor can the call,** which is final. Back doesn't reach past either. The 200 splits and **Next bottle** can be taken back.
-- A bottle that was called off stays so. Taking back the change that did it restores the act and the stage, ready for the next bottle's toss.
+- A bottle that was called off stays so. Taking back the change that did it restores the act and the stage, ready for the next bottle's toss. A nudge of the seats up and down again is such a change, so Back may then leave the screen as it is.
 
 ## The rules that it keeps
 
@@ -125,7 +125,7 @@ These are proved, for any scores. The proofs stop at the figures and lists that 
 - **A bottle keeps its secret.** While the envelope is sealed, the page is given the very same show for any contents and any Trial day. After that, only the drinkers' counts depend on the contents. Neither the contents nor Trial day has a say in the stage or in any split. The page gets the label, and the counts without the bottle, only after the call, which is final. That it's still the same bottle after the call is only tested.
 - **Every bottle stays on the scoreboard,** from its toss on. Its people, gap, count, call and label are entered as the class learns them, and no step changes one. A change of seats, of the rule for ties or of the act calls off a bottle that's on trial, and nothing else does. After that, nothing is added to its entry. Loading or inventing scores empties the scoreboard.
 - **Back alters no score and no ticket.** It takes nothing off the record or the scoreboard. It changes nothing there either, except to call off a bottle by going back to other seats, another rule for ties or another act.
-- **Back restores the stage** after a single change or press, other than opening a bottle's envelope or making its call. It brings back the act, the seats, the rule for ties, the cure and the very same people. Unless that step called off a bottle, it also brings back the scene, the toss that was on and the steps before it. A press that changes nothing adds no step. Several changes of seats in a row, as in most drags, are only tested, and [REVIEWS.md](REVIEWS.md) has a case that goes wrong.
+- **Back restores the stage** after a single change or press, other than opening a bottle's envelope or making its call. It brings back the act, the seats, the rule for ties, the cure and the very same people. Unless that step called off a bottle, it also brings back the scene, the toss that was on and the steps before it. A press that changes nothing adds no step. After several changes of seats in a row, as in most drags, it brings back the act, the seats, the rule for ties and the very same people. If such a row leaves the scene and the scoreboard as they were, it adds no step instead.
 - **Back gives no bottle a second chance.** It stops at a bottle's opening and at its call, and never returns to a bottle that was called off. A bottle's toss that's taken back returns with the same coins, and splits that are run again have the same count.
 - **Back doesn't reach past loading or inventing scores.**
 - **A sheet that's accepted gives just the people on the preview's list,** in order, with the same names and scores. The list has every row that was read below the headings. Reading the rows and their scores is only tested, and REVIEWS.md has two cases that go wrong.

@@ -194,7 +194,8 @@ pub fn Tent.play(edit self, step: Step) {
         or (was.scene, now.scene) is (:bottle(:waiting), :bottle(:tossed)))
   }
 
-  @trail.note(step, was, now)
+  calls_off = now.staging() != was.staging() and @scoreboard.last()?.ending == :on_trial
+  @trail.note(step, was, now, calls_off)
   if now.staging() != was.staging() {
     scoreboard.call_off(edit @scoreboard)
   } else if now.scene != was.scene {
@@ -294,8 +295,15 @@ fn Tent.after(self, step: Step) -> Tent {
 }
 
 fn Tent.after_seats(self, row: [Size]) -> Tent {
+  claim @trail.is_seating or is_in_a_row_from(self, result)
+
   var next = self
-  for seats in row { next.play(:set_seats(seats)) }
+  for seats in row {
+    invariant @trail.is_seating or is_in_a_row_from(self, next)
+
+    next.play(:set_seats(seats))
+  }
+
   next
 }
 
@@ -303,6 +311,28 @@ fn Tent.after_back(self) -> Tent {
   var next = self
   next.go_back()
   next
+}
+
+// Since `start`, only the seats have been changed. Either that has left no trace, or it's one step.
+spec fn is_in_a_row_from(start: Tent, tent: Tent) -> Bool {
+  was = start.show.place()
+  is_untouched = tent.scoreboard == start.scoreboard
+  identical(tent.show.crowd, start.show.crowd)
+    and tent.show.tickets() == start.show.tickets()
+    and if not tent.trail.is_seating {
+      is_untouched and tent.show.place() == was and tent.trail.places == start.trail.places
+    } else if tent.trail.has_called_off {
+      not is_untouched
+        and tent.scoreboard.last()?.ending != :on_trial
+        and tent.trail.places.last() is some(place)
+        and place.staging() == was.staging()
+        and was.scene.act() == :bottle
+    } else {
+      is_untouched
+        and tent.scoreboard.last()?.ending != :on_trial
+        and tent.show.place() != was
+        and tent.trail.places == start.trail.places + [was]
+    }
 }
 
 // Back undoes any one step but a bottle's opening and its call. A further change of seats is part
