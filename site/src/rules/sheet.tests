@@ -427,3 +427,16 @@ test "nothing that's written after the first round has a say in anyone's name" (
   expect people.map(it => it.name).join(" ")
     == (if margin == :nothing { "Row 2 Row 3 Row 4" } else { "Al Al Al" })
 }
+
+test "a quoted cell may have a line break, a comma and a number" {
+  expect summary("Name,A,B,Note\nAl,10,4,\"Missed questions 3, 5, 7\nResit\"\nBo,9,8,\nCy,6,7,")
+    == "A/B: Al 10 4; Bo 9 8; Cy 6 7"
+  expect summary("Name,\"Quiz 1\nJan 5, 2027\",\"Quiz 2\nJan 12, 2027\"\nAl,10,4\nBo,9,8\nCy,6,7")
+    == "Quiz 1\nJan 5, 2027/Quiz 2\nJan 12, 2027: Al 10 4; Bo 9 8; Cy 6 7"
+}
+
+test "two ditto marks are refused at the first of them" {
+  expect guess_and_read(
+    "Name,A,B,Note\nAl,1,2,late\nBo,3,4,\"\nCy,2,2,\"\nDi,5,6,\nEd,7,8,"
+  ) fails Problem.bad_quotes(3)
+}
