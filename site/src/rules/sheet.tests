@@ -440,3 +440,72 @@ test "two ditto marks are refused at the first of them" {
     "Name,A,B,Note\nAl,1,2,late\nBo,3,4,\"\nCy,2,2,\"\nDi,5,6,\nEd,7,8,"
   ) fails Problem.bad_quotes(3)
 }
+
+table Passage | text: Str {
+  words       | "came late,\nleft early"
+  list        | "Missed questions 3, 5, 7\nResit"
+  tight_list  | "3,5,7\nResit"
+  date        | "Resit\nJan 5, 2027"
+  dates       | "Away Jan 5, 2027\nBack Jan 12, 2027\n"
+  semicolons  | "Missed 3; 5; 7\nResit"
+  quotation   | "Said \"no\", 3\ntimes"
+}
+
+// A score that's none is left blank.
+test "whatever cells of several lines a spreadsheet saves, they change nobody's scores" (
+  rows: [(u8?, u8, Passage?); 4],
+  heading: Passage,
+  ending: Bool,
+) {
+  separator = each(",", ";", "\t")
+  sheets = [false, true].map(has_passages => {
+    top = if has_passages { quoted(heading.text) } else { "Note" }
+    lines = rows.map(((a, b, passage)) => {
+      note = if has_passages { passage.map(it => quoted(it.text)) else "" } else { "" }
+      "Al|{a.map(it => "{it}") else ""}|{b}|{note}"
+    })
+
+    all: List<Text> = ["Name|A|B|{top}"] + lines + ["Bo|1|2|", "Cy|3|4|"]
+    guess_and_read(all.join(if ending { "\r\n" } else { "\n" }).replace("|", separator))
+  })
+
+  expect sheets[1].crowd == sheets[0].crowd and sheets[1].left_out.size == sheets[0].left_out.size
+}
+
+// Each row has a name and two scores, and a note in `column`. Two of the notes are stray marks.
+test "stray quotation marks that would swallow a row of scores are refused, in any column" (
+  scores: [(u8?, u8?); 4],
+  are_dittos: Bool,
+  has_ids: Bool,
+) {
+  separator = each(",", ";", "\t")
+  column = each(0..4)
+  last = each(1..4)
+  lines = List.filled_by(4, i => {
+    var cells: List<Text> = [
+      "Al",
+      scores[i].0.map(it => "{it}") else "absent",
+      scores[i].1.map(it => "{it}") else "absent",
+    ]
+    (opening, closing) = if are_dittos { ("\"", "\"") } else { ("\"ill", "grew 2\"") }
+    cells.insert(column, if i == 0 { opening } else if i == last { closing } else { "" })
+    (if has_ids { "10{i}|" } else { "" }) + cells.join("|")
+  })
+
+  var intact: List<Text> = ["Bo", "1", "2"]
+  intact.insert(column, "")
+  more = "\n{if has_ids { "200|" } else { "" }}{intact.join("|")}".repeat(2)
+  text = (lines.join("\n") + more).replace("|", separator)
+
+  // With words at both marks, a last row's scores could be those of a first row with a long note.
+  has_scores = scores.map(it => it.0 is not none and it.1 is not none)
+  is_swallowed = if column == 3 {
+    has_scores[1..=last].has(true)
+  } else if are_dittos {
+    has_scores[..=last].has(true)
+  } else {
+    has_scores[..last].has(true)
+  }
+
+  if is_swallowed { expect guess_and_read(text) fails Problem.bad_quotes(1) }
+}
