@@ -42,6 +42,8 @@ Four things must always hold.
 - A title whose commas part it into several cells is an ordinary row, so it may be taken for the headings. A first pupil with nothing but a name is taken for a title.
 - A sheet with a tab below its titles is parted by tabs. Any other is parted by semicolons whenever that gives two scores on at least half of its lines, titles and blank lines aside. Otherwise the separator is guessed from the shape of its first rows, so a semicolon sheet with fewer scores than that may still be cut at its commas.
 - To semicolons, a comma sheet is all titles down to its first note that has one. So lines aren't set aside as titles if commas find as many people among them as there are rows with numbers below. This is the limit of the rule for titles: enough of them like `Sets 1, 2, 3`, over a very short sheet, are read as its scores.
+- A quoted cell may have line breaks, commas and numbers. Its marks are taken for stray ones, and the sheet is refused, if it has a number by itself and ignoring them would turn up another row of scores: a line with numbers in two of the columns where the sheet has them. Ditto marks that join two lines are always refused, and so is a cell with both a line break and a tab, between tabs.
+- So a real note is refused if it reads just like such a row, as `Missed questions 3, 5, 7` does on a note's second line, or in a column just before scores. So is a title of several lines with such a list. And stray marks that are joined to words go unnoticed if they enclose no row of scores. An absent pupil between them isn't listed, and one whose note opens them may get the scores that follow the closing mark.
 - A row without two readable scores is left out, and the dialog says which. `3,5` and `80%` are read, but `1,250` isn't, since it could be either of two numbers.
 - A row whose first filled cell is Average, Mean, Median or Total is left out too, whatever Names is set to. The rounds are guessed to be the last two columns of numbers, but one that's headed by any of those words, or by Change or Difference, is passed over while two others remain. The teacher may still choose it. Both rules match the whole cell, ignoring case.
 - Names are guessed only from a column to the left of both guessed rounds. If there's none, people go by their row numbers. The teacher may still choose any column. The page can't tell a name from another word, so a column of results to the left of both rounds may still be guessed.
@@ -160,7 +162,6 @@ The proofs don't rule out an error that stops a step, as when a number is found 
 - The rounds are named for their headings, unless those are alike or over 24 characters. Two years count as headings if no score below is near them.
 - The choice of columns lasts while a sheet keeps its shape, and its top row or half of its rows. Once the teacher chooses None for Names, it stays so for every sheet, until it's changed back. A None that the page guessed doesn't, so the next sheet's names are shown.
 - Averages are rounded before they're subtracted, so that the sums on the screen come out right. Where that would give the wrong verdict, the page gives the real difference, to one digit, and says that the other figures are rounded.
-- A sheet is refused if stray quotation marks would make one cell of several rows.
 - The exact gap for each of the 200 trials is only in a tooltip. Without a pointer, it has to be read from the number line.
 - If there are many different scores, people stand in the nearest column. Their threads, and the selection, use the exact scores.
 

@@ -71,14 +71,14 @@ pub fn parse(text: Str) -> Sheet {
   separator = find_separator(text)
   parts = cut_titles(text, separator)
   (rows, unread_line) = read_rows(parts.below, separator, :allow_bare, parts.first_line)
+  sheet = Sheet { title_lines: parts.titles.map(it => it.line), rows, separator }
+  scored = sheet.columns().filter(column => rows.any(it => it.score(column) is not none))
   for row in parts.titles + rows {
-    if row.written.any(it => has_swallowed_rows(it, separator)) {
-      fail Problem.bad_quotes(row.line)
-    }
+    if row.has_swallowed_rows(separator, scored) { fail Problem.bad_quotes(row.line) }
   }
 
   if unread_line is some(line) { fail Problem.bad_quotes(line) }
-  Sheet { title_lines: parts.titles.map(it => it.line), rows, separator }
+  sheet
 }
 
 // A title has no say in the separator, but which lines are titles depends on that. So each is tried
@@ -150,14 +150,38 @@ fn rough_rows(text: Str, separator: csv.Separator) -> List<Row> {
 }
 
 // Two stray quotation marks make one cell of all that's between them. A real note may have line
-// breaks and commas too, but hardly a tab, or a number by itself.
-fn has_swallowed_rows(cell: Str, separator: csv.Separator) -> Bool {
-  if not (cell.has('\n') and cell.has(separator)) { return false }
-  pieces = cell.lines().flat_map(line => line.split(separator).list())
-  separator == '\t' or pieces.any(it => read_score(it) is not none)
+// breaks, commas and numbers too, but ignoring its marks doesn't turn up another row of scores.
+// `scored` has the columns in which the sheet has numbers.
+fn Row.has_swallowed_rows(self, separator: csv.Separator, scored: [Size]) -> Bool {
+  // An old Mac ends its lines with a lone carriage return.
+  written = @written.map(it => it.replace("\r", "\n"))
+  suspects = written.filter(it => it.has('\n') and it.has(separator))
+  if suspects.any(it => separator == '\t' or is_between_dittos(it, separator)) { return true }
+  pieces = suspects.flat_map(it => unquoted(it, separator).flatten())
+  if not pieces.any(it => read_score(it) is not none) { return false }
+
+  counts = unquoted(written.join("{Char(separator)}"), separator)
+    .map(cells => scored.count(column => read_score(cells.get(column) else "") is not none))
+
+  // The scores that come before the opening mark are the row's own.
+  opening = written.find_where(it => it.has('\n')) else panic("a cell has a line break")
+  own = scored.count(column => column < opening and @score(column) is not none)
+  counts[0] > max(own, 1) or counts[1..].any(it => it >= 2)
+}
+
+// A ditto mark is a cell by itself, so a separator or the line's end comes straight after it.
+fn is_between_dittos(cell: Str, separator: csv.Separator) -> Bool {
+  cell[0] == separator or (cell.lines()[0].is_empty() and cell[cell.size - 1] == separator)
+}
+
+// The cells that each line would have, if quotation marks meant nothing.
+fn unquoted(text: Str, separator: csv.Separator) -> List<List<Text>> {
+  text.lines().map(line => line.split(separator).list().map(it => Text(it.trim())))
 }
 
 pub fn Sheet.width(self) -> Size { @rows.map(it => it.cells.size).max() else 0 }
+
+fn Sheet.columns(self) -> List<Size> { List.filled_by(@width(), column => column) }
 
 // A sheet is still the same one if it has kept its top row, or half of its rows.
 pub fn Sheet.is_edit_of(self, earlier: Sheet) -> Bool {
@@ -183,7 +207,7 @@ pub fn Sheet.guess_columns(self) -> Columns {
 
   // Summaries have no say, but the top row may be headings whatever it begins with.
   bare = Sheet { ..self, rows: [top] + @rows[1..].filter(it => not it.is_summary()) }
-  all = List<Size>.filled_by(@width(), column => column)
+  all = @columns()
   numeric = all.filter(column => bare.is_numeric(column))
   var rounds = copy numeric
   for i, column in reverse numeric {
@@ -217,9 +241,7 @@ fn Sheet.is_headed_by_year(self, column: Size) -> Bool {
     and not @rows[1..].any(it => it.score(column) is some(score) and 1000 < score < 4000)
 }
 
-fn Sheet.is_headed_by_years(self) -> Bool {
-  List<Size>.filled_by(@width(), column => column).count(it => @is_headed_by_year(it)) >= 2
-}
+fn Sheet.is_headed_by_years(self) -> Bool { @columns().count(it => @is_headed_by_year(it)) >= 2 }
 
 // A few cells may say "absent", and one may be a heading.
 fn Sheet.is_numeric(self, column: Size) -> Bool {

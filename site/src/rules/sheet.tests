@@ -436,9 +436,25 @@ test "a quoted cell may have a line break, a comma and a number" {
 }
 
 test "two ditto marks are refused at the first of them" {
+  text = "Name,A,B,Note\nAl,1,2,late\nBo,3,4,\"\nCy,2,2,\"\nDi,5,6,\nEd,7,8,"
+  expect guess_and_read(text.replace("\n", each("\n", "\r\n", "\r"))) fails Problem.bad_quotes(3)
+}
+
+test "a row doesn't take a score from the last of the rows that stray marks join to it" {
+  text = each("Al,1,\"ill,2\nBo,absent,grew 2\",3", "Al,absent,\",absent\nBo,2,\",3")
+  expect guess_and_read("{text}\nCy,4,,5\nDi,6,,7") fails Problem.bad_quotes(1)
+}
+
+test "an absent pupil between two ditto marks isn't lost without a word" {
   expect guess_and_read(
-    "Name,A,B,Note\nAl,1,2,late\nBo,3,4,\"\nCy,2,2,\"\nDi,5,6,\nEd,7,8,"
+    "Name,A,B,Note\nAl,1,2,late\nBo,3,4,\"\nCy,absent,absent,\"\nDi,5,6,"
   ) fails Problem.bad_quotes(3)
+}
+
+test "a note is refused if a later line of it reads just like a row of scores" {
+  expect guess_and_read(
+    "Al,10,4,\"Resit\nMissed questions 3, 5, 7\"\nBo,9,8,\nCy,6,7,"
+  ) fails Problem.bad_quotes(1)
 }
 
 table Passage | text: Str {
