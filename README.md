@@ -41,7 +41,7 @@ Four things must always hold.
 - Lines at the top with only one filled cell are titles, and the dialog gives their line numbers. The separator, headings, columns and scores are found as they would be without them, and **Top row is headings** means the first row below them. A name such as "Row 3" is still the line's number in the whole sheet.
 - A title whose commas part it into several cells is an ordinary row, so it may be taken for the headings. A first pupil with nothing but a name is taken for a title.
 - A sheet with a tab below its titles is parted by tabs. Any other is parted by semicolons whenever that gives two scores on at least half of its lines, titles and blank lines aside. Otherwise the separator is guessed from the shape of its first rows, so a semicolon sheet with fewer scores than that may still be cut at its commas.
-- To semicolons, a comma sheet is all titles down to its first note that has one. So lines aren't set aside as titles if commas find as many people among them as there are rows with numbers below. This is the limit of the rule for titles: enough of them like `Sets 1, 2, 3`, over a very short sheet, are read as its scores.
+- To semicolons, a comma sheet is all titles down to its first note that has one. So lines aren't set aside as titles if commas find as many people among them as there are rows with two numbers below. This is the limit of the rule for titles: enough of them like `Sets 1, 2, 3`, over a very short sheet, are read as its scores.
 - A quoted cell may have line breaks, commas and numbers. Its marks are taken for stray ones, and the sheet is refused, if it has a number by itself and ignoring them would turn up another row of scores: a line with numbers in two of the columns where the sheet has them. Ditto marks that join two lines are always refused, and so is a cell with both a line break and a tab, between tabs.
 - So a real note is refused if it reads just like such a row, as `Missed questions 3, 5, 7` does on a note's second line, or in a column just before scores. So is a title of several lines with such a list. And stray marks that are joined to words go unnoticed if they enclose no row of scores. An absent pupil between them isn't listed, and one whose note opens them may get the scores that follow the closing mark.
 - A row without two readable scores is left out, and the dialog says which. `3,5` and `80%` are read, but `1,250` isn't, since it could be either of two numbers.

@@ -89,12 +89,12 @@ fn find_separator(text: Str) -> csv.Separator {
 }
 
 // To any other separator, a comma sheet is all titles down to its first note that has one. So more
-// rows below the titles must have a number than commas would find people among the titles.
+// rows below the titles must have two numbers than commas would find people among the titles.
 fn suits(text: Str, separator: csv.Separator) -> Bool {
   if not text.has(separator) { return false }
   parts = cut_titles(text, separator)
   guess_separator(parts.below) == separator
-    and rough_rows(parts.below, separator).count(it => it.filled() > 1 and it.has_a_number())
+    and rough_rows(parts.below, separator).count(it => it.has_two_numbers())
       > rough_rows(parts.above, ',').count(it => it.could_be_person())
 }
 
@@ -355,8 +355,8 @@ fn Row.filled(self) -> Size { @cells.count(it => not it.is_empty()) }
 fn Row.numbers(self) -> Size { @cells.count(it => read_score(it) is not none) }
 
 // Even 1,250 counts, though it can't be read as a score.
-fn Row.has_a_number(self) -> Bool {
-  @cells.any(it => read_score(it.replace(",", ".")) is not none)
+fn Row.has_two_numbers(self) -> Bool {
+  @cells.count(it => read_score(it.replace(",", ".")) is not none) >= 2
 }
 
 fn Row.has_words(self, column: Size) -> Bool {

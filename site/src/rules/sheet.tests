@@ -326,6 +326,11 @@ test "rows of scores aren't taken for titles because a later note has another se
   expect summary("Name,A,B,Note\nAl,1,2,\nBo,3,4,\nCy,5,6,{note}") == "A/B: Al 1 2; Bo 3 4; Cy 5 6"
 }
 
+test "headings aren't taken for a title because every note has another separator" {
+  note = each("q; 2", "a|1|b|c|d", "Q1; 2; 5 and 6; see me; soon")
+  expect summary("A,B,Note\n10,4,{note}\n9,8,{note}") == "A/B: Row 2 10 4; Row 3 9 8"
+}
+
 test "a title's commas don't cut a sheet that has no readable scores" {
   text = "Biology, Year 9, Set 2, Spring term\nabsent;0\n1,250;3,5\n1,500;4,5"
   expect guess_and_read(text.replace(";", each(";", "|"))) fails Problem.too_few
