@@ -44,7 +44,9 @@ task guard_scores {
 fn judge() -> Verdict {
   if @text.is_blank() { return :blank }
   named_unit = if @unit.is_blank() { "points" } else { @unit.trim() }
-  reading = sheet.parse(@text).read(@columns, named_unit, @worst) catch problem {
+
+  // The text is parsed again only to learn why it couldn't be.
+  reading = (@parsed else sheet.parse(@text)).read(@columns, named_unit, @worst) catch problem {
     return :refused(problem.message())
   }
 

@@ -84,14 +84,15 @@ pub fn parse(text: Str) -> Sheet {
 // A title has no say in the separator, but which lines are titles depends on that. So each is tried
 // in turn, without the titles that it would leave.
 fn find_separator(text: Str) -> csv.Separator {
-  separators.first_where(it => suits(text, it))
+  present = separators.filter(it => text.has(it))
+  if present is [only] { return only }
+  present.first_where(it => suits(text, it))
     else guess_separator(cut_titles(text, guess_separator(text)).below)
 }
 
 // To any other separator, a comma sheet is all titles down to its first note that has one. So more
 // rows below the titles must have two numbers than commas would find people among the titles.
 fn suits(text: Str, separator: csv.Separator) -> Bool {
-  if not text.has(separator) { return false }
   parts = cut_titles(text, separator)
   guess_separator(parts.below) == separator
     and rough_rows(parts.below, separator).count(it => it.has_two_numbers())
@@ -113,30 +114,32 @@ fn guess_separator(text: Str) -> csv.Separator {
 
 // The titles are the rows at the top that have only one filled cell.
 fn cut_titles(text: Str, separator: csv.Separator) -> Parts {
-  (rows, _) = read_rows(text, separator, :allow_stray)
-  count = rows.find_where(it => it.filled() > 1) else rows.size
+  (titles, _) = read_rows(text, separator, :allow_stray, max_filled: 1)
   lines = csv.repair(text, separator).split('\n').list()
-  end = if count == 0 { 0 } else { rows[count - 1].last_line() }
+  end = titles.last()?.last_line() else 0
   Parts {
-    titles: rows[..count],
+    titles,
     above: lines[..end].join("\n"),
     below: lines[end..].join("\n"),
     first_line: end + 1,
   }
 }
 
-// Returns the rows that aren't blank, as far as any line that can't be read, and that line.
+// Returns the rows that aren't blank, as far as any line that can't be read, and that line. It
+// also stops before a row that has more than `max_filled` filled cells.
 fn read_rows(
   text: Str,
   separator: csv.Separator,
   quotes: csv.QuoteMode,
   first_line: Size = 1,
+  max_filled: Size? = none,
 ) -> (List<Row>, Size?) {
   repaired = csv.repair(text, separator, csv.Leniency { quotes })
   var reader = csv.reader(repaired, separator), rows = List<Row>()
   while (reader.next() catch error { return (rows, first_line + error.line - 1) }) {
     cells: List<Text> = reader.row.map(it => it.trim())
     row = Row { line: first_line + reader.line - 1, cells, written: reader.row }
+    if max_filled is some(most) and row.filled() > most { break }
     if row.filled() > 0 { rows.push(row) }
   }
 
