@@ -36,14 +36,22 @@ Four things must always hold.
 - A class may toss again, but every toss is on record, or it could stop when the cure is ahead and forget the rest. Its tosses are numbered from 1, and the 200 repeats don't count. While the envelope is sealed, only the toss's number shows. Once it's open, and in the finale, a list that scrolls has each toss, how many took part, and its gap or "not opened". From the second toss on, the page says that picking the best is the doctor's trick again.
 - Only loading or inventing scores starts a new record. That includes moving the luck slider, and loading the same sheet again.
 
+### Titles, separators and quotation marks
+
+Some sheets can be read in two ways, so each rule here has a limit.
+
+- **Titles.** Lines at the top with only one filled cell are titles, and the dialog gives their line numbers. The separator, headings, columns and scores are found as they would be without them, and **Top row is headings** means the first row below them. A name such as "Row 3" still counts the lines of the whole sheet.
+  - A title that its commas part into several cells is an ordinary row, and may be taken for the headings. A first pupil with nothing but a name is taken for a title.
+  - Lines that read like people, as `Sets 1, 2, 3` does, are titles to another separator only while it finds more rows of two numbers below them. Otherwise a comma sheet would be all titles, down to a last note of `missed 3; 5; 7`.
+- **Separators.** A sheet with a tab below its titles is parted by tabs. Any other is parted by semicolons whenever that gives two scores on at least half of its lines, titles and blank lines aside. Failing that, the separator is guessed from the shape of the first rows.
+  - A semicolon sheet with fewer scores than that may still be cut at its commas. A comma sheet with notes like `missed 3; 5; 7` on half of its lines is parted by semicolons.
+  - One stray tab inside a row of a comma sheet, even between quotation marks, gets it refused as having too few people. Nothing points to the tab.
+- **Quotation marks.** A quoted cell may have line breaks, commas and numbers. The sheet is refused if such a cell has a number by itself, and ignoring its marks would turn up another row of scores: a line with numbers in two of the columns where the sheet has them. Ditto marks that join two lines are always refused. So is a cell that has a line break and a tab, in a sheet of tabs.
+  - A real note is refused if it reads just like such a row, as `Missed questions 3, 5, 7` may on a note's second line, or in a column just before scores. So is a title of several lines with such a list.
+  - Stray marks that are joined to words, as in `"ill` and `grew 2"`, go unnoticed if they enclose no row of scores. An absent pupil between them isn't listed, and one whose note opens them may get the scores that follow the closing mark.
+
 ### Load scores
 
-- Lines at the top with only one filled cell are titles, and the dialog gives their line numbers. The separator, headings, columns and scores are found as they would be without them, and **Top row is headings** means the first row below them. A name such as "Row 3" is still the line's number in the whole sheet.
-- A title whose commas part it into several cells is an ordinary row, so it may be taken for the headings. A first pupil with nothing but a name is taken for a title.
-- A sheet with a tab below its titles is parted by tabs. Any other is parted by semicolons whenever that gives two scores on at least half of its lines, titles and blank lines aside. Otherwise the separator is guessed from the shape of its first rows, so a semicolon sheet with fewer scores than that may still be cut at its commas.
-- To semicolons, a comma sheet is all titles down to its first note that has one. So lines aren't set aside as titles if commas find as many people among them as there are rows with two numbers below. This is the limit of the rule for titles: enough of them like `Sets 1, 2, 3`, over a very short sheet, are read as its scores.
-- A quoted cell may have line breaks, commas and numbers. Its marks are taken for stray ones, and the sheet is refused, if it has a number by itself and ignoring them would turn up another row of scores: a line with numbers in two of the columns where the sheet has them. Ditto marks that join two lines are always refused, and so is a cell with both a line break and a tab, between tabs.
-- So a real note is refused if it reads just like such a row, as `Missed questions 3, 5, 7` does on a note's second line, or in a column just before scores. So is a title of several lines with such a list. And stray marks that are joined to words go unnoticed if they enclose no row of scores. An absent pupil between them isn't listed, and one whose note opens them may get the scores that follow the closing mark.
 - A row without two readable scores is left out, and the dialog says which. `3,5` and `80%` are read, but `1,250` isn't, since it could be either of two numbers.
 - A row whose first filled cell is Average, Mean, Median or Total is left out too, whatever Names is set to. The rounds are guessed to be the last two columns of numbers, but one that's headed by any of those words, or by Change or Difference, is passed over while two others remain. The teacher may still choose it. Both rules match the whole cell, ignoring case.
 - Names are guessed only from a column to the left of both guessed rounds. If there's none, people go by their row numbers. The teacher may still choose any column. The page can't tell a name from another word, so a column of results to the left of both rounds may still be guessed.
@@ -130,7 +138,7 @@ These are proved, for any scores. The proofs stop at the figures and lists that 
 - **Back restores the stage** after a single change or press, other than opening a bottle's envelope or making its call. It brings back the act, the seats, the rule for ties, the cure and the very same people. Unless that step called off a bottle, it also brings back the scene, the toss that was on and the steps before it. A press that changes nothing adds no step. After several changes of seats in a row, as in most drags, it brings back the act, the seats, the rule for ties and the very same people. If such a row leaves the scene and the scoreboard as they were, it adds no step instead.
 - **Back gives no bottle a second chance.** It stops at a bottle's opening and at its call, and never returns to a bottle that was called off. A bottle's toss that's taken back returns with the same coins, and splits that are run again have the same count.
 - **Back doesn't reach past loading or inventing scores.**
-- **A sheet that's accepted gives just the people on the preview's list,** in order, with the same names and scores. The list has every row that was read below the headings. Reading the rows and their scores is only tested, and REVIEWS.md has two cases that go wrong.
+- **A sheet that's accepted gives just the people on the preview's list,** in order, with the same names and scores. The list has every row that was read below the headings. Reading the rows and their scores is only tested, and has the limits given above.
 - **Guessed names come from the left** of both guessed rounds. Which of those columns is taken, and that the form uses the guess, are only tested.
 - **Placards tell people apart.** Different names get different placards, and none is cut to end in a comma. That the names compared are those on the stage is only tested.
 
@@ -145,6 +153,7 @@ The proofs don't rule out an error that stops a step, as when a number is found 
 - That half of the bottles are real, that each Trial day is fresh and has the right luck, that a gap stands out at 10 or fewer, and how often it does. Over 2,000 towns with 60% luck, water stands out under 6% of the time, and medicine about 45% with 12 seats and over 95% with 50.
 - Which steps Back has left once a bottle is called off. Random presses are compared with a plain model of Back.
 - That **Try a bigger trial** and **Invent a new crowd** leave nothing to take back, where Back is on the screen, and where the focus goes after it. The spacing of the scoreboard's columns was only checked by eye.
+- That a title never changes who is loaded, that semicolons are found, that cut scores are refused, and that real cells of several lines are told from stray quotation marks. Each is tried on drawn sheets.
 - That the dialog previews and loads the same sheet with the same choices, that the form is covered, and that a file asks first.
 - That the page names those who are tied, and quotes each group's own averages. The page tests read back what it draws and says, and compare that with small classes that are worked out by hand.
 - That nothing else on the page gives a sealed round away. Two classes that differ only in that round go through every sealed scene, and their words, people, ledgers and covered forms are compared. So are the words and ledgers of a sealed bottle of medicine and one of water.
@@ -158,7 +167,7 @@ The proofs don't rule out an error that stops a step, as when a number is found 
 - **Invent a new crowd**, in act VI, brings a town of 50 and stays in that act.
 - Time runs backward only in the third act. If the patients don't improve, the page says so.
 - A crowd has 2 to 500 people. A score is at most a billion either side of zero, and is rounded to six decimal places as it's loaded.
-- Where commas separate the cells, a comma in a score would cut it in two. So a sheet is refused if a row of scores has more commas than the headings, or, without headings, than another such row. If several lines above the scores could be the headings, the shortest counts. So a good sheet is refused too if a title of several cells, or an absent pupil's row, reaches over two scores but stops short of the notes.
+- Where commas separate the cells, a comma in a score would cut it in two. So a sheet is refused if a row of scores has more commas than the headings, or, without headings, than another such row. If several lines above the scores could be the headings, the shortest counts. So a good sheet is refused too if a title of several cells, or an absent pupil's row, reaches over two scores but stops short of the notes. Headings that are numbers, even years, are measured as one of the rows, so `Name,2025,2026,Note` is refused if a row leaves off its note's comma. Under a title of several cells, only words and years are known as headings, so cut scores may get past `Name,1,2`.
 - The rounds are named for their headings, unless those are alike or over 24 characters. Two years count as headings if no score below is near them.
 - The choice of columns lasts while a sheet keeps its shape, and its top row or half of its rows. Once the teacher chooses None for Names, it stays so for every sheet, until it's changed back. A None that the page guessed doesn't, so the next sheet's names are shown.
 - Averages are rounded before they're subtracted, so that the sums on the screen come out right. Where that would give the wrong verdict, the page gives the real difference, to one digit, and says that the other figures are rounded.

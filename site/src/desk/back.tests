@@ -3,6 +3,10 @@ import ../classroom { click_all, on_stage }
 
 with test_tabs
 
+fn set_seats(tab: BrowserTab, seats: [Int]) {
+  for count in seats { tab.type("Seats on stage", "{count}") }
+}
+
 fn open_with_seats(seats: [Int]) -> BrowserTab {
   tab = classroom.open("Al,10,4\nBo,9,8\nCy,6,7\nDi,6,2\nEd,2,9\nFlo,1,1")
   set_seats(tab, seats)
@@ -116,10 +120,6 @@ test "a stray drag across the crowd is one step, apart from the button that hook
   expect on_stage(tab) == ["Al", "Bo"]
   tab.click("Back")
   expect on_stage(tab).is_empty()
-}
-
-fn set_seats(tab: BrowserTab, seats: [Int]) {
-  for count in seats { tab.type("Seats on stage", "{count}") }
 }
 
 test "a nudge of the seats that calls off a bottle is a step, and Back keeps its stage" {
