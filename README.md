@@ -46,7 +46,7 @@ Some sheets can be read in two ways, so each rule here has a limit.
 - **Separators.** A sheet with a tab below its titles is parted by tabs. Any other is parted by semicolons whenever that gives two scores on at least half of its lines, titles and blank lines aside. Failing that, the separator is guessed from the shape of the first rows.
   - A semicolon sheet with fewer scores than that may still be cut at its commas. A comma sheet with notes like `missed 3; 5; 7` on half of its lines is parted by semicolons.
   - One stray tab inside a row of a comma sheet, even between quotation marks, gets it refused as having too few people. Nothing points to the tab.
-- **Quotation marks.** A quoted cell may have line breaks, commas and numbers. The sheet is refused if such a cell has a number by itself, and ignoring its marks would turn up another row of scores: a line with numbers in two of the columns where the sheet has them. Ditto marks that join two lines are always refused. So is a cell that has a line break and a tab, in a sheet of tabs.
+- **Quotation marks.** A quoted cell may have line breaks, commas and numbers. The sheet is refused if such a cell has a number by itself, and ignoring its marks would turn up another row of scores: a line with numbers in two of the columns where the sheet has them. Two bare ditto marks in one column are refused whatever is between them. So is a cell that has a line break and a tab, in a sheet of tabs.
   - A real note is refused if it reads just like such a row, as `Missed questions 3, 5, 7` may on a note's second line, or in a column just before scores. So is a title of several lines with such a list.
   - Stray marks that are joined to words, as in `"ill` and `grew 2"`, go unnoticed if they enclose no row of scores. An absent pupil between them isn't listed, and one whose note opens them may get the scores that follow the closing mark.
 

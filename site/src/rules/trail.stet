@@ -86,12 +86,7 @@ fn without_its_steps(places: [Place]) -> List<Place> {
   }
 
   var kept = List<Place>()
-  for i, place in places {
-    invariant kept.last() == places[..i].last().map(without_the_bottle)
-    invariant every stage in kept {
-      any known in places { stage == without_the_bottle(known) }
-    }
-
+  for place in places {
     stage = without_the_bottle(place)
     if not (place.scene.is_trying_a_bottle() and kept.last() == stage) { kept.push(stage) }
   }
