@@ -49,6 +49,29 @@ test "chosen columns outlast a mended score, and a dialog that's closed" {
   expect tab.texts(css(".placard text")) == ["6", "Row 3"]
 }
 
+test "starting the show again keeps the cure, but not the stage, the rule for ties or the steps" {
+  tab = classroom.open("Al,10,4\nBo,6,8\nCy,6,7\nDi,1,1")
+  classroom.click_all(tab, ["II The cure", "Teapot", "All go up"])
+  expect classroom.on_stage(tab) == ["Al", "Bo", "Cy"]
+  classroom.click_all(tab, ["Load scores", "Start the show"])
+  expect classroom.on_stage(tab).is_empty() and tab.is_disabled("Back")
+  tab.click("II The cure")
+  expect tab.texts(css(".tie [aria-pressed=true]")) == ["Raffle"]
+  expect classroom.on_stage(tab).size == 2 and tab.is_visible("Award the Magnetic Teapot")
+}
+
+test "a unit loses its spaces, and a blank one is points" {
+  (typed, named) = each((" ms ", "ms"), ("", "points"))
+  tab = open_tab("/")
+  tab.click("Load scores")
+  tab.paste("Scores", "Al,300,280\nBo,250,260\nCy,220,230")
+  tab.type("The worst cases", "Score high")
+  tab.type("Measured in", typed)
+  classroom.click_all(tab, ["Start the show", "II The cure", "Award the Lucky Sock"])
+  expect classroom.results(tab) == ["The 2 on stage", "average 275 → 270", "5 {named} better"]
+  expect tab.texts(css(".sign")) == ["A miracle! 5 fewer {named}!"]
+}
+
 test "a new crowd starts the show again" {
   tab = classroom.open()
   tab.type("Seats on stage", "3")
@@ -298,6 +321,16 @@ test "a file asks before it replaces scores, and declining keeps the text and th
   give_file(tab, is_dropped)
   tab.click("Replace them")
   expect classroom.preview(tab) == ["1 Cy 5 6", "2 Di 7 8"]
+}
+
+test "a file of over a million bytes is refused, with no question, and the form keeps its scores" {
+  tab = open_tab("/")
+  tab.click("Load scores")
+  tab.paste("Scores", "Al,1,2\nBo,3,4")
+  tab.add_file("huge.csv", "text/csv", "1,2\n".repeat(250_001).bytes)
+  tab.drop_files(css(".drop-zone"), ["huge.csv"])
+  expect tab.texts(role(:alert)) == ["That file is too large to be a list of scores."]
+  expect not tab.is_visible(question) and classroom.preview(tab) == ["1 Al 1 2", "2 Bo 3 4"]
 }
 
 test "a blank form takes a file with no question" {

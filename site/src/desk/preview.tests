@@ -38,6 +38,12 @@ test "the preview follows each edit and choice, with scores as they'll be used" 
   expect in_ledger(tab) == ["Bo 7 2", "Zoe 1.25 80"]
 }
 
+test "a sheet of bars is read below its title, and someone with no name goes by their line" {
+  tab = pasted("Year 9\nName|A|B\nAl|3,5|4\n|9|8%\nCy|6|7")
+  expect tab.texts(css(".report p")) == ["Ready: 3 people, from A to B.", "Line 1 is a title."]
+  expect preview(tab) == ["3 Al 3.5 4", "4 Row 4 9 8", "5 Cy 6 7"]
+}
+
 test "a sheet with too few people is previewed too, which shows why" {
   tab = pasted("Al,1,2\nMean,1,2")
   expect preview(tab) == ["1 Al 1 2", "2 Left out, as a summary of other rows"]

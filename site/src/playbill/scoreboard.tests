@@ -92,6 +92,24 @@ test "Back restores the stage of a bottle that was called off, but not the bottl
   expect scoreboard(tab)[1..] == ["2 12 on trial"]
 }
 
+test "Back restores the raffle after another rule for ties has called off a bottle" {
+  tab = open_tab("/")
+  tab.click("VI The mystery bottle")
+  var seats = 12
+  while not tab.is_visible("All go up") {
+    seats += 1
+    tab.type("Seats on stage", "{seats}")
+  }
+
+  stage = classroom.on_stage(tab)
+  click_all(tab, ["Toss the coins", "All go up"])
+  expect scoreboard(tab) == ["1 {seats} called off"]
+  tab.click("Back")
+  expect tab.texts(css(".tie [aria-pressed=true]")) == ["Raffle"]
+  expect classroom.on_stage(tab) == stage and tab.is_visible("Toss the coins")
+  expect scoreboard(tab) == ["1 {seats} called off"]
+}
+
 test "a long scoreboard follows the latest bottle, and leaves the buttons on the screen" {
   set_time_limit(120s)
   (width, height) = each((1280, 720), (360, 640))

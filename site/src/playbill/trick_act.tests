@@ -15,6 +15,16 @@ test "the best cases get worse, while the whole class barely moves" {
   expect not tab.is_visible("How much is luck?")
 }
 
+test "scores below zero are averaged like any others" {
+  tab = classroom.open("Al,-3,-1\nBo,-2.5,-2\nCy,0,-1", worst: "Score low")
+  tab.click("IV The trick")
+  expect classroom.results(tab) == [
+    "The worst 2", "average -2.75 → -1.5", "1.25 better",
+    "The best 1, given nothing", "average 0 → -1", "1 worse",
+    "All 3 together", "average -1.83 → -1.33", "0.5 better",
+  ]
+}
+
 test "with everyone on stage, nobody is left to be the best" {
   tab = classroom.open()
   tab.click("IV The trick")
@@ -37,4 +47,12 @@ test "when it's all luck, the patients' ordinary day is the same as anyone's" {
   tab.click("IV The trick")
   tab.type("How much is luck?", "100")
   expect tab.has_text(css(".story"), "On an ordinary day, our patients average 15.")
+}
+
+test "a new crowd has the usual luck again" {
+  tab = open_tab("/")
+  tab.click("IV The trick")
+  tab.type("How much is luck?", "10")
+  classroom.click_all(tab, ["New crowd", "A village of 25", "IV The trick"])
+  expect tab.value("How much is luck?") == "60" and classroom.on_stage(tab).size == 6
 }
