@@ -3,7 +3,7 @@ import router
 import uploads
 import widgets/dialog
 import ../rules/crowd { End }
-import ../rules/sheet { Columns, Omission, Reading, Sheet }
+import ../rules/sheet/sheet { Columns, Omission, Reading, Sheet }
 import ../state
 import ./preview { Preview }
 

@@ -2,7 +2,7 @@
 import fields
 import extra/data_table
 import ../rules/crowd
-import ../rules/sheet { Columns, Entry, Sheet }
+import ../rules/sheet/sheet { Columns, Entry, Sheet }
 
 pub data Line {
   line: Int,
