@@ -3,7 +3,9 @@ import router
 import uploads
 import widgets/dialog
 import ../rules/crowd { End }
-import ../rules/sheet/sheet { Columns, Omission, Reading, Sheet }
+import ../rules/sheet/columns { Columns, guess_columns }
+import ../rules/sheet/reading { Omission, Reading, read }
+import ../rules/sheet/sheet { Sheet }
 import ../state
 import ./preview { Preview }
 
@@ -31,7 +33,7 @@ data Correction { made_for: Sheet, columns: Columns }
 type Verdict = blank | refused(Text) | ready(Reading)
 
 live parsed: Sheet? = some(sheet.parse(@text)) catch _ { none }
-live guess = @parsed?.guess_columns() else Columns {}
+live guess = @parsed.map(guess_columns) else Columns {}
 live verdict = judge()
 
 // Nothing is saved, so the form may have the only copy of the scores.
@@ -46,7 +48,7 @@ fn judge() -> Verdict {
   named_unit = if @unit.is_blank() { "points" } else { @unit.trim() }
 
   // The text is parsed again only to learn why it couldn't be.
-  reading = (@parsed else sheet.parse(@text)).read(@columns, named_unit, @worst) catch problem {
+  reading = read(@parsed else sheet.parse(@text), @columns, named_unit, @worst) catch problem {
     return :refused(problem.message())
   }
 

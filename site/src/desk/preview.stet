@@ -2,7 +2,9 @@
 import fields
 import extra/data_table
 import ../rules/crowd
-import ../rules/sheet/sheet { Columns, Entry, Sheet }
+import ../rules/sheet/columns { Columns }
+import ../rules/sheet/reading { Entry }
+import ../rules/sheet/sheet { Sheet }
 
 pub data Line {
   line: Int,
@@ -31,7 +33,7 @@ fn as_line(entry: Entry) -> Line {
 }
 
 pub view Preview(found: Sheet, columns: Columns) {
-  live titles = found.titles(columns)
+  live titles = reading.titles(found, columns)
   live headings = [
     data_table.column("line", "Line", sortable: false, width: 48),
     data_table.column("name", "Name", sortable: false),
@@ -39,7 +41,7 @@ pub view Preview(found: Sheet, columns: Columns) {
     data_table.column("later", @titles.1, sortable: false, width: 80, numeric: true),
   ]
   live table = data_table.table(
-    found.entries(columns).map(as_line),
+    reading.entries(found, columns).map(as_line),
     it => "{it.line}",
     @headings,
     is_paged: false,

@@ -55,7 +55,9 @@ internal fn Row.is_summary(self) -> Bool {
   @cells.first_where(it => not it.is_empty()) is some(label) and is_one_of(summary_words, label)
 }
 
-internal fn is_one_of(words: [Text], cell: Str) -> Bool { words.any(it => cell.equals_no_case_ascii(it)) }
+internal fn is_one_of(words: [Text], cell: Str) -> Bool {
+  words.any(it => cell.equals_no_case_ascii(it))
+}
 
 // Accepts a percent sign and a decimal comma, and rounds to a Score's six places.
 internal fn read_score(cell: Str) -> Score? {

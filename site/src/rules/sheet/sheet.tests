@@ -1,6 +1,12 @@
+import ../crowd { Amount, Score }
+import ./columns { Columns, guess_columns }
+import ./commas { extra_commas }
+import ./reading { Reading, read }
+import ./rows { read_score }
+
 fn guess_and_read(text: Str) -> Reading {
   sheet = parse(text)
-  sheet.read(sheet.guess_columns(), "points", :low)
+  read(sheet, guess_columns(sheet), "points", :low)
 }
 
 fn summary(text: Str) -> Text {
@@ -73,7 +79,7 @@ test "a sheet that can't make a show says why" {
   expect guess_and_read("1,2\n".repeat(500)).crowd.people.size == 500
   expect guess_and_read("1,2\n".repeat(501)) fails Problem.too_many(501)
   expect guess_and_read("1,2\n\"3,4") fails Problem.bad_quotes(2)
-  expect parse("1,2\n3,4").read(Columns { earlier: 1 }, "", :low) fails Problem.same_column
+  expect read(parse("1,2\n3,4"), Columns { earlier: 1 }, "", :low) fails Problem.same_column
 }
 
 test "scores read back as they were written" (first: (Score, Score), more: List<(Score, Score)>) {
@@ -235,7 +241,7 @@ test "a column of sums is a round if there's no other, or if the teacher chooses
   text = "{headings}\nAl,1,2,3\nBo,4,5,6"
   expect summary(text).starts_with("{titles}: Al ")
   chosen = Columns { has_headings: true, earlier: 1, later: 3 }
-  expect parse(text).read(chosen, "", :low).crowd.scores(:later) == [3, 6]
+  expect read(parse(text), chosen, "", :low).crowd.scores(:later) == [3, 6]
 }
 
 test "a column of sums is passed over under a title too" {
@@ -353,7 +359,7 @@ test "whatever is written around the headings, a sheet is refused just if its sc
   headings: Text = if has_years { "Name,2025,2026" } else { "Name,A,B" }
   remarks = (above.map(it => "{it.text}\n").join(""), below.map(it => "{it.text}\n").join(""))
   rows = is_cut.map(it => if it { "Al,3,5,4" } else { "Al,3.5,4" })
-  problem = parse("{remarks.0}{headings}\n{remarks.1}{rows.join("\n")}").extra_commas()
+  problem = extra_commas(parse("{remarks.0}{headings}\n{remarks.1}{rows.join("\n")}"))
   expect (problem is not none) == is_cut.has(true)
 }
 
@@ -403,7 +409,7 @@ test "a semicolon sheet with scores on half of its lines gives them, wherever el
     later: first_round + 1,
   }
 
-  people = sheet.read(columns, "", :low).crowd.people
+  people = read(sheet, columns, "", :low).crowd.people
   expect people.map(it => (it.earlier.units, it.later.units))
     == meant.map(it => (it.0.units, it.1.units))
 }
