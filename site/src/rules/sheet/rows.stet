@@ -8,25 +8,33 @@ internal const summary_words: List<Text> = ["average", "mean", "median", "total"
 // `cells` are trimmed. `written` has them as they came, with any line break at either end.
 internal data Row { line: Size, cells: List<Text>, written: List<Text> }
 
-// Returns the rows that aren't blank, as far as any line that can't be read, and that line. It
-// also stops before a row that has more than `max_filled` filled cells.
+// Returns the rows that aren't blank, as far as any line that can't be read, and that line.
 internal fn read_rows(
   text: Str,
   separator: csv.Separator,
   quotes: csv.QuoteMode,
   first_line: Size = 1,
-  max_filled: Size? = none,
 ) -> (List<Row>, Size?) {
   repaired = csv.repair(text, separator, csv.Leniency { quotes })
   var reader = csv.reader(repaired, separator), rows = List<Row>()
-  while (reader.next() catch error { return (rows, first_line + error.line - 1) }) {
+  loop {
+    next = next_row(edit reader, first_line) catch error {
+      return (rows, first_line + error.line - 1)
+    }
+
+    rows.push(next else return (rows, none))
+  }
+}
+
+// Skips blank rows. The reader's text begins on line `first_line` of the sheet.
+internal fn next_row(edit reader: csv.Reader, first_line: Size = 1) -> Row? {
+  while reader.next() {
     cells: List<Text> = reader.row.map(it => it.trim())
     row = Row { line: first_line + reader.line - 1, cells, written: reader.row }
-    if max_filled is some(most) and row.filled() > most { break }
-    if row.filled() > 0 { rows.push(row) }
+    if row.filled() > 0 { return row }
   }
 
-  (rows, none)
+  none
 }
 
 // A row may leave off its last cells.
