@@ -1,9 +1,6 @@
 // Guessing which of a sheet's columns hold the names and the two rounds.
-import ./rows { is_one_of }
+import ./headings { is_derived, is_top_row_headings }
 import ./sheet { Sheet }
-
-// What a mark book calls the columns that it works out from the scores.
-const derived_words = rows.summary_words + ["change", "difference"]
 
 // Which column holds what, counting from 0.
 pub data Columns {
@@ -37,24 +34,7 @@ pub fn guess_columns(sheet: Sheet) -> Columns {
       and bare.rows.any(it => it.has_words(column))
   })
 
-  has_titles = top.has_words(earlier) and top.score(later) is none
-  has_years = is_headed_by_year(bare, earlier) and is_headed_by_year(bare, later)
-  has_sums =
-    not top.is_summary() and numeric.any(column => is_one_of(derived_words, top.cell(column)))
-  Columns { has_headings: has_titles or has_years or has_sums, name, earlier, later }
-}
-
-// The headings may not be the top row, so any cell above the column's first number counts.
-fn is_derived(sheet: Sheet, column: Size) -> Bool {
-  start = sheet.rows.find_where(it => it.score(column) is not none) else return false
-  sheet.rows[..start].any(it => is_one_of(derived_words, it.cell(column)))
-}
-
-// Whether the top cell could be a year, and isn't within a factor of two of any score below it.
-internal fn is_headed_by_year(sheet: Sheet, column: Size) -> Bool {
-  year = sheet.rows.first()?.cell(column).to_int() else return false
-  1900 <= year <= 2100
-    and not sheet.rows[1..].any(it => it.score(column) is some(score) and 1000 < score < 4000)
+  Columns { has_headings: is_top_row_headings(bare, numeric, earlier, later), name, earlier, later }
 }
 
 // A few cells may say "absent", and one may be a heading.

@@ -13,13 +13,16 @@ internal fn has_swallowed_rows(row: Row, separator: csv.Separator, scored: [Size
   pieces = suspects.flat_map(it => unquoted(it, separator).flatten())
   if not pieces.any(it => read_score(it) is not none) { return false }
 
+  // How many scores each of the row's lines would have, if the marks were ignored.
   counts = unquoted(written.join("{Char(separator)}"), separator)
     .map(cells => scored.count(column => read_score(cells.get(column) else "") is not none))
 
-  // The scores that come before the opening mark are the row's own.
+  // The first line begins with the row's own scores, so it counts only if the marks hide one too.
   opening = written.find_where(it => it.has('\n')) else panic("a cell has a line break")
-  own = scored.count(column => column < opening and row.score(column) is not none)
-  counts[0] > max(own, 1) or counts[1..].any(it => it >= 2)
+  before_the_mark = scored.count(column => column < opening and row.score(column) is not none)
+  hides_own_scores = counts[0] >= 2 and counts[0] > before_the_mark
+  hides_another_row = counts[1..].any(it => it >= 2)
+  hides_own_scores or hides_another_row
 }
 
 // A ditto mark is a cell by itself, so a separator or the line's end comes straight after it.

@@ -50,14 +50,21 @@ internal fn Row.has_words(self, column: Size) -> Bool {
   not @cell(column).is_empty() and @score(column) is none
 }
 
-internal fn Row.numbers(self) -> Size { @cells.count(it => read_score(it) is not none) }
+internal fn Row.score_count(self) -> Size { @cells.count(it => read_score(it) is not none) }
 
-// Even 1,250 counts, though it can't be read as a score.
+// Before the columns are known, there are three tests for a row of scores, each stricter than the
+// one before. This one only shows that a separator parts numbers, so even 1,250 counts, though it
+// can't be read as a score.
 internal fn Row.has_two_numbers(self) -> Bool {
   @cells.count(it => read_score(it.replace(",", ".")) is not none) >= 2
 }
 
-internal fn Row.could_be_person(self) -> Bool { @numbers() >= 2 and not @is_summary() }
+// This one is for putting semicolons ahead of commas, where a cell like 1,250 is no evidence: its
+// comma may be the separator.
+internal fn Row.has_two_scores(self) -> Bool { @score_count() >= 2 }
+
+// This one is for asking whether a pupil would be lost or misread. A summary is left out anyway.
+internal fn Row.could_be_person(self) -> Bool { @has_two_scores() and not @is_summary() }
 
 internal fn Row.is_summary(self) -> Bool {
   @cells.first_where(it => not it.is_empty()) is some(label) and is_one_of(summary_words, label)

@@ -34,7 +34,7 @@ fn apparent_separator(lines: Str) -> csv.Separator {
   // With decimal commas, and commas in its headings, a semicolon sheet fits commas just as well.
   if lines.has(';') {
     rows = rough_rows(lines, ';')
-    if 2 * rows.count(it => it.numbers() >= 2) >= rows.size { return ';' }
+    if 2 * rows.count(it => it.has_two_scores()) >= rows.size { return ';' }
   }
 
   csv.guess_separator(lines)
