@@ -11,7 +11,7 @@ import ../words
 
 // `second` and `gain` are left out while they're sealed, or sorting by them would give them away.
 // So is `without`, until a bottle's label is read.
-pub data Entry {
+pub data Line {
   ticket: Int,
   name: Text,
   place: Text,
@@ -21,7 +21,7 @@ pub data Entry {
   without: Amount?,
 }
 
-pub Entry is fields.Fields
+pub Line is fields.Fields
 
 table place(role: Role, is_cure_given: Bool, act: Act) -> Str {
   :patient   | true  | :bottle => "Drank the bottle"
@@ -34,11 +34,11 @@ table place(role: Role, is_cure_given: Bool, act: Act) -> Str {
 }
 
 // Lists the worst cases first.
-fn entries(show: Show, revealed: Bottle?) -> List<Entry> {
+fn lines(show: Show, revealed: Bottle?) -> List<Line> {
   (picked, roles) = (show.selection(), plan.roles(show))
   (picked.stage + picked.rest).map(candidate => {
     person = show.crowd.people[candidate.id]
-    Entry {
+    Line {
       ticket: candidate.ticket,
       name: person.name,
       place: place(roles[candidate.id], show.is_cure_given(), show.act()),
@@ -55,12 +55,12 @@ pub view Ledger(show: Show, revealed: Bottle?, on.close) {
     data_table.column("name", "Name"),
     data_table.column("place", "Where"),
     data_table.column("ticket", "Ticket"),
-    data_table.column("first", show.crowd.title(show.first())),
-    data_table.column("second", show.crowd.title(show.second())),
+    data_table.column("first", show.crowd.round_name(show.first())),
+    data_table.column("second", show.crowd.round_name(show.second())),
     data_table.column("gain", "Change"),
     data_table.column("without", "Without the bottle", hidden: revealed is none),
   ]
-  live table = data_table.table(entries(show, revealed), it => "{it.ticket}", @columns)
+  live table = data_table.table(lines(show, revealed), it => "{it.ticket}", @columns)
 
   <dialog.Dialog class="ledger" aria-label="The ledger" on.close={on.close()}>
     <header>
@@ -73,13 +73,13 @@ pub view Ledger(show: Show, revealed: Bottle?, on.close) {
       cards={false}
       style.max-height="62dvh"
     >
-      view cell(entry, field) {
+      view cell(line, field) {
         match field {
-          "first" => "{crowd.plain(entry.first)}"
-          "second" => "{entry.second.map(crowd.plain) else "sealed"}"
-          "gain" => "{entry.gain.map(words.change) else "sealed"}"
-          "without" => "{entry.without.map(crowd.plain) else "sealed"}"
-          else => "{@table.cell_text(entry, field)}"
+          "first" => "{crowd.plain(line.first)}"
+          "second" => "{line.second.map(crowd.plain) else "sealed"}"
+          "gain" => "{line.gain.map(words.change) else "sealed"}"
+          "without" => "{line.without.map(crowd.plain) else "sealed"}"
+          else => "{@table.cell_text(line, field)}"
         }
       }
     </data_table.Table>

@@ -242,7 +242,7 @@ view Report(is_covered: Bool) {
       :refused(message) => <p class="danger">{message}</p>
       :ready(reading) => {
         found = reading.crowd
-        rounds = if is_covered { "" } else { ", from {found.earlier_title} to {found.later_title}" }
+        rounds = if is_covered { "" } else { ", from {found.earlier_name} to {found.later_name}" }
         <p class="success">"Ready: {found.people.size} people{rounds}."</p>
         for omission in Omission.all {
           lines = reading.left_out.filter(it => it.1 == omission).map(it => it.0)

@@ -3,7 +3,7 @@ import fields
 import extra/data_table
 import ../rules/crowd
 import ../rules/sheet/columns { Columns }
-import ../rules/sheet/reading { Entry }
+import ../rules/sheet/reading { ListedRow }
 import ../rules/sheet/sheet { Sheet }
 
 pub data Line {
@@ -16,16 +16,16 @@ pub data Line {
 
 pub Line is fields.Fields
 
-fn as_line(entry: Entry) -> Line {
-  match entry.taken {
+fn as_line(row: ListedRow) -> Line {
+  match row.taken {
     :person(person) => Line {
-      line: entry.line,
+      line: row.line,
       name: person.name,
       earlier: crowd.plain(person.earlier),
       later: crowd.plain(person.later),
     }
     :left_out(omission) => Line {
-      line: entry.line,
+      line: row.line,
       name: "",
       left_out: "Left out, {omission.reason}",
     }
@@ -33,15 +33,15 @@ fn as_line(entry: Entry) -> Line {
 }
 
 pub view Preview(found: Sheet, columns: Columns) {
-  live titles = reading.titles(found, columns)
+  live rounds = reading.round_names(found, columns)
   live headings = [
     data_table.column("line", "Line", sortable: false, width: 48),
     data_table.column("name", "Name", sortable: false),
-    data_table.column("earlier", @titles.0, sortable: false, width: 80, numeric: true),
-    data_table.column("later", @titles.1, sortable: false, width: 80, numeric: true),
+    data_table.column("earlier", @rounds.0, sortable: false, width: 80, numeric: true),
+    data_table.column("later", @rounds.1, sortable: false, width: 80, numeric: true),
   ]
   live table = data_table.table(
-    reading.entries(found, columns).map(as_line),
+    reading.list_rows(found, columns).map(as_line),
     it => "{it.line}",
     @headings,
     is_paged: false,

@@ -17,7 +17,7 @@ pub view Floor(show: Show, axis: Axis) {
   live hint_x = if show.crowd.worst == :high { axis.width - 16.0 } else { 16.0 }
 
   if show.is_sealed() {
-    <scenery.Envelope title={show.crowd.title(show.second())} x={axis.width / 2.0} y={636.0}/>
+    <scenery.Envelope round={show.crowd.round_name(show.second())} x={axis.width / 2.0} y={636.0}/>
   } else {
     <threads.Threads key={show.first()} show={show} axis={axis} spotlit={@spotlit}/>
   }
@@ -34,6 +34,8 @@ pub view Floor(show: Show, axis: Axis) {
 
   // The titles are drawn last, so that a rope passes behind them.
   for round in @rounds {
-    <text class="round-title" x="16" y={plan.title_y(show, round)}>{show.crowd.title(round)}</text>
+    <text class="round-title" x="16" y={plan.title_y(show, round)}>
+      {show.crowd.round_name(round)}
+    </text>
   }
 }

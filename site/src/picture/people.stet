@@ -84,6 +84,7 @@ fn size_to_fit(text: Str, largest: F64) -> F64 {
 }
 
 fn describe(show: Show, person: Person) -> Text {
-  scores = show.rounds_seen().map(it => "{show.crowd.title(it)} {crowd.plain(person.score(it))}")
+  scores =
+    show.rounds_seen().map(it => "{show.crowd.round_name(it)} {crowd.plain(person.score(it))}")
   "{person.name}: {scores.join(", ")}"
 }

@@ -78,8 +78,8 @@ pub view Sign(text: Str, x: F64, room: F64, ...g) {
 }
 
 // The second round, while the class isn't allowed to see it.
-pub view Envelope(title: Str, x: F64, y: F64) {
-  live label = "{title}: no peeking"
+pub view Envelope(round: Str, x: F64, y: F64) {
+  live label = "{round}: no peeking"
 
   <g class="envelope" transform="translate({x} {y}) rotate(-1.5)">
     <rect x="-135" y="-34" width="270" height="68" rx="4"/>

@@ -29,8 +29,8 @@ pub view BackwardAct(show: Show) {
     </div>
   } else {
     <p>
-      "Let's pretend that {show.crowd.later_title} came first. We'll hook its worst cases, award "
-      "them {show.cure.title}, and see how they do when {show.crowd.earlier_title} comes around."
+      "Let's pretend that {show.crowd.later_name} came first. We'll hook its worst cases, award "
+      "them {show.cure.title}, and see how they do when {show.crowd.earlier_name} comes around."
     </p>
     <p class="ask">"Could a real medicine change what has already happened?"</p>
     <div class="buttons"><Next label="Reverse time" step={:reverse_time}/></div>

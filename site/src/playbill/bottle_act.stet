@@ -56,8 +56,8 @@ view Plan(show: Show, patients: Size) {
     "water does nothing."
   </p>
   <p>
-    "We pair off {show.crowd.earlier_title}'s worst {patients}, and coins decide who drinks. "
-    "Everyone is counted on a fresh " <strong>{show.crowd.later_title}</strong> "."
+    "We pair off {show.crowd.earlier_name}'s worst {patients}, and coins decide who drinks. "
+    "Everyone is counted on a fresh " <strong>{show.crowd.later_name}</strong> "."
   </p>
   <p class="ask">"How could we tell, without reading the label?"</p>
   <div class="buttons"><Next label="Toss the coins" step={:toss_coins}/></div>

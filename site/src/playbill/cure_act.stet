@@ -23,7 +23,7 @@ pub view CureAct(show: Show, outcome: Outcome) {
 view Pitch(show: Show) {
   <p class="patter">"“Behold {show.cure.title}! {show.cure.boast}”"</p>
   <p>
-    "Between us, it does nothing at all. The scores from {show.crowd.title(show.second())} are "
+    "Between us, it does nothing at all. The scores from {show.crowd.round_name(show.second())} are "
     "already sealed in the envelope."
   </p>
   <p class="ask">"Will the people on stage do better, worse or the same?"</p>
@@ -39,8 +39,8 @@ view Verdict(show: Show, outcome: Outcome) {
   />
   <p>
     <strong>"{outcome.improved} of {outcome.size} improved."</strong>
-    " Follow their red threads from {show.crowd.title(show.first())} down to "
-    "{show.crowd.title(show.second())}."
+    " Follow their red threads from {show.crowd.round_name(show.first())} down to "
+    "{show.crowd.round_name(show.second())}."
   </p>
   <p class="ask">"Try another cure. Why doesn't a single number change?"</p>
   <div class="buttons"><Next label="Now try it backward" step={:go_to(:backward)}/></div>

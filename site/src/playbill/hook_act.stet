@@ -6,7 +6,7 @@ pub view HookAct(show: Show) {
   <h2>"Find me the worst cases!"</h2>
   <p>
     "Doctor Marvello has rolled into town. Here are {show.crowd.people.size} people, lined up by "
-    "their {show.crowd.unit} from {show.crowd.title(show.first())}."
+    "their {show.crowd.unit} from {show.crowd.round_name(show.first())}."
   </p>
   <p>
     <strong>"Click someone, or drag across the crowd,"</strong>

@@ -26,7 +26,7 @@ view Plan(show: Show, patients: Size) {
   <h2>"Compared with what?"</h2>
   <p>"The doctor never showed us any bad cases who went without his cure. Let's put that right."</p>
   <p>
-    "We pair off the {patients} on stage, in order of their scores from {show.crowd.earlier_title}. "
+    "We pair off the {patients} on stage, in order of their scores from {show.crowd.earlier_name}. "
     "In each pair, " <strong>"a coin decides"</strong> " who gets {show.cure.title}."
     if patients % 2 == 1 { " The odd one out gets a coin of their own." }
   </p>

@@ -19,8 +19,8 @@ pub data Person { name: Text, earlier: Score, later: Score, usual: Score? = none
 
 pub data Crowd {
   people: List<Person>,
-  earlier_title: Text,
-  later_title: Text,
+  earlier_name: Text,
+  later_name: Text,
   unit: Text,
   worst: End,
 } where min_people <= people.size <= max_people
@@ -49,8 +49,8 @@ pub fn Crowd.gain(self, id: Size, first: Round) -> Amount {
   @worst.badness(@people[id].score(first) - @people[id].score(first.other()))
 }
 
-pub fn Crowd.title(self, round: Round) -> Str {
-  if round == :earlier { @earlier_title } else { @later_title }
+pub fn Crowd.round_name(self, round: Round) -> Str {
+  if round == :earlier { @earlier_name } else { @later_name }
 }
 
 pub fn Crowd.is_invented(self) -> Bool { @people[0].usual is not none }

@@ -36,7 +36,7 @@ pub fn invent(recipe: Recipe) -> Crowd {
     Person { name: name_for(id), earlier, later, usual: hiccups(usual) }
   })
 
-  Crowd { people, earlier_title: "Monday", later_title: "Tuesday", unit: "hiccups", worst: :high }
+  Crowd { people, earlier_name: "Monday", later_name: "Tuesday", unit: "hiccups", worst: :high }
 }
 
 // One more day for an invented crowd, drawn just as Monday and Tuesday were.

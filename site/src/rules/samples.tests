@@ -3,7 +3,7 @@ import ./crowd { Crowd, End, Person, Score }
 
 pub fn crowd_of(scores: [(Score, Score)], worst: End = :high) -> Crowd {
   people = scores.map(((earlier, later)) => Person { name: "Someone", earlier, later })
-  Crowd { people, earlier_title: "May", later_title: "June", unit: "points", worst }
+  Crowd { people, earlier_name: "May", later_name: "June", unit: "points", worst }
 }
 
 pub fn six(worst: End = :high) -> Crowd {

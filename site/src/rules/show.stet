@@ -164,11 +164,11 @@ pub fn Show.return_to(edit self, place: Place) {
 }
 
 // The same show, with another day in place of the later round.
-pub fn Show.with_later(self, title: Str, scores: [Score]) -> Show {
+pub fn Show.with_later(self, later_name: Str, scores: [Score]) -> Show {
   require scores.size == @crowd.people.size
 
   people = List.filled_by(scores.size, id => Person { ..@crowd.people[id], later: scores[id] })
-  Show { ..self, crowd: Crowd { ..@crowd, people, later_title: title } }
+  Show { ..self, crowd: Crowd { ..@crowd, people, later_name } }
 }
 
 // A step that doesn't belong in this scene does nothing.

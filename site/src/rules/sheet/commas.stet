@@ -8,8 +8,8 @@ import ./sheet { Sheet }
 internal fn extra_commas(sheet: Sheet) -> Problem? {
   if sheet.separator != ',' { return none }
   people = sheet.rows.filter(it => it.could_be_person())
-  measure = possible_headings(sheet).min_by(it => it.cells.size)
-    else try people.min_by(it => it.cells.size)
+  measure =
+    possible_headings(sheet).min_by(it => it.cells.size) else try people.min_by(it => it.cells.size)
   long = try people.first_where(it => it.cells.size > measure.cells.size)
   :extra_commas(long.line, measure.line)
 }

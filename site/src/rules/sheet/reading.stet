@@ -6,7 +6,7 @@ import ./problem { Problem }
 import ./rows { Row }
 import ./sheet { Sheet }
 
-const max_title_length = 24
+const max_round_name_length = 24
 
 // Why a row isn't a person.
 pub table Omission | reason: Str {
@@ -15,14 +15,14 @@ pub table Omission | reason: Str {
 }
 
 // What became of one row, under the teacher's choice of columns.
-pub data Entry { line: Size, taken: Taken }
+pub data ListedRow { line: Size, taken: Taken }
 pub type Taken = person(Person) | left_out(Omission)
 
-fn Entry.person(self) -> Person? {
+fn ListedRow.person(self) -> Person? {
   if @taken is :person(person) { person } else { none }
 }
 
-fn Entry.omission(self) -> (Size, Omission)? {
+fn ListedRow.omission(self) -> (Size, Omission)? {
   if @taken is :left_out(why) { (@line, why) } else { none }
 }
 
@@ -30,50 +30,51 @@ fn Entry.omission(self) -> (Size, Omission)? {
 pub data Reading { crowd: Crowd, left_out: List<(Size, Omission)> }
 
 // This is what the preview lists.
-pub fn entries(sheet: Sheet, columns: Columns) -> List<Entry> {
+pub fn list_rows(sheet: Sheet, columns: Columns) -> List<ListedRow> {
   // Every row below the headings is there, in the sheet's order.
   spec skipped = if columns.has_headings and not sheet.rows.is_empty() { 1 } else { 0 }
   claim result.size == sheet.rows.size - skipped
-  claim every i, entry in result { entry.line == sheet.rows[i + skipped].line }
+  claim every i, listed in result { listed.line == sheet.rows[i + skipped].line }
 
   body = sheet.rows[if columns.has_headings and not sheet.rows.is_empty() { 1 } else { 0 }..]
-  body.map(it => Entry { line: it.line, taken: take_row(it, columns) })
+  body.map(it => ListedRow { line: it.line, taken: take_row(it, columns) })
 }
 
 pub fn read(sheet: Sheet, columns: Columns, unit: Str, worst: End) -> Reading {
   // The crowd is just the people that the preview lists, with the same names and scores, in order.
   claim if succeeds {
-    result.crowd.people == entries(sheet, columns)
-      .filter_map(it => if it.taken is :person(person) { some(person) } else { none })
+    result.crowd.people
+      == list_rows(sheet, columns)
+        .filter_map(it => if it.taken is :person(person) { some(person) } else { none })
   }
 
   if sheet.width() < 2 { fail Problem.one_column }
   if extra_commas(sheet) is some(problem) { fail problem }
   if columns.earlier == columns.later { fail Problem.same_column }
 
-  listed = entries(sheet, columns)
+  listed = list_rows(sheet, columns)
   people = listed.filter_map(it => it.person())
   if people.size < crowd.min_people { fail Problem.too_few }
   if people.size > crowd.max_people { fail Problem.too_many(people.size) }
 
-  (earlier_title, later_title) = titles(sheet, columns)
+  (earlier_name, later_name) = round_names(sheet, columns)
   Reading {
-    crowd: Crowd { people, earlier_title, later_title, unit, worst },
+    crowd: Crowd { people, earlier_name, later_name, unit, worst },
     left_out: listed.filter_map(it => it.omission()),
   }
 }
 
 // What the show calls the earlier round, and the later.
-pub fn titles(sheet: Sheet, columns: Columns) -> (Text, Text) {
-  own_titles(sheet, columns) else ("Round 1", "Round 2")
+pub fn round_names(sheet: Sheet, columns: Columns) -> (Text, Text) {
+  names_from_headings(sheet, columns) else ("Round 1", "Round 2")
 }
 
 // Returns none unless the headings tell the rounds apart, and are short enough to use in a
 // sentence.
-fn own_titles(sheet: Sheet, columns: Columns) -> (Text, Text)? {
+fn names_from_headings(sheet: Sheet, columns: Columns) -> (Text, Text)? {
   earlier = try sheet.heading(columns.earlier, columns.has_headings)
   later = try sheet.heading(columns.later, columns.has_headings)
-  if earlier == later or max(earlier.char_count(), later.char_count()) > max_title_length {
+  if earlier == later or max(earlier.char_count(), later.char_count()) > max_round_name_length {
     return none
   }
 

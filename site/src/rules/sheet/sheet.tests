@@ -12,7 +12,7 @@ fn guess_and_read(text: Str) -> Reading {
 fn summary(text: Str) -> Text {
   found = guess_and_read(text).crowd
   people = found.people.map(it => "{it.name} {crowd.plain(it.earlier)} {crowd.plain(it.later)}")
-  "{found.earlier_title}/{found.later_title}: {people.join("; ")}"
+  "{found.earlier_name}/{found.later_name}: {people.join("; ")}"
 }
 
 test "names and headings are found, whatever separates them" {
@@ -172,7 +172,7 @@ test "a sheet has the same people under any two years as it has with no headings
   first = 1950 + Int(years.0 % 100)
   headed = guess_and_read("{name}{first},{first + 1 + years.1 % 50}\n{body}").crowd
   bare = guess_and_read(body).crowd
-  expect headed.earlier_title == "{first}"
+  expect headed.earlier_name == "{first}"
   for round in crowd.Round.all { expect headed.scores(round) == bare.scores(round) }
 }
 
@@ -218,7 +218,7 @@ test "the sums that a mark book adds, in rows or in columns, change nobody's nam
 
   lines.insert(0, top + sum_columns.map(it => "|{it.text}").join(""))
   full = guess_and_read(lines.join("\n").replace("|", mark(between))).crowd
-  expect (full.earlier_title, full.later_title) == (bare.earlier_title, bare.later_title)
+  expect (full.earlier_name, full.later_name) == (bare.earlier_name, bare.later_name)
   for round in crowd.Round.all { expect full.scores(round) == bare.scores(round) }
   expect full.people.all(it => (it.name == "Al") == (margin != :nothing))
 }
@@ -230,7 +230,7 @@ test "only a whole first cell makes a row a summary" {
 }
 
 test "a column of sums is a round if there's no other, or if the teacher chooses it" {
-  (headings, titles) = each(
+  (headings, rounds) = each(
     ("Name,May,Total,Change", "May/Total"),
     ("Name,Mean,Median,Difference", "Mean/Median"),
     ("Name,May,Total,June", "May/June"),
@@ -239,7 +239,7 @@ test "a column of sums is a round if there's no other, or if the teacher chooses
     ("Total,May,June,July", "June/July"),
   )
   text = "{headings}\nAl,1,2,3\nBo,4,5,6"
-  expect summary(text).starts_with("{titles}: Al ")
+  expect summary(text).starts_with("{rounds}: Al ")
   chosen = Columns { has_headings: true, earlier: 1, later: 3 }
   expect read(parse(text), chosen, "", :low).crowd.scores(:later) == [3, 6]
 }
@@ -293,7 +293,7 @@ fn outcome(text: Str, skipped: Int = 0) -> (Text, Text, List<Text>, List<Int>)? 
   })
 
   left_out = reading.left_out.map(it => it.0 - skipped)
-  (reading.crowd.earlier_title, reading.crowd.later_title, people, left_out)
+  (reading.crowd.earlier_name, reading.crowd.later_name, people, left_out)
 }
 
 // A score that's none is written as "absent".
