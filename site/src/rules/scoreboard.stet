@@ -3,7 +3,7 @@
 import ./bottle { Contents }
 import ./crowd { Amount }
 import ./results
-import ./show { Call, Show }
+import ./show { Call, Place, Show }
 
 pub type Ending = on_trial | called_off | read(call: Call, contents: Contents)
 
@@ -56,7 +56,7 @@ pub fn follow(edit entries: List<Entry>, seen: Show, label: Contents?) {
     }
   }
 
-  if entries.last()?.ending != :on_trial {
+  if not has_one_on_trial(entries) {
     if seen.scene == :bottle(:tossed) {
       entries.push(Entry { people: seen.selection().stage.size })
     }
@@ -75,6 +75,14 @@ pub fn follow(edit entries: List<Entry>, seen: Show, label: Contents?) {
   }
 }
 
-pub fn call_off(edit entries: List<Entry>) {
-  if entries.last()?.ending == :on_trial { entries[entries.size - 1].ending = :called_off }
+// A bottle is on trial from its toss to its call, even if Back has gone to a scene before that
+// toss.
+pub fn has_one_on_trial(entries: [Entry]) -> Bool { entries.last()?.ending == :on_trial }
+
+// A change of seats, of the rule for ties or of the act calls off a bottle that's on trial, whether
+// a step made the change or Back did. Returns true if it called one off.
+pub fn call_off_if_restaged(edit entries: List<Entry>, was: Place, now: Place) -> Bool {
+  calls_off = has_one_on_trial(entries) and now.staging() != was.staging()
+  if calls_off { entries[entries.size - 1].ending = :called_off }
+  calls_off
 }

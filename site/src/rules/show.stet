@@ -296,9 +296,6 @@ pub fn Scene.act(self) -> Act {
   }
 }
 
-// The scenes from a bottle's toss to its call.
-pub fn Scene.is_trying_a_bottle(self) -> Bool { self is :bottle(:tossed | :opened | :repeated) }
-
 // How far the trial has got, in an act that has one.
 pub fn Show.phase(self) -> TrialPhase? {
   match @scene {

@@ -53,7 +53,7 @@ pub type Tent {
   // A bottle is on trial from its toss to its call, even if Back has gone to a scene before that
   // toss. Its entry has only what the class has seen.
   claim every i, entry in @scoreboard { entry.ending != :on_trial or i == @scoreboard.size - 1 }
-  claim if is_on_trial(@show.scene) {
+  claim if is_between_toss_and_call(@show.scene) {
     @scoreboard.last()?.ending == :on_trial and @show.coins == @show.tosses
   }
   claim if @scoreboard.last() is some(entry) and entry.ending == :on_trial {
@@ -68,7 +68,10 @@ pub type Tent {
       and (place.scene is not :label(_) or @source is :invented(_))
   }
 
-spec fn is_on_trial(scene: Scene) -> Bool { scene is :bottle(:tossed | :opened | :repeated) }
+// A bottle is on trial in all of these scenes, and may be in others too.
+spec fn is_between_toss_and_call(scene: Scene) -> Bool {
+  scene is :bottle(:tossed | :opened | :repeated)
+}
 
 pub fn Tent.new(take source: Source, seed: Int) -> Tent {
   claim identical(result.source, source)
@@ -156,8 +159,8 @@ pub fn Tent.play(edit self, step: Step) {
     @trail == old @trail
   } else if (old @show).act() == :bottle and step is :open_envelope | :call(_) {
     not @can_go_back()
-  } else if not (old @trail.is_seating and step is :set_seats(_)) {
-    if is_on_trial(old @show.scene) and @scoreboard.last()?.ending == :called_off {
+  } else if old @trail.last_step == :ended or step is not :set_seats(_) {
+    if is_between_toss_and_call(old @show.scene) and @scoreboard.last()?.ending == :called_off {
       @trail.places.last() == Place { ..(old @show).place(), scene: :bottle(:waiting), coins: 0 }
     } else {
       @trail.places == old @trail.places + [(old @show).place()]
@@ -188,17 +191,15 @@ pub fn Tent.play(edit self, step: Step) {
   }
 
   // A bottle's trial is entered only by its toss, and never along with a change of stage.
-  prove if is_on_trial(now.scene) {
+  prove if is_between_toss_and_call(now.scene) {
     now.staging() == was.staging()
       and (entries.last()?.ending == :on_trial
         or (was.scene, now.scene) is (:bottle(:waiting), :bottle(:tossed)))
   }
 
-  calls_off = now.staging() != was.staging() and @scoreboard.last()?.ending == :on_trial
+  calls_off = scoreboard.call_off_if_restaged(edit @scoreboard, was, now)
   @trail.note(step, was, now, calls_off)
-  if now.staging() != was.staging() {
-    scoreboard.call_off(edit @scoreboard)
-  } else if now.scene != was.scene {
+  if now.scene != was.scene and now.scene is :bottle(:tossed | :opened | :repeated) | :label(_) {
     prove if now.scene == :bottle(:opened) {
       was.scene == :bottle(:tossed)
         and entries.last()?.ending == :on_trial
@@ -242,7 +243,7 @@ pub fn Tent.go_back(edit self) {
   }
 
   place = @trail.pop() else return
-  if place.staging() != @show.place().staging() { scoreboard.call_off(edit @scoreboard) }
+  _ = scoreboard.call_off_if_restaged(edit @scoreboard, @show.place(), place)
   @show.return_to(place)
 }
 
@@ -295,11 +296,11 @@ fn Tent.after(self, step: Step) -> Tent {
 }
 
 fn Tent.after_seats(self, row: [Size]) -> Tent {
-  claim @trail.is_seating or is_in_a_row_from(self, result)
+  claim @trail.last_step != :ended or is_in_a_row_from(self, result)
 
   var next = self
   for seats in row {
-    invariant @trail.is_seating or is_in_a_row_from(self, next)
+    invariant @trail.last_step != :ended or is_in_a_row_from(self, next)
 
     next.play(:set_seats(seats))
   }
@@ -319,9 +320,9 @@ spec fn is_in_a_row_from(start: Tent, tent: Tent) -> Bool {
   is_untouched = tent.scoreboard == start.scoreboard
   identical(tent.show.crowd, start.show.crowd)
     and tent.show.tickets() == start.show.tickets()
-    and if not tent.trail.is_seating {
+    and if tent.trail.last_step == :ended {
       is_untouched and tent.show.place() == was and tent.trail.places == start.trail.places
-    } else if tent.trail.has_called_off {
+    } else if tent.trail.last_step == :seating(has_called_off: true) {
       not is_untouched
         and tent.scoreboard.last()?.ending != :on_trial
         and tent.trail.places.last() is some(place)
@@ -338,7 +339,7 @@ spec fn is_in_a_row_from(start: Tent, tent: Tent) -> Bool {
 // Back undoes any one step but a bottle's opening and its call. A further change of seats is part
 // of the step before it.
 pub proof fn back_takes_back_a_step(tent: Tent, step: Step) {
-  require not (tent.trail.is_seating and step is :set_seats(_))
+  require tent.trail.last_step == :ended or step is not :set_seats(_)
   require not (tent.show.act() == :bottle and step is :open_envelope | :call(_))
 
   claim if tent.after(step) returns next {
@@ -346,11 +347,12 @@ pub proof fn back_takes_back_a_step(tent: Tent, step: Step) {
       (was, now) = (tent.show, back.show)
       (now.act(), now.seats, now.tie_rule, now.cure)
           == (was.act(), was.seats, was.tie_rule, was.cure)
-        and if is_on_trial(was.scene) and next.scoreboard.last()?.ending == :called_off {
-          now.scene == :bottle(:waiting)
-        } else {
-          now.place() == was.place() and back.trail.places == tent.trail.places
-        }
+        and if is_between_toss_and_call(was.scene)
+            and next.scoreboard.last()?.ending == :called_off {
+              now.scene == :bottle(:waiting)
+            } else {
+              now.place() == was.place() and back.trail.places == tent.trail.places
+            }
     }
   }
 
@@ -365,7 +367,7 @@ pub proof fn back_takes_back_a_step(tent: Tent, step: Step) {
 // A row of changes of seats, however long, either leaves no trace or is a step. Back then brings
 // back the act and the people that were on the stage before it.
 pub proof fn back_takes_back_a_row(tent: Tent, row: [Size]) {
-  require not tent.trail.is_seating
+  require tent.trail.last_step == :ended
 
   claim if tent.after_seats(row) returns next {
     if next.show.place() == tent.show.place() and next.scoreboard == tent.scoreboard {

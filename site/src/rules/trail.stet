@@ -1,14 +1,11 @@
 // The steps that Back can take back.
 import ./show { Place, Scene, Step }
 
-// `places` has where the show stood before each step, with the latest last. `is_seating` says that
-// the latest was a change of seats, so that another would be part of the same step.
-// `has_called_off` says that such a row began by calling off a bottle.
-pub type Trail {
-  pub readonly places: List<Place> = [],
-  pub readonly is_seating: Bool = false,
-  pub readonly has_called_off: Bool = false,
-}
+// A row of changes of seats is one step, which goes on until another step or Back ends it.
+pub type LastStep = ended | seating(has_called_off: Bool)
+
+// `places` has where the show stood before each step, with the latest last.
+pub type Trail { pub readonly places: List<Place> = [], pub readonly last_step: LastStep = :ended }
   claim every j, later in @places {
     every i in 0..j { is_way_back(later, @places[i]) }
   }
@@ -24,8 +21,8 @@ pub spec fn is_way_back(from: Place, to: Place) -> Bool {
 
 pub fn Trail.new() -> Trail { Trail {} }
 
-// Notes a press that took the show from `was` to `now`. It may call off a bottle even if `was`
-// doesn't show one, since Back can go to a scene before the toss.
+// Notes a press that took the show from `was` to `now`. Only the scoreboard knows whether that
+// called off a bottle, since Back may have gone to a scene before its toss.
 pub fn Trail.note(edit self, step: Step, was: Place, now: Place, calls_off: Bool) {
   proved require every place in @places { is_way_back(was, place) }
 
@@ -36,12 +33,12 @@ pub fn Trail.note(edit self, step: Step, was: Place, now: Place, calls_off: Bool
 
   // A new step is added to those before it, and a row of changes of seats keeps its first place.
   claim if now != was and not is_final(was.scene, now.scene) {
-    is_in_a_row = old @is_seating and step is :set_seats(_)
-    if was.scene.is_trying_a_bottle() and now.staging() != was.staging() {
+    is_in_a_row = old @last_step != :ended and step is :set_seats(_)
+    if calls_off and was.scene is :bottle(:tossed | :opened | :repeated) {
       is_in_a_row or @places.last() == Place { ..was, scene: :bottle(:waiting), coins: 0 }
     } else if not is_in_a_row {
       @places == old @places + [was]
-    } else if (old @places).last() == now and not old @has_called_off {
+    } else if (old @places).last() == now and old @last_step == :seating(has_called_off: false) {
       @places + [now] == old @places
     } else {
       @places == old @places
@@ -55,20 +52,16 @@ pub fn Trail.note(edit self, step: Step, was: Place, now: Place, calls_off: Bool
   }
 
   changes_seats = step is :set_seats(_)
-  if not (changes_seats and @is_seating) {
+  if not changes_seats or @last_step == :ended {
     @places.push(was)
-    @has_called_off = calls_off
+    @last_step = if changes_seats { :seating(has_called_off: calls_off) } else { :ended }
   }
-
-  @is_seating = changes_seats
 
   // A bottle that's called off stays so, which leaves nothing of its own steps to take back.
-  if was.scene.is_trying_a_bottle() and now.staging() != was.staging() {
-    @places = without_its_steps(@places)
-  }
+  if calls_off { @places = without_its_steps(@places) }
 
   // A row of changes that ends where it began leaves nothing to take back, unless it cost a bottle.
-  if @places.last() == now and not @has_called_off { _ = @pop() }
+  if @last_step == :seating(has_called_off: false) and @places.last() == now { _ = @pop() }
 }
 
 // A bottle's envelope can't be sealed again with its gap on the scoreboard, and its call can't be
@@ -85,10 +78,12 @@ fn without_its_steps(places: [Place]) -> List<Place> {
     any known in places { place == without_the_bottle(known) }
   }
 
+  claim if places.all(it => not shows_an_uncalled_bottle(it.scene)) { result == places }
+
   var kept = List<Place>()
   for place in places {
     stage = without_the_bottle(place)
-    if not (place.scene.is_trying_a_bottle() and kept.last() == stage) { kept.push(stage) }
+    if not (shows_an_uncalled_bottle(place.scene) and kept.last() == stage) { kept.push(stage) }
   }
 
   kept
@@ -96,14 +91,18 @@ fn without_its_steps(places: [Place]) -> List<Place> {
 
 // The same stage, ready for the next bottle's toss.
 fn without_the_bottle(place: Place) -> Place {
-  if place.scene.is_trying_a_bottle() {
+  if shows_an_uncalled_bottle(place.scene) {
     Place { ..place, scene: :bottle(:waiting), coins: 0 }
   } else {
     place
   }
 }
 
+fn shows_an_uncalled_bottle(scene: Scene) -> Bool {
+  scene is :bottle(:tossed | :opened | :repeated)
+}
+
 pub fn Trail.pop(edit self) -> Place? {
-  @is_seating = false
+  @last_step = :ended
   @places.pop()
 }
