@@ -7,6 +7,8 @@ import ./scoreboard { Entry }
 import ./show { Place, Scene, Show, Step, the_rest_is_seen_truly }
 import ./trail { Trail }
 
+part tent_proofs
+
 pub type Source = invented(Recipe) | loaded(Crowd)
 
 fn Source.crowd(self) -> Crowd {
@@ -108,109 +110,38 @@ pub fn Tent.luck(self) -> Percent? {
 
 pub fn Tent.play(edit self, step: Step) {
   claim identical(@source, old @source) and identical(@show.crowd, old @show.crowd)
-
-  // Every step is taken, but for a bottle's toss with loaded scores or too few on the stage. One
-  // that was taken back is only shown again.
-  spec can_try_a_bottle =
-    not (old @source is :loaded(_)) and (old @show).selection().stage.size >= 2
-  claim if step == :toss_coins and (old @show).act() == :bottle and not can_try_a_bottle {
-    identical(@show, old @show)
-  } else if step == :toss_coins
-      and old @show.scene == :bottle(:waiting)
-      and old @scoreboard.last()?.ending == :on_trial {
-    (@show.tosses, @show.record, @show.tickets())
-        == old (@show.tosses, @show.record, @show.tickets())
-      and @show.place()
-        == Place { ..(old @show).place(), scene: :bottle(:tossed), coins: @show.tosses }
-  } else {
-    identical(@show, (old @show).after(step))
-  }
-
-  // Each bottle goes on the scoreboard as it's tossed. None leaves, and nothing shown there
-  // changes.
-  claim @scoreboard.size
-    == old @scoreboard.size
-      + (if @show.act() == :bottle { @show.tosses - old @show.tosses } else { 0 })
-  claim every i, entry in old @scoreboard { @scoreboard[i].keeps(entry) }
-
-  // Each fact is entered as the class learns it, just as they're told it. If they run the splits
-  // again, the_count_stands says that they're told the same.
-  claim if @show.scene != old @show.scene and @scoreboard.last() is some(entry) {
-    match @show.scene {
-      :bottle(:tossed) => entry == Entry { people: @seen().selection().stage.size }
-      :bottle(:opened) => entry.gap == results.of_trial(@seen())?.advantage
-      :bottle(:repeated) => entry.as_far_ahead
-        == (old @scoreboard.last()?.as_far_ahead else results.count_as_far_ahead(@seen()))
-      :label(call) => @revealed() is some(held) and entry.ending == :read(call, held.contents)
-      else => true
-    }
-  }
-
-  // A change of seats, of the rule for ties or of the act calls a bottle off. Nothing else does.
-  claim if old @scoreboard.last()?.ending == :on_trial {
-    is_changed =
-      (@show.seats, @show.tie_rule, @show.act()) != old (@show.seats, @show.tie_rule, @show.act())
-    (@scoreboard.last()?.ending == :called_off) == is_changed
-  }
-
-  // A press that changes nothing isn't a step, and Back stops at a bottle's opening and its call.
-  // Any other step leaves its place on the trail.
-  claim if @show.place() == (old @show).place() {
-    @trail == old @trail
-  } else if (old @show).act() == :bottle and step is :open_envelope | :call(_) {
-    not @can_go_back()
-  } else if old @trail.last_step == :ended or step is not :set_seats(_) {
-    if is_between_toss_and_call(old @show.scene) and @scoreboard.last()?.ending == :called_off {
-      @trail.places.last() == Place { ..(old @show).place(), scene: :bottle(:waiting), coins: 0 }
-    } else {
-      @trail.places == old @trail.places + [(old @show).place()]
-    }
-  }
+  claim takes_the_step(old self, step, self)
+  claim lists_each_bottle(old self, self)
+  claim keeps_every_entry(old self, self)
+  claim enters_what_is_shown(old self, self)
+  claim calls_off_just_for_another_stage(old self, self)
+  claim leaves_a_way_back(old self, step, self)
 
   if @refuses(step) { return }
   was = @show.place()
-  if step == :toss_coins
-      and was.scene == :bottle(:waiting)
-      and @scoreboard.last()?.ending == :on_trial {
-    // This bottle's toss was taken back. It gets only one, so the class sees that again.
-    @show.return_to(Place { ..was, scene: :bottle(:tossed), coins: @show.tosses })
-  } else {
-    @show.apply(step)
-  }
-
+  take_step(edit @show, step, scoreboard.has_one_on_trial(@scoreboard))
   now = @show.place()
-  spec entries = @scoreboard
-  prove if now.staging() == was.staging() and @show.act() == :bottle {
-    @show.selection() == (old @show).selection()
-  }
-
-  prove (@show.act() == :bottle and @show.tosses != old @show.tosses)
-    == (now.scene == :bottle(:tossed) and entries.last()?.ending != :on_trial)
-  prove if @show.tosses != old @show.tosses {
-    @show.tosses == old @show.tosses + 1 and now.staging() == was.staging()
-  }
-
-  // A bottle's trial is entered only by its toss, and never along with a change of stage.
-  prove if is_between_toss_and_call(now.scene) {
-    now.staging() == was.staging()
-      and (entries.last()?.ending == :on_trial
-        or (was.scene, now.scene) is (:bottle(:waiting), :bottle(:tossed)))
-  }
-
   calls_off = scoreboard.call_off_if_restaged(edit @scoreboard, was, now)
   @trail.note(step, was, now, calls_off)
   if now.scene != was.scene and now.scene is :bottle(:tossed | :opened | :repeated) | :label(_) {
-    prove if now.scene == :bottle(:opened) {
-      was.scene == :bottle(:tossed)
-        and entries.last()?.ending == :on_trial
-        and entries.last()?.gap is none
-    }
-
-    prove if now.scene == :bottle(:repeated) {
-      was.scene == :bottle(:opened) and entries.last()?.ending == :on_trial
-    }
-
     scoreboard.follow(edit @scoreboard, @source.seen(@show), @source.revealed(@show)?.contents)
+  }
+}
+
+// A bottle's trial needs a day that can be invented, and someone for each group.
+fn Tent.refuses(self, step: Step) -> Bool {
+  step == :toss_coins
+    and @show.act() == :bottle
+    and (@source is :loaded(_) or @show.selection().stage.size < 2)
+}
+
+// A bottle that's on trial has had its one toss. If Back has taken that back, the class is shown
+// the same toss again.
+fn take_step(edit show: Show, step: Step, has_bottle_on_trial: Bool) {
+  if step == :toss_coins and show.scene == :bottle(:waiting) and has_bottle_on_trial {
+    show.return_to(Place { ..show.place(), scene: :bottle(:tossed), coins: show.tosses })
+  } else {
+    show.apply(step)
   }
 }
 
@@ -250,13 +181,6 @@ pub fn Tent.go_back(edit self) {
 // Back won't reach past this point.
 pub fn Tent.forget_steps(edit self) { @trail = Trail() }
 
-// A bottle's trial needs a day that can be invented, and someone for each group.
-fn Tent.refuses(self, step: Step) -> Bool {
-  step == :toss_coins
-    and @show.act() == :bottle
-    and (@source is :loaded(_) or @show.selection().stage.size < 2)
-}
-
 // Starts the show again, but keeps the class's favorite cure.
 pub fn Tent.restart(edit self, take source: Source, seed: Int) {
   claim identical(@source, source)
@@ -286,111 +210,4 @@ pub fn Tent.set_luck(edit self, luck: Percent) {
   if luck == recipe.luck { return }
   source = Source.invented(Recipe { ..recipe, luck })
   self = Tent { show: @show.with_crowd(source.crowd()), source }
-}
-
-// These three are in a form that claims can call.
-fn Tent.after(self, step: Step) -> Tent {
-  var next = self
-  next.play(step)
-  next
-}
-
-fn Tent.after_seats(self, row: [Size]) -> Tent {
-  claim @trail.last_step != :ended or is_in_a_row_from(self, result)
-
-  var next = self
-  for seats in row {
-    invariant @trail.last_step != :ended or is_in_a_row_from(self, next)
-
-    next.play(:set_seats(seats))
-  }
-
-  next
-}
-
-fn Tent.after_back(self) -> Tent {
-  var next = self
-  next.go_back()
-  next
-}
-
-// Since `start`, only the seats have been changed. Either that has left no trace, or it's one step.
-spec fn is_in_a_row_from(start: Tent, tent: Tent) -> Bool {
-  was = start.show.place()
-  is_untouched = tent.scoreboard == start.scoreboard
-  identical(tent.show.crowd, start.show.crowd)
-    and tent.show.tickets() == start.show.tickets()
-    and if tent.trail.last_step == :ended {
-      is_untouched and tent.show.place() == was and tent.trail.places == start.trail.places
-    } else if tent.trail.last_step == :seating(has_called_off: true) {
-      not is_untouched
-        and tent.scoreboard.last()?.ending != :on_trial
-        and tent.trail.places.last() is some(place)
-        and place.staging() == was.staging()
-        and was.scene.act() == :bottle
-    } else {
-      is_untouched
-        and tent.scoreboard.last()?.ending != :on_trial
-        and tent.show.place() != was
-        and tent.trail.places == start.trail.places + [was]
-    }
-}
-
-// Back undoes any one step but a bottle's opening and its call. A further change of seats is part
-// of the step before it.
-pub proof fn back_takes_back_a_step(tent: Tent, step: Step) {
-  require tent.trail.last_step == :ended or step is not :set_seats(_)
-  require not (tent.show.act() == :bottle and step is :open_envelope | :call(_))
-
-  claim if tent.after(step) returns next {
-    if next.show.place() != tent.show.place() and next.after_back() returns back {
-      (was, now) = (tent.show, back.show)
-      (now.act(), now.seats, now.tie_rule, now.cure)
-          == (was.act(), was.seats, was.tie_rule, was.cure)
-        and if is_between_toss_and_call(was.scene)
-            and next.scoreboard.last()?.ending == :called_off {
-              now.scene == :bottle(:waiting)
-            } else {
-              now.place() == was.place() and back.trail.places == tent.trail.places
-            }
-    }
-  }
-
-  // The stage has just the people that it had, with the same tickets.
-  claim if tent.after(step) returns next {
-    if next.show.place() != tent.show.place() and next.after_back() returns back {
-      back.show.selection() == tent.show.selection()
-    }
-  }
-}
-
-// A row of changes of seats, however long, either leaves no trace or is a step. Back then brings
-// back the act and the people that were on the stage before it.
-pub proof fn back_takes_back_a_row(tent: Tent, row: [Size]) {
-  require tent.trail.last_step == :ended
-
-  claim if tent.after_seats(row) returns next {
-    if next.show.place() == tent.show.place() and next.scoreboard == tent.scoreboard {
-      next.trail.places == tent.trail.places
-    } else if next.after_back() returns back {
-      next.can_go_back()
-        and back.show.place().staging() == tent.show.place().staging()
-        and back.show.selection() == tent.show.selection()
-    }
-  }
-}
-
-// Taking back a bottle's splits and running them again gives the count that's on the scoreboard.
-pub proof fn the_count_stands(source: Source, a: Show, b: Show) {
-  require a.scene is :bottle(:opened | :repeated), b.scene is :bottle(:opened | :repeated)
-  require show.are_alike(a, b)
-
-  claim if results.count_as_far_ahead(source.seen(a)) returns in_a {
-    if results.count_as_far_ahead(source.seen(b)) returns in_b { in_a == in_b }
-  }
-
-  prove identical(source.bottle(a), source.bottle(b))
-
-  if source.bottle(a) is some(held) { bottle.an_open_day_stays_put(held, a, b) }
-  results.the_count_follows_the_toss(source.seen(a), source.seen(b))
 }
