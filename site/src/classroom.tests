@@ -14,10 +14,21 @@ pub const scores = """
   Hal,4,11
   """
 
-pub fn open(text: Str = scores, worst: Str = "Score high") -> BrowserTab {
+// A new page, with Load scores open on a blank form.
+pub fn blank_form() -> BrowserTab {
   tab = open_tab("/")
   tab.click("Load scores")
+  tab
+}
+
+pub fn pasted(text: Str) -> BrowserTab {
+  tab = blank_form()
   tab.paste("Scores", text)
+  tab
+}
+
+pub fn open(text: Str = scores, worst: Str = "Score high") -> BrowserTab {
+  tab = pasted(text)
   tab.type("The worst cases", worst)
   tab.click("Start the show")
   tab

@@ -1,5 +1,5 @@
 import test_tabs { BrowserTab, css, open_tab, role }
-import ../classroom
+import ../classroom { blank_form, click_all, pasted, preview }
 
 with test_tabs
 
@@ -11,8 +11,7 @@ test "pasted scores replace the invented crowd" {
 }
 
 test "a dropped file is read, and its unusable lines are named" {
-  tab = open_tab("/")
-  tab.click("Load scores")
+  tab = blank_form()
   tab.add_file("class.csv", "text/csv", "Name,A,B\nAl,1,2\nBo,away,3\nCy,4,5\nDi,6".bytes)
   tab.drop_files(css(".drop-zone"), ["class.csv"])
   expect tab.texts(css(".report p"))
@@ -20,8 +19,7 @@ test "a dropped file is read, and its unusable lines are named" {
 }
 
 test "a file that isn't text is refused, until something else is tried" {
-  tab = open_tab("/")
-  tab.click("Load scores")
+  tab = blank_form()
   tab.add_file("class.xlsx", "application/zip", [0x50, 0x4b, 0xff, 0xfe])
   tab.drop_files(css(".drop-zone"), ["class.xlsx"])
   expect tab.has_text(role(:alert), "can't be read") and tab.is_disabled("Start the show")
@@ -31,8 +29,7 @@ test "a file that isn't text is refused, until something else is tried" {
 }
 
 test "chosen columns outlast a mended score, and a dialog that's closed" {
-  tab = open_tab("/")
-  tab.click("Load scores")
+  tab = blank_form()
   tab.type("Scores", "Name,A,B,C\nAl,1,2,3\nBo,6,5,4")
   tab.type("First round", "C")
   expect tab.is_visible("Choose a different column for each round.")
@@ -51,9 +48,9 @@ test "chosen columns outlast a mended score, and a dialog that's closed" {
 
 test "starting the show again keeps the cure, but not the stage, the rule for ties or the steps" {
   tab = classroom.open("Al,10,4\nBo,6,8\nCy,6,7\nDi,1,1")
-  classroom.click_all(tab, ["II The cure", "Teapot", "All go up"])
+  click_all(tab, ["II The cure", "Teapot", "All go up"])
   expect classroom.on_stage(tab) == ["Al", "Bo", "Cy"]
-  classroom.click_all(tab, ["Load scores", "Start the show"])
+  click_all(tab, ["Load scores", "Start the show"])
   expect classroom.on_stage(tab).is_empty() and tab.is_disabled("Back")
   tab.click("II The cure")
   expect tab.texts(css(".tie [aria-pressed=true]")) == ["Raffle"]
@@ -62,12 +59,10 @@ test "starting the show again keeps the cure, but not the stage, the rule for ti
 
 test "a unit loses its spaces, and a blank one is points" {
   (typed, named) = each((" ms ", "ms"), ("", "points"))
-  tab = open_tab("/")
-  tab.click("Load scores")
-  tab.paste("Scores", "Al,300,280\nBo,250,260\nCy,220,230")
+  tab = pasted("Al,300,280\nBo,250,260\nCy,220,230")
   tab.type("The worst cases", "Score high")
   tab.type("Measured in", typed)
-  classroom.click_all(tab, ["Start the show", "II The cure", "Award the Lucky Sock"])
+  click_all(tab, ["Start the show", "II The cure", "Award the Lucky Sock"])
   expect classroom.results(tab) == ["The 2 on stage", "average 275 → 270", "5 {named} better"]
   expect tab.texts(css(".sign")) == ["A miracle! 5 fewer {named}!"]
 }
@@ -84,7 +79,7 @@ test "each new crowd has new scores" {
   tab = open_tab("/")
   var seen = Set<List<Text>>()
   for _ in 0..3 {
-    for label in ["New crowd", "A village of 25", "IV The trick"] { tab.click(label) }
+    click_all(tab, ["New crowd", "A village of 25", "IV The trick"])
     tab.type("Seats on stage", "25")
     seen.add(tab.texts(css(".placard .score")))
   }
@@ -93,83 +88,66 @@ test "each new crowd has new scores" {
 }
 
 test "a long list of unusable lines is cut short, and the rest are counted" {
-  tab = open_tab("/")
-  tab.click("Load scores")
-  tab.paste("Scores", "1,2\n3,4\n" + "5,\n".repeat(15))
+  tab = pasted("1,2\n3,4\n" + "5,\n".repeat(15))
   expect tab.has_text(css(".report"), "lines 3, 4, 5, 6, 7, 8, 9, 10, 11, 12, 13, 14 and 3 more.")
 }
 
 test "a score that its own comma has split in two isn't loaded as other scores" {
-  tab = open_tab("/")
-  tab.click("Load scores")
-  tab.paste(
-    "Scores",
+  tab = pasted(
     each(
       "Name, Quiz 1, Quiz 2\nAl, 3,5, 4,5\nBo, 2,5, 1,5",
       "Name,May,June,Note\nAl,1,250,980,ill\nBo,900,990,ok\nCy,870,910,ok\nDi,800,820,ok",
-    ),
+    )
   )
   expect tab.is_disabled("Start the show")
   expect tab.has_text(css(".report"), "Line 2 has more commas than line 1")
 }
 
 test "rounds that are headed by their years don't add a person who scored 2025" {
-  tab = open_tab("/")
-  tab.click("Load scores")
-  tab.paste("Scores", "Junction,2025,2026\nMill Lane,12,9\nHigh Street,7,8\nThe Cross,3,4")
+  tab = pasted("Junction,2025,2026\nMill Lane,12,9\nHigh Street,7,8\nThe Cross,3,4")
   expect tab.is_visible("Ready: 3 people, from 2025 to 2026.")
 }
 
 test "the dialog says how it read each person, so that a wrong guess shows" {
-  tab = open_tab("/")
-  tab.click("Load scores")
-  tab.paste("Scores", "Week,1,2\nAl,3,4.5\nBo,5,6")
-  expect classroom.preview(tab) == ["1 Week 1 2", "2 Al 3 4.5", "3 Bo 5 6"]
+  tab = pasted("Week,1,2\nAl,3,4.5\nBo,5,6")
+  expect preview(tab) == ["1 Week 1 2", "2 Al 3 4.5", "3 Bo 5 6"]
   tab.click("Top row is headings")
-  expect classroom.preview(tab) == ["2 Al 3 4.5", "3 Bo 5 6"]
+  expect preview(tab) == ["2 Al 3 4.5", "3 Bo 5 6"]
 }
 
 test "names stay hidden when a sheet gains a column" {
-  tab = open_tab("/")
-  tab.click("Load scores")
-  tab.paste("Scores", "Name,A,B\nAl,1,2\nBo,3,4")
+  tab = pasted("Name,A,B\nAl,1,2\nBo,3,4")
   tab.type("Names", "None")
   tab.type("Scores", "Name,A,B,C\nAl,1,2,5\nBo,3,4,6")
   tab.click("Start the show")
   tab.type("Seats on stage", "2")
   expect classroom.on_stage(tab) == ["Row 2", "Row 3"]
 
-  for label in ["Load scores", "Show scores"] { tab.click(label) }
+  click_all(tab, ["Load scores", "Show scores"])
   tab.type("Names", "Name")
   tab.type("Scores", "Cy,1,2\nDi,3,4")
-  expect classroom.preview(tab) == ["1 Cy 1 2", "2 Di 3 4"]
+  expect preview(tab) == ["1 Cy 1 2", "2 Di 3 4"]
 }
 
 test "a None that was only guessed doesn't last, and the teacher may choose any column" {
-  tab = open_tab("/")
-  tab.click("Load scores")
-  tab.paste("Scores", "May,June,Name\n1,2,Al\n3,4,Bo")
+  tab = pasted("May,June,Name\n1,2,Al\n3,4,Bo")
   expect tab.value("Names") == ""
   paste_over(tab, "Cy,1,2\nDi,3,4")
-  expect classroom.preview(tab) == ["1 Cy 1 2", "2 Di 3 4"]
+  expect preview(tab) == ["1 Cy 1 2", "2 Di 3 4"]
   paste_over(tab, "May,June,Name\n1,2,Al\n3,4,Bo")
   tab.type("Names", "Name")
-  expect classroom.preview(tab) == ["2 Al 1 2", "3 Bo 3 4"]
+  expect preview(tab) == ["2 Al 1 2", "3 Bo 3 4"]
 }
 
 test "chosen columns outlast a mended score in the top row too" {
-  tab = open_tab("/")
-  tab.click("Load scores")
-  tab.paste("Scores", "Al,1,2,3\nBo,6,5,4")
+  tab = pasted("Al,1,2,3\nBo,6,5,4")
   tab.type("First round", "Column 2")
   paste_over(tab, "Al,9,2,3\nBo,6,5,4")
-  expect classroom.preview(tab) == ["1 Al 9 3", "2 Bo 6 4"]
+  expect preview(tab) == ["1 Al 9 3", "2 Bo 6 4"]
 }
 
 test "one sheet's headings don't cost the next class its first pupil" {
-  tab = open_tab("/")
-  tab.click("Load scores")
-  tab.paste("Scores", "Week,1,2\nAl,3,4\nBo,5,6")
+  tab = pasted("Week,1,2\nAl,3,4\nBo,5,6")
   tab.click("Top row is headings")
   tab.type("Scores", "Cy,7,8\nDi,9,1\nEd,2,3")
   expect tab.texts(css(".report p")) == ["Ready: 3 people, from Round 1 to Round 2."]
@@ -192,14 +170,12 @@ fn layout(tab: BrowserTab) -> (Text, Text, Bool) {
 test "after any other sheet, a sheet is laid out as on a fresh page, but names stay hidden" {
   set_time_limit(120s)
   next = each(sheets)
-  fresh = open_tab("/")
-  fresh.click("Load scores")
+  fresh = blank_form()
   paste_over(fresh, next)
 
   // The last sheet has no names to hide.
   for previous in sheets[..5].filter(it => it != next) {
-    tab = open_tab("/")
-    tab.click("Load scores")
+    tab = blank_form()
     paste_over(tab, previous)
     (first, second, _) = layout(tab)
     tab.type("Names", "None")
@@ -213,22 +189,19 @@ test "after any other sheet, a sheet is laid out as on a fresh page, but names s
 }
 
 test "the browser asks before a reload loses typed scores" {
-  tab = open_tab("/")
-  tab.click("Load scores")
+  tab = blank_form()
   tab.type("Scores", "Al,1,2\nBo,3,4")
   tab.reload()
   expect tab.browser_messages() == ["Leave site?"]
 }
 
 test "leaving is questioned just when the form has scores, whatever the show is doing" {
-  tab = open_tab("/")
   has_scores = each(true, false)
-  tab.click("Load scores")
-  tab.paste("Scores", "Al,1,2\nBo,3,4")
+  tab = pasted("Al,1,2\nBo,3,4")
   tab.click(each("Cancel", "Start the show"))
-  for label in ["New crowd", "A village of 25"] { tab.click(label) }
+  click_all(tab, ["New crowd", "A village of 25"])
   if not has_scores {
-    for label in ["Load scores", "Show scores"] { tab.click(label) }
+    click_all(tab, ["Load scores", "Show scores"])
     tab.type("Scores", "")
   }
 
@@ -241,12 +214,10 @@ fn mark_book(last_heading: Str) -> Text {
 }
 
 test "a mark book's average isn't a person, and its last column isn't a round" {
-  tab = open_tab("/")
-  tab.click("Load scores")
-  tab.paste("Scores", mark_book(each("Change", "TOTAL")))
+  tab = pasted(mark_book(each("Change", "TOTAL")))
   (names, people) = each(("Name", ["Al", "Bo", "Cy"]), ("None", ["Row 2", "Row 3", "Row 4"]))
   tab.type("Names", names)
-  expect classroom.preview(tab) == [
+  expect preview(tab) == [
     "2 {people[0]} 12 15",
     "3 {people[1]} 18 16",
     "4 {people[2]} 9 14",
@@ -261,8 +232,7 @@ test "a mark book's average isn't a person, and its last column isn't a round" {
 
 test "a form with scores in it opens covered, every time, and loses nothing" {
   scores = "Al,10,4\nBo,9,8\nCy,2,3\nDi,1,1"
-  tab = open_tab("/")
-  tab.click("Load scores")
+  tab = blank_form()
   expect not tab.is_visible("Show scores") and tab.is_focused("Scores")
   tab.paste("Scores", scores)
   tab.type("Names", "None")
@@ -275,17 +245,15 @@ test "a form with scores in it opens covered, every time, and loses nothing" {
 
     tab.click("Show scores")
     expect tab.value("Scores") == scores and tab.is_focused("Scores")
-    expect classroom.preview(tab) == ["1 Row 1 10 4", "2 Row 2 9 8", "3 Row 3 2 3", "4 Row 4 1 1"]
+    expect preview(tab) == ["1 Row 1 10 4", "2 Row 2 9 8", "3 Row 3 2 3", "4 Row 4 1 1"]
     if way_out == "escape" { tab.press("escape") } else { tab.click(way_out) }
   }
 }
 
 test "a covered form shows nothing of a person who was taken for the headings" {
-  tab = open_tab("/")
-  tab.click("Load scores")
-  tab.paste("Scores", "Zed,71,72\nYan,73,74\nXia,75,76\nWes,77")
+  tab = pasted("Zed,71,72\nYan,73,74\nXia,75,76\nWes,77")
   tab.click("Top row is headings")
-  for label in ["Cancel", "Load scores"] { tab.click(label) }
+  click_all(tab, ["Cancel", "Load scores"])
   shown = tab.texts(css(".loader"))[0]
   expect shown.contains("Ready: 2 people.")
   expect not ["Zed", "Yan", "Xia", "Wes", "7"].any(it => shown.contains(it))
@@ -304,8 +272,7 @@ fn give_file(tab: BrowserTab, is_dropped: Bool) {
 
 test "a file asks before it replaces scores, and declining keeps the text and the choices" {
   is_dropped = each(false, true)
-  tab = open_tab("/")
-  tab.click("Load scores")
+  tab = blank_form()
   tab.type("Scores", "Al,1,2\nBo,3,4")
   tab.type("The worst cases", "Score high")
   tab.type("First round", "Column 3")
@@ -315,30 +282,27 @@ test "a file asks before it replaces scores, and declining keeps the text and th
     expect tab.is_visible(question)
     if uses_escape { tab.press("escape") } else { tab.click("Keep them") }
     expect tab.value("Scores") == "Al,1,2\nBo,3,4" and tab.value("The worst cases") == "high"
-    expect classroom.preview(tab) == ["1 Al 2 1", "2 Bo 4 3"]
+    expect preview(tab) == ["1 Al 2 1", "2 Bo 4 3"]
   }
 
   give_file(tab, is_dropped)
   tab.click("Replace them")
-  expect classroom.preview(tab) == ["1 Cy 5 6", "2 Di 7 8"]
+  expect preview(tab) == ["1 Cy 5 6", "2 Di 7 8"]
 }
 
 test "a file of over a million bytes is refused, with no question, and the form keeps its scores" {
-  tab = open_tab("/")
-  tab.click("Load scores")
-  tab.paste("Scores", "Al,1,2\nBo,3,4")
+  tab = pasted("Al,1,2\nBo,3,4")
   tab.add_file("huge.csv", "text/csv", "1,2\n".repeat(250_001).bytes)
   tab.drop_files(css(".drop-zone"), ["huge.csv"])
   expect tab.texts(role(:alert)) == ["That file is too large to be a list of scores."]
-  expect not tab.is_visible(question) and classroom.preview(tab) == ["1 Al 1 2", "2 Bo 3 4"]
+  expect not tab.is_visible(question) and preview(tab) == ["1 Al 1 2", "2 Bo 3 4"]
 }
 
 test "a blank form takes a file with no question" {
-  tab = open_tab("/")
-  tab.click("Load scores")
+  tab = blank_form()
   tab.type("Scores", each("", " \n"))
   give_file(tab, each(false, true))
-  expect not tab.is_visible(question) and classroom.preview(tab) == ["1 Cy 5 6", "2 Di 7 8"]
+  expect not tab.is_visible(question) and preview(tab) == ["1 Cy 5 6", "2 Di 7 8"]
 }
 
 test "a file asks before it replaces covered scores too, and doesn't lift the cover" {
@@ -348,20 +312,18 @@ test "a file asks before it replaces covered scores too, and doesn't lift the co
   tab.click("Replace them")
   expect tab.is_visible("Ready: 2 people.") and tab.count(css("textarea, .preview")) == 0
   tab.click("Show scores")
-  expect classroom.preview(tab) == ["1 Cy 5 6", "2 Di 7 8"]
+  expect preview(tab) == ["1 Cy 5 6", "2 Di 7 8"]
 }
 
 test "the made-up quiz is a clear miracle in both directions, though the class hardly moves" {
-  tab = open_tab("/")
-  for label in ["Load scores", "Try a made-up quiz", "Start the show", "Hook the worst 7"] {
-    tab.click(label)
-  }
+  tab = blank_form()
+  click_all(tab, ["Try a made-up quiz", "Start the show", "Hook the worst 7"])
 
   expect tab.is_visible("Nobody is tied for the last seat.")
-  for label in ["On to the cure", "Award the Lucky Sock"] { tab.click(label) }
+  click_all(tab, ["On to the cure", "Award the Lucky Sock"])
   expect classroom.results(tab) == ["The 7 on stage", "average 13 → 17.4", "4.4 points better"]
   expect tab.is_visible("5 of 7 improved.")
-  for label in ["Now try it backward", "Reverse time"] { tab.click(label) }
+  click_all(tab, ["Now try it backward", "Reverse time"])
   expect classroom.results(tab)[3..]
     == ["The worst 7, backward", "average 13.7 → 17.3", "3.6 better"]
   expect tab.is_visible("Nobody is tied for the last seat.")
@@ -370,36 +332,30 @@ test "the made-up quiz is a clear miracle in both directions, though the class h
 }
 
 fn worst_two(tab: BrowserTab) -> List<Text> {
-  classroom.click_all(tab, ["Start the show", "IV The trick"])
+  click_all(tab, ["Start the show", "IV The trick"])
   classroom.results(tab)[..2]
 }
 
 test "the headings are found under a title, and the dialog says which line that is" {
   (title, mark) =
     each(("Year 9 science,,", ","), ("Year 9 science", ","), ("Year 9 science,,", "\t"))
-  tab = open_tab("/")
-  tab.click("Load scores")
-  tab.paste("Scores", "{title}\nName,Quiz 1,Quiz 2\nAl,12,15\nBo,18,16\nCy,9,14".replace(",", mark))
+  tab = pasted("{title}\nName,Quiz 1,Quiz 2\nAl,12,15\nBo,18,16\nCy,9,14".replace(",", mark))
   expect tab.texts(css(".report p"))
     == ["Ready: 3 people, from Quiz 1 to Quiz 2.", "Line 1 is a title."]
-  expect classroom.preview(tab) == ["3 Al 12 15", "4 Bo 18 16", "5 Cy 9 14"]
+  expect preview(tab) == ["3 Al 12 15", "4 Bo 18 16", "5 Cy 9 14"]
   expect worst_two(tab) == ["The worst 2", "average 10.5 → 14.5"]
 }
 
 test "years under a title are headings, and don't join the crowd" {
-  tab = open_tab("/")
-  tab.click("Load scores")
-  tab.paste("Scores", "Results,,\nSchool,2025,2026\nAsh,61,66\nElm,72,70\nOak,55,63")
+  tab = pasted("Results,,\nSchool,2025,2026\nAsh,61,66\nElm,72,70\nOak,55,63")
   expect tab.is_visible("Ready: 3 people, from 2025 to 2026.")
   expect worst_two(tab) == ["The worst 2", "average 58 → 64.5"]
 }
 
 test "the top row is the first one below the titles, which are named even in a refused sheet" {
-  tab = open_tab("/")
-  tab.click("Load scores")
-  tab.paste("Scores", "Year 9\n\n,Spring,\nWeek,1,2\nAl,3,4")
-  expect classroom.preview(tab) == ["4 Week 1 2", "5 Al 3 4"]
+  tab = pasted("Year 9\n\n,Spring,\nWeek,1,2\nAl,3,4")
+  expect preview(tab) == ["4 Week 1 2", "5 Al 3 4"]
   tab.click("Top row is headings")
-  expect classroom.preview(tab) == ["5 Al 3 4"] and tab.is_disabled("Start the show")
+  expect preview(tab) == ["5 Al 3 4"] and tab.is_disabled("Start the show")
   expect tab.is_visible("Lines 1, 3 are titles.")
 }

@@ -1,18 +1,11 @@
-import test_tabs { BrowserTab, css, open_tab }
-import ../classroom { preview }
+import test_tabs { BrowserTab, css }
+import ../classroom { click_all, pasted, preview }
 
 with test_tabs
 
-fn pasted(text: Str) -> BrowserTab {
-  tab = open_tab("/")
-  tab.click("Load scores")
-  tab.paste("Scores", text)
-  tab
-}
-
 // Each person's name and scores, once the show has started and both rounds can be seen.
 fn in_ledger(tab: BrowserTab) -> List<Text> {
-  for label in ["Start the show", "IV The trick", "Ledger"] { tab.click(label) }
+  click_all(tab, ["Start the show", "IV The trick", "Ledger"])
   columns = [1, 4, 5].map(nth => tab.texts(css(".ledger tbody td:nth-child({nth})")))
   List.filled_by(columns[0].size, i => columns.map(it => it[i]).join(" ")).sorted()
 }

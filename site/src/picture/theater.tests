@@ -1,5 +1,5 @@
 import test_tabs { BrowserTab, css }
-import ../classroom { on_stage, x_of }
+import ../classroom { click_all, on_stage, x_of }
 
 with test_tabs
 
@@ -161,7 +161,7 @@ test "wherever the averages fall, on either size of screen, they and the titles 
     tab.resize(width, 740)
     tab.click("IV The trick")
     expect_readable_labels(tab)
-    for label in ["V A fair test", "Toss the coins", "Open the envelope"] { tab.click(label) }
+    click_all(tab, ["V A fair test", "Toss the coins", "Open the envelope"])
     expect_readable_labels(tab)
   }
 }

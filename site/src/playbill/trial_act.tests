@@ -1,5 +1,5 @@
 import test_tabs { BrowserTab, css, open_tab }
-import ../classroom
+import ../classroom { click_all }
 
 with test_tabs
 
@@ -75,9 +75,7 @@ test "a bigger trial tests the same cure on a city" {
   tab = open_tab("/")
   tab.click("New crowd")
   tab.click("A village of 25")
-  for label in ["II The cure", "Duck", "V A fair test", "Toss the coins", "Open the envelope"] {
-    tab.click(label)
-  }
+  click_all(tab, ["II The cure", "Duck", "V A fair test", "Toss the coins", "Open the envelope"])
 
   tab.click("Run 200 trials")
   tab.click("Try a bigger trial")
@@ -150,9 +148,7 @@ test "the same scores get fresh coins each time that they're loaded" {
   tab = classroom.open()
   var seen = Set<List<Text>>()
   for _ in 0..8 {
-    for label in ["Load scores", "Start the show", "V A fair test", "Toss the coins"] {
-      tab.click(label)
-    }
+    click_all(tab, ["Load scores", "Start the show", "V A fair test", "Toss the coins"])
 
     seen.add(names(tab, "patient"))
   }
@@ -164,7 +160,7 @@ test "tossing again gives 200 new trials, and not the last pile with one coin ch
   tab = tossed(classroom.scores, "2")
   var worse = List<Int>()
   for _ in 0..4 {
-    for label in ["Open the envelope", "Run 200 trials"] { tab.click(label) }
+    click_all(tab, ["Open the envelope", "Run 200 trials"])
     worse.push(tab.count(css(".coin.behind")))
     tab.click("Toss again")
   }
@@ -194,7 +190,7 @@ test "a bigger trial has more patients than a full town, and no more luck than i
   tab.type("How much is luck?", "10")
   tab.type("Seats on stage", "50")
   for _ in 0..4 { tab.click(css("#next")) }
-  for label in ["Try a bigger trial", "IV The trick"] { tab.click(label) }
+  click_all(tab, ["Try a bigger trial", "IV The trick"])
   expect [tab.value("Seats on stage"), tab.value("How much is luck?")] == ["200", "10"]
 }
 
@@ -230,7 +226,7 @@ test "the finale counts and marks the splits that did as well as the class's own
   while seen.size < 2 {
     treated = names(tab, "patient")
     seen.add(treated)
-    for label in ["Open the envelope", "Run 200 trials"] { tab.click(label) }
+    click_all(tab, ["Open the envelope", "Run 200 trials"])
     count = if treated == ["Al"] { tab.texts(css(".tally dd"))[2] } else { "200" }
     expect tab.texts(css(".count strong")) == ["{count} of 200"]
     expect "{tab.count(css(".coin.marked"))}" == count
