@@ -83,3 +83,19 @@ pub fn scoreboard(tab: BrowserTab) -> List<Text> {
 
 // The rows of the preview, such as "2 Al 12 15" for the sheet's second line.
 pub fn preview(tab: BrowserTab) -> List<Text> { tab.texts(css(".preview tbody tr[aria-rowindex]")) }
+
+pub data Ledger { headings: List<Text>, rows: List<List<Text>> }
+
+// Opens the ledger, reads it and closes it again.
+pub fn ledger(tab: BrowserTab) -> Ledger {
+  tab.click("Ledger")
+  (headings, cells) = (tab.texts(css(".ledger th")), tab.texts(css(".ledger td")))
+  tab.click("Close")
+  rows = cells.chunks(headings.size).map(it => List<Text>.filled_by(it.size, i => it[i]))
+  Ledger { headings, rows }
+}
+
+pub fn Ledger.column(self, heading: Str) -> List<Text> {
+  index = @headings.find(heading) else panic("the ledger has no such column")
+  @rows.map(it => it[index])
+}

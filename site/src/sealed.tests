@@ -116,6 +116,5 @@ test "a column of results isn't taken for the names, in a file that's chosen und
   classroom.click_all(tab, ["Replace them", "Start the show"])
   tab.type("Seats on stage", "2")
   expect classroom.on_stage(tab) == ["Row 2", "Row 3"]
-  tab.click("Ledger")
-  expect tab.texts(css(".ledger tbody td:first-child")) == ["Row 2", "Row 3", "Row 4", "Row 5"]
+  expect classroom.ledger(tab).column("Name") == ["Row 2", "Row 3", "Row 4", "Row 5"]
 }

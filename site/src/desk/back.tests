@@ -17,13 +17,6 @@ fn act(tab: BrowserTab) -> Text { tab.texts(css("[role=tab][aria-selected=true] 
 
 fn averages(tab: BrowserTab) -> List<Text> { tab.texts(css(".result small")) }
 
-fn ledger_column(tab: BrowserTab, nth: Int) -> List<Text> {
-  tab.click("Ledger")
-  cells = tab.texts(css(".ledger tbody td:nth-child({nth})"))
-  tab.click("Close")
-  cells
-}
-
 test "Back takes back the award, then the act, then the seats" {
   tab = open_with_seats([])
   expect tab.is_disabled("Back")
@@ -32,7 +25,8 @@ test "Back takes back the award, then the act, then the seats" {
   expect averages(tab) == ["average 9.5 → 6"]
   tab.click("Back")
   expect tab.is_focused("Award the Lucky Sock") and averages(tab).is_empty()
-  expect ledger_column(tab, 5).join(" ") == "sealed sealed sealed sealed sealed sealed"
+  expect classroom.ledger(tab).column("Round 2").join(" ")
+    == "sealed sealed sealed sealed sealed sealed"
   tab.click("Back")
   expect act(tab) == "I" and on_stage(tab) == ["Al", "Bo"]
   tab.click("Back")

@@ -3,11 +3,10 @@ import ../classroom { click_all, pasted, preview }
 
 with test_tabs
 
-// Each person's name and scores, once the show has started and both rounds can be seen.
-fn in_ledger(tab: BrowserTab) -> List<Text> {
-  click_all(tab, ["Start the show", "IV The trick", "Ledger"])
-  columns = [1, 4, 5].map(nth => tab.texts(css(".ledger tbody td:nth-child({nth})")))
-  List.filled_by(columns[0].size, i => columns.map(it => it[i]).join(" ")).sorted()
+// Starts the show, and returns each person's name and scores once both rounds can be seen.
+fn in_the_show(tab: BrowserTab) -> List<Text> {
+  click_all(tab, ["Start the show", "IV The trick"])
+  classroom.ledger(tab).rows.map(row => "{row[0]} {row[3]} {row[4]}").sorted()
 }
 
 test "headings that were taken for a person leave the preview and the show together" {
@@ -15,7 +14,7 @@ test "headings that were taken for a person leave the preview and the show toget
   expect preview(tab) == ["1 Name 1 2", "2 Al 12 15", "3 Bo 18 16"]
   tab.click("Top row is headings")
   expect preview(tab) == ["2 Al 12 15", "3 Bo 18 16"]
-  expect in_ledger(tab) == ["Al 12 15", "Bo 18 16"]
+  expect in_the_show(tab) == ["Al 12 15", "Bo 18 16"]
 }
 
 test "the preview follows each edit and choice, with scores as they'll be used" {
@@ -28,7 +27,7 @@ test "the preview follows each edit and choice, with scores as they'll be used" 
   expect preview(tab) == ["2 Zoe 1.25 80", "4 Bo 1 2", "5 Al 4 0.123457"]
   tab.type("Scores", "Name;A;B;C\nZoe;1.250;3,5;80%\nBo;7;6;2")
   expect preview(tab) == ["2 Zoe 1.25 80", "3 Bo 7 2"]
-  expect in_ledger(tab) == ["Bo 7 2", "Zoe 1.25 80"]
+  expect in_the_show(tab) == ["Bo 7 2", "Zoe 1.25 80"]
 }
 
 test "a sheet of bars is read below its title, and someone with no name goes by their line" {

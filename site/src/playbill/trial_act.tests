@@ -105,13 +105,12 @@ test "uneven groups each get their own size and averages, in the playbill, pictu
     expect tab.texts(css(".average.role-untreated text"))
       == ["avg {other_before}", "avg {other_after}"]
 
-    tab.click("Ledger")
+    rows = classroom.ledger(tab).rows
     for name in ["Al", "Bo", "Cy"] {
       place = if treated.has(name) { "Given the cure" } else { "Given nothing" }
-      expect tab.texts(css("tbody tr")).count(it => it.starts_with("{name} {place}")) == 1
+      expect rows.count(row => row[0] == name and row[1] == place) == 1
     }
 
-    tab.click("Close")
     tab.click("Toss again")
   }
 
