@@ -1,6 +1,7 @@
 import ./samples
 
-fn after(steps: [Step], worst: End = :high) -> Show {
+// A bare show of the six, with no tent to hide a sealed round.
+fn show_after(steps: [Step], worst: End = :high) -> Show {
   var show = Show(samples.six(worst), 1)
   for step in steps { show.apply(step) }
   show
@@ -9,33 +10,35 @@ fn after(steps: [Step], worst: End = :high) -> Show {
 fn on_stage(show: Show) -> List<Size> { selection.ids(show.selection().stage) }
 
 test "the worst cases are at whichever end the crowd says" {
-  expect on_stage(after([:set_seats(2)])) == [0, 2]
-  expect on_stage(after([:set_seats(2)], worst: :low)) == [1, 5]
+  expect on_stage(show_after([:set_seats(2)])) == [0, 2]
+  expect on_stage(show_after([:set_seats(2)], worst: :low)) == [1, 5]
 }
 
 test "reversing time picks afresh from the later round, until the act ends" {
-  var show = after([:set_seats(2), :go_to(:backward), :reverse_time])
+  var show = show_after([:set_seats(2), :go_to(:backward), :reverse_time])
   expect on_stage(show) == [3, 2]
   show.apply(each(Step.reverse_time, Step.go_to(:trial)))
   expect on_stage(show) == [0, 2]
 }
 
-test "skipping the first act fills the stage" { expect on_stage(after([:go_to(:trick)])) == [0, 2] }
+test "skipping the first act fills the stage" {
+  expect on_stage(show_after([:go_to(:trick)])) == [0, 2]
+}
 
 test "the envelope can't be opened before the coins are tossed" {
-  expect after([:go_to(:trial), :open_envelope, :repeat_trial]).is_sealed()
-  expect not after([:go_to(:trial), :toss_coins, :open_envelope]).is_sealed()
+  expect show_after([:go_to(:trial), :open_envelope, :repeat_trial]).is_sealed()
+  expect not show_after([:go_to(:trial), :toss_coins, :open_envelope]).is_sealed()
 }
 
 test "a change of seats calls off the trial, but the same seats don't" {
-  var show = after([:set_seats(4), :go_to(:trial), :toss_coins, :open_envelope, :set_seats(4)])
+  var show = show_after([:set_seats(4), :go_to(:trial), :toss_coins, :open_envelope, :set_seats(4)])
   expect show.groups() is not none
   show.apply(each(Step.set_seats(5), Step.settle_ties(:all_up)))
   expect show.groups() is none and show.is_sealed()
 }
 
 test "a show returns to an earlier toss with its groups, and keeps the later one on record" {
-  first = after([:set_seats(6), :go_to(:trial), :toss_coins])
+  first = show_after([:set_seats(6), :go_to(:trial), :toss_coins])
   var show = first.after(:set_seats(4)).after(:toss_coins)
   show.return_to(first.place())
   expect show.groups() == first.groups() and show.toss_number == 1

@@ -1,18 +1,12 @@
 import ./crowd { Amount }
 import ./results
-import ./samples
+import ./samples { in_town, played }
 import ./show { Call }
 import ./trial
 
 // Nothing is sealed in the fourth act, which has the luck slider.
-fn at_the_trick(take source: Source) -> Tent {
-  var tent = Tent(source, 1)
-  tent.play(:go_to(:trick))
-  tent
-}
-
 test "the luck slider leaves a teacher's scores alone, though a crowd was invented before them" {
-  var tent = at_the_trick(:invented(Recipe { seed: 5 }))
+  var tent = in_town([:go_to(:trick)])
   tent.restart(:loaded(samples.six()), 2)
   tent.play(:go_to(:trick))
   tent.set_luck(0)
@@ -20,15 +14,14 @@ test "the luck slider leaves a teacher's scores alone, though a crowd was invent
 }
 
 test "the luck slider invents the same people again, and keeps the show's place" {
-  var tent = at_the_trick(:invented(Recipe { seed: 5, size: 20 }))
+  var tent = played(Tent(:invented(Recipe { seed: 5, size: 20 }), 1), [:go_to(:trick)])
   tent.set_luck(10)
   expect tent.seen().crowd == invent.invent(Recipe { seed: 5, size: 20, luck: 10 })
   expect tent.seen().scene == :trick and tent.seen().seats == 5
 }
 
 test "only other scores start a new record, and they don't bring the old coins back" {
-  var tent = Tent(:invented(Recipe { seed: 5 }), 1)
-  for step in [Step.go_to(:trial), Step.toss_coins] { tent.play(step) }
+  var tent = in_town([:go_to(:trial), :toss_coins])
   first_groups = tent.seen().groups()
   tent.play(:go_to(:trick))
   tent.set_luck(invent.default_luck)
@@ -37,45 +30,40 @@ test "only other scores start a new record, and they don't bring the old coins b
   tent.set_luck(10)
   tent.set_luck(invent.default_luck)
   expect tent.seen().record.is_empty()
-  for step in [Step.go_to(:trial), Step.toss_coins] { tent.play(step) }
+  tent = played(tent, [:go_to(:trial), :toss_coins])
   expect tent.seen().record.size == 1 and tent.seen().groups() != first_groups
 
   tent.restart(:loaded(samples.six()), 2)
   expect tent.seen().record.is_empty()
 }
 
-fn after(take tent: Tent, steps: [Step]) -> Tent {
-  for step in steps { tent.play(step) }
-  tent
-}
-
 test "there's no toss for a bottle with loaded scores, or with one person on the stage" {
   (source, seats) =
     each((Source.loaded(samples.six()), 4), (Source.invented(Recipe { seed: 5 }), 1))
-  tent = after(Tent(source, 1), [:set_seats(seats), :go_to(:bottle), :toss_coins, :open_envelope])
+  tent = played(Tent(source, 1), [:set_seats(seats), :go_to(:bottle), :toss_coins, :open_envelope])
   expect tent.seen().scene == :bottle(:waiting)
 }
 
 test "a bottle gets one toss, with coins of its own, and act V doesn't record it" {
-  tossed = after(Tent(:invented(Recipe { seed: 5 }), 1), [:go_to(:trial), :toss_coins])
-  tent = after(tossed, [:go_to(:bottle), :toss_coins])
+  tossed = in_town([:go_to(:trial), :toss_coins])
+  tent = played(tossed, [:go_to(:bottle), :toss_coins])
   expect tent.seen().groups() != tossed.seen().groups()
-  expect after(tent, [:toss_coins]) == tent and tent.seen().record == tossed.seen().record
+  expect played(tent, [:toss_coins]) == tent and tent.seen().record == tossed.seen().record
 }
 
 const to_the_call: List<Step> = [:toss_coins, :open_envelope, :repeat_trial]
 
 test "only a call reads the label, and a second call changes nothing" {
-  var tent = after(Tent(:invented(Recipe { seed: 5 }), 1), [:go_to(:bottle)])
+  var tent = in_town([:go_to(:bottle)])
   for step in to_the_call {
-    expect after(tent, [:call(:real), :next_bottle]) == tent
+    expect played(tent, [:call(:real), :next_bottle]) == tent
     tent.play(step)
     expect tent.revealed() is none
   }
 
   tent.play(:call(:real))
-  expect tent.revealed() is not none and after(tent, [:call(:water)]) == tent
-  next = after(tent, [Step.next_bottle] + to_the_call + [Step.call(:real)])
+  expect tent.revealed() is not none and played(tent, [:call(:water)]) == tent
+  next = played(tent, [Step.next_bottle] + to_the_call + [Step.call(:real)])
   expect next.revealed()?.without != tent.revealed()?.without
   expect next.seen().groups() != tent.seen().groups()
 }
@@ -83,8 +71,8 @@ test "only a call reads the label, and a second call changes nothing" {
 data Tried { is_real: Bool, stood_out: Bool, doctors_figure: Amount, gap: Amount }
 
 fn try_a_bottle(seed: Int, seats: Size) -> Tried {
-  start = after(Tent(:invented(Recipe { seed }), -seed), [:set_seats(seats), :go_to(:bottle)])
-  tent = after(start, to_the_call + [Step.call(:cant_tell)])
+  start = played(Tent(:invented(Recipe { seed }), -seed), [:set_seats(seats), :go_to(:bottle)])
+  tent = played(start, to_the_call + [Step.call(:cant_tell)])
   comparison = results.of_trial(tent.seen()) else panic("the coins were tossed")
   Tried {
     is_real: tent.revealed()?.contents == :real,
@@ -115,15 +103,15 @@ test "over thousands of bottles, water seldom stands out, and medicine does if t
 
 test "only other scores empty the scoreboard, and they don't bring an old bottle back" {
   one_bottle = [Step.go_to(:bottle)] + to_the_call + [Step.call(:real)]
-  read = after(Tent(:invented(Recipe { seed: 5 }), 1), one_bottle)
-  var tent = after(read, [:go_to(:trick)])
+  read = in_town(one_bottle)
+  var tent = played(read, [:go_to(:trick)])
   tent.set_luck(invent.default_luck)
   expect tent.scoreboard == read.scoreboard and tent.scoreboard.size == 1
 
   tent.set_luck(10)
   expect tent.scoreboard.is_empty()
   tent.set_luck(invent.default_luck)
-  tent = after(tent, one_bottle)
+  tent = played(tent, one_bottle)
   expect tent.scoreboard.size == 1 and tent.revealed()?.without != read.revealed()?.without
   tent.restart(:loaded(samples.six()), 2)
   expect tent.scoreboard.is_empty()

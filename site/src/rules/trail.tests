@@ -1,16 +1,10 @@
 import ./invent { Recipe }
-import ./samples
+import ./samples { in_class, in_town, played }
 import ./selection { Selection }
 import ./show { Show }
 import ./trial { Groups }
 import ./cure { Cure }
 import ./tent { Tent }
-
-fn after(steps: [Step]) -> Tent {
-  var tent = Tent(:loaded(samples.six()), 1)
-  for step in steps { tent.play(step) }
-  tent
-}
 
 // The seats after each press of Back, until it's greyed out.
 fn seats_going_back(take tent: Tent) -> List<Size> {
@@ -24,29 +18,22 @@ fn seats_going_back(take tent: Tent) -> List<Size> {
 }
 
 test "changes of seats in a row are one step, even with an idle press between them" {
-  expect seats_going_back(after([:set_seats(1), :go_to(:hook), :set_seats(2), :set_seats(3)]))
+  expect seats_going_back(in_class([:set_seats(1), :go_to(:hook), :set_seats(2), :set_seats(3)]))
     == [0]
-  expect seats_going_back(after([:set_seats(1), :choose(:duck), :set_seats(2)])) == [1, 1, 0]
+  expect seats_going_back(in_class([:set_seats(1), :choose(:duck), :set_seats(2)])) == [1, 1, 0]
 }
 
 test "changes of seats that end where they began are no step" {
   steps: List<Step> = [:set_seats(2), :choose(:duck), :set_seats(3), :set_seats(2)]
-  expect seats_going_back(after(steps)) == [2, 0]
-  expect seats_going_back(after(steps + [Step.set_seats(4)])) == [2, 2, 0]
+  expect seats_going_back(in_class(steps)) == [2, 0]
+  expect seats_going_back(in_class(steps + [Step.set_seats(4)])) == [2, 2, 0]
 }
 
 test "changes of seats that end where they began are a step if they called off a trial" {
-  opened = after([:set_seats(4), :go_to(:trial), :toss_coins, :open_envelope])
-  var tent = copy opened
-  for seats in [5, 4] { tent.play(:set_seats(seats)) }
+  opened = in_class([:set_seats(4), :go_to(:trial), :toss_coins, :open_envelope])
+  var tent = played(opened, [:set_seats(5), :set_seats(4)])
   tent.go_back()
   expect tent.seen() == opened.seen()
-}
-
-fn in_town(steps: [Step]) -> Tent {
-  var tent = Tent(:invented(Recipe { seed: 5 }), 1)
-  for step in steps { tent.play(step) }
-  tent
 }
 
 const toss_and_nudge: List<Step> = [:toss_coins, :set_seats(21), :set_seats(20)]
@@ -59,35 +46,29 @@ test "each nudge that calls off a bottle is a step of its own" {
 test "a nudge is a step if it calls off a bottle whose toss was taken back" {
   var tent = in_town([:go_to(:bottle), :set_seats(20), :toss_coins])
   tent.go_back()
-  for seats in [21, 20] { tent.play(:set_seats(seats)) }
-  expect seats_going_back(tent) == [20, 12, 0]
+  expect seats_going_back(played(tent, [:set_seats(21), :set_seats(20)])) == [20, 12, 0]
 }
 
 test "the toss of a bottle that was called off is no step, since there's nothing to take back" {
-  var tent = Tent(:invented(Recipe { seed: 5 }), 1)
-  for step in [Step.go_to(:bottle), Step.toss_coins, Step.set_seats(20)] { tent.play(step) }
-  expect seats_going_back(tent) == [12, 0]
+  expect seats_going_back(in_town([:go_to(:bottle), :toss_coins, :set_seats(20)])) == [12, 0]
 }
 
 test "a change of cure is still a step after the bottle that was on trial is called off" {
-  var tent = Tent(:invented(Recipe { seed: 5 }), 1)
-  steps: List<Step> = [:go_to(:bottle), :toss_coins, :open_envelope, :choose(:duck), :go_to(:trial)]
-  for step in steps { tent.play(step) }
+  var tent = in_town([:go_to(:bottle), :toss_coins, :open_envelope, :choose(:duck), :go_to(:trial)])
   for _ in 0..2 { tent.go_back() }
   expect (tent.seen().scene, tent.seen().cure) == (Scene.bottle(:waiting), Cure.sock)
 }
 
 test "Back ends a row of changes of seats" {
-  var tent = after([:set_seats(2), :choose(:duck), :set_seats(5)])
+  var tent = in_class([:set_seats(2), :choose(:duck), :set_seats(5)])
   tent.go_back()
   tent.play(:set_seats(3))
   expect seats_going_back(tent) == [2, 2, 0]
 }
 
 test "Back doesn't reach past other scores, but a luck slider that stays put brings none" {
-  var tent = Tent(:invented(Recipe { seed: 5, luck: 60 }), 1)
-  for step in [Step.choose(:duck), Step.go_to(:trick)] { tent.play(step) }
-  tent.set_luck(60)
+  var tent = in_town([:choose(:duck), :go_to(:trick)])
+  tent.set_luck(invent.default_luck)
   expect tent.can_go_back()
   if each(true, false) { tent.set_luck(10) } else { tent.restart(:loaded(samples.six()), 2) }
   was = tent
