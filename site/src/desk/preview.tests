@@ -10,11 +10,11 @@ fn in_the_show(tab: BrowserTab) -> List<Text> {
 }
 
 test "headings that were taken for a person leave the preview and the show together" {
-  tab = pasted("Name,1,2\nAl,12,15\nBo,18,16")
-  expect preview(tab) == ["1 Name 1 2", "2 Al 12 15", "3 Bo 18 16"]
+  tab = pasted("Name,1,2\nAl,12,15.5\nBo,18,16")
+  expect preview(tab) == ["1 Name 1 2", "2 Al 12 15.5", "3 Bo 18 16"]
   tab.click("Top row is headings")
-  expect preview(tab) == ["2 Al 12 15", "3 Bo 18 16"]
-  expect in_the_show(tab) == ["Al 12 15", "Bo 18 16"]
+  expect preview(tab) == ["2 Al 12 15.5", "3 Bo 18 16"]
+  expect in_the_show(tab) == ["Al 12 15.5", "Bo 18 16"]
 }
 
 test "the preview follows each edit and choice, with scores as they'll be used" {
