@@ -10,7 +10,7 @@ import ./playbill/bottle_act
 import ./playbill/playbill { Playbill }
 import ./playbill/trial_act
 import ./playbill/trick_act
-import ./rules/show { Act }
+import ./rules/scene { Act }
 import ./rules/tent { Tent }
 import ./state
 

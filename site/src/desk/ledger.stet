@@ -6,7 +6,8 @@ import ../picture/figure { Role }
 import ../picture/plan
 import ../rules/bottle { Bottle }
 import ../rules/crowd { Amount }
-import ../rules/show { Act, Show }
+import ../rules/scene { Act }
+import ../rules/show { Show }
 import ../words
 
 // `second` and `gain` are left out while they're sealed, or sorting by them would give them away.

@@ -2,7 +2,8 @@
 import ../rules/bottle { Contents }
 import ../rules/crowd
 import ../rules/results { Comparison }
-import ../rules/show { Call, Show }
+import ../rules/scene { Call }
+import ../rules/show { Show }
 import ../rules/trial
 import ../state
 import ../words

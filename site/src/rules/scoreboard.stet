@@ -3,7 +3,8 @@
 import ./bottle { Contents }
 import ./crowd { Amount }
 import ./results
-import ./show { Call, Place, Show }
+import ./scene { Call }
+import ./show { Place, Show }
 
 pub type Ending = on_trial | called_off | read(call: Call, contents: Contents)
 

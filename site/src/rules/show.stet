@@ -2,39 +2,9 @@
 import random
 import ./crowd { Crowd, End, Person, Round, Score }
 import ./cure { Cure }
+import ./scene { Act, Call, Scene, TrialPhase, opening }
 import ./selection { Candidate, Selection, TieRule }
 import ./trial { Groups }
-
-pub table Act | numeral: Str | title: Str {
-  hook        | "I"          | "The hook"
-  cure        | "II"         | "The cure"
-  backward    | "III"        | "Backward"
-  trick       | "IV"         | "The trick"
-  trial       | "V"          | "A fair test"
-  bottle      | "VI"         | "The mystery bottle"
-}
-
-pub fn Act.has_coins(self) -> Bool { self is :trial | :bottle }
-
-pub type TrialPhase = waiting | tossed | opened | repeated
-
-// What the class says that a bottle holds.
-pub table Call | label: Str {
-  real         | "Real"
-  water        | "Water"
-  cant_tell    | "Can't tell"
-}
-
-// An act, and how far it has got. Time runs backward only in the third. The sixth ends with
-// `label`, in which the class has made its call and reads the bottle's label.
-pub type Scene =
-  | hook
-  | cure(is_awarded: Bool)
-  | backward(is_reversed: Bool)
-  | trick
-  | trial(TrialPhase)
-  | bottle(TrialPhase)
-  | label(Call)
 
 pub type Step =
   | set_seats(Size)
@@ -228,28 +198,9 @@ pub fn Show.apply(edit self, step: Step) {
     :go_to(act) => @begin(act)
     :award_cure => if @scene is :cure(_) { @scene = :cure(true) }
     :reverse_time => if @scene is :backward(is_reversed) { @scene = :backward(not is_reversed) }
-    :toss_coins => if @scene is :trial(_) {
-      @tosses += 1
-      @coins = @tosses
-      @record.push(Toss { coins: @coins, seats: @seats, tie_rule: @tie_rule })
-      @toss_number = @record.size
-      @scene = :trial(:tossed)
-    } else if @scene == :bottle(:waiting) {
-      @tosses += 1
-      @coins = @tosses
-      @scene = :bottle(:tossed)
-    }
-    :open_envelope => if @scene == :trial(:tossed) {
-      @record[@toss_number - 1].is_opened = true
-      @scene = :trial(:opened)
-    } else if @scene == :bottle(:tossed) {
-      @scene = :bottle(:opened)
-    }
-    :repeat_trial => if @scene == :trial(:opened) {
-      @scene = :trial(:repeated)
-    } else if @scene == :bottle(:opened) {
-      @scene = :bottle(:repeated)
-    }
+    :toss_coins => if @scene is :trial(_) | :bottle(:waiting) { @toss_coins() }
+    :open_envelope => if @phase() == :tossed { @open_envelope() }
+    :repeat_trial => if @phase() == :opened { @scene = @scene.with_phase(:repeated) }
     :call(call) => if @scene == :bottle(:repeated) { @scene = :label(call) }
     :next_bottle => if @scene is :label(_) { @scene = opening(:bottle) }
   }
@@ -264,6 +215,25 @@ fn Show.restage(edit self, seats: Size, rule: TieRule) {
   @tie_rule = rule
 }
 
+// The record is act V's alone, since a bottle's toss goes on the scoreboard.
+fn Show.toss_coins(edit self) {
+  @tosses += 1
+  @coins = @tosses
+  if @scene is :trial(_) {
+    @record.push(Toss { coins: @coins, seats: @seats, tie_rule: @tie_rule })
+    @toss_number = @record.size
+  }
+
+  @scene = @scene.with_phase(:tossed)
+}
+
+fn Show.open_envelope(edit self) {
+  require @phase() == :tossed
+
+  if @scene is :trial(_) { @record[@toss_number - 1].is_opened = true }
+  @scene = @scene.with_phase(:opened)
+}
+
 fn Show.begin(edit self, act: Act) {
   if act == @act() { return }
 
@@ -272,38 +242,11 @@ fn Show.begin(edit self, act: Act) {
   @scene = opening(act)
 }
 
-table opening(act: Act) -> Scene {
-  :hook     => :hook
-  :cure     => :cure(false)
-  :backward => :backward(false)
-  :trick    => :trick
-  :trial    => :trial(:waiting)
-  :bottle   => :bottle(:waiting)
-}
-
 pub fn Show.suggested_seats(self) -> Size { max(@crowd.people.size / 4, 2) }
 
 pub fn Show.act(self) -> Act { @scene.act() }
 
-pub fn Scene.act(self) -> Act {
-  match self {
-    :hook => :hook
-    :cure(_) => :cure
-    :backward(_) => :backward
-    :trick => :trick
-    :trial(_) => :trial
-    :bottle(_) | :label(_) => :bottle
-  }
-}
-
-// How far the trial has got, in an act that has one.
-pub fn Show.phase(self) -> TrialPhase? {
-  match @scene {
-    :trial(phase) | :bottle(phase) => phase
-    :label(_) => :repeated
-    else => none
-  }
-}
+pub fn Show.phase(self) -> TrialPhase? { @scene.phase() }
 
 pub fn Show.first(self) -> Round {
   if @scene == :backward(true) { :later } else { :earlier }

@@ -3,8 +3,9 @@ import ./bottle { Bottle }
 import ./crowd { Crowd }
 import ./invent { Percent, Recipe }
 import ./results
+import ./scene { Scene }
 import ./scoreboard { Entry }
-import ./show { Place, Scene, Show, Step, the_rest_is_seen_truly }
+import ./show { Place, Show, Step, the_rest_is_seen_truly }
 import ./trail { Trail }
 
 part tent_proofs

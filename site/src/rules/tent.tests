@@ -1,7 +1,7 @@
 import ./crowd { Amount }
 import ./results
 import ./samples { in_town, played }
-import ./show { Call }
+import ./scene { Call }
 import ./trial
 
 // Nothing is sealed in the fourth act, which has the luck slider.

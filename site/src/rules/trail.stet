@@ -1,5 +1,6 @@
 // The steps that Back can take back.
-import ./show { Place, Scene, Step }
+import ./scene { Scene }
+import ./show { Place, Step }
 
 // A row of changes of seats is one step, which goes on until another step or Back ends it.
 pub type LastStep = ended | seating(has_called_off: Bool)

@@ -1,10 +1,11 @@
+import ./cure { Cure }
 import ./invent { Recipe }
 import ./samples { in_class, in_town, played }
+import ./scene { Scene }
 import ./selection { Selection }
 import ./show { Show }
-import ./trial { Groups }
-import ./cure { Cure }
 import ./tent { Tent }
+import ./trial { Groups }
 
 // The seats after each press of Back, until it's greyed out.
 fn seats_going_back(take tent: Tent) -> List<Size> {
