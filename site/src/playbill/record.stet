@@ -17,8 +17,8 @@ const columns = [
 
 pub view Record(show: Show) {
   // After Back, the toss that's on may not be the last in the list.
-  if show.is_sealed() or show.toss_number < show.record.size {
-    <p><strong>"This is toss {show.toss_number}."</strong></p>
+  if show.is_sealed() or show.number_on_record < show.record.size {
+    <p><strong>"This is toss {show.number_on_record}."</strong></p>
   }
   if not show.is_sealed() { <Tosses show={show}/> }
   if show.record.size >= 2 {

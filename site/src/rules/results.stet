@@ -279,13 +279,14 @@ pub proof fn later_scores_round_nothing(a: Crowd, b: Crowd, ids: [Size]) {
 pub proof fn a_toss_is_recorded_as_announced(show: Show) {
   require show.scene is :trial(:tossed | :opened | :repeated)
 
-  claim if of_toss(show, show.toss_number - 1) returns line {
+  claim if of_toss(show, show.number_on_record - 1) returns line {
     line.people == show.selection().stage.size
-      and if show.scene == :trial(:tossed) and not show.record[show.toss_number - 1].is_opened {
-        line.gap is none
-      } else if of_trial(show) returns announced {
-        line.gap == announced?.advantage
-      }
+      and if show.scene == :trial(:tossed)
+          and not show.record[show.number_on_record - 1].is_opened {
+            line.gap is none
+          } else if of_trial(show) returns announced {
+            line.gap == announced?.advantage
+          }
   }
 }
 

@@ -21,59 +21,60 @@ pub type Step =
   | next_bottle
 
 // One of the class's own tosses. It has what's needed to split the stage in the same way again, and
-// no figure from the scores, so it can't give a sealed round away. `coins` is the show's count of
-// tosses at the time.
-pub data Toss { coins: Int, seats: Size, tie_rule: TieRule, is_opened: Bool = false }
+// no figure from the scores, so it can't give a sealed round away.
+pub data Toss { id: Int, seats: Size, tie_rule: TieRule, is_opened: Bool = false }
 
 // Where a show stands, which is all that Back restores. It has no score, no ticket and no record.
-// `coins` and `toss_number` say which toss is on, and are 0 if none is.
+// `toss_id` and `number_on_record` are 0 if no toss is on.
 pub data Place {
   scene: Scene,
   seats: Size,
   tie_rule: TieRule,
   cure: Cure,
-  coins: Int = 0,
-  toss_number: Size = 0,
+  toss_id: Int = 0,
+  number_on_record: Size = 0,
 }
 
 // A change to any of these calls off a bottle.
 pub fn Place.staging(self) -> (Size, TieRule, Act) { (@seats, @tie_rule, @scene.act()) }
 
-// `seed` decides the raffle tickets and the coins, and `tosses` counts the times that coins were
-// used. `record` has every toss of act V on these scores. The count goes on when the record starts
-// again, so that old coins don't come back. `coins` is that count as it was at the toss that's on,
-// and in act V `toss_number` is its number on the record. After Back, that may not be the latest
-// toss. A show doesn't know what's in a bottle.
+// A show doesn't know what's in a bottle.
 pub type Show {
   pub readonly crowd: Crowd,
   pub readonly scene: Scene = :hook,
   pub readonly seats: Size = 0,
   pub readonly tie_rule: TieRule = :raffle,
   pub readonly cure: Cure = :sock,
+  // Every toss of act V on these scores.
   pub readonly record: List<Toss> = [],
+  // This decides the raffle tickets, and with a toss's id, its coins.
   seed: Int,
-  pub readonly tosses: Int = 0,
-  pub readonly coins: Int = 0,
-  pub readonly toss_number: Size = 0,
+  // Ids go on counting when the record starts again, so that old coins don't come back.
+  pub readonly latest_toss_id: Int = 0,
+  // The toss that's on, which after Back may not be the latest.
+  pub readonly toss_id: Int = 0,
+  // What the class calls that toss, in act V.
+  pub readonly number_on_record: Size = 0,
 } where seats <= crowd.people.size
   claim every toss in @record { toss.seats <= @crowd.people.size }
   // Wherever Back has gone, the next toss's coins are still unused.
-  claim 0 <= @coins <= @tosses and every toss in @record { 0 <= toss.coins <= @tosses }
+  claim 0 <= @toss_id <= @latest_toss_id
+    and every toss in @record { 0 <= toss.id <= @latest_toss_id }
   // The toss that's on is on the record, and is marked as opened if its envelope is open.
   claim if @scene is :trial(phase) and phase != :waiting {
-    has_toss(@record, @toss_number, @coins, @seats, @tie_rule, phase)
+    has_toss(@record, @number_on_record, @toss_id, @seats, @tie_rule, phase)
   }
 
 spec fn has_toss(
   record: [Toss],
   number: Size,
-  coins: Int,
+  id: Int,
   seats: Size,
   tie_rule: TieRule,
   phase: TrialPhase,
 ) -> Bool {
   toss = record.get(number - 1) else return false
-  (toss.coins, toss.seats, toss.tie_rule) == (coins, seats, tie_rule)
+  (toss.id, toss.seats, toss.tie_rule) == (id, seats, tie_rule)
     and (toss.is_opened or phase == :tossed)
 }
 
@@ -85,7 +86,7 @@ pub fn Show.new(take crowd: Crowd, seed: Int) -> Show {
 
 // The same show in the same act, about other scores. Nobody has tossed for those yet.
 pub fn Show.with_crowd(self, take people: Crowd) -> Show {
-  claim result.record.is_empty() and result.tosses == @tosses
+  claim result.record.is_empty() and result.latest_toss_id == @latest_toss_id
 
   scene = if @act().has_coins() { opening(@act()) } else { @scene }
   Show { ..self, scene, record: [], seats: min(@seats, people.people.size), crowd: people }
@@ -101,36 +102,44 @@ pub fn Show.at_toss(self, index: Size) -> Show {
     tie_rule: toss.tie_rule,
     record: [toss],
     seed: @seed,
-    tosses: toss.coins,
-    coins: toss.coins,
-    toss_number: 1,
+    latest_toss_id: toss.id,
+    toss_id: toss.id,
+    number_on_record: 1,
   }
 }
 
 pub fn Show.place(self) -> Place {
   place = Place { scene: @scene, seats: @seats, tie_rule: @tie_rule, cure: @cure }
   if @phase() is none | some(:waiting) { return place }
-  Place { ..place, coins: @coins, toss_number: if @act() == :trial { @toss_number } else { 0 } }
+  Place {
+    ..place,
+    toss_id: @toss_id,
+    number_on_record: if @act() == :trial { @number_on_record } else { 0 },
+  }
 }
 
 // The place has no more seats than there are people, and any toss of act V in it is on the record.
 pub spec fn Show.can_return_to(self, place: Place) -> Bool {
-  place.seats <= @crowd.people.size and 0 <= place.coins <= @tosses and match place.scene {
-    :trial(phase) if phase != :waiting =>
-      has_toss(@record, place.toss_number, place.coins, place.seats, place.tie_rule, phase)
-    :bottle(:tossed | :opened | :repeated) | :label(_) => place.toss_number == 0
-    else => (place.coins, place.toss_number) == (0, 0)
-  }
+  place.seats <= @crowd.people.size
+    and 0 <= place.toss_id <= @latest_toss_id
+    and match place.scene {
+      :trial(phase) if phase != :waiting =>
+        has_toss(@record, place.number_on_record, place.toss_id, place.seats, place.tie_rule, phase)
+      :bottle(:tossed | :opened | :repeated) | :label(_) => place.number_on_record == 0
+      else => (place.toss_id, place.number_on_record) == (0, 0)
+    }
 }
 
 pub fn Show.return_to(edit self, place: Place) {
   proved require @can_return_to(place)
 
   claim @place() == place
-  claim identical(@crowd, old @crowd) and @record == old @record and @tosses == old @tosses
+  claim identical(@crowd, old @crowd)
+    and @record == old @record
+    and @latest_toss_id == old @latest_toss_id
 
-  Place { scene, seats, tie_rule, cure, coins, toss_number } = place
-  self = Show { ..self, scene, seats, tie_rule, cure, coins, toss_number }
+  Place { scene, seats, tie_rule, cure, toss_id, number_on_record } = place
+  self = Show { ..self, scene, seats, tie_rule, cure, toss_id, number_on_record }
 }
 
 // The same show, with another day in place of the later round.
@@ -156,18 +165,20 @@ pub fn Show.apply(edit self, step: Step) {
   }
 
   claim @seed == old @seed
-  claim if @tosses != old @tosses {
+  claim if @latest_toss_id != old @latest_toss_id {
     step == :toss_coins and @scene is :trial(:tossed) | :bottle(:tossed)
   }
 
-  claim if step == :toss_coins and old @scene is :trial(_) { @tosses > old @tosses }
+  claim if step == :toss_coins and old @scene is :trial(_) { @latest_toss_id > old @latest_toss_id }
 
   // A toss has new coins, even after Back, and no other step changes them.
-  claim @coins == (if @tosses != old @tosses { old @tosses + 1 } else { old @coins })
+  claim @toss_id
+    == (if @latest_toss_id != old @latest_toss_id { old @latest_toss_id + 1 } else { old @toss_id })
 
   // A bottle gets one toss.
   claim if old @act() == :bottle {
-    (@tosses > old @tosses) == (step == :toss_coins and old @scene == :bottle(:waiting))
+    (@latest_toss_id > old @latest_toss_id)
+      == (step == :toss_coins and old @scene == :bottle(:waiting))
   }
 
   // The label is reached only by a call, and the call is final.
@@ -178,16 +189,17 @@ pub fn Show.apply(edit self, step: Step) {
   // Each toss of act V goes on the record, and nothing else does. Once it's there, it can only be
   // opened.
   claim @record.size
-    == old @record.size + (if @act() == :bottle { 0 } else { @tosses - old @tosses })
+    == old @record.size
+      + (if @act() == :bottle { 0 } else { @latest_toss_id - old @latest_toss_id })
   claim every i, toss in old @record {
     @record[i] == toss
       or (step == :open_envelope
-        and i == @toss_number - 1
+        and i == @number_on_record - 1
         and @record[i] == Toss { ..toss, is_opened: true })
   }
 
   claim if @record.size > old @record.size {
-    @toss_number == @record.size and @record.last()?.is_opened == false
+    @number_on_record == @record.size and @record.last()?.is_opened == false
   }
 
   match step {
@@ -217,11 +229,11 @@ fn Show.restage(edit self, seats: Size, rule: TieRule) {
 
 // The record is act V's alone, since a bottle's toss goes on the scoreboard.
 fn Show.toss_coins(edit self) {
-  @tosses += 1
-  @coins = @tosses
+  @latest_toss_id += 1
+  @toss_id = @latest_toss_id
   if @scene is :trial(_) {
-    @record.push(Toss { coins: @coins, seats: @seats, tie_rule: @tie_rule })
-    @toss_number = @record.size
+    @record.push(Toss { id: @toss_id, seats: @seats, tie_rule: @tie_rule })
+    @number_on_record = @record.size
   }
 
   @scene = @scene.with_phase(:tossed)
@@ -230,7 +242,7 @@ fn Show.toss_coins(edit self) {
 fn Show.open_envelope(edit self) {
   require @phase() == :tossed
 
-  if @scene is :trial(_) { @record[@toss_number - 1].is_opened = true }
+  if @scene is :trial(_) { @record[@number_on_record - 1].is_opened = true }
   @scene = @scene.with_phase(:opened)
 }
 
@@ -346,7 +358,7 @@ fn Show.coins_in(self, repeat: Size, cases: Size) -> List<Bool> {
 }
 
 // Each toss has a block of runs to itself, with one for each repeat.
-fn Show.run_of_coins(self, repeat: Size) -> Int { @coins * trial.repeats + repeat }
+fn Show.run_of_coins(self, repeat: Size) -> Int { @toss_id * trial.repeats + repeat }
 
 // A person's score in the round that's treated as first. It shares no helper with the code.
 spec fn first_score(show: Show, id: Size) -> Score {
@@ -360,14 +372,14 @@ spec fn first_score(show: Show, id: Size) -> Score {
 // may all differ.
 spec fn are_in_step(a: Show, b: Show) -> Bool {
   (a.scene, a.seats, a.tie_rule) == (b.scene, b.seats, b.tie_rule)
-    and (a.seed, a.tosses, a.coins) == (b.seed, b.tosses, b.coins)
+    and (a.seed, a.latest_toss_id, a.toss_id) == (b.seed, b.latest_toss_id, b.toss_id)
     and (a.crowd.people.size, a.crowd.worst) == (b.crowd.people.size, b.crowd.worst)
 }
 
 // Two shows have the same scores, tickets, seats and coins, and time runs the same way in both.
 pub spec fn are_alike(a: Show, b: Show) -> Bool {
   identical(a.crowd, b.crowd)
-    and (a.seed, a.seats, a.tie_rule, a.coins) == (b.seed, b.seats, b.tie_rule, b.coins)
+    and (a.seed, a.seats, a.tie_rule, a.toss_id) == (b.seed, b.seats, b.tie_rule, b.toss_id)
     and a.first() == b.first()
 }
 
@@ -383,9 +395,9 @@ pub proof fn no_step_peeks(a: Show, b: Show, step: Step) {
   require are_in_step(a, b)
 
   claim are_in_step(a.after(step), b.after(step))
-  claim if (a.record, a.toss_number) == (b.record, b.toss_number) {
-    (a.after(step).record, a.after(step).toss_number)
-      == (b.after(step).record, b.after(step).toss_number)
+  claim if (a.record, a.number_on_record) == (b.record, b.number_on_record) {
+    (a.after(step).record, a.after(step).number_on_record)
+      == (b.after(step).record, b.after(step).number_on_record)
   }
 }
 
@@ -520,7 +532,7 @@ pub proof fn coins_part_neighbors(show: Show, repeat: Size, pair: Size) {
 pub proof fn every_trial_has_its_own_coins(a: Show, b: Show, in_a: Size, in_b: Size) {
   require in_a < trial.repeats, in_b < trial.repeats
 
-  claim if a.run_of_coins(in_a) == b.run_of_coins(in_b) { a.coins == b.coins and in_a == in_b }
+  claim if a.run_of_coins(in_a) == b.run_of_coins(in_b) { a.toss_id == b.toss_id and in_a == in_b }
 }
 
 // The scenes before the cure is awarded, and before a trial's envelope is opened.

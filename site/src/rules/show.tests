@@ -41,10 +41,10 @@ test "a show returns to an earlier toss with its groups, and keeps the later one
   first = show_after([:set_seats(6), :go_to(:trial), :toss_coins])
   var show = first.after(:set_seats(4)).after(:toss_coins)
   show.return_to(first.place())
-  expect show.groups() == first.groups() and show.toss_number == 1
+  expect show.groups() == first.groups() and show.number_on_record == 1
   show.apply(:open_envelope)
   show.apply(:toss_coins)
-  expect show.record.map(it => (it.coins, it.seats, it.is_opened))
+  expect show.record.map(it => (it.id, it.seats, it.is_opened))
     == [(1, 6, true), (2, 4, false), (3, 6, false)]
 }
 

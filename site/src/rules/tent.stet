@@ -24,7 +24,7 @@ fn Source.bottle(self, show: Show) -> Bottle? {
   claim (result is none) == (show.act() != :bottle or self is :loaded(_))
 
   :invented(recipe) = self else return none
-  if show.act() == :bottle { bottle.fill(show.crowd, recipe, show.coins) } else { none }
+  if show.act() == :bottle { bottle.fill(show.crowd, recipe, show.toss_id) } else { none }
 }
 
 fn Source.seen(self, show: Show) -> Show {
@@ -57,7 +57,7 @@ pub type Tent {
   // toss. Its entry has only what the class has seen.
   claim every i, entry in @scoreboard { entry.ending != :on_trial or i == @scoreboard.size - 1 }
   claim if is_between_toss_and_call(@show.scene) {
-    @scoreboard.last()?.ending == :on_trial and @show.coins == @show.tosses
+    @scoreboard.last()?.ending == :on_trial and @show.toss_id == @show.latest_toss_id
   }
   claim if @scoreboard.last() is some(entry) and entry.ending == :on_trial {
     @show.act() == :bottle
@@ -140,7 +140,7 @@ fn Tent.refuses(self, step: Step) -> Bool {
 // the same toss again.
 fn take_step(edit show: Show, step: Step, has_bottle_on_trial: Bool) {
   if step == :toss_coins and show.scene == :bottle(:waiting) and has_bottle_on_trial {
-    show.return_to(Place { ..show.place(), scene: :bottle(:tossed), coins: show.tosses })
+    show.return_to(Place { ..show.place(), scene: :bottle(:tossed), toss_id: show.latest_toss_id })
   } else {
     show.apply(step)
   }
@@ -161,7 +161,7 @@ pub fn Tent.go_back(edit self) {
   }
 
   // Nothing leaves the record or the scoreboard, and nothing shown there changes.
-  claim @show.record == old @show.record and @show.tosses == old @show.tosses
+  claim @show.record == old @show.record and @show.latest_toss_id == old @show.latest_toss_id
   claim @scoreboard.size == old @scoreboard.size
   claim every i, entry in old @scoreboard { @scoreboard[i].keeps(entry) }
 

@@ -10,10 +10,10 @@ spec fn takes_the_step(was: Tent, step: Step, now: Tent) -> Bool {
   } else if step == :toss_coins
       and was.show.scene == :bottle(:waiting)
       and was.scoreboard.last()?.ending == :on_trial {
-    (now.show.tosses, now.show.record, now.show.tickets())
-        == (was.show.tosses, was.show.record, was.show.tickets())
+    (now.show.latest_toss_id, now.show.record, now.show.tickets())
+        == (was.show.latest_toss_id, was.show.record, was.show.tickets())
       and now.show.place()
-        == Place { ..was.show.place(), scene: :bottle(:tossed), coins: now.show.tosses }
+        == Place { ..was.show.place(), scene: :bottle(:tossed), toss_id: now.show.latest_toss_id }
   } else {
     identical(now.show, was.show.after(step))
   }
@@ -21,7 +21,12 @@ spec fn takes_the_step(was: Tent, step: Step, now: Tent) -> Bool {
 
 // Each bottle goes on the scoreboard as it's tossed.
 spec fn lists_each_bottle(was: Tent, now: Tent) -> Bool {
-  tossed = if now.show.act() == :bottle { now.show.tosses - was.show.tosses } else { 0 }
+  tossed = if now.show.act() == :bottle {
+    now.show.latest_toss_id - was.show.latest_toss_id
+  } else {
+    0
+  }
+
   now.scoreboard.size == was.scoreboard.size + tossed
 }
 
@@ -64,7 +69,7 @@ spec fn leaves_a_way_back(was: Tent, step: Step, now: Tent) -> Bool {
     not now.can_go_back()
   } else if was.trail.last_step == :ended or step is not :set_seats(_) {
     if is_between_toss_and_call(was.show.scene) and now.scoreboard.last()?.ending == :called_off {
-      now.trail.places.last() == Place { ..place, scene: :bottle(:waiting), coins: 0 }
+      now.trail.places.last() == Place { ..place, scene: :bottle(:waiting), toss_id: 0 }
     } else {
       now.trail.places == was.trail.places + [place]
     }

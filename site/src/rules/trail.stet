@@ -16,7 +16,7 @@ pub spec fn is_way_back(from: Place, to: Place) -> Bool {
   (from.scene is :bottle(:opened | :repeated)) == (to.scene is :bottle(:opened | :repeated))
     and if to.scene is :bottle(:tossed | :opened | :repeated) {
       from.scene is :bottle(:tossed | :opened | :repeated)
-        and (from.seats, from.tie_rule, from.coins) == (to.seats, to.tie_rule, to.coins)
+        and (from.seats, from.tie_rule, from.toss_id) == (to.seats, to.tie_rule, to.toss_id)
     }
 }
 
@@ -36,7 +36,7 @@ pub fn Trail.note(edit self, step: Step, was: Place, now: Place, calls_off: Bool
   claim if now != was and not is_final(was.scene, now.scene) {
     is_in_a_row = old @last_step != :ended and step is :set_seats(_)
     if calls_off and was.scene is :bottle(:tossed | :opened | :repeated) {
-      is_in_a_row or @places.last() == Place { ..was, scene: :bottle(:waiting), coins: 0 }
+      is_in_a_row or @places.last() == Place { ..was, scene: :bottle(:waiting), toss_id: 0 }
     } else if not is_in_a_row {
       @places == old @places + [was]
     } else if (old @places).last() == now and old @last_step == :seating(has_called_off: false) {
@@ -93,7 +93,7 @@ fn without_its_steps(places: [Place]) -> List<Place> {
 // The same stage, ready for the next bottle's toss.
 fn without_the_bottle(place: Place) -> Place {
   if shows_an_uncalled_bottle(place.scene) {
-    Place { ..place, scene: :bottle(:waiting), coins: 0 }
+    Place { ..place, scene: :bottle(:waiting), toss_id: 0 }
   } else {
     place
   }

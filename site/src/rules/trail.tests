@@ -94,7 +94,11 @@ fn sketch(tent: Tent) -> Sketch {
     settings: (seen.seats, seen.tie_rule, seen.cure),
     picked: seen.selection(),
     groups: seen.groups(),
-    toss: if seen.act() == :trial and seen.groups() is not none { seen.toss_number } else { 0 },
+    toss: if seen.act() == :trial and seen.groups() is not none {
+      seen.number_on_record
+    } else {
+      0
+    },
     bottle: if seen.scene is :bottle(_) and seen.groups() is not none {
       tent.scoreboard.size
     } else {
