@@ -6,6 +6,8 @@ import ./scene { Act, Call, Scene, TrialPhase, opening }
 import ./selection { Candidate, Selection, TieRule }
 import ./trial { Groups }
 
+part show_envelope, show_groups, show_stage
+
 pub type Step =
   | set_seats(Size)
   | hook_the_worst
@@ -266,114 +268,8 @@ pub fn Show.first(self) -> Round {
 
 pub fn Show.second(self) -> Round { @first().other() }
 
-// Whether the second round is hidden from the class.
-pub fn Show.is_sealed(self) -> Bool {
-  @scene is :hook | :cure(false) or @phase() is some(:waiting | :tossed)
-}
-
-pub fn Show.rounds_seen(self) -> List<Round> {
-  if @is_sealed() { [@first()] } else { [@first(), @second()] }
-}
-
-// The show as the page is given it. A sealed round is replaced by a copy of the first, so that
-// nothing that's worked out from both rounds, such as the number of decimal places, can give it
-// away.
-pub fn Show.as_seen(self) -> Show {
-  if not @is_sealed() { return self }
-  people = @crowd.people.map(it => Person { ..it, later: it.earlier })
-  Show { ..self, crowd: Crowd { ..@crowd, people } }
-}
-
 pub fn Show.is_cure_given(self) -> Bool {
   @scene is not (:hook | :cure(false)) and @phase() != :waiting
-}
-
-pub fn Show.selection(self) -> Selection { @selection_by(@first()) }
-
-// Who would be on the stage if `first` were treated as the first round.
-pub fn Show.selection_by(self, first: Round) -> Selection {
-  candidates = hand_out_tickets(@crowd.scores(first), @crowd.worst, @seed)
-  selection.pick_worst(candidates, @seats, @tie_rule)
-}
-
-// Everyone's raffle ticket, for other files' claims.
-pub spec fn Show.tickets(self) -> List<Int> { shuffled_tickets(@crowd.people.size, @seed) }
-
-// A person's ticket is the same in either direction of time.
-fn hand_out_tickets(scores: [Score], worst: End, seed: Int) -> List<Candidate> {
-  claim result.size == scores.size
-  claim every id, candidate in result {
-    candidate.id == id
-      and candidate.badness == (if worst == :high { scores[id].units } else { -scores[id].units })
-  }
-
-  claim result.all_distinct(it => it.ticket)
-
-  tickets = shuffled_tickets(scores.size, seed)
-  List.filled_by(scores.size, id => Candidate {
-    id,
-    badness: worst.badness(scores[id]).units,
-    ticket: tickets[id],
-  })
-}
-
-fn shuffled_tickets(count: Size, seed: Int) -> List<Int> {
-  claim result.size == count and result.all_distinct(it => it)
-  claim every ticket in result { 1 <= ticket <= count }
-
-  var tickets = List<Int>.filled_by(count, i => i + 1), rng = random.new(seed)
-  rng.shuffle(edit tickets)
-  tickets
-}
-
-// The trial's groups, once the coins have been tossed.
-pub fn Show.groups(self) -> Groups? {
-  claim (result is none)
-    == (@act() is not (:trial | :bottle) or @scene is :trial(:waiting) | :bottle(:waiting))
-  claim if result is some(groups) { groups == @groups_in(0) }
-
-  if @phase() is some(:tossed | :opened | :repeated) { @groups_in(0) } else { none }
-}
-
-// The groups in one repeat of the trial. The class's own is number 0.
-pub fn Show.groups_in(self, repeat: Size) -> Groups {
-  claim result.treated.all(id => id < @crowd.people.size)
-  claim result.untreated.all(id => id < @crowd.people.size)
-
-  cases = selection.ids(@selection().stage)
-  trial.split(cases, @coins_in(repeat, cases.size))
-}
-
-// The groups in every repeat. The stage is picked just once for them all.
-pub fn Show.splits(self) -> List<Groups> {
-  claim result.size == trial.repeats
-  claim every repeat, groups in result { groups == @groups_in(repeat) }
-
-  cases = selection.ids(@selection().stage)
-  List.filled_by(trial.repeats, repeat => trial.split(cases, @coins_in(repeat, cases.size)))
-}
-
-fn Show.coins_in(self, repeat: Size, cases: Size) -> List<Bool> {
-  trial.toss_coins(cases.ceil_div(2), @seed, @run_of_coins(repeat))
-}
-
-// Each toss has a block of runs to itself, with one for each repeat.
-fn Show.run_of_coins(self, repeat: Size) -> Int { @toss_id * trial.repeats + repeat }
-
-// A person's score in the round that's treated as first. It shares no helper with the code.
-spec fn first_score(show: Show, id: Size) -> Score {
-  require id < show.crowd.people.size
-
-  person = show.crowd.people[id]
-  if show.scene == :backward(true) { person.later } else { person.earlier }
-}
-
-// Two shows are at the same point, with the same tickets and coins. Their scores, names and cures
-// may all differ.
-spec fn are_in_step(a: Show, b: Show) -> Bool {
-  (a.scene, a.seats, a.tie_rule) == (b.scene, b.seats, b.tie_rule)
-    and (a.seed, a.latest_toss_id, a.toss_id) == (b.seed, b.latest_toss_id, b.toss_id)
-    and (a.crowd.people.size, a.crowd.worst) == (b.crowd.people.size, b.crowd.worst)
 }
 
 // Two shows have the same scores, tickets, seats and coins, and time runs the same way in both.
@@ -388,184 +284,4 @@ pub fn Show.after(self, step: Step) -> Show {
   var next = self
   next.apply(step)
   next
-}
-
-// No step looks at a score, as it would if it tossed again until the cure came out ahead.
-pub proof fn no_step_peeks(a: Show, b: Show, step: Step) {
-  require are_in_step(a, b)
-
-  claim are_in_step(a.after(step), b.after(step))
-  claim if (a.record, a.number_on_record) == (b.record, b.number_on_record) {
-    (a.after(step).record, a.after(step).number_on_record)
-      == (b.after(step).record, b.after(step).number_on_record)
-  }
-}
-
-// Nor does starting a show, or inventing its scores again.
-pub proof fn no_start_peeks(a: Crowd, b: Crowd, seed: Int, show: Show) {
-  require a.people.size == b.people.size, a.worst == b.worst
-
-  claim are_in_step(Show(a, seed), Show(b, seed))
-  claim are_in_step(show.with_crowd(a), show.with_crowd(b))
-}
-
-// Two shows may differ in every score of the second round, and they still put the same people on
-// the stage and in each group, in the class's own trial and in every repeat of it.
-pub proof fn outcomes_play_no_part(a: Show, b: Show, repeat: Size) {
-  require are_in_step(a, b)
-  require every id in 0..a.crowd.people.size { first_score(a, id) == first_score(b, id) }
-
-  claim a.selection() == b.selection()
-  claim a.groups() == b.groups()
-  claim a.groups_in(repeat) == b.groups_in(repeat)
-
-  prove a.crowd.scores(a.first()) == b.crowd.scores(b.first())
-}
-
-// Nobody is left in the crowd while someone with a better first score is on the stage.
-pub proof fn nobody_is_passed_over(show: Show) {
-  spec scores =
-    show.crowd.people.map(it => if show.scene == :backward(true) { it.later } else { it.earlier })
-  claim every up in show.selection().stage {
-    every down in show.selection().rest {
-      if show.crowd.worst == :high {
-        scores[up.id] >= scores[down.id]
-      } else {
-        scores[up.id] <= scores[down.id]
-      }
-    }
-  }
-}
-
-// Everyone is considered, and two people with the same score are parted only by a tie that names
-// them.
-pub proof fn ties_are_open(show: Show) {
-  spec picked = show.selection()
-  spec scores = show.crowd.scores(show.first())
-  claim picked.stage.size + picked.rest.size == show.crowd.people.size
-  claim if show.tie_rule == :raffle or picked.tied.is_empty() { picked.stage.size == show.seats }
-  claim every up in picked.stage {
-    every down in picked.rest {
-      if scores[up.id] == scores[down.id] {
-        show.tie_rule == :raffle and picked.tied.has(up) and picked.tied.has(down)
-      }
-    }
-  }
-}
-
-// Each person is on the stage or in the crowd, once, with a ticket that nobody else has. It's the
-// same ticket in either direction of time.
-pub proof fn everyone_has_their_own_ticket(show: Show) {
-  spec everyone = show.selection().stage + show.selection().rest
-  spec size = show.crowd.people.size
-  claim everyone.size == size
-  claim every person in everyone { person.id < size and 1 <= person.ticket <= size }
-  claim everyone.all_distinct(it => it.id)
-  claim everyone.all_distinct(it => it.ticket)
-  claim every person in everyone {
-    person.ticket == shuffled_tickets(size, show.seed)[person.id]
-  }
-}
-
-// Nobody loses a seat to an equal case for their place in the list, but only to a lower ticket.
-pub proof fn only_a_lower_ticket_wins(show: Show) {
-  claim every up in show.selection().stage {
-    every down in show.selection().rest {
-      if first_score(show, up.id) == first_score(show, down.id) { up.ticket < down.ticket }
-    }
-  }
-}
-
-// Whether it's raffled or kept together, a tie lists just the people on its score, once each.
-pub proof fn a_tie_lists_everyone_on_its_score(show: Show) {
-  spec picked = show.selection()
-  claim picked.tied.all_distinct(it => it.id)
-  claim every one in picked.tied {
-    every other in picked.stage + picked.rest {
-      picked.tied.has(other) == (first_score(show, other.id) == first_score(show, one.id))
-    }
-  }
-}
-
-proof fn nobody_has_two_seats(show: Show) {
-  claim selection.ids(show.selection().stage).all_distinct(id => id)
-
-  everyone_has_their_own_ticket(show)
-}
-
-// Between them the groups have just the people on the stage, and nobody is in both.
-pub proof fn groups_are_fair(show: Show, repeat: Size) {
-  spec groups = show.groups_in(repeat)
-  claim is_permutation(groups.treated + groups.untreated, selection.ids(show.selection().stage))
-  claim every id in groups.treated { not groups.untreated.has(id) }
-  claim -1 <= groups.treated.size - groups.untreated.size <= 1
-
-  nobody_has_two_seats(show)
-}
-
-// The stage is in order of first score, so neighbors on it are similar cases.
-pub proof fn the_stage_is_in_order(show: Show) {
-  spec stage = show.selection().stage
-  claim every i in 1..stage.size {
-    (ahead, behind) = (first_score(show, stage[i - 1].id), first_score(show, stage[i].id))
-    if show.crowd.worst == :high { ahead >= behind } else { ahead <= behind }
-  }
-}
-
-// In every trial, one of each pair of neighbors is treated and the other isn't. The pair's own coin
-// says which, and an odd one out has a coin too.
-pub proof fn coins_part_neighbors(show: Show, repeat: Size, pair: Size) {
-  require 2 * pair < show.selection().stage.size
-
-  spec stage = selection.ids(show.selection().stage)
-  spec groups = show.groups_in(repeat)
-  spec is_heads = show.coins_in(repeat, stage.size)[pair]
-  spec first = stage[2 * pair]
-  claim if is_heads { groups.treated.has(first) } else { groups.untreated.has(first) }
-  claim if 2 * pair + 1 < stage.size {
-    second = stage[2 * pair + 1]
-    if is_heads { groups.untreated.has(second) } else { groups.treated.has(second) }
-  }
-}
-
-// No trial takes its coins from another, in its own pile or in that of any other toss.
-pub proof fn every_trial_has_its_own_coins(a: Show, b: Show, in_a: Size, in_b: Size) {
-  require in_a < trial.repeats, in_b < trial.repeats
-
-  claim if a.run_of_coins(in_a) == b.run_of_coins(in_b) { a.toss_id == b.toss_id and in_a == in_b }
-}
-
-// The scenes before the cure is awarded, and before a trial's envelope is opened.
-spec fn is_before_the_reveal(scene: Scene) -> Bool {
-  match scene {
-    :hook => true
-    :cure(is_awarded) => not is_awarded
-    :backward(_) | :trick | :label(_) => false
-    :trial(phase) | :bottle(phase) => phase is not (:opened | :repeated)
-  }
-}
-
-// Put any other scores in a sealed envelope, and the page is given the very same show.
-pub proof fn a_sealed_round_is_unseen(show: Show, people: List<Person>) {
-  require is_before_the_reveal(show.scene), people.size == show.crowd.people.size
-  require every id, person in people {
-    identical(person, Person { ..show.crowd.people[id], later: person.later })
-  }
-
-  claim identical(Show { ..show, crowd: Crowd { ..show.crowd, people } }.as_seen(), show.as_seen())
-}
-
-// Nothing else is hidden, and the stage and the groups that the class sees are the real ones.
-pub proof fn the_rest_is_seen_truly(show: Show) {
-  spec seen = show.as_seen()
-  claim if not is_before_the_reveal(show.scene) { identical(seen, show) }
-  claim seen.crowd.people.size == show.crowd.people.size
-  claim identical(seen, Show { ..show, crowd: Crowd { ..show.crowd, people: seen.crowd.people } })
-  claim every id, person in seen.crowd.people {
-    identical(person, Person { ..show.crowd.people[id], later: person.later })
-  }
-
-  claim seen.selection() == show.selection() and seen.groups() == show.groups()
-
-  outcomes_play_no_part(seen, show, 0)
 }
