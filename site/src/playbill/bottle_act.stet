@@ -7,7 +7,7 @@ import ../rules/show { Show }
 import ../rules/trial
 import ../state
 import ../words
-import ./parts { Next, Result }
+import ./parts { Next, TrialResults }
 import ./scoreboard { Scoreboard }
 
 pub view BottleAct(show: Show) {
@@ -66,7 +66,7 @@ view Plan(show: Show, patients: Size) {
 
 view Tossed(comparison: Comparison) {
   <h2>"Bottoms up!"</h2>
-  <Groups comparison={comparison} is_sealed={true}/>
+  <TrialResults treatment="drank it" comparison={comparison} is_sealed={true}/>
   <p>"A bottle gets one toss, and the coins don't know what's in it."</p>
   <p class="ask">"If it's only water, will the drinkers still improve?"</p>
   <div class="buttons"><Next label="Open the envelope" step={:open_envelope}/></div>
@@ -74,22 +74,10 @@ view Tossed(comparison: Comparison) {
 
 view Opened(comparison: Comparison) {
   <h2>"The envelope is open"</h2>
-  <Groups comparison={comparison} is_sealed={false}/>
+  <TrialResults treatment="drank it" comparison={comparison}/>
   <p><parts.Standing remedy="The bottle" comparison={comparison}/></p>
   <p class="ask">"Could it be chance? Let's split them again. Nobody drinks twice."</p>
   <div class="buttons"><Next label="Run {trial.repeats} splits" step={:repeat_trial}/></div>
-}
-
-view Groups(comparison: Comparison, is_sealed: Bool) {
-  (treated, untreated) = (comparison.treated, comparison.untreated)
-
-  <Result label="{treated.size} drank it" role={:patient} outcome={treated} is_sealed={is_sealed}/>
-  <Result
-    label="{untreated.size} given nothing"
-    role={:untreated}
-    outcome={untreated}
-    is_sealed={is_sealed}
-  />
 }
 
 view Chance(show: Show, gap: crowd.Amount) {

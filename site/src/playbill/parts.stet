@@ -41,6 +41,25 @@ pub view Result(
   </div>
 }
 
+// The results of a trial's two groups. `treatment` follows the first one's size, as in "6 drank
+// it".
+pub view TrialResults(treatment: Str, comparison: Comparison, is_sealed: Bool = false) {
+  (treated, untreated) = (comparison.treated, comparison.untreated)
+
+  <Result
+    label="{treated.size} {treatment}"
+    role={:patient}
+    outcome={treated}
+    is_sealed={is_sealed}
+  />
+  <Result
+    label="{untreated.size} given nothing"
+    role={:untreated}
+    outcome={untreated}
+    is_sealed={is_sealed}
+  />
+}
+
 // The gap between a trial's groups, to go below their results.
 pub view Standing(remedy: Str, comparison: Comparison) {
   gap = comparison.advantage

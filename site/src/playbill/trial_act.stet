@@ -3,7 +3,7 @@ import ../rules/results { Comparison }
 import ../rules/show { Show }
 import ../rules/trial
 import ../state
-import ./parts { Next, Result }
+import ./parts { Next, TrialResults }
 import ./record { Record }
 
 pub view TrialAct(show: Show) {
@@ -35,21 +35,8 @@ view Plan(show: Show, patients: Size) {
 }
 
 view Tossed(show: Show, comparison: Comparison) {
-  (treated, untreated) = (comparison.treated, comparison.untreated)
-
   <h2>"The coins have spoken"</h2>
-  <Result
-    label="{treated.size} given {show.cure.title}"
-    role={:patient}
-    outcome={treated}
-    is_sealed={true}
-  />
-  <Result
-    label="{untreated.size} given nothing"
-    role={:untreated}
-    outcome={untreated}
-    is_sealed={true}
-  />
+  <TrialResults treatment="given {show.cure.title}" comparison={comparison} is_sealed={true}/>
   <p>"Nobody is in both groups, and the coins never saw inside the envelope."</p>
   <Record show={show}/>
   <p class="ask">"If the cure works, what should we see? And if it doesn't?"</p>
@@ -57,17 +44,14 @@ view Tossed(show: Show, comparison: Comparison) {
 }
 
 view Opened(show: Show, comparison: Comparison) {
-  (treated, untreated) = (comparison.treated, comparison.untreated)
-
   <h2>
-    if treated.gain > 0 and untreated.gain > 0 {
+    if comparison.treated.gain > 0 and comparison.untreated.gain > 0 {
       "Doing nothing works too!"
     } else {
       "The envelope is open"
     }
   </h2>
-  <Result label="{treated.size} given {show.cure.title}" role={:patient} outcome={treated}/>
-  <Result label="{untreated.size} given nothing" role={:untreated} outcome={untreated}/>
+  <TrialResults treatment="given {show.cure.title}" comparison={comparison}/>
   <p>
     <parts.Standing remedy="The cure" comparison={comparison}/>
     " Only the gap between the groups could be the cure's doing."
