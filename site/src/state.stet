@@ -1,6 +1,7 @@
 // The show that's on, and the only ways to change it.
 import ./rules/crowd { Crowd }
 import ./rules/invent { Headcount, Percent, Recipe }
+import ./rules/scene { Act }
 import ./rules/show { Step }
 import ./rules/tent { Tent }
 
@@ -35,17 +36,29 @@ pub fn go_back() {
   @tonight.go_back()
 }
 
-// For a button that invents a crowd and then sets its scene, all in one press.
-pub fn forget_steps() { @tonight.forget_steps() }
-
 pub fn load(take people: Crowd) {
   claim @tonight.is_loaded() and identical(@tonight.scores(), people)
 
   @tonight.restart(:loaded(people), new_seed())
 }
 
-pub fn invent_crowd(size: Headcount, luck: Percent = invent.default_luck) {
-  @tonight.restart(:invented(Recipe { seed: new_seed(), size, luck }), new_seed())
+pub fn invent_crowd(size: Headcount) {
+  @tonight.restart(:invented(Recipe { seed: new_seed(), size }), new_seed())
+}
+
+// For a button in the story that invents a crowd, and goes on with it in `act`.
+pub fn invent_crowd_in(
+  act: Act,
+  size: Headcount,
+  luck: Percent = invent.default_luck,
+  min_seats: Size = 0,
+) {
+  @tonight.restart_in(
+    act,
+    :invented(Recipe { seed: new_seed(), size, luck }),
+    new_seed(),
+    min_seats,
+  )
 }
 
 pub fn set_luck(luck: Percent) {

@@ -45,9 +45,8 @@ view RealPeople() {
 }
 
 fn invent_a_town() {
-  state.invent_crowd(state.town_size)
-  parts.advance(:go_to(:bottle))
-  state.forget_steps()
+  state.invent_crowd_in(:bottle, state.town_size)
+  parts.focus_next()
 }
 
 view Plan(show: Show, patients: Size) {

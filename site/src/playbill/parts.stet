@@ -8,12 +8,14 @@ import ../rules/trial
 import ../state
 import ../words
 
-// A step often replaces the button that took it. The focus goes to the new main button, so that a
-// presenter can go through the whole show with one key.
 pub fn advance(step: Step) {
   state.play(step)
-  Window.focus("next")
+  focus_next()
 }
+
+// A press often replaces its own button. The focus goes to the new main button, so that a presenter
+// can go through the whole show with one key.
+pub fn focus_next() { Window.focus("next") }
 
 // The main button, which moves the story on.
 pub view Next(label: Str, step: Step) {

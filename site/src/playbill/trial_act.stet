@@ -93,8 +93,7 @@ view Finale(show: Show) {
 // compared, the city has the same luck, and no smaller a share of it goes up.
 fn try_a_city(town: Show) {
   seats = town.selection().stage.size * state.city_size / town.crowd.people.size
-  state.invent_crowd(state.city_size, luck: state.invented_luck else panic("the town was invented"))
-  state.play(:set_seats(max(seats, state.current.suggested_seats())))
-  parts.advance(:go_to(:trial))
-  state.forget_steps()
+  luck = state.invented_luck else panic("the town was invented")
+  state.invent_crowd_in(:trial, state.city_size, luck: luck, min_seats: seats)
+  parts.focus_next()
 }

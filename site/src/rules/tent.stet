@@ -3,7 +3,7 @@ import ./bottle { Bottle }
 import ./crowd { Crowd }
 import ./invent { Percent, Recipe }
 import ./results
-import ./scene { Scene }
+import ./scene { Act, Scene }
 import ./scoreboard { Entry }
 import ./show { Place, Show, Step, the_rest_is_seen_truly }
 import ./trail { Trail }
@@ -179,9 +179,6 @@ pub fn Tent.go_back(edit self) {
   @show.return_to(place)
 }
 
-// Back won't reach past this point.
-pub fn Tent.forget_steps(edit self) { @trail = Trail() }
-
 // Starts the show again, but keeps the class's favorite cure.
 pub fn Tent.restart(edit self, take source: Source, seed: Int) {
   claim identical(@source, source)
@@ -191,7 +188,19 @@ pub fn Tent.restart(edit self, take source: Source, seed: Int) {
   cure = @show.cure
   self = Tent(source, seed)
   @play(:choose(cure))
-  @forget_steps()
+  @trail = Trail()
+}
+
+// Starts the show again in a later act, with the usual seats or `min_seats`, whichever is more.
+// It's all one press, so Back can't take back the steps that set the scene.
+pub fn Tent.restart_in(edit self, act: Act, take source: Source, seed: Int, min_seats: Size) {
+  claim identical(@source, source) and @show.act() == act
+  claim @scoreboard.is_empty() and not @can_go_back()
+
+  @restart(source, seed)
+  @play(:set_seats(max(min_seats, @show.suggested_seats())))
+  @play(:go_to(act))
+  @trail = Trail()
 }
 
 // Invents both rounds again, for the same people, unless the luck is as it was.

@@ -1,4 +1,3 @@
-import ../crowd { Score }
 import ./examples { guess_and_read, summary }
 import ./sheet { parse }
 
