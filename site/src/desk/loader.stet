@@ -4,8 +4,9 @@ import uploads
 import widgets/dialog
 import ../rules/crowd { End }
 import ../rules/sheet/columns { Columns, guess_columns }
-import ../rules/sheet/reading { Omission, Reading, read }
+import ../rules/sheet/reading { Omission }
 import ../rules/sheet/sheet { Sheet }
+import ../rules/sheet/verdict { Parsed, Verdict, default_unit, judge }
 import ../state
 import ./preview { Preview }
 
@@ -18,7 +19,7 @@ const max_lines_named = 12
 // The form outlasts its dialog, so that closing that by accident loses nothing.
 var text = ""
 var columns = Columns {}
-var unit = "points"
+var unit: Text = default_unit
 var worst = End.low
 
 // What the teacher made of each guess at the columns. The guess can come and go while they retype a
@@ -30,11 +31,17 @@ var hides_names = false
 
 data Correction { made_for: Sheet, columns: Columns }
 
-type Verdict = blank | refused(Text) | ready(Reading)
+live parsed = Parsed.of(@text)
+live guess = if @parsed is :sheet(found) { guess_columns(found) } else { Columns {} }
 
-live parsed: Sheet? = some(sheet.parse(@text)) catch _ { none }
-live guess = @parsed.map(guess_columns) else Columns {}
-live verdict = judge()
+live verdict: Verdict = if @text.is_blank() {
+  :blank
+} else {
+  judge(@parsed, @columns, @unit, @worst)
+}
+
+// The sheet, once there's enough of it to show.
+live sheet: Sheet? = if @parsed is :sheet(found) and found.has_two_columns() { found } else { none }
 
 // Nothing is saved, so the form may have the only copy of the scores.
 task guard_scores {
@@ -43,20 +50,8 @@ task guard_scores {
   await router.ask_before_leaving("Leave, and lose the scores that you entered?")
 }
 
-fn judge() -> Verdict {
-  if @text.is_blank() { return :blank }
-  named_unit = if @unit.is_blank() { "points" } else { @unit.trim() }
-
-  // The text is parsed again only to learn why it couldn't be.
-  reading = read(@parsed else sheet.parse(@text), @columns, named_unit, @worst) catch problem {
-    return :refused(problem.message())
-  }
-
-  :ready(reading)
-}
-
 fn set_text(take typed: Text) {
-  if @parsed is some(made_for) {
+  if @parsed is :sheet(made_for) {
     @corrections[@guess] = Correction { made_for, columns: @columns }
   }
 
@@ -67,7 +62,11 @@ fn set_text(take typed: Text) {
 
 fn corrected_guess() -> Columns? {
   correction = try @corrections.get(@guess)
-  if (try @parsed).is_edit_of(correction.made_for) { correction.columns } else { none }
+  if @parsed is :sheet(found) and found.is_edit_of(correction.made_for) {
+    correction.columns
+  } else {
+    none
+  }
 }
 
 fn choose_names(column: Size?) {
@@ -92,11 +91,7 @@ pub view Loader(on.close) {
   var is_covered = not @text.is_blank()
 
   // The choices are covered too, since a person's row may have been taken for their headings.
-  live shown: Sheet? = if not @is_covered and @parsed is some(found) and found.width() >= 2 {
-    found
-  } else {
-    none
-  }
+  live shown: Sheet? = if @is_covered { none } else { @sheet }
 
   fn enter(typed: Str) {
     @file_problem = none
@@ -239,7 +234,7 @@ view Report(is_covered: Bool) {
       :blank => <p class="muted">
         "Give each person a line. Both rounds should be on the same scale."
       </p>
-      :refused(message) => <p class="danger">{message}</p>
+      :refused(problem) => <p class="danger">{problem.message()}</p>
       :ready(reading) => {
         found = reading.crowd
         rounds = if is_covered { "" } else { ", from {found.earlier_name} to {found.later_name}" }
@@ -250,8 +245,7 @@ view Report(is_covered: Bool) {
         }
       }
     }
-    // Until there's a row of two cells, every line would be a title.
-    if @parsed is some(found) and found.width() >= 2 and not found.title_lines.is_empty() {
+    if @sheet is some(found) and not found.title_lines.is_empty() {
       <p class="muted">{titles_note(found.title_lines)}</p>
     }
   </div>

@@ -48,7 +48,7 @@ pub fn read(sheet: Sheet, columns: Columns, unit: Str, worst: End) -> Reading {
         .filter_map(it => if it.taken is :person(person) { some(person) } else { none })
   }
 
-  if sheet.width() < 2 { fail Problem.one_column }
+  if not sheet.has_two_columns() { fail Problem.one_column }
   if extra_commas(sheet) is some(problem) { fail problem }
   if columns.earlier == columns.later { fail Problem.same_column }
 

@@ -29,6 +29,9 @@ pub fn parse(text: Str) -> Sheet {
 
 pub fn Sheet.width(self) -> Size { @rows.map(it => it.cells.size).max() else 0 }
 
+// With fewer, there are no rounds to choose, and every line would be a title.
+pub fn Sheet.has_two_columns(self) -> Bool { @width() >= 2 }
+
 internal fn Sheet.columns(self) -> List<Size> { List.filled_by(@width(), column => column) }
 
 // A sheet is still the same one if it has kept its top row, or half of its rows.
