@@ -16,21 +16,14 @@ form { gap: 0.7rem; max-width: none }
   text-align: center;
 }
 
+.cover p { margin: 0 }
+
 textarea {
   height: 8rem;
   font-family: ui-monospace, monospace;
   font-size: 0.9rem;
   field-sizing: fixed;
 }
-
-.choices {
-  display: grid;
-  grid-template-columns: repeat(auto-fit, minmax(min(11rem, 45%), 1fr));
-  gap: 0.6rem 0.8rem;
-  align-items: end;
-}
-
-:is(.report, .cover) p { margin: 0 }
 
 @media (max-width: 56rem) {
   .panes { grid-template-columns: minmax(0, 1fr) }

@@ -1,0 +1,1 @@
+.report p { margin: 0 }
