@@ -13,3 +13,5 @@
 
 .shelf button[aria-pressed="true"] { border-color: var(--red); background: white; font-weight: 700 }
 .shelf svg { width: 3.2em; height: auto }
+
+.patter { color: #5b2d73; font-size: 1.08em; font-style: italic }
