@@ -1,5 +1,5 @@
 import test_tabs { css, open_tab }
-import ./classroom
+import ./classroom { click_all, on_stage, results }
 
 with test_tabs
 
@@ -18,6 +18,23 @@ test "the button and the slider hook people onto the stage" {
   expect tab.is_visible("The 12 worst cases in town")
   tab.type("Seats on stage", "1")
   expect tab.count(css(".on-stage")) == 1
+}
+
+test "README's first show runs as it's told there" {
+  tab = classroom.pasted("Name,May,June\nAl,4,9\nBo,6,11\nCy,9,5\nDi,10,6\nEd,12,12\nFlo,13,11")
+  expect tab.is_visible("Ready: 6 people, from May to June.")
+  click_all(tab, ["Start the show", "Hook the worst 2"])
+  expect on_stage(tab) == ["Al", "Bo"]
+  click_all(tab, ["On to the cure", "Award the Lucky Sock"])
+  expect results(tab) == ["The 2 on stage", "average 5 → 10", "5 points better"]
+  click_all(tab, ["Now try it backward", "Reverse time"])
+  expect on_stage(tab) == ["Cy", "Di"]
+  expect results(tab)[3..] == ["The worst 2, backward", "average 5.5 → 9.5", "4 better"]
+  tab.click("Expose the trick")
+  expect results(tab)[3..] == [
+    "The best 2, given nothing", "average 12.5 → 11.5", "1 worse",
+    "All 6 together", "average 9 → 9", "no change",
+  ]
 }
 
 test "one key takes a presenter through the whole show, on a screen as small as a phone's" {
